@@ -1,0 +1,43 @@
+// Who is calling, and which role a route asks for. A handler names one of these callers as its
+// first parameter.
+import error
+import keys
+import settings
+import server/auth
+import server/http { SignedIn }
+import server/verbs { NoDatabase }
+import ./state { Role }
+
+// The token of the first administrator, who isn't one of the stored people.
+pub fn admin_key() -> keys.Key {
+  key = Keys.get("ADMIN_TOKEN") else fail settings.invalid("ADMIN_TOKEN", "is required")
+  if not keys.has_min_size(key, 16) {
+    fail settings.invalid("ADMIN_TOKEN", "must have at least 16 bytes")
+  }
+
+  key
+}
+
+pub fn sign_in(admin_key: keys.Key, request: http.SignInRequest) -> auth.SignIn<Text> {
+  proof = auth.verify_key("ADMIN_TOKEN", request.bearer(), admin_key) catch e {
+    return auth.key_unavailable(e)
+  }
+
+  auth.by_proof(proof, Role.administrator.code)
+}
+
+fn require_role(caller: SignedIn<Text>, role: Role) {
+  if caller.role != role.code {
+    fail error.forbidden("this takes the role {role}", code: "wrong_role")
+  }
+}
+
+pub check Administrator { pub caller: SignedIn<Text> }
+
+pub Administrator is verbs.Caller<Text> {
+  checks = ["administrator"]
+  fn admit(take by: SignedIn<Text>, _given: (), edit _tx: NoDatabase) -> Administrator {
+    require_role(by, :administrator)
+    Administrator { caller: by }
+  }
+}
