@@ -1,12 +1,13 @@
 // Who is calling, and which role a route asks for. A handler names one of these callers as its
 // first parameter.
+import codec
 import error
 import keys
 import settings
 import server/auth
 import server/http { SignedIn }
 import server/verbs { NoDatabase }
-import ./state { Role }
+import ./state { database, invited_code, Role }
 
 // The token of the first administrator, who isn't one of the stored people.
 pub fn admin_key() -> keys.Key {
@@ -23,7 +24,13 @@ pub fn sign_in(admin_key: keys.Key, request: http.SignInRequest) -> auth.SignIn<
     return auth.key_unavailable(e)
   }
 
-  auth.by_proof(proof, Role.administrator.code)
+  if proof is not none { return auth.by_proof(proof, Role.administrator.code) }
+
+  auth.by_hash(request.bearer(), hash => {
+    found = database.state().people.find(it => it.credential, codec.hex(hash))
+    (id, person) = found else return :unknown
+    :found(id, person.role_code())
+  })
 }
 
 fn require_role(caller: SignedIn<Text>, role: Role) {
@@ -39,5 +46,33 @@ pub Administrator is verbs.Caller<Text> {
   fn admit(take by: SignedIn<Text>, _given: (), edit _tx: NoDatabase) -> Administrator {
     require_role(by, :administrator)
     Administrator { caller: by }
+  }
+}
+
+// Anyone on the staff, whatever their role.
+pub check Employee { pub caller: SignedIn<Text> }
+
+pub Employee is verbs.Caller<Text> {
+  checks = ["accepted their invitation"]
+  fn admit(take by: SignedIn<Text>, _given: (), edit _tx: NoDatabase) -> Employee {
+    if by.role == invited_code {
+      fail error.forbidden("exchange your invitation for a token first", code: "wrong_role")
+    }
+
+    Employee { caller: by }
+  }
+}
+
+// Someone who has signed in with their invitation.
+pub check Invitee { pub caller: SignedIn<Text> }
+
+pub Invitee is verbs.Caller<Text> {
+  checks = ["has an invitation"]
+  fn admit(take by: SignedIn<Text>, _given: (), edit _tx: NoDatabase) -> Invitee {
+    if by.role != invited_code {
+      fail error.forbidden("this takes an invitation", code: "wrong_role")
+    }
+
+    Invitee { caller: by }
   }
 }

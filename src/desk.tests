@@ -1,4 +1,5 @@
 // Helpers for the scenes, which run the real server on a simulated network, disk and clock.
+import json
 import server/scenarios { Reply, TestClient, as_user }
 import ./main
 
@@ -8,9 +9,23 @@ pub fn with_server(scene: fn()) {
   scenarios.run(main.main, settings: ["ADMIN_TOKEN={admin_token}"], scene)
 }
 
-pub fn admin() -> TestClient {
-  as_user("admin").with_header("authorization", "Bearer {admin_token}")
+pub fn admin() -> TestClient { bearing("admin", admin_token) }
+
+pub fn bearing(id: Str, token: Str) -> TestClient {
+  as_user(id).with_header("authorization", "Bearer {token}")
 }
+
+// Adds a person, and returns a client that has their invitation.
+pub fn invite(id: Str, role: Str) -> TestClient {
+  body = json.object().put("id", id).put("name", id).put("role", role).finish()
+  bearing(id, admin().post("/people", body).text_at("invitation"))
+}
+
+pub fn accept(invitee: TestClient) -> TestClient {
+  bearing(invitee.name, invitee.post("/token", "").text_at("token"))
+}
+
+pub fn hire(id: Str, role: Str) -> TestClient { accept(invite(id, role)) }
 
 // How a request ended, as in "201" or "409 id_taken".
 pub fn outcome(reply: Reply) -> Text {

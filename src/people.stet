@@ -1,26 +1,93 @@
-// The routes for the airport's staff.
+// The routes for the airport's staff, and for getting a token.
+import codec
 import error
 import json { Json }
+import server/auth
 import server/http { Created, Reply, Request, Response }
 import server/verbs { Verbs }
-import ./access { Administrator }
-import ./state { database, Label, Name, Person, Role }
+import ./access { Administrator, Employee, Invitee }
+import ./paging { Listing, listing, Wanted }
+import ./state { Credential, database, Label, Name, Person, Role }
 
-pub fn add_routes(edit router: http.Router<Text>) { router.write("POST /people", add) }
+pub fn add_routes(edit router: http.Router<Text>) {
+  router.read("GET /people", list)
+  router.read("GET /people/:id", show)
+  router.write("POST /people", add)
+  router.write("PATCH /people/:id", change)
+  router.write("POST /people/:id/invitation", invite_again)
+  router.write("POST /token", accept_invitation)
+}
 
-data PersonView is Json { id: Text, name: Text, role: Role }
+data PersonView is Json { id: Text, name: Text, role: Role, is_active: Bool, has_token: Bool }
 
 fn view(id: Str, person: Person) -> PersonView {
-  PersonView { id, name: person.name, role: person.role }
+  PersonView {
+    id,
+    name: person.name,
+    role: person.role,
+    is_active: person.is_active,
+    has_token: not person.credential.is_invitation,
+  }
+}
+
+fn list(_: Employee, request: Request, wanted: Wanted) -> Listing<PersonView> {
+  database.read(request, state => {
+    listing(state.people.all().page(wanted.cursor, wanted.limit, (id, person) => view(id, person)))
+  })
+}
+
+fn show(_: Employee, request: Request, id: Name) -> PersonView {
+  database.read(request, state => view(id, error.found(state.people.get(id))))
 }
 
 data NewPerson is Json { id: Name, name: Label, role: Role }
 
 fn add(admin: Administrator, request: Request, new: NewPerson) -> Response {
+  invitation = auth.new_token()
+  credential = Credential { hash: codec.hex(invitation.hash), is_invitation: true }
   database.write(request, admin.caller, (state, _) => {
     if state.people.has(new.id) { fail error.conflict("that id is in use", code: "id_taken") }
-    person = Person { name: new.name, role: new.role }
+    person = Person { name: new.name, role: new.role, credential }
     state.people.insert(new.id, person)
-    Created(view(new.id, person)).respond()
+    Created(view(new.id, person)).respond().with_token("invitation", invitation)
+  })
+}
+
+data Profile is Json { name: Label, role: Role, is_active: Bool }
+
+fn change(
+  admin: Administrator,
+  request: Request,
+  id: Name,
+  patch: http.Patch<Profile>,
+) -> Response {
+  database.write(request, admin.caller, (state, _) => {
+    was = error.found(state.people.get(id))
+    new = patch.applied_to(Profile { name: was.name, role: was.role, is_active: was.is_active })
+    person = Person { ..was, name: new.name, role: new.role, is_active: new.is_active }
+    state.people.put(id, person)
+    http.json_of(200, view(id, person))
+  })
+}
+
+// For a token that's been lost or stolen, which stops working.
+fn invite_again(admin: Administrator, request: Request, id: Name) -> Response {
+  invitation = auth.new_token()
+  credential = Credential { hash: codec.hex(invitation.hash), is_invitation: true }
+  database.write(request, admin.caller, (state, _) => {
+    person = Person { ..error.found(state.people.get(id)), credential }
+    state.people.put(id, person)
+    Created(view(id, person)).respond().with_token("invitation", invitation)
+  })
+}
+
+fn accept_invitation(invitee: Invitee, request: Request) -> Response {
+  token = auth.new_token()
+  credential = Credential { hash: codec.hex(token.hash), is_invitation: false }
+  database.write(request, invitee.caller, (state, tx) => {
+    invited = state.people.get(tx.user_id) else panic("only a stored person has an invitation")
+    person = Person { ..invited, credential }
+    state.people.put(tx.user_id, person)
+    Created(view(tx.user_id, person)).respond().with_token("token", token)
   })
 }

@@ -1,5 +1,6 @@
+import tasks
 import server/scenarios { anonymous }
-import ./desk { admin, outcome, with_server }
+import ./desk { accept, admin, bearing, hire, invite, outcome, with_server }
 
 with scenarios
 
@@ -24,5 +25,61 @@ test "a person's id, name and role are checked" {
       reply = admin().post("/people", body)
       expect reply.status() == 400 and reply.text_at("field") == field
     }
+  })
+}
+
+test "an invitation is only good for getting a token" {
+  with_server(() => {
+    invitee = invite("ann", "administrator")
+    expect outcome(invitee.get("/people")) == "403 wrong_role"
+    expect outcome(invitee.post("/people", ann_as_crew)) == "403 wrong_role"
+
+    ann = accept(invitee)
+    expect ann.get("/people/ann").text_at("role") == "administrator"
+    expect invitee.post("/token", "").status() == 401
+    expect outcome(ann.post("/token", "")) == "403 wrong_role"
+  })
+}
+
+test "an invitation that's sent twice at once gives one token" {
+  with_server(() => {
+    invitee = invite("ann", "crew")
+    statuses =
+      simulate(only: [], () => tasks.map_index(2, _ => invitee.post("/token", "").status()))
+    expect statuses.sorted() == [201, 401]
+  })
+}
+
+test "a new invitation ends the old token" {
+  with_server(() => {
+    ann = hire("ann", "crew")
+    invitation = admin().post("/people/ann/invitation", "").text_at("invitation")
+    expect ann.get("/people").status() == 401
+    expect accept(bearing("ann", invitation)).get("/people").status() == 200
+    expect admin().post("/people/bo/invitation", "").status() == 404
+  })
+}
+
+test "a new role and a deactivation take effect at once" {
+  with_server(() => {
+    ann = hire("ann", "administrator")
+    expect ann.post("/people", `{"id":"bo","name":"Bo","role":"crew"}`).status() == 201
+    expect admin().patch("/people/ann", `{"role":"crew"}`).text_at("name") == "ann"
+    expect outcome(ann.patch("/people/ann", `{"role":"administrator"}`)) == "403 wrong_role"
+
+    expect admin().patch("/people/ann", `{"is_active":false}`).status() == 200
+    expect ann.get("/people").status() == 401
+    expect admin().patch("/people/ann", `{"is_active":true}`).status() == 200
+    expect ann.get("/people").status() == 200
+  })
+}
+
+test "people are listed in pages" {
+  with_server(() => {
+    for id in ["cy", "ann", "bo"] { _ = invite(id, "crew") }
+    first = admin().get("/people?limit=2")
+    expect first.text_at("items.0.id") == "ann" and first.int_at("items.size") == 2
+    second = admin().get("/people?limit=2&cursor={first.text_at("next")}")
+    expect second.text_at("items.0.id") == "cy" and second.json_at("next") == "null"
   })
 }

@@ -2,7 +2,7 @@
 // saved. The routes make their own checks first, so that they can say why they refuse. These are
 // written apart from those, so that one slip can't be in both.
 import server/saved_state { Tx }
-import ./state { Role, State }
+import ./state { Person, Role, State }
 
 pub fn check_change(before: State, after: State, edit tx: Tx) {
   // A new table won't compile until it's listed here.
@@ -13,6 +13,20 @@ pub fn check_change(before: State, after: State, edit tx: Tx) {
 
 fn check_people(before: State, after: State, edit tx: Tx) {
   is_administrator = tx.role == Role.administrator.code
-  by_administrator = after.people.all_changes(before.people, (_, _, _) => is_administrator)
-  tx.guard_rule("only an administrator changes a person", by_administrator)
+  by_administrator = after.people.all_changes(before.people, (id, was, now) => {
+    is_administrator
+      or (id == tx.user_id
+        and was is some(old_row)
+        and now is some(new_row)
+        and new_row == Person { ..old_row, credential: new_row.credential })
+  })
+
+  tx.guard_rule("only an administrator changes more than their own token", by_administrator)
+
+  own_token = after.people.all_changes(before.people, (id, was, now) => {
+    person = now else return false
+    id == tx.user_id or person.credential.is_invitation or was?.credential == person.credential
+  })
+
+  tx.guard_rule("a person is never removed, and only they make their token", own_token)
 }

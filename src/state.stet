@@ -1,4 +1,5 @@
 // The stored data. rules.stet has the rules that every change to it has to pass.
+import error
 import json { Json }
 import server/saved_state { Tx }
 import server/store
@@ -27,15 +28,45 @@ pub table Role  | code: Int {
 
 pub Role is Json
 
-pub data Person { name: Label, role: Role }
+// A new person gets an invitation, which can only be exchanged for a token. So the administrator
+// who hands it over never sees the token, and can't act as them. Only hashes are stored.
+pub data Credential { hash: Text, is_invitation: Bool }
+
+// The role code of someone who has signed in with an invitation.
+pub const invited_code = 0
+
+pub data Person { name: Label, role: Role, credential: Credential, is_active: Bool = true }
+
+pub fn Person.role_code(self) -> Int {
+  if @credential.is_invitation { invited_code } else { @role.code }
+}
+
+pub data PersonIndexes { credential: store.Index<Text> }
+
+pub PersonIndexes is store.Indexes<Text, Person> {
+  fn add_keys(edit self, _id: Text, person: Person) {
+    if person.is_active { @credential.add_unique(person.credential.hash) }
+  }
+}
 
 // ## The whole state
 
-pub type State { pub people: store.Table<Text, Person> = store.Table() }
+pub type State {
+  pub people: store.Table<Text, Person, store.InMemory, PersonIndexes> = store.Table(),
+}
+
 pub State is store.Tables
 
 pub const database = saved_state.Database<State>.new()
 
 pub State is saved_state.Stored {
   fn rules(before: State, after: State, edit tx: Tx) { rules.check_change(before, after, edit tx) }
+
+  // A person's role or token may have been taken away since their request began.
+  fn check_caller(self, user: saved_state.AppUser, _now: Moment) {
+    hash = user.key_hash else return  // ADMIN_TOKEN has none.
+    is_current = @people.find(it => it.credential, hash) is some((_, person))
+      and person.role_code() == user.role
+    if not is_current { fail error.new(401, code: "access_changed") }
+  }
 }

@@ -1,0 +1,38 @@
+// These tests break each rule on purpose. The routes never do, so nothing else would notice if a
+// rule were weakened or removed.
+import server/saved_state
+import ./state { Credential }
+
+fn person(role: Role, hash: Str) -> Person {
+  Person { name: "Someone", role, credential: Credential { hash, is_invitation: false } }
+}
+
+// Ann and Bo are crew.
+fn sample() -> State {
+  var airport = State {}
+  for id in ["ann", "bo"] { airport.people.put(id, person(:crew, id)) }
+  airport
+}
+
+// Returns the name of the rule that an edit breaks, or "" if it breaks none.
+fn broken(before: State, user_id: Str, role: Role, make_edit: fn(edit State)) -> Text {
+  var after = copy before, tx = saved_state.fake_tx(user_id, Moment.epoch(), role: role.code)
+  make_edit(edit after)
+  saved_state.run_rules(before, after, edit tx)
+  if tx.broken_rule is some(rule) { rule.text() } else { "" }
+}
+
+test "a person can change only their own token" {
+  rule = "only an administrator changes more than their own token"
+  expect broken(sample(), "ann", :crew, it => it.people.put("ann", person(:crew, "new"))) == ""
+  expect broken(sample(), "ann", :crew, it => it.people.put("bo", person(:crew, "new"))) == rule
+  expect broken(sample(), "ann", :crew, it => it.people.put("ann", person(:coordinator, "ann")))
+    == rule
+}
+
+test "an administrator can't make someone's token, or remove them" {
+  rule = "a person is never removed, and only they make their token"
+  expect broken(sample(), "al", :administrator, it => it.people.put("bo", person(:crew, "new")))
+    == rule
+  expect broken(sample(), "al", :administrator, it => it.people.remove("bo")) == rule
+}
