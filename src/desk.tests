@@ -35,3 +35,13 @@ pub fn outcome(reply: Reply) -> Text {
     "{reply.status()} {reply.text_at("error")}"
   }
 }
+
+// One field of each item in a reply's list.
+pub fn each_of(reply: Reply, list: Str, field: Str) -> List<Text> {
+  List.filled_by(reply.int_at("{list}.size"), i => reply.text_at("{list}.{i}.{field}"))
+}
+
+// What the history of the thing at `path` says was done, oldest first.
+pub fn actions(path: Str) -> List<Text> {
+  each_of(admin().get("{path}/history?limit=200"), "items", "action").reversed()
+}

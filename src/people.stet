@@ -6,8 +6,9 @@ import server/auth
 import server/http { Created, Reply, Request, Response }
 import server/verbs { Verbs }
 import ./access { Administrator, Employee, Invitee }
+import ./history
 import ./paging { Listing, listing, Wanted }
-import ./state { Credential, database, Label, Name, Person, Role }
+import ./state { About, Credential, database, Label, Name, Person, Role }
 
 pub fn add_routes(edit router: http.Router<Text>) {
   router.read("GET /people", list)
@@ -30,6 +31,11 @@ fn view(id: Str, person: Person) -> PersonView {
   }
 }
 
+fn summary(person: Person) -> Text {
+  activity = if person.is_active { "active" } else { "deactivated" }
+  "{person.name}, {person.role}, {activity}"
+}
+
 fn list(_: Employee, request: Request, wanted: Wanted) -> Listing<PersonView> {
   database.read(request, state => {
     listing(state.people.all().page(wanted.cursor, wanted.limit, (id, person) => view(id, person)))
@@ -45,10 +51,11 @@ data NewPerson is Json { id: Name, name: Label, role: Role }
 fn add(admin: Administrator, request: Request, new: NewPerson) -> Response {
   invitation = auth.new_token()
   credential = Credential { hash: codec.hex(invitation.hash), is_invitation: true }
-  database.write(request, admin.caller, (state, _) => {
+  database.write(request, admin.caller, (state, tx) => {
     if state.people.has(new.id) { fail error.conflict("that id is in use", code: "id_taken") }
     person = Person { name: new.name, role: new.role, credential }
     state.people.insert(new.id, person)
+    history.record(edit state, edit tx, :person_added, About { person: new.id }, summary(person))
     Created(view(new.id, person)).respond().with_token("invitation", invitation)
   })
 }
@@ -61,11 +68,12 @@ fn change(
   id: Name,
   patch: http.Patch<Profile>,
 ) -> Response {
-  database.write(request, admin.caller, (state, _) => {
+  database.write(request, admin.caller, (state, tx) => {
     was = error.found(state.people.get(id))
     new = patch.applied_to(Profile { name: was.name, role: was.role, is_active: was.is_active })
     person = Person { ..was, name: new.name, role: new.role, is_active: new.is_active }
     state.people.put(id, person)
+    history.record(edit state, edit tx, :person_changed, About { person: id }, summary(person))
     http.json_of(200, view(id, person))
   })
 }
@@ -74,9 +82,10 @@ fn change(
 fn invite_again(admin: Administrator, request: Request, id: Name) -> Response {
   invitation = auth.new_token()
   credential = Credential { hash: codec.hex(invitation.hash), is_invitation: true }
-  database.write(request, admin.caller, (state, _) => {
+  database.write(request, admin.caller, (state, tx) => {
     person = Person { ..error.found(state.people.get(id)), credential }
     state.people.put(id, person)
+    history.record(edit state, edit tx, :person_invited_again, About { person: id })
     Created(view(id, person)).respond().with_token("invitation", invitation)
   })
 }
@@ -88,6 +97,7 @@ fn accept_invitation(invitee: Invitee, request: Request) -> Response {
     invited = state.people.get(tx.user_id) else panic("only a stored person has an invitation")
     person = Person { ..invited, credential }
     state.people.put(tx.user_id, person)
+    history.record(edit state, edit tx, :invitation_accepted, About { person: tx.user_id })
     Created(view(tx.user_id, person)).respond().with_token("token", token)
   })
 }

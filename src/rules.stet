@@ -6,9 +6,10 @@ import ./state { Person, Role, State }
 
 pub fn check_change(before: State, after: State, edit tx: Tx) {
   // A new table won't compile until it's listed here.
-  State { people: _ } = after
+  State { people: _, history: _ } = after
 
   check_people(before, after, edit tx)
+  check_history(before, after, edit tx)
 }
 
 fn check_people(before: State, after: State, edit tx: Tx) {
@@ -29,4 +30,12 @@ fn check_people(before: State, after: State, edit tx: Tx) {
   })
 
   tx.guard_rule("a person is never removed, and only they make their token", own_token)
+}
+
+fn check_history(before: State, after: State, edit tx: Tx) {
+  only_added = after.history.all_changes(before.history, (_, was, now) => {
+    was is none and now is some(event) and event.by == tx.user_id
+  })
+
+  tx.guard_rule("history is only added to, in the name of whoever acts", only_added)
 }

@@ -1,7 +1,7 @@
 // These tests break each rule on purpose. The routes never do, so nothing else would notice if a
 // rule were weakened or removed.
 import server/saved_state
-import ./state { Credential }
+import ./state { About, Credential, Event }
 
 fn person(role: Role, hash: Str) -> Person {
   Person { name: "Someone", role, credential: Credential { hash, is_invitation: false } }
@@ -35,4 +35,18 @@ test "an administrator can't make someone's token, or remove them" {
   expect broken(sample(), "al", :administrator, it => it.people.put("bo", person(:crew, "new")))
     == rule
   expect broken(sample(), "al", :administrator, it => it.people.remove("bo")) == rule
+}
+
+fn event_by(id: Str) -> Event {
+  Event { at: Moment.epoch(), by: id, action: :person_added, about: About {}, detail: "" }
+}
+
+test "history can't be forged, edited or removed" {
+  rule = "history is only added to, in the name of whoever acts"
+  var before = sample()
+  before.history.put("1", event_by("ann"))
+  expect broken(before, "bo", :crew, it => it.history.put("2", event_by("bo"))) == ""
+  expect broken(before, "bo", :crew, it => it.history.put("2", event_by("ann"))) == rule
+  expect broken(before, "bo", :crew, it => it.history.put("1", event_by("bo"))) == rule
+  expect broken(before, "ann", :crew, it => it.history.remove("1")) == rule
 }

@@ -49,10 +49,35 @@ pub PersonIndexes is store.Indexes<Text, Person> {
   }
 }
 
+// ## History
+
+pub type Action = person_added | person_changed | person_invited_again | invitation_accepted
+
+pub Action is Json
+
+// What an event concerns.
+pub data About { person: Text? = none }
+pub About is Json { omits_defaults = true }
+
+pub data Event { at: Moment, by: Text, action: Action, about: About, detail: Text }
+
+// The kinds of thing that have a history of their own.
+pub type Subject = | person
+
+pub data EventIndexes { subject: store.Index<(Text, Text)> }
+
+pub EventIndexes is store.Indexes<Text, Event> {
+  fn add_keys(edit self, _id: Text, event: Event) {
+    @subject.add((Subject.person.name, event.by))
+    if event.about.person is some(id) { @subject.add((Subject.person.name, id)) }
+  }
+}
+
 // ## The whole state
 
 pub type State {
   pub people: store.Table<Text, Person, store.InMemory, PersonIndexes> = store.Table(),
+  pub history: store.Table<Text, Event, store.OnDisk, EventIndexes> = store.Table(),
 }
 
 pub State is store.Tables
