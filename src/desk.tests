@@ -1,5 +1,6 @@
 // Helpers for the scenes, which run the real server on a simulated network, disk and clock.
 import json
+import time
 import server/scenarios { Reply, TestClient, as_user }
 import ./main
 
@@ -26,6 +27,17 @@ pub fn accept(invitee: TestClient) -> TestClient {
 }
 
 pub fn hire(id: Str, role: Str) -> TestClient { accept(invite(id, role)) }
+
+// The time that many minutes after 09:00 on the day of a scene, which starts just after 09:00.
+pub fn at(minutes: Int) -> Moment {
+  nine = time.parse("2027-03-01T09:00:00Z") else panic("that's a valid time")
+  nine + 1m * minutes
+}
+
+pub fn certify(id: Str, name: Str, expires_at: Moment) {
+  body = json.object().put("expires_at", expires_at).finish()
+  expect admin().put("/people/{id}/certifications/{name}", body).status() == 200
+}
 
 // How a request ended, as in "201" or "409 id_taken".
 pub fn outcome(reply: Reply) -> Text {

@@ -10,11 +10,13 @@ import server/saved_state_disk
 import ./access
 import ./people
 import ./history
+import ./certifications
 import ./state { database }
 
 fn add_routes(edit router: http.Router<Text>) {
   people.add_routes(edit router)
   history.add_routes(edit router)
+  certifications.add_routes(edit router)
   router.health("/healthz", () => true)
 }
 

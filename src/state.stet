@@ -35,7 +35,13 @@ pub data Credential { hash: Text, is_invitation: Bool }
 // The role code of someone who has signed in with an invitation.
 pub const invited_code = 0
 
-pub data Person { name: Label, role: Role, credential: Credential, is_active: Bool = true }
+pub data Person {
+  name: Label,
+  role: Role,
+  credential: Credential,
+  is_active: Bool = true,
+  certifications: Map<Text, Moment> = Map(),  // when each expires
+}
 
 pub fn Person.role_code(self) -> Int {
   if @credential.is_invitation { invited_code } else { @role.code }
@@ -51,7 +57,13 @@ pub PersonIndexes is store.Indexes<Text, Person> {
 
 // ## History
 
-pub type Action = person_added | person_changed | person_invited_again | invitation_accepted
+pub type Action =
+  | person_added
+  | person_changed
+  | person_invited_again
+  | invitation_accepted
+  | certification_granted
+  | certification_revoked
 
 pub Action is Json
 
