@@ -39,6 +39,11 @@ pub fn certify(id: Str, name: Str, expires_at: Moment) {
   expect admin().put("/people/{id}/certifications/{name}", body).status() == 200
 }
 
+pub fn add_equipment(id: Str) {
+  body = json.object().put("id", id).put("name", id).finish()
+  expect admin().post("/equipment", body).status() == 201
+}
+
 // How a request ended, as in "201" or "409 id_taken".
 pub fn outcome(reply: Reply) -> Text {
   if reply.status() < 400 {

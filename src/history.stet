@@ -11,6 +11,7 @@ import ./state { About, Action, database, Event, Name, State, Subject }
 pub fn add_routes(edit router: http.Router<Text>) {
   router.read("GET /history", everything)
   router.read("GET /people/:id/history", of_person)
+  router.read("GET /equipment/:id/history", of_equipment)
 }
 
 // Call this in the change that it describes, so that neither is saved without the other.
@@ -48,5 +49,12 @@ fn of_person(_: Employee, request: Request, id: Name, wanted: Wanted) -> Listing
   database.read(request, state => {
     _ = error.found(state.people.get(id))
     events_about(state, :person, id, wanted)
+  })
+}
+
+fn of_equipment(_: Employee, request: Request, id: Name, wanted: Wanted) -> Listing<EventView> {
+  database.read(request, state => {
+    _ = error.found(state.equipment.get(id))
+    events_about(state, :equipment, id, wanted)
   })
 }

@@ -11,12 +11,14 @@ import ./access
 import ./people
 import ./history
 import ./certifications
+import ./equipment
 import ./state { database }
 
 fn add_routes(edit router: http.Router<Text>) {
   people.add_routes(edit router)
   history.add_routes(edit router)
   certifications.add_routes(edit router)
+  equipment.add_routes(edit router)
   router.health("/healthz", () => true)
 }
 

@@ -6,9 +6,10 @@ import ./state { Person, Role, State }
 
 pub fn check_change(before: State, after: State, edit tx: Tx) {
   // A new table won't compile until it's listed here.
-  State { people: _, history: _ } = after
+  State { people: _, equipment: _, history: _ } = after
 
   check_people(before, after, edit tx)
+  check_equipment(before, after, edit tx)
   check_history(before, after, edit tx)
 }
 
@@ -30,6 +31,12 @@ fn check_people(before: State, after: State, edit tx: Tx) {
   })
 
   tx.guard_rule("a person is never removed, and only they make their token", own_token)
+}
+
+fn check_equipment(before: State, after: State, edit tx: Tx) {
+  is_administrator = tx.role == Role.administrator.code
+  by_administrator = after.equipment.all_changes(before.equipment, (_, _, _) => is_administrator)
+  tx.guard_rule("only an administrator changes equipment", by_administrator)
 }
 
 fn check_history(before: State, after: State, edit tx: Tx) {

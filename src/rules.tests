@@ -1,7 +1,7 @@
 // These tests break each rule on purpose. The routes never do, so nothing else would notice if a
 // rule were weakened or removed.
 import server/saved_state
-import ./state { About, Credential, Event }
+import ./state { About, Credential, Equipment, Event }
 
 fn person(role: Role, hash: Str) -> Person {
   Person { name: "Someone", role, credential: Credential { hash, is_invitation: false } }
@@ -35,6 +35,13 @@ test "an administrator can't make someone's token, or remove them" {
   expect broken(sample(), "al", :administrator, it => it.people.put("bo", person(:crew, "new")))
     == rule
   expect broken(sample(), "al", :administrator, it => it.people.remove("bo")) == rule
+}
+
+test "only an administrator changes equipment" {
+  tug = Equipment { name: "Tug", is_in_service: true }
+  expect broken(sample(), "al", :administrator, it => it.equipment.put("tug", tug)) == ""
+  expect broken(sample(), "ann", :crew, it => it.equipment.put("tug", tug))
+    == "only an administrator changes equipment"
 }
 
 fn event_by(id: Str) -> Event {

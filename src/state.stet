@@ -55,6 +55,10 @@ pub PersonIndexes is store.Indexes<Text, Person> {
   }
 }
 
+// ## Equipment
+
+pub data Equipment { name: Label, is_in_service: Bool }
+
 // ## History
 
 pub type Action =
@@ -64,17 +68,19 @@ pub type Action =
   | invitation_accepted
   | certification_granted
   | certification_revoked
+  | equipment_added
+  | equipment_changed
 
 pub Action is Json
 
 // What an event concerns.
-pub data About { person: Text? = none }
+pub data About { person: Text? = none, equipment: List<Text> = [] }
 pub About is Json { omits_defaults = true }
 
 pub data Event { at: Moment, by: Text, action: Action, about: About, detail: Text }
 
 // The kinds of thing that have a history of their own.
-pub type Subject = | person
+pub type Subject = person | equipment
 
 pub data EventIndexes { subject: store.Index<(Text, Text)> }
 
@@ -82,6 +88,7 @@ pub EventIndexes is store.Indexes<Text, Event> {
   fn add_keys(edit self, _id: Text, event: Event) {
     @subject.add((Subject.person.name, event.by))
     if event.about.person is some(id) { @subject.add((Subject.person.name, id)) }
+    for id in event.about.equipment { @subject.add((Subject.equipment.name, id)) }
   }
 }
 
@@ -89,6 +96,7 @@ pub EventIndexes is store.Indexes<Text, Event> {
 
 pub type State {
   pub people: store.Table<Text, Person, store.InMemory, PersonIndexes> = store.Table(),
+  pub equipment: store.Table<Text, Equipment> = store.Table(),
   pub history: store.Table<Text, Event, store.OnDisk, EventIndexes> = store.Table(),
 }
 
