@@ -49,6 +49,16 @@ pub Administrator is verbs.Caller<Text> {
   }
 }
 
+pub check Coordinator { pub caller: SignedIn<Text> }
+
+pub Coordinator is verbs.Caller<Text> {
+  checks = ["coordinator"]
+  fn admit(take by: SignedIn<Text>, _given: (), edit _tx: NoDatabase) -> Coordinator {
+    require_role(by, :coordinator)
+    Coordinator { caller: by }
+  }
+}
+
 // Anyone on the staff, whatever their role.
 pub check Employee { pub caller: SignedIn<Text> }
 

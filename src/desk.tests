@@ -44,6 +44,18 @@ pub fn add_equipment(id: Str) {
   expect admin().post("/equipment", body).status() == 201
 }
 
+// Schedules a turnaround from 09:00 until 11:00, and returns its path.
+pub fn schedule(coordinator: TestClient, aircraft: Str) -> Text {
+  body = json.object()
+    .put("aircraft", aircraft)
+    .put("flight", "XY1")
+    .put("stand", "A1")
+    .put("arrival", at(0))
+    .put("departure", at(120))
+    .finish()
+  "/turnarounds/{coordinator.post("/turnarounds", body).text_at("id")}"
+}
+
 // How a request ended, as in "201" or "409 id_taken".
 pub fn outcome(reply: Reply) -> Text {
   if reply.status() < 400 {

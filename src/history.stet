@@ -6,12 +6,15 @@ import server/saved_state { Tx }
 import server/verbs { Verbs }
 import ./access { Employee }
 import ./paging { Listing, listing, Wanted }
+import ./registration { Registration }
 import ./state { About, Action, database, Event, Name, State, Subject }
 
 pub fn add_routes(edit router: http.Router<Text>) {
   router.read("GET /history", everything)
   router.read("GET /people/:id/history", of_person)
   router.read("GET /equipment/:id/history", of_equipment)
+  router.read("GET /aircraft/:registration/history", of_aircraft)
+  router.read("GET /turnarounds/:id/history", of_turnaround)
 }
 
 // Call this in the change that it describes, so that neither is saved without the other.
@@ -56,5 +59,21 @@ fn of_equipment(_: Employee, request: Request, id: Name, wanted: Wanted) -> List
   database.read(request, state => {
     _ = error.found(state.equipment.get(id))
     events_about(state, :equipment, id, wanted)
+  })
+}
+
+fn of_aircraft(
+  _: Employee,
+  request: Request,
+  registration: Registration,
+  wanted: Wanted,
+) -> Listing<EventView> {
+  database.read(request, state => events_about(state, :aircraft, registration.text, wanted))
+}
+
+fn of_turnaround(_: Employee, request: Request, id: Str, wanted: Wanted) -> Listing<EventView> {
+  database.read(request, state => {
+    _ = error.found(state.turnarounds.get(id))
+    events_about(state, :turnaround, id, wanted)
   })
 }

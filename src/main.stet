@@ -12,6 +12,7 @@ import ./people
 import ./history
 import ./certifications
 import ./equipment
+import ./turnarounds
 import ./state { database }
 
 fn add_routes(edit router: http.Router<Text>) {
@@ -19,6 +20,7 @@ fn add_routes(edit router: http.Router<Text>) {
   history.add_routes(edit router)
   certifications.add_routes(edit router)
   equipment.add_routes(edit router)
+  turnarounds.add_routes(edit router)
   router.health("/healthz", () => true)
 }
 

@@ -6,10 +6,11 @@ import ./state { Person, Role, State }
 
 pub fn check_change(before: State, after: State, edit tx: Tx) {
   // A new table won't compile until it's listed here.
-  State { people: _, equipment: _, history: _ } = after
+  State { people: _, equipment: _, turnarounds: _, history: _ } = after
 
   check_people(before, after, edit tx)
   check_equipment(before, after, edit tx)
+  check_turnarounds(before, after, edit tx)
   check_history(before, after, edit tx)
 }
 
@@ -37,6 +38,19 @@ fn check_equipment(before: State, after: State, edit tx: Tx) {
   is_administrator = tx.role == Role.administrator.code
   by_administrator = after.equipment.all_changes(before.equipment, (_, _, _) => is_administrator)
   tx.guard_rule("only an administrator changes equipment", by_administrator)
+}
+
+fn check_turnarounds(before: State, after: State, edit tx: Tx) {
+  is_coordinator = tx.role == Role.coordinator.code
+  by_coordinator = after.turnarounds.all_changes(before.turnarounds, (_, _, _) => is_coordinator)
+  tx.guard_rule("only a coordinator schedules, clears or closes a turnaround", by_coordinator)
+
+  same_aircraft = after.turnarounds.all_changes(before.turnarounds, (_, was, now) => {
+    old_row = was else return true
+    not old_row.status.is_closed and now?.aircraft == old_row.aircraft
+  })
+
+  tx.guard_rule("a turnaround keeps its aircraft, and is final once it's closed", same_aircraft)
 }
 
 fn check_history(before: State, after: State, edit tx: Tx) {

@@ -1,16 +1,30 @@
 // These tests break each rule on purpose. The routes never do, so nothing else would notice if a
 // rule were weakened or removed.
 import server/saved_state
-import ./state { About, Credential, Equipment, Event }
+import ./state { About, Credential, Equipment, Event, Status, Turnaround }
 
 fn person(role: Role, hash: Str) -> Person {
   Person { name: "Someone", role, credential: Credential { hash, is_invitation: false } }
 }
 
-// Ann and Bo are crew.
+fn turnaround(aircraft: Str, status: Status) -> Turnaround {
+  Turnaround {
+    aircraft,
+    flight: "XY1",
+    stand: "A1",
+    arrival: minute(0),
+    departure: minute(60),
+    status,
+  }
+}
+
+fn minute(n: Int) -> Moment { Moment.epoch() + 1m * n }
+
+// Ann and Bo are crew, and the turnaround "t" is under way.
 fn sample() -> State {
   var airport = State {}
   for id in ["ann", "bo"] { airport.people.put(id, person(:crew, id)) }
+  airport.turnarounds.put("t", turnaround("N1", :under_way))
   airport
 }
 
@@ -42,6 +56,24 @@ test "only an administrator changes equipment" {
   expect broken(sample(), "al", :administrator, it => it.equipment.put("tug", tug)) == ""
   expect broken(sample(), "ann", :crew, it => it.equipment.put("tug", tug))
     == "only an administrator changes equipment"
+}
+
+test "only a coordinator schedules" {
+  new = turnaround("N2", :planned)
+  expect broken(sample(), "cora", :coordinator, it => it.turnarounds.put("u", new)) == ""
+  expect broken(sample(), "ann", :crew, it => it.turnarounds.put("u", new))
+    == "only a coordinator schedules, clears or closes a turnaround"
+}
+
+test "a turnaround keeps its aircraft, and isn't opened again" {
+  rule = "a turnaround keeps its aircraft, and is final once it's closed"
+  var before = sample()
+  swapped = turnaround("N2", :under_way)
+  expect broken(before, "cora", :coordinator, it => it.turnarounds.put("t", swapped)) == rule
+  expect broken(before, "cora", :coordinator, it => it.turnarounds.remove("t")) == rule
+
+  before.turnarounds.put("t", turnaround("N2", :canceled))
+  expect broken(before, "cora", :coordinator, it => it.turnarounds.put("t", swapped)) == rule
 }
 
 fn event_by(id: Str) -> Event {

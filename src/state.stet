@@ -59,6 +59,43 @@ pub PersonIndexes is store.Indexes<Text, Person> {
 
 pub data Equipment { name: Label, is_in_service: Bool }
 
+// ## Turnarounds
+
+// A turnaround is under way from when its first task starts.
+pub table Status | is_closed: Bool {
+  planned        | false
+  under_way      | false
+  cleared        | false
+  departed       | true
+  canceled       | true
+}
+
+pub Status is Json
+
+// `aircraft` is the text of a Registration.
+pub data Turnaround {
+  aircraft: Text,
+  flight: Label,
+  stand: Label,
+  arrival: Moment,
+  departure: Moment,
+  status: Status,
+}
+
+pub data TurnaroundIndexes {
+  departure: store.Index<Moment>,
+  status: store.Index<(Text, Moment)>,
+  aircraft: store.Index<Text>,
+}
+
+pub TurnaroundIndexes is store.Indexes<Text, Turnaround> {
+  fn add_keys(edit self, _id: Text, turnaround: Turnaround) {
+    @departure.add(turnaround.departure)
+    @status.add((turnaround.status.name, turnaround.departure))
+    @aircraft.add(turnaround.aircraft)
+  }
+}
+
 // ## History
 
 pub type Action =
@@ -70,17 +107,25 @@ pub type Action =
   | certification_revoked
   | equipment_added
   | equipment_changed
+  | turnaround_planned
+  | turnaround_changed
 
 pub Action is Json
 
 // What an event concerns.
-pub data About { person: Text? = none, equipment: List<Text> = [] }
+pub data About {
+  aircraft: Text? = none,
+  turnaround: Text? = none,
+  person: Text? = none,
+  equipment: List<Text> = [],
+}
+
 pub About is Json { omits_defaults = true }
 
 pub data Event { at: Moment, by: Text, action: Action, about: About, detail: Text }
 
 // The kinds of thing that have a history of their own.
-pub type Subject = person | equipment
+pub type Subject = person | equipment | aircraft | turnaround
 
 pub data EventIndexes { subject: store.Index<(Text, Text)> }
 
@@ -89,6 +134,8 @@ pub EventIndexes is store.Indexes<Text, Event> {
     @subject.add((Subject.person.name, event.by))
     if event.about.person is some(id) { @subject.add((Subject.person.name, id)) }
     for id in event.about.equipment { @subject.add((Subject.equipment.name, id)) }
+    if event.about.aircraft is some(id) { @subject.add((Subject.aircraft.name, id)) }
+    if event.about.turnaround is some(id) { @subject.add((Subject.turnaround.name, id)) }
   }
 }
 
@@ -97,6 +144,7 @@ pub EventIndexes is store.Indexes<Text, Event> {
 pub type State {
   pub people: store.Table<Text, Person, store.InMemory, PersonIndexes> = store.Table(),
   pub equipment: store.Table<Text, Equipment> = store.Table(),
+  pub turnarounds: store.Table<Text, Turnaround, store.InMemory, TurnaroundIndexes> = store.Table(),
   pub history: store.Table<Text, Event, store.OnDisk, EventIndexes> = store.Table(),
 }
 
