@@ -56,6 +56,19 @@ pub fn schedule(coordinator: TestClient, aircraft: Str) -> Text {
   "/turnarounds/{coordinator.post("/turnarounds", body).text_at("id")}"
 }
 
+// Adds a task that needs the certification "ramp", and returns its path.
+pub fn add_task(
+  coordinator: TestClient,
+  turnaround: Str,
+  name: Str,
+  prerequisites: List<Text> = [],
+) -> Text {
+  body =
+    json.object().put("name", name).put("certification", "ramp").put("prerequisites", prerequisites)
+  expect coordinator.post("{turnaround}/tasks", body.finish()).status() == 201
+  "{turnaround}/tasks/{name}"
+}
+
 // How a request ended, as in "201" or "409 id_taken".
 pub fn outcome(reply: Reply) -> Text {
   if reply.status() < 400 {

@@ -13,6 +13,7 @@ import ./history
 import ./certifications
 import ./equipment
 import ./turnarounds
+import ./plans
 import ./state { database }
 
 fn add_routes(edit router: http.Router<Text>) {
@@ -21,6 +22,7 @@ fn add_routes(edit router: http.Router<Text>) {
   certifications.add_routes(edit router)
   equipment.add_routes(edit router)
   turnarounds.add_routes(edit router)
+  plans.add_routes(edit router)
   router.health("/healthz", () => true)
 }
 

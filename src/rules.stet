@@ -6,11 +6,12 @@ import ./state { Person, Role, State }
 
 pub fn check_change(before: State, after: State, edit tx: Tx) {
   // A new table won't compile until it's listed here.
-  State { people: _, equipment: _, turnarounds: _, history: _ } = after
+  State { people: _, equipment: _, turnarounds: _, tasks: _, history: _ } = after
 
   check_people(before, after, edit tx)
   check_equipment(before, after, edit tx)
   check_turnarounds(before, after, edit tx)
+  check_plans(before, after, edit tx)
   check_history(before, after, edit tx)
 }
 
@@ -51,6 +52,12 @@ fn check_turnarounds(before: State, after: State, edit tx: Tx) {
   })
 
   tx.guard_rule("a turnaround keeps its aircraft, and is final once it's closed", same_aircraft)
+}
+
+fn check_plans(before: State, after: State, edit tx: Tx) {
+  is_coordinator = tx.role == Role.coordinator.code
+  by_coordinator = after.tasks.all_changes(before.tasks, (_, _, _) => is_coordinator)
+  tx.guard_rule("only a coordinator plans a task", by_coordinator)
 }
 
 fn check_history(before: State, after: State, edit tx: Tx) {

@@ -1,7 +1,7 @@
 // These tests break each rule on purpose. The routes never do, so nothing else would notice if a
 // rule were weakened or removed.
 import server/saved_state
-import ./state { About, Credential, Equipment, Event, Status, Turnaround }
+import ./state { About, Credential, Equipment, Event, Status, Task, Turnaround }
 
 fn person(role: Role, hash: Str) -> Person {
   Person { name: "Someone", role, credential: Credential { hash, is_invitation: false } }
@@ -74,6 +74,13 @@ test "a turnaround keeps its aircraft, and isn't opened again" {
 
   before.turnarounds.put("t", turnaround("N2", :canceled))
   expect broken(before, "cora", :coordinator, it => it.turnarounds.put("t", swapped)) == rule
+}
+
+test "only a coordinator plans a task" {
+  new = Task { certification: "ramp", prerequisites: [], description: "" }
+  expect broken(sample(), "cora", :coordinator, it => it.tasks.put(("t", "new"), new)) == ""
+  expect broken(sample(), "ann", :crew, it => it.tasks.put(("t", "new"), new))
+    == "only a coordinator plans a task"
 }
 
 fn event_by(id: Str) -> Event {

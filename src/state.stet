@@ -17,6 +17,8 @@ fn is_name(text: Str) -> Bool {
 pub type Label = Text
   where not it.is_blank() and it.char_count() <= 100, "must be 1 to 100 characters"
 
+pub type Note = Text where it.char_count() <= 1000, "must be at most 1,000 characters"
+
 // ## People
 
 // `code` is the role as the server library knows it. It isn't a rank: each role has its own work.
@@ -96,6 +98,14 @@ pub TurnaroundIndexes is store.Indexes<Text, Turnaround> {
   }
 }
 
+// ## Tasks
+
+// A turnaround's id, and a task's name.
+pub type TaskKey = (Text, Text)
+
+// `prerequisites` are the names of other tasks in the same turnaround.
+pub data Task { certification: Name, prerequisites: List<Name>, description: Note }
+
 // ## History
 
 pub type Action =
@@ -109,6 +119,9 @@ pub type Action =
   | equipment_changed
   | turnaround_planned
   | turnaround_changed
+  | task_added
+  | task_changed
+  | task_removed
 
 pub Action is Json
 
@@ -116,6 +129,7 @@ pub Action is Json
 pub data About {
   aircraft: Text? = none,
   turnaround: Text? = none,
+  task: Text? = none,
   person: Text? = none,
   equipment: List<Text> = [],
 }
@@ -145,6 +159,7 @@ pub type State {
   pub people: store.Table<Text, Person, store.InMemory, PersonIndexes> = store.Table(),
   pub equipment: store.Table<Text, Equipment> = store.Table(),
   pub turnarounds: store.Table<Text, Turnaround, store.InMemory, TurnaroundIndexes> = store.Table(),
+  pub tasks: store.Table<TaskKey, Task> = store.Table(),
   pub history: store.Table<Text, Event, store.OnDisk, EventIndexes> = store.Table(),
 }
 

@@ -1,0 +1,160 @@
+// The routes that plan a turnaround as tasks that depend on other tasks, and that show them.
+import error
+import graph
+import json { Json }
+import server/http { Created, Reply, Request, Response }
+import server/saved_state { Tx }
+import server/verbs { Verbs }
+import ./access { Coordinator, Employee }
+import ./history
+import ./state { About, Action, database, Name, Note, State, Task, TaskKey }
+import ./turnarounds
+
+const max_tasks = 200
+
+pub fn add_routes(edit router: http.Router<Text>) {
+  router.read("GET /turnarounds/:id/tasks", list)
+  router.read("GET /turnarounds/:id/tasks/:name", show)
+  router.write("POST /turnarounds/:id/tasks", add)
+  router.write("PATCH /turnarounds/:id/tasks/:name", change)
+  router.write("DELETE /turnarounds/:id/tasks/:name", remove)
+}
+
+// Returns a task of a turnaround that may still be changed.
+pub fn find_task(state: State, key: TaskKey) -> Task {
+  _ = turnarounds.find_open(state, key.0)
+  error.found(state.tasks.get(key))
+}
+
+// Adds an event to the history of a task's turnaround.
+pub fn record(edit state: State, edit tx: Tx, key: TaskKey, action: Action, detail: Str = "") {
+  turnaround = state.turnarounds.get(key.0) else panic("a turnaround is never removed")
+  about = About { aircraft: turnaround.aircraft, turnaround: key.0, task: key.1 }
+  history.record(edit state, edit tx, action, about, detail)
+}
+
+pub data TaskView is Json {
+  turnaround: Text,
+  name: Text,
+  description: Text,
+  certification: Text,
+  prerequisites: List<Text>,
+}
+
+pub fn view(key: TaskKey, task: Task) -> TaskView {
+  TaskView {
+    turnaround: key.0,
+    name: key.1,
+    description: task.description,
+    certification: task.certification,
+    prerequisites: task.prerequisites,
+  }
+}
+
+data Tasks is Json { items: List<TaskView> }
+
+fn list(_: Employee, request: Request, id: Str) -> Tasks {
+  database.read(request, state => {
+    _ = error.found(state.turnarounds.get(id))
+    Tasks { items: state.tasks.all().under(id).map(row => view(row.key(), row.value())) }
+  })
+}
+
+fn show(_: Employee, request: Request, id: Str, name: Name) -> TaskView {
+  database.read(request, state => view((id, name), error.found(state.tasks.get((id, name)))))
+}
+
+pub type Names = List<Name> where Set.of(it).size == it.size, "can't have the same name twice"
+
+// Refuses prerequisites that the task could wait for forever.
+fn check_prerequisites(state: State, key: TaskKey, prerequisites: [Name]) {
+  (id, name) = key
+  for at, other in prerequisites {
+    if not state.tasks.has((id, other)) {
+      unknown = error.bad_request("isn't a task of this turnaround", code: "unknown_task")
+      fail error.with_field(unknown, "prerequisites[{at}]")
+    }
+  }
+
+  awaited = graph.reachable(prerequisites, other => {
+    task = state.tasks.get((id, other)) else panic("a prerequisite is never removed")
+    task.prerequisites
+  })
+
+  if awaited.has(name) {
+    fail error.conflict("the task would wait for itself", code: "cycle")
+  }
+}
+
+fn summary(task: Task) -> Text {
+  if task.prerequisites.is_empty() { return "needs {task.certification}" }
+  "needs {task.certification}, after {task.prerequisites.join(", ")}"
+}
+
+data NewTask is Json {
+  name: Name,
+  certification: Name,
+  prerequisites: Names = [],
+  description: Note = "",
+}
+
+fn add(coordinator: Coordinator, request: Request, id: Str, new: NewTask) -> Response {
+  key: TaskKey = (id, new.name)
+  database.write(request, coordinator.caller, (state, tx) => {
+    _ = turnarounds.find_open(state, id)
+    if state.tasks.has(key) {
+      fail error.conflict("that name is in use", code: "name_taken")
+    }
+
+    if state.tasks.count_under(id) >= max_tasks {
+      fail error.conflict("a turnaround has at most {max_tasks} tasks", code: "too_many")
+    }
+
+    check_prerequisites(state, key, new.prerequisites)
+    NewTask { certification, prerequisites, description, .. } = new
+    task = Task { certification, prerequisites, description }
+    state.tasks.insert(key, task)
+    record(edit state, edit tx, key, :task_added, summary(task))
+    Created(view(key, task)).respond()
+  })
+}
+
+data Plan is Json { certification: Name, prerequisites: Names, description: Note }
+
+fn change(
+  coordinator: Coordinator,
+  request: Request,
+  id: Str,
+  name: Name,
+  patch: http.Patch<Plan>,
+) -> Response {
+  key: TaskKey = (id, name)
+  database.write(request, coordinator.caller, (state, tx) => {
+    was = find_task(state, key)
+    Plan { certification, prerequisites, description } = patch.applied_to(Plan {
+      certification: was.certification,
+      prerequisites: was.prerequisites,
+      description: was.description,
+    })
+
+    check_prerequisites(state, key, prerequisites)
+    task = Task { ..was, certification, prerequisites, description }
+    state.tasks.put(key, task)
+    record(edit state, edit tx, key, :task_changed, summary(task))
+    http.json_of(200, view(key, task))
+  })
+}
+
+fn remove(coordinator: Coordinator, request: Request, id: Str, name: Name) -> Response {
+  key: TaskKey = (id, name)
+  database.write(request, coordinator.caller, (state, tx) => {
+    _ = find_task(state, key)
+    if state.tasks.all().under(id).values().any(other => other.prerequisites.has(name)) {
+      fail error.conflict("another task depends on this one", code: "is_prerequisite")
+    }
+
+    record(edit state, edit tx, key, :task_removed)
+    state.tasks.remove(key)
+    http.empty(204)
+  })
+}
