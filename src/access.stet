@@ -59,6 +59,16 @@ pub Coordinator is verbs.Caller<Text> {
   }
 }
 
+pub check Crew { pub caller: SignedIn<Text> }
+
+pub Crew is verbs.Caller<Text> {
+  checks = ["crew"]
+  fn admit(take by: SignedIn<Text>, _given: (), edit _tx: NoDatabase) -> Crew {
+    require_role(by, :crew)
+    Crew { caller: by }
+  }
+}
+
 // Anyone on the staff, whatever their role.
 pub check Employee { pub caller: SignedIn<Text> }
 

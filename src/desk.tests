@@ -69,6 +69,31 @@ pub fn add_task(
   "{turnaround}/tasks/{name}"
 }
 
+// Cora is a coordinator, and has scheduled a turnaround of G-ABCD. Ann and Bo are crew, and are
+// certified for "ramp" all day. There's a tug and a belt.
+pub data Ramp { cora: TestClient, ann: TestClient, bo: TestClient, turnaround: Text }
+
+pub fn with_ramp(scene: fn(Ramp)) {
+  with_server(() => {
+    (cora, ann, bo) = (hire("cora", "coordinator"), hire("ann", "crew"), hire("bo", "crew"))
+    for id in ["ann", "bo"] { certify(id, "ramp", at(900)) }
+    for id in ["tug", "belt"] { add_equipment(id) }
+    scene(Ramp { cora, ann, bo, turnaround: schedule(cora, "G-ABCD") })
+  })
+}
+
+// Claims a task between two times, which are in minutes after 09:00.
+pub fn claim_for(
+  crew: TestClient,
+  task: Str,
+  from: Int,
+  until: Int,
+  equipment: List<Text> = [],
+) -> Reply {
+  body = json.object().put("from", at(from)).put("until", at(until)).put("equipment", equipment)
+  crew.post("{task}/claim", body.finish())
+}
+
 // How a request ended, as in "201" or "409 id_taken".
 pub fn outcome(reply: Reply) -> Text {
   if reply.status() < 400 {

@@ -14,6 +14,7 @@ import ./certifications
 import ./equipment
 import ./turnarounds
 import ./plans
+import ./bookings
 import ./state { database }
 
 fn add_routes(edit router: http.Router<Text>) {
@@ -23,6 +24,7 @@ fn add_routes(edit router: http.Router<Text>) {
   equipment.add_routes(edit router)
   turnarounds.add_routes(edit router)
   plans.add_routes(edit router)
+  bookings.add_routes(edit router)
   router.health("/healthz", () => true)
 }
 

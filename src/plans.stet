@@ -7,7 +7,7 @@ import server/saved_state { Tx }
 import server/verbs { Verbs }
 import ./access { Coordinator, Employee }
 import ./history
-import ./state { About, Action, database, Name, Note, State, Task, TaskKey }
+import ./state { About, Action, Booking, database, Name, Note, State, Task, TaskKey }
 import ./turnarounds
 
 const max_tasks = 200
@@ -26,11 +26,39 @@ pub fn find_task(state: State, key: TaskKey) -> Task {
   error.found(state.tasks.get(key))
 }
 
-// Adds an event to the history of a task's turnaround.
+// Adds an event to the history of a task's turnaround, and of whom and what the task has booked.
 pub fn record(edit state: State, edit tx: Tx, key: TaskKey, action: Action, detail: Str = "") {
   turnaround = state.turnarounds.get(key.0) else panic("a turnaround is never removed")
-  about = About { aircraft: turnaround.aircraft, turnaround: key.0, task: key.1 }
+  task = state.tasks.get(key) else panic("an event is recorded while its task exists")
+  var about = About { aircraft: turnaround.aircraft, turnaround: key.0, task: key.1 }
+  if task.booking() is some(booking) {
+    about.person = booking.person
+    about.equipment = booking.equipment
+  }
+
   history.record(edit state, edit tx, action, about, detail)
+}
+
+pub type TaskStatus = open | claimed
+pub TaskStatus is Json
+
+pub fn status_of(task: Task) -> TaskStatus {
+  match task.progress {
+    :open => :open
+    :claimed(_) => :claimed
+  }
+}
+
+// The refusal of a step that doesn't fit how far the task has come.
+pub fn wrong_status(task: Task) -> error.Error {
+  error.conflict("the task is {status_of(task)}", code: "task_{status_of(task)}")
+}
+
+pub data BookingView is Json { person: Text, equipment: List<Text>, from: Moment, until: Moment }
+
+pub fn booking_view(booking: Booking) -> BookingView {
+  Booking { person, equipment, from, until } = booking
+  BookingView { person, equipment, from, until }
 }
 
 pub data TaskView is Json {
@@ -39,6 +67,8 @@ pub data TaskView is Json {
   description: Text,
   certification: Text,
   prerequisites: List<Text>,
+  status: TaskStatus,
+  booking: BookingView?,
 }
 
 pub fn view(key: TaskKey, task: Task) -> TaskView {
@@ -48,6 +78,8 @@ pub fn view(key: TaskKey, task: Task) -> TaskView {
     description: task.description,
     certification: task.certification,
     prerequisites: task.prerequisites,
+    status: status_of(task),
+    booking: task.booking().map(booking => booking_view(booking)),
   }
 }
 

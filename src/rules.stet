@@ -2,7 +2,7 @@
 // saved. The routes make their own checks first, so that they can say why they refuse. These are
 // written apart from those, so that one slip can't be in both.
 import server/saved_state { Tx }
-import ./state { Person, Role, State }
+import ./state { Booking, Person, Role, State, Task, TaskKey }
 
 pub fn check_change(before: State, after: State, edit tx: Tx) {
   // A new table won't compile until it's listed here.
@@ -12,6 +12,7 @@ pub fn check_change(before: State, after: State, edit tx: Tx) {
   check_equipment(before, after, edit tx)
   check_turnarounds(before, after, edit tx)
   check_plans(before, after, edit tx)
+  check_bookings(before, after, edit tx)
   check_history(before, after, edit tx)
 }
 
@@ -56,8 +57,34 @@ fn check_turnarounds(before: State, after: State, edit tx: Tx) {
 
 fn check_plans(before: State, after: State, edit tx: Tx) {
   is_coordinator = tx.role == Role.coordinator.code
-  by_coordinator = after.tasks.all_changes(before.tasks, (_, _, _) => is_coordinator)
+  by_coordinator = after.tasks.all_changes(before.tasks, (_, was, now) => {
+    is_coordinator
+      or (was is some(old_row)
+        and now is some(new_row)
+        and new_row.certification == old_row.certification
+        and new_row.prerequisites == old_row.prerequisites)
+  })
+
   tx.guard_rule("only a coordinator plans a task", by_coordinator)
+}
+
+fn check_bookings(before: State, after: State, edit tx: Tx) {
+  no_overlaps = after.tasks.all_changes(before.tasks, (key, _, now) => {
+    booking = now?.booking() else return true
+    is_alone(after, key, booking, after.tasks.all_with_key(it => it.person, booking.person).keys())
+      and booking.equipment.all(item => {
+        is_alone(after, key, booking, after.tasks.all_with_key(it => it.equipment, item).keys())
+      })
+  })
+
+  tx.guard_rule("no person or equipment is booked for overlapping times", no_overlaps)
+}
+
+fn is_alone(after: State, key: TaskKey, booking: Booking, rivals: [TaskKey]) -> Bool {
+  rivals.all(rival => {
+    other = after.tasks.get(rival)?.booking() else return true
+    rival == key or max(booking.from, other.from) >= min(booking.until, other.until)
+  })
 }
 
 fn check_history(before: State, after: State, edit tx: Tx) {

@@ -1,7 +1,7 @@
 // These tests break each rule on purpose. The routes never do, so nothing else would notice if a
 // rule were weakened or removed.
 import server/saved_state
-import ./state { About, Credential, Equipment, Event, Status, Task, Turnaround }
+import ./state { About, Credential, Equipment, Event, Name, Progress, Status, Turnaround }
 
 fn person(role: Role, hash: Str) -> Person {
   Person { name: "Someone", role, credential: Credential { hash, is_invitation: false } }
@@ -19,6 +19,14 @@ fn turnaround(aircraft: Str, status: Status) -> Turnaround {
 }
 
 fn minute(n: Int) -> Moment { Moment.epoch() + 1m * n }
+
+fn task(progress: Progress, prerequisites: List<Name> = []) -> Task {
+  Task { certification: "ramp", prerequisites, description: "", progress }
+}
+
+fn booking(id: Str, from: Int, until: Int, equipment: List<Name> = []) -> Booking {
+  Booking { person: id, equipment, from: minute(from), until: minute(until) }
+}
 
 // Ann and Bo are crew, and the turnaround "t" is under way.
 fn sample() -> State {
@@ -77,10 +85,26 @@ test "a turnaround keeps its aircraft, and isn't opened again" {
 }
 
 test "only a coordinator plans a task" {
-  new = Task { certification: "ramp", prerequisites: [], description: "" }
+  new = task(:open)
   expect broken(sample(), "cora", :coordinator, it => it.tasks.put(("t", "new"), new)) == ""
   expect broken(sample(), "ann", :crew, it => it.tasks.put(("t", "new"), new))
     == "only a coordinator plans a task"
+}
+
+test "bookings can't overlap" {
+  rule = "no person or equipment is booked for overlapping times"
+  var before = sample()
+  before.tasks.put(("t", "a"), task(:claimed(booking("ann", 10, 20, ["tug"]))))
+  before.tasks.put(("t", "b"), task(:open))
+  for (expected, new) in [
+    (rule, booking("ann", 19, 30)),
+    (rule, booking("bo", 0, 11, ["belt", "tug"])),
+    ("", booking("ann", 20, 30, ["tug"])),
+    ("", booking("bo", 10, 20, ["belt"])),
+  ] {
+    expect broken(before, new.person, :crew, it => it.tasks.put(("t", "b"), task(:claimed(new))))
+      == expected
+  }
 }
 
 fn event_by(id: Str) -> Event {

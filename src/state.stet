@@ -103,8 +103,37 @@ pub TurnaroundIndexes is store.Indexes<Text, Turnaround> {
 // A turnaround's id, and a task's name.
 pub type TaskKey = (Text, Text)
 
+// It lasts up to `until` and doesn't include it, so the next booking can begin then.
+pub data Booking { person: Text, equipment: List<Name>, from: Moment, until: Moment }
+  where from < until
+
+pub type Progress = open | claimed(Booking)
+
 // `prerequisites` are the names of other tasks in the same turnaround.
-pub data Task { certification: Name, prerequisites: List<Name>, description: Note }
+pub data Task {
+  certification: Name,
+  prerequisites: List<Name>,
+  description: Note,
+  progress: Progress = :open,
+}
+
+pub fn Task.booking(self) -> Booking? {
+  match @progress {
+    :claimed(booking) => booking
+    :open => none
+  }
+}
+
+// A booking is stored only in its task. These find it by whom and what it books.
+pub data TaskIndexes { person: store.Index<Text>, equipment: store.Index<Text> }
+
+pub TaskIndexes is store.Indexes<TaskKey, Task> {
+  fn add_keys(edit self, _key: TaskKey, task: Task) {
+    booking = task.booking() else return
+    @person.add(booking.person)
+    for item in booking.equipment { @equipment.add(item) }
+  }
+}
 
 // ## History
 
@@ -122,6 +151,7 @@ pub type Action =
   | task_added
   | task_changed
   | task_removed
+  | task_claimed
 
 pub Action is Json
 
@@ -159,7 +189,7 @@ pub type State {
   pub people: store.Table<Text, Person, store.InMemory, PersonIndexes> = store.Table(),
   pub equipment: store.Table<Text, Equipment> = store.Table(),
   pub turnarounds: store.Table<Text, Turnaround, store.InMemory, TurnaroundIndexes> = store.Table(),
-  pub tasks: store.Table<TaskKey, Task> = store.Table(),
+  pub tasks: store.Table<TaskKey, Task, store.InMemory, TaskIndexes> = store.Table(),
   pub history: store.Table<Text, Event, store.OnDisk, EventIndexes> = store.Table(),
 }
 

@@ -1,0 +1,123 @@
+// The routes by which crew claim a task, which books them and their equipment for a span of time.
+import error
+import json { Json }
+import server/http { Created, Reply, Request, Response }
+import server/verbs { Verbs }
+import ./access { Crew }
+import ./certifications { is_certified }
+import ./plans { find_task, Names }
+import ./state { Booking, database, Name, State, Task, TaskKey }
+
+const max_equipment = 10
+
+// For one person or piece of equipment. Each new booking is compared with all of theirs.
+const max_bookings = 500
+
+pub fn add_routes(edit router: http.Router<Text>) {
+  router.write("POST /turnarounds/:id/tasks/:name/claim", claim_task)
+}
+
+// Returns a booking that overlaps this one, of any task but `key` among `others`.
+fn find_overlap(state: State, others: [TaskKey], key: TaskKey, booking: Booking) -> Booking? {
+  for other_key in others {
+    if other_key == key { continue }
+    task = state.tasks.get(other_key) else panic("an index has only the keys of rows")
+    other = task.booking() else panic("only a task with a booking is in these indexes")
+    if booking.from < other.until and other.from < booking.until { return other }
+  }
+
+  none
+}
+
+// Fails if the booking's person or equipment is booked for another task at any time in its span.
+fn check_free(state: State, key: TaskKey, booking: Booking) {
+  persons_tasks = state.tasks.all_with_key(it => it.person, booking.person).keys()
+  check_room(persons_tasks, key)
+  if find_overlap(state, persons_tasks, key, booking) is some(other) {
+    fail error.conflict(
+      "the claimant is booked from {other.from} until {other.until}",
+      code: "person_booked",
+    )
+  }
+
+  for at, item in booking.equipment {
+    items_tasks = state.tasks.all_with_key(it => it.equipment, item).keys()
+    check_room(items_tasks, key)
+    if find_overlap(state, items_tasks, key, booking) is some(other) {
+      booked =
+        error.conflict("is booked from {other.from} until {other.until}", code: "equipment_booked")
+      fail error.with_field(booked, "equipment[{at}]")
+    }
+  }
+}
+
+fn check_room(booked: [TaskKey], key: TaskKey) {
+  if booked.size >= max_bookings and not booked.has(key) {
+    fail error.conflict(
+      "a person or a piece of equipment has at most {max_bookings} bookings",
+      code: "too_many",
+    )
+  }
+}
+
+pub fn check_certified(state: State, person_id: Str, task: Task, at: Moment) {
+  person = state.people.get(person_id) else panic("a claimant is a stored person")
+  if not is_certified(person, task.certification, at) {
+    fail error.conflict("the claimant isn't certified for this task at {at}", code: "not_certified")
+  }
+}
+
+pub fn check_in_service(state: State, equipment: [Name]) {
+  for at, id in equipment {
+    item = state.equipment.get(id) else {
+      unknown = error.bad_request("isn't known equipment", code: "unknown_equipment")
+      fail error.with_field(unknown, "equipment[{at}]")
+    }
+
+    if not item.is_in_service {
+      fail error.with_field(
+        error.conflict("is out of service", code: "out_of_service"),
+        "equipment[{at}]",
+      )
+    }
+  }
+}
+
+// Books a task that hasn't started, and returns it. If this fails, it has changed nothing.
+pub fn book(edit state: State, key: TaskKey, task: Task, booking: Booking) -> Task {
+  check_certified(state, booking.person, task, booking.from)
+  check_in_service(state, booking.equipment)
+  check_free(state, key, booking)
+  booked = Task { ..task, progress: :claimed(booking) }
+  state.tasks.put(key, booked)
+  booked
+}
+
+type EquipmentList = Names where it.size <= max_equipment, "can have at most 10 items"
+
+// A `from` that's missing or past means now.
+data Claim is Json { from: Moment?, until: Moment, equipment: EquipmentList = [] }
+
+// Nothing is booked in the past, where it could overlap work that's finished.
+fn Claim.booking(self, person: Str, now: Moment) -> Booking {
+  from = max(@from else now, now)
+  if @until <= from {
+    fail error.with_field(error.bad_request("must be in the future, and after from"), "until")
+  }
+
+  Booking { person, equipment: @equipment, from, until: @until }
+}
+
+pub fn summary(booking: Booking) -> Text { "from {booking.from} until {booking.until}" }
+
+fn claim_task(crew: Crew, request: Request, id: Str, name: Name, wanted: Claim) -> Response {
+  key: TaskKey = (id, name)
+  database.write(request, crew.caller, (state, tx) => {
+    task = find_task(state, key)
+    if task.progress is not :open { fail plans.wrong_status(task) }
+    booking = wanted.booking(tx.user_id, tx.now)
+    claimed = book(edit state, key, task, booking)
+    plans.record(edit state, edit tx, key, :task_claimed, summary(booking))
+    Created(plans.view(key, claimed)).respond()
+  })
+}
