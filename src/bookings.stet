@@ -2,6 +2,7 @@
 import error
 import json { Json }
 import server/http { Created, Reply, Request, Response }
+import server/saved_state { Tx }
 import server/verbs { Verbs }
 import ./access { Crew }
 import ./certifications { is_certified }
@@ -57,6 +58,27 @@ fn check_room(booked: [TaskKey], key: TaskKey) {
       "a person or a piece of equipment has at most {max_bookings} bookings",
       code: "too_many",
     )
+  }
+}
+
+// A task that runs past its booking still has its person and its equipment.
+pub fn check_idle(state: State, key: TaskKey, booking: Booking) {
+  if state.tasks.find(it => it.person_at_work, booking.person) is some((other, _))
+      and other != key {
+    fail error.conflict("the claimant hasn't finished another task", code: "person_at_work")
+  }
+
+  for at, item in booking.equipment {
+    if state.tasks.find(it => it.equipment_in_use, item) is some((other, _)) and other != key {
+      in_use = error.conflict("is still in use for another task", code: "equipment_in_use")
+      fail error.with_field(in_use, "equipment[{at}]")
+    }
+  }
+}
+
+pub fn check_claimant(booking: Booking, tx: Tx) {
+  if booking.person != tx.user_id {
+    fail error.forbidden("someone else has claimed this task", code: "not_claimant")
   }
 }
 
@@ -118,6 +140,6 @@ fn claim_task(crew: Crew, request: Request, id: Str, name: Name, wanted: Claim) 
     booking = wanted.booking(tx.user_id, tx.now)
     claimed = book(edit state, key, task, booking)
     plans.record(edit state, edit tx, key, :task_claimed, summary(booking))
-    Created(plans.view(key, claimed)).respond()
+    Created(plans.view(state, key, claimed)).respond()
   })
 }

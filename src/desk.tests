@@ -94,6 +94,11 @@ pub fn claim_for(
   crew.post("{task}/claim", body.finish())
 }
 
+// Takes a step that has no body, such as "start", and returns how that ended.
+pub fn step(client: TestClient, path: Str, name: Str) -> Text {
+  outcome(client.post("{path}/{name}", ""))
+}
+
 // How a request ended, as in "201" or "409 id_taken".
 pub fn outcome(reply: Reply) -> Text {
   if reply.status() < 400 {

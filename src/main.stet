@@ -15,6 +15,7 @@ import ./equipment
 import ./turnarounds
 import ./plans
 import ./bookings
+import ./work
 import ./state { database }
 
 fn add_routes(edit router: http.Router<Text>) {
@@ -25,6 +26,7 @@ fn add_routes(edit router: http.Router<Text>) {
   turnarounds.add_routes(edit router)
   plans.add_routes(edit router)
   bookings.add_routes(edit router)
+  work.add_routes(edit router)
   router.health("/healthz", () => true)
 }
 

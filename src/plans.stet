@@ -7,7 +7,7 @@ import server/saved_state { Tx }
 import server/verbs { Verbs }
 import ./access { Coordinator, Employee }
 import ./history
-import ./state { About, Action, Booking, database, Name, Note, State, Task, TaskKey }
+import ./state { About, Action, Booking, database, Name, Note, State, Task, TaskKey, Work }
 import ./turnarounds
 
 const max_tasks = 200
@@ -39,19 +39,29 @@ pub fn record(edit state: State, edit tx: Tx, key: TaskKey, action: Action, deta
   history.record(edit state, edit tx, action, about, detail)
 }
 
-pub type TaskStatus = open | claimed
+pub type TaskStatus = open | claimed | started | done
 pub TaskStatus is Json
 
 pub fn status_of(task: Task) -> TaskStatus {
   match task.progress {
     :open => :open
     :claimed(_) => :claimed
+    :started(_, _) => :started
+    :done(_) => :done
   }
 }
 
 // The refusal of a step that doesn't fit how far the task has come.
 pub fn wrong_status(task: Task) -> error.Error {
   error.conflict("the task is {status_of(task)}", code: "task_{status_of(task)}")
+}
+
+// The names of a task's prerequisites that aren't finished.
+pub fn waiting_for(state: State, key: TaskKey, task: Task) -> List<Name> {
+  task.prerequisites.filter(name => {
+    prerequisite = state.tasks.get((key.0, name)) else panic("a prerequisite is never removed")
+    prerequisite.progress is not :done(_)
+  })
 }
 
 pub data BookingView is Json { person: Text, equipment: List<Text>, from: Moment, until: Moment }
@@ -61,25 +71,54 @@ pub fn booking_view(booking: Booking) -> BookingView {
   BookingView { person, equipment, from, until }
 }
 
+pub data WorkView is Json {
+  person: Text,
+  equipment: List<Name>,
+  started_at: Moment,
+  finished_at: Moment?,
+}
+
+fn work_view(task: Task) -> WorkView? {
+  match task.progress {
+    :open | :claimed(_) => none
+    :started(Booking { person, equipment, .. }, started_at) => WorkView {
+      person,
+      equipment,
+      started_at,
+      finished_at: none,
+    }
+    :done(Work { person, equipment, started_at, finished_at }) => WorkView {
+      person,
+      equipment,
+      started_at,
+      finished_at,
+    }
+  }
+}
+
 pub data TaskView is Json {
   turnaround: Text,
   name: Text,
   description: Text,
   certification: Text,
   prerequisites: List<Text>,
+  waiting_for: List<Name>,
   status: TaskStatus,
   booking: BookingView?,
+  work: WorkView?,
 }
 
-pub fn view(key: TaskKey, task: Task) -> TaskView {
+pub fn view(state: State, key: TaskKey, task: Task) -> TaskView {
   TaskView {
     turnaround: key.0,
     name: key.1,
     description: task.description,
     certification: task.certification,
     prerequisites: task.prerequisites,
+    waiting_for: waiting_for(state, key, task),
     status: status_of(task),
     booking: task.booking().map(booking => booking_view(booking)),
+    work: work_view(task),
   }
 }
 
@@ -88,12 +127,12 @@ data Tasks is Json { items: List<TaskView> }
 fn list(_: Employee, request: Request, id: Str) -> Tasks {
   database.read(request, state => {
     _ = error.found(state.turnarounds.get(id))
-    Tasks { items: state.tasks.all().under(id).map(row => view(row.key(), row.value())) }
+    Tasks { items: state.tasks.all().under(id).map(row => view(state, row.key(), row.value())) }
   })
 }
 
 fn show(_: Employee, request: Request, id: Str, name: Name) -> TaskView {
-  database.read(request, state => view((id, name), error.found(state.tasks.get((id, name)))))
+  database.read(request, state => view(state, (id, name), error.found(state.tasks.get((id, name)))))
 }
 
 pub type Names = List<Name> where Set.of(it).size == it.size, "can't have the same name twice"
@@ -147,7 +186,7 @@ fn add(coordinator: Coordinator, request: Request, id: Str, new: NewTask) -> Res
     task = Task { certification, prerequisites, description }
     state.tasks.insert(key, task)
     record(edit state, edit tx, key, :task_added, summary(task))
-    Created(view(key, task)).respond()
+    Created(view(state, key, task)).respond()
   })
 }
 
@@ -163,6 +202,7 @@ fn change(
   key: TaskKey = (id, name)
   database.write(request, coordinator.caller, (state, tx) => {
     was = find_task(state, key)
+    if was.progress is :started(_, _) | :done(_) { fail wrong_status(was) }
     Plan { certification, prerequisites, description } = patch.applied_to(Plan {
       certification: was.certification,
       prerequisites: was.prerequisites,
@@ -173,14 +213,17 @@ fn change(
     task = Task { ..was, certification, prerequisites, description }
     state.tasks.put(key, task)
     record(edit state, edit tx, key, :task_changed, summary(task))
-    http.json_of(200, view(key, task))
+    http.json_of(200, view(state, key, task))
   })
 }
 
 fn remove(coordinator: Coordinator, request: Request, id: Str, name: Name) -> Response {
   key: TaskKey = (id, name)
   database.write(request, coordinator.caller, (state, tx) => {
-    _ = find_task(state, key)
+    if find_task(state, key).has_begun {
+      fail error.conflict("work that was begun has to be finished", code: "task_begun")
+    }
+
     if state.tasks.all().under(id).values().any(other => other.prerequisites.has(name)) {
       fail error.conflict("another task depends on this one", code: "is_prerequisite")
     }

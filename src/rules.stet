@@ -2,7 +2,7 @@
 // saved. The routes make their own checks first, so that they can say why they refuse. These are
 // written apart from those, so that one slip can't be in both.
 import server/saved_state { Tx }
-import ./state { Booking, Person, Role, State, Task, TaskKey }
+import ./state { Booking, Person, Role, State, Task, TaskKey, Turnaround }
 
 pub fn check_change(before: State, after: State, edit tx: Tx) {
   // A new table won't compile until it's listed here.
@@ -13,6 +13,7 @@ pub fn check_change(before: State, after: State, edit tx: Tx) {
   check_turnarounds(before, after, edit tx)
   check_plans(before, after, edit tx)
   check_bookings(before, after, edit tx)
+  check_work(before, after, edit tx)
   check_history(before, after, edit tx)
 }
 
@@ -44,7 +45,10 @@ fn check_equipment(before: State, after: State, edit tx: Tx) {
 
 fn check_turnarounds(before: State, after: State, edit tx: Tx) {
   is_coordinator = tx.role == Role.coordinator.code
-  by_coordinator = after.turnarounds.all_changes(before.turnarounds, (_, _, _) => is_coordinator)
+  by_coordinator = after.turnarounds.all_changes(before.turnarounds, (_, was, now) => {
+    is_coordinator or (was is some(old_row) and now == Turnaround { ..old_row, status: :under_way })
+  })
+
   tx.guard_rule("only a coordinator schedules, clears or closes a turnaround", by_coordinator)
 
   same_aircraft = after.turnarounds.all_changes(before.turnarounds, (_, was, now) => {
@@ -85,6 +89,30 @@ fn is_alone(after: State, key: TaskKey, booking: Booking, rivals: [TaskKey]) -> 
     other = after.tasks.get(rival)?.booking() else return true
     rival == key or max(booking.from, other.from) >= min(booking.until, other.until)
   })
+}
+
+fn check_work(before: State, after: State, edit tx: Tx) {
+  may_start = after.tasks.all_changes(before.tasks, ((id, _), was, now) => {
+    task = now else return true
+    if task.progress is not :started(_, _) or was?.progress is some(:started(_, _)) { return true }
+    was?.progress is some(:claimed(claimed))
+      and claimed.person == tx.user_id
+      and task.booking() == claimed
+      and task.prerequisites.all(name => before.tasks.get((id, name))?.progress is some(:done(_)))
+      and before.people.get(tx.user_id) is some(person)
+      and person.certifications.get(task.certification) is some(expires_at)
+      and tx.now < expires_at
+  })
+
+  tx.guard_rule("a task is started by its certified claimant, after its prerequisites", may_start)
+
+  may_finish = after.tasks.all_changes(before.tasks, (_, was, now) => {
+    if was?.progress is some(:done(_)) { return false }
+    if now?.progress is not some(:done(_)) { return true }
+    was?.progress is some(:started(booking, _)) and booking.person == tx.user_id
+  })
+
+  tx.guard_rule("a task is finished by whoever started it, and stays finished", may_finish)
 }
 
 fn check_history(before: State, after: State, edit tx: Tx) {

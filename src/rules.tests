@@ -1,10 +1,15 @@
 // These tests break each rule on purpose. The routes never do, so nothing else would notice if a
 // rule were weakened or removed.
 import server/saved_state
-import ./state { About, Credential, Equipment, Event, Name, Progress, Status, Turnaround }
+import ./state { About, Credential, Equipment, Event, Name, Progress, Status, Work }
 
 fn person(role: Role, hash: Str) -> Person {
-  Person { name: "Someone", role, credential: Credential { hash, is_invitation: false } }
+  Person {
+    name: "Someone",
+    role,
+    credential: Credential { hash, is_invitation: false },
+    certifications: Map.of_pairs([("ramp", minute(60)), ("fuel", minute(0))]),
+  }
 }
 
 fn turnaround(aircraft: Str, status: Status) -> Turnaround {
@@ -26,6 +31,12 @@ fn task(progress: Progress, prerequisites: List<Name> = []) -> Task {
 
 fn booking(id: Str, from: Int, until: Int, equipment: List<Name> = []) -> Booking {
   Booking { person: id, equipment, from: minute(from), until: minute(until) }
+}
+
+fn started_by(id: Str) -> Progress { :started(booking(id, 0, 10), minute(0)) }
+
+fn done_by(id: Str) -> Progress {
+  :done(Work { person: id, equipment: [], started_at: minute(0), finished_at: minute(0) })
 }
 
 // Ann and Bo are crew, and the turnaround "t" is under way.
@@ -104,6 +115,40 @@ test "bookings can't overlap" {
   ] {
     expect broken(before, new.person, :crew, it => it.tasks.put(("t", "b"), task(:claimed(new))))
       == expected
+  }
+}
+
+test "a task can't be started early, uncertified or by someone else" {
+  rule = "a task is started by its certified claimant, after its prerequisites"
+  claimed = task(:claimed(booking("ann", 0, 10)), ["first"])
+  for (expected, user_id, first, second) in [
+    ("", "ann", done_by("bo"), claimed),
+    (rule, "bo", done_by("bo"), claimed),
+    (rule, "ann", started_by("bo"), claimed),
+    // It expires just now.
+    (rule, "ann", done_by("bo"), Task { ..claimed, certification: "fuel" }),
+    (rule, "ann", done_by("bo"), Task { ..claimed, certification: "tow" }),
+    (rule, "ann", done_by("bo"), Task { ..claimed, progress: :open }),
+  ] {
+    var before = sample()
+    before.tasks.put(("t", "first"), task(first))
+    before.tasks.put(("t", "second"), second)
+    started = Task { ..second, progress: started_by("ann") }
+    expect broken(before, user_id, :crew, it => it.tasks.put(("t", "second"), started)) == expected
+  }
+}
+
+test "a task can't be finished unstarted or by someone else, or be undone" {
+  rule = "a task is finished by whoever started it, and stays finished"
+  for (expected, was, now) in [
+    ("", started_by("ann"), done_by("ann")),
+    (rule, started_by("bo"), done_by("bo")),
+    (rule, Progress.claimed(booking("ann", 0, 10)), done_by("ann")),
+    (rule, done_by("ann"), Progress.open),
+  ] {
+    var before = sample()
+    before.tasks.put(("t", "a"), task(was))
+    expect broken(before, "ann", :crew, it => it.tasks.put(("t", "a"), task(now))) == expected
   }
 }
 

@@ -88,6 +88,7 @@ pub data TurnaroundIndexes {
   departure: store.Index<Moment>,
   status: store.Index<(Text, Moment)>,
   aircraft: store.Index<Text>,
+  on_ground: store.Index<Text>,
 }
 
 pub TurnaroundIndexes is store.Indexes<Text, Turnaround> {
@@ -95,6 +96,7 @@ pub TurnaroundIndexes is store.Indexes<Text, Turnaround> {
     @departure.add(turnaround.departure)
     @status.add((turnaround.status.name, turnaround.departure))
     @aircraft.add(turnaround.aircraft)
+    if turnaround.status is :under_way | :cleared { @on_ground.add_unique(turnaround.aircraft) }
   }
 }
 
@@ -107,7 +109,9 @@ pub type TaskKey = (Text, Text)
 pub data Booking { person: Text, equipment: List<Name>, from: Moment, until: Moment }
   where from < until
 
-pub type Progress = open | claimed(Booking)
+pub data Work { person: Text, equipment: List<Name>, started_at: Moment, finished_at: Moment }
+
+pub type Progress = open | claimed(Booking) | started(Booking, Moment) | done(Work)
 
 // `prerequisites` are the names of other tasks in the same turnaround.
 pub data Task {
@@ -115,23 +119,35 @@ pub data Task {
   prerequisites: List<Name>,
   description: Note,
   progress: Progress = :open,
+  has_begun: Bool = false,  // whether it has ever been started
 }
 
 pub fn Task.booking(self) -> Booking? {
   match @progress {
-    :claimed(booking) => booking
-    :open => none
+    :claimed(booking) | :started(booking, _) => booking
+    :open | :done(_) => none
   }
 }
 
 // A booking is stored only in its task. These find it by whom and what it books.
-pub data TaskIndexes { person: store.Index<Text>, equipment: store.Index<Text> }
+pub data TaskIndexes {
+  person: store.Index<Text>,
+  equipment: store.Index<Text>,
+  person_at_work: store.Index<Text>,
+  equipment_in_use: store.Index<Text>,
+}
 
 pub TaskIndexes is store.Indexes<TaskKey, Task> {
   fn add_keys(edit self, _key: TaskKey, task: Task) {
     booking = task.booking() else return
     @person.add(booking.person)
     for item in booking.equipment { @equipment.add(item) }
+
+    // These are unique, so the store itself refuses to have anyone on two tasks at once.
+    if task.progress is :started(_, _) {
+      @person_at_work.add_unique(booking.person)
+      for item in booking.equipment { @equipment_in_use.add_unique(item) }
+    }
   }
 }
 
@@ -148,10 +164,13 @@ pub type Action =
   | equipment_changed
   | turnaround_planned
   | turnaround_changed
+  | turnaround_under_way
   | task_added
   | task_changed
   | task_removed
   | task_claimed
+  | task_started
+  | task_finished
 
 pub Action is Json
 

@@ -1,0 +1,86 @@
+// The routes by which crew report that they've started and finished a task.
+import error
+import server/http { Request, Response }
+import server/saved_state { Tx }
+import server/verbs { Verbs }
+import ./access { Crew }
+import ./bookings
+import ./plans { find_task }
+import ./state { Booking, database, Name, State, Task, TaskKey, Turnaround, Work }
+import ./turnarounds
+
+pub fn add_routes(edit router: http.Router<Text>) {
+  router.write("POST /turnarounds/:id/tasks/:name/start", start)
+  router.write("POST /turnarounds/:id/tasks/:name/finish", finish)
+}
+
+fn check_prerequisites_done(state: State, key: TaskKey, task: Task) {
+  if not plans.waiting_for(state, key, task).is_empty() {
+    fail error.conflict("a prerequisite isn't finished", code: "prerequisites_unfinished")
+  }
+}
+
+// Outside its booking, a task would take time that's somebody else's to book.
+fn check_within(booking: Booking, now: Moment) {
+  if now < booking.from or booking.until <= now {
+    fail error.conflict(
+      "the task is booked from {booking.from} until {booking.until}, so change the claim first",
+      code: "outside_booking",
+    )
+  }
+}
+
+// A turnaround gets under way with its first task. An aircraft has only one that's under way, so
+// that it can't be cleared by one while there's work on it in another.
+fn get_under_way(edit state: State, edit tx: Tx, id: Str) {
+  turnaround = turnarounds.find_open(state, id)
+  if turnaround.status is not :planned { return }
+  if state.turnarounds.count_by(it => it.on_ground, turnaround.aircraft) > 0 {
+    fail error.conflict("another turnaround of this aircraft is under way", code: "aircraft_busy")
+  }
+
+  under_way = Turnaround { ..turnaround, status: :under_way }
+  turnarounds.save(edit state, edit tx, id, under_way, :turnaround_under_way)
+}
+
+fn start(crew: Crew, request: Request, id: Str, name: Name) -> Response {
+  key: TaskKey = (id, name)
+  database.write(request, crew.caller, (state, tx) => {
+    task = find_task(state, key)
+    :claimed(booking) = task.progress else fail plans.wrong_status(task)
+    bookings.check_claimant(booking, tx)
+    check_prerequisites_done(state, key, task)
+    bookings.check_certified(state, booking.person, task, tx.now)
+    check_within(booking, tx.now)
+    bookings.check_in_service(state, booking.equipment)
+    bookings.check_idle(state, key, booking)
+    get_under_way(edit state, edit tx, id)
+
+    started = Task { ..task, progress: :started(booking, tx.now), has_begun: true }
+    state.tasks.put(key, started)
+    plans.record(edit state, edit tx, key, :task_started)
+    http.json_of(200, plans.view(state, key, started))
+  })
+}
+
+// This frees whatever is left of the booking.
+fn finish(crew: Crew, request: Request, id: Str, name: Name) -> Response {
+  key: TaskKey = (id, name)
+  database.write(request, crew.caller, (state, tx) => {
+    task = find_task(state, key)
+    :started(booking, started_at) = task.progress else fail plans.wrong_status(task)
+    bookings.check_claimant(booking, tx)
+    plans.record(edit state, edit tx, key, :task_finished)
+
+    work = Work {
+      person: booking.person,
+      equipment: booking.equipment,
+      started_at,
+      finished_at: tx.now,
+    }
+
+    done = Task { ..task, progress: :done(work) }
+    state.tasks.put(key, done)
+    http.json_of(200, plans.view(state, key, done))
+  })
+}
