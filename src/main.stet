@@ -16,6 +16,7 @@ import ./turnarounds
 import ./plans
 import ./bookings
 import ./work
+import ./calendars
 import ./state { database }
 
 fn add_routes(edit router: http.Router<Text>) {
@@ -27,6 +28,7 @@ fn add_routes(edit router: http.Router<Text>) {
   plans.add_routes(edit router)
   bookings.add_routes(edit router)
   work.add_routes(edit router)
+  calendars.add_routes(edit router)
   router.health("/healthz", () => true)
 }
 
