@@ -4,10 +4,10 @@ import json { Json }
 import server/http { Created, Reply, Request, Response }
 import server/saved_state { Tx }
 import server/verbs { Verbs }
-import ./access { Crew }
+import ./access { Crew, Employee }
 import ./certifications { is_certified }
 import ./plans { find_task, Names }
-import ./state { Booking, database, Name, State, Task, TaskKey }
+import ./state { Booking, database, Name, Role, State, Task, TaskKey }
 
 const max_equipment = 10
 
@@ -16,6 +16,8 @@ const max_bookings = 500
 
 pub fn add_routes(edit router: http.Router<Text>) {
   router.write("POST /turnarounds/:id/tasks/:name/claim", claim_task)
+  router.write("PATCH /turnarounds/:id/tasks/:name/claim", change_claim)
+  router.write("DELETE /turnarounds/:id/tasks/:name/claim", release_claim)
 }
 
 // Returns a booking that overlaps this one, of any task but `key` among `others`.
@@ -89,8 +91,9 @@ pub fn check_certified(state: State, person_id: Str, task: Task, at: Moment) {
   }
 }
 
-pub fn check_in_service(state: State, equipment: [Name]) {
+pub fn check_in_service(state: State, equipment: [Name], except: [Name] = []) {
   for at, id in equipment {
+    if except.has(id) { continue }
     item = state.equipment.get(id) else {
       unknown = error.bad_request("isn't known equipment", code: "unknown_equipment")
       fail error.with_field(unknown, "equipment[{at}]")
@@ -141,5 +144,67 @@ fn claim_task(crew: Crew, request: Request, id: Str, name: Name, wanted: Claim) 
     claimed = book(edit state, key, task, booking)
     plans.record(edit state, edit tx, key, :task_claimed, summary(booking))
     Created(plans.view(state, key, claimed)).respond()
+  })
+}
+
+// Gives a started task more time, or other equipment, from now on.
+fn extend(
+  edit state: State,
+  key: TaskKey,
+  task: Task,
+  booking: Booking,
+  started_at: Moment,
+) -> Task {
+  held = task.booking()?.equipment else panic("a started task has a booking")
+  check_in_service(state, booking.equipment, except: held)
+  check_free(state, key, booking)
+  check_idle(state, key, booking)
+  extended = Task { ..task, progress: :started(booking, started_at) }
+  state.tasks.put(key, extended)
+  extended
+}
+
+// If the new booking is refused, the old one is kept.
+fn change_claim(
+  crew: Crew,
+  request: Request,
+  id: Str,
+  name: Name,
+  patch: http.Patch<Claim>,
+) -> Response {
+  key: TaskKey = (id, name)
+  database.write(request, crew.caller, (state, tx) => {
+    task = find_task(state, key)
+    was = task.booking() else fail plans.wrong_status(task)
+    check_claimant(was, tx)
+    wanted = patch.applied_to(Claim { from: was.from, until: was.until, equipment: was.equipment })
+    booking = wanted.booking(tx.user_id, tx.now)
+    changed = if task.progress is :started(_, started_at) {
+      if booking.from > tx.now { fail plans.wrong_status(task) }
+      extend(edit state, key, task, booking, started_at)
+    } else {
+      book(edit state, key, task, booking)
+    }
+
+    plans.record(edit state, edit tx, key, :claim_changed, summary(booking))
+    http.json_of(200, plans.view(state, key, changed))
+  })
+}
+
+// Puts a claimed or started task back for someone to claim.
+pub fn release(edit state: State, edit tx: Tx, key: TaskKey, task: Task, reason: Str) {
+  plans.record(edit state, edit tx, key, :claim_released, reason)
+  state.tasks.put(key, Task { ..task, progress: :open })
+}
+
+// A coordinator may do this too, for a claimant who doesn't turn up or has to leave.
+fn release_claim(employee: Employee, request: Request, id: Str, name: Name) -> Response {
+  key: TaskKey = (id, name)
+  database.write(request, employee.caller, (state, tx) => {
+    task = find_task(state, key)
+    booking = task.booking() else fail plans.wrong_status(task)
+    if tx.role != Role.coordinator.code { check_claimant(booking, tx) }
+    release(edit state, edit tx, key, task, "it was {plans.status_of(task)}")
+    http.empty(204)
   })
 }

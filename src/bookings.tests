@@ -1,7 +1,8 @@
+import json
 import tasks
 import server/scenarios { move_clock }
 import ./desk {
-  actions, add_task, admin, at, certify, claim_for, hire, outcome, schedule, with_ramp,
+  actions, add_task, admin, at, certify, claim_for, hire, outcome, schedule, step, with_ramp,
 }
 
 with scenarios
@@ -84,5 +85,66 @@ test "nothing is booked for no time, or in the past" {
     }
 
     expect claim_for(ramp.ann, task, 10, 40).is_time_near("booking.from", 0s)
+  })
+}
+
+fn until_body(minutes: Int) -> Text { json.object().put("until", at(minutes)).finish() }
+
+test "a claimant changes their booking, and keeps the old one if that's refused" {
+  with_ramp(ramp => {
+    (a, b) = (add_task(ramp.cora, ramp.turnaround, "a"), add_task(ramp.cora, ramp.turnaround, "b"))
+    expect outcome(ramp.ann.patch("{a}/claim", until_body(30))) == "409 task_open"
+    expect outcome(claim_for(ramp.ann, a, 10, 20, ["tug"])) == "201"
+    expect outcome(claim_for(ramp.bo, b, 30, 40, ["tug"])) == "201"
+
+    expect outcome(ramp.bo.patch("{a}/claim", until_body(30))) == "403 not_claimant"
+    expect outcome(ramp.ann.patch("{a}/claim", until_body(30))) == "200"
+    expect outcome(ramp.ann.patch("{a}/claim", until_body(31))) == "409 equipment_booked"
+    expect ramp.ann.get(a).text_at("booking.until") == "{at(30)}"
+
+    // To begin early, move the booking to now.
+    expect outcome(ramp.ann.patch("{a}/claim", `{"from":null}`)) == "200"
+    expect step(ramp.ann, a, "start") == "200"
+  })
+}
+
+test "a started task gets more time or other equipment only if that's free" {
+  with_ramp(ramp => {
+    (a, b) = (add_task(ramp.cora, ramp.turnaround, "a"), add_task(ramp.cora, ramp.turnaround, "b"))
+    expect outcome(claim_for(ramp.ann, a, 0, 10, ["tug"])) == "201"
+    expect outcome(claim_for(ramp.bo, b, 0, 10, ["belt"])) == "201"
+    expect step(ramp.ann, a, "start") == "200" and step(ramp.bo, b, "start") == "200"
+    expect outcome(ramp.ann.patch("{a}/claim", `{"equipment":["belt"]}`)) == "409 equipment_booked"
+
+    move_clock(15m)
+    expect admin().patch("/equipment/tug", `{"is_in_service":false}`).status() == 200
+    expect outcome(ramp.ann.patch("{a}/claim", until_body(30))) == "200"
+    expect outcome(ramp.ann.patch("{a}/claim", `{"equipment":["belt"]}`)) == "409 equipment_in_use"
+    expect outcome(ramp.ann.patch("{a}/claim", `{"from":"2027-03-01T09:20:00Z"}`))
+      == "409 task_started"
+    expect step(ramp.bo, b, "finish") == "200"
+    expect outcome(ramp.ann.patch("{a}/claim", `{"equipment":["belt"]}`)) == "200"
+    expect ramp.ann.get(a).is_time_near("work.started_at", -15m)
+  })
+}
+
+test "a claim is released by its claimant or a coordinator, even once it's started" {
+  with_ramp(ramp => {
+    task = add_task(ramp.cora, ramp.turnaround, "a")
+    expect outcome(claim_for(ramp.ann, task, 0, 10, ["tug"])) == "201"
+    for other in [ramp.bo, admin()] {
+      expect outcome(other.delete("{task}/claim")) == "403 not_claimant"
+    }
+
+    expect outcome(ramp.ann.delete("{task}/claim")) == "204"
+
+    expect outcome(claim_for(ramp.bo, task, 0, 10, ["tug"])) == "201"
+    expect step(ramp.bo, task, "start") == "200"
+    expect outcome(ramp.cora.delete("{task}/claim")) == "204"
+    expect step(ramp.bo, task, "finish") == "409 task_open"
+    expect actions("/people/bo").last() == "claim_released"
+
+    // Half-done work can't be dropped from the plan.
+    expect outcome(ramp.cora.delete(task)) == "409 task_begun"
   })
 }

@@ -169,6 +169,8 @@ pub type Action =
   | task_changed
   | task_removed
   | task_claimed
+  | claim_changed
+  | claim_released
   | task_started
   | task_finished
 
