@@ -94,6 +94,11 @@ pub fn claim_for(
   crew.post("{task}/claim", body.finish())
 }
 
+// Returns the hold's path.
+pub fn place_hold(issuer: TestClient, aircraft: Str) -> Text {
+  "/holds/{issuer.post("/aircraft/{aircraft}/holds", `{"reason":"Spilled fuel"}`).text_at("id")}"
+}
+
 // Takes a step that has no body, such as "start", and returns how that ended.
 pub fn step(client: TestClient, path: Str, name: Str) -> Text {
   outcome(client.post("{path}/{name}", ""))

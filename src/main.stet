@@ -17,6 +17,7 @@ import ./plans
 import ./bookings
 import ./work
 import ./calendars
+import ./holds
 import ./state { database }
 
 fn add_routes(edit router: http.Router<Text>) {
@@ -29,6 +30,7 @@ fn add_routes(edit router: http.Router<Text>) {
   bookings.add_routes(edit router)
   work.add_routes(edit router)
   calendars.add_routes(edit router)
+  holds.add_routes(edit router)
   router.health("/healthz", () => true)
 }
 

@@ -84,6 +84,12 @@ fn invite_again(admin: Administrator, request: Request, id: Name) -> Response {
   credential = Credential { hash: codec.hex(invitation.hash), is_invitation: true }
   database.write(request, admin.caller, (state, tx) => {
     person = Person { ..error.found(state.people.get(id)), credential }
+
+    // Whoever accepted the invitation could release their holds.
+    if state.holds.count_by(it => it.open_by, id) > 0 {
+      fail error.conflict("they have to release their holds first", code: "has_open_holds")
+    }
+
     state.people.put(id, person)
     history.record(edit state, edit tx, :person_invited_again, About { person: id })
     Created(view(id, person)).respond().with_token("invitation", invitation)

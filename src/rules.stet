@@ -2,11 +2,11 @@
 // saved. The routes make their own checks first, so that they can say why they refuse. These are
 // written apart from those, so that one slip can't be in both.
 import server/saved_state { Tx }
-import ./state { Booking, Person, Role, State, Task, TaskKey, Turnaround }
+import ./state { Booking, Hold, Person, Role, State, Task, TaskKey, Turnaround }
 
 pub fn check_change(before: State, after: State, edit tx: Tx) {
   // A new table won't compile until it's listed here.
-  State { people: _, equipment: _, turnarounds: _, tasks: _, history: _ } = after
+  State { people: _, equipment: _, turnarounds: _, tasks: _, holds: _, history: _ } = after
 
   check_people(before, after, edit tx)
   check_equipment(before, after, edit tx)
@@ -14,6 +14,7 @@ pub fn check_change(before: State, after: State, edit tx: Tx) {
   check_plans(before, after, edit tx)
   check_bookings(before, after, edit tx)
   check_work(before, after, edit tx)
+  check_holds(before, after, edit tx)
   check_history(before, after, edit tx)
 }
 
@@ -113,6 +114,24 @@ fn check_work(before: State, after: State, edit tx: Tx) {
   })
 
   tx.guard_rule("a task is finished by whoever started it, and stays finished", may_finish)
+}
+
+fn check_holds(before: State, after: State, edit tx: Tx) {
+  by_issuer = after.holds.all_changes(before.holds, (_, was, now) => {
+    hold = now else return false
+    hold.issuer == tx.user_id and (was is none or was == Hold { ..hold, released_at: none })
+  })
+
+  tx.guard_rule("a hold is never changed, except to be released by its issuer", by_issuer)
+
+  same_issuer = after.people.all_changes(before.people, (id, was, now) => {
+    old_row = was else return true
+    id == tx.user_id
+      or now?.credential == old_row.credential
+      or after.holds.count_by(it => it.open_by, id) == 0
+  })
+
+  tx.guard_rule("nobody replaces the token of someone who has an open hold", same_issuer)
 }
 
 fn check_history(before: State, after: State, edit tx: Tx) {

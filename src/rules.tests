@@ -152,6 +152,37 @@ test "a task can't be finished unstarted or by someone else, or be undone" {
   }
 }
 
+fn hold_by(issuer: Str) -> Hold {
+  Hold { aircraft: "N1", issuer, reason: "Fuel", placed_at: minute(0) }
+}
+
+test "a hold can't be released by anyone else, taken over, moved or removed" {
+  rule = "a hold is never changed, except to be released by its issuer"
+  var before = sample()
+  before.holds.put("h", hold_by("ann"))
+  released = Hold { ..hold_by("ann"), released_at: minute(1) }
+  role = each(Role.all)
+  expect broken(before, "ann", role, it => it.holds.put("h", released)) == ""
+  expect broken(before, "bo", role, it => it.holds.put("h", released)) == rule
+  expect broken(before, "bo", role, it => it.holds.put("h", hold_by("bo"))) == rule
+  expect broken(before, "ann", role, it => it.holds.put("h", Hold { ..released, aircraft: "N2" }))
+    == rule
+  expect broken(before, "ann", role, it => it.holds.remove("h")) == rule
+}
+
+test "the issuer of an open hold can't be invited again" {
+  var before = sample()
+  invited = Person {
+    ..person(:crew, "ann"),
+    credential: Credential { hash: "new", is_invitation: true },
+  }
+
+  expect broken(before, "al", :administrator, it => it.people.put("ann", invited)) == ""
+  before.holds.put("h", hold_by("ann"))
+  expect broken(before, "al", :administrator, it => it.people.put("ann", invited))
+    == "nobody replaces the token of someone who has an open hold"
+}
+
 fn event_by(id: Str) -> Event {
   Event { at: Moment.epoch(), by: id, action: :person_added, about: About {}, detail: "" }
 }

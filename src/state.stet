@@ -19,6 +19,8 @@ pub type Label = Text
 
 pub type Note = Text where it.char_count() <= 1000, "must be at most 1,000 characters"
 
+pub type Reason = Note where not it.is_blank(), "can't be blank"
+
 // ## People
 
 // `code` is the role as the server library knows it. It isn't a rank: each role has its own work.
@@ -88,7 +90,8 @@ pub data TurnaroundIndexes {
   departure: store.Index<Moment>,
   status: store.Index<(Text, Moment)>,
   aircraft: store.Index<Text>,
-  on_ground: store.Index<Text>,
+  open: store.Index<Text>,       // the aircraft, until it has departed or been canceled
+  on_ground: store.Index<Text>,  // the aircraft, from when work starts until then
 }
 
 pub TurnaroundIndexes is store.Indexes<Text, Turnaround> {
@@ -96,6 +99,7 @@ pub TurnaroundIndexes is store.Indexes<Text, Turnaround> {
     @departure.add(turnaround.departure)
     @status.add((turnaround.status.name, turnaround.departure))
     @aircraft.add(turnaround.aircraft)
+    if not turnaround.status.is_closed { @open.add(turnaround.aircraft) }
     if turnaround.status is :under_way | :cleared { @on_ground.add_unique(turnaround.aircraft) }
   }
 }
@@ -151,6 +155,35 @@ pub TaskIndexes is store.Indexes<TaskKey, Task> {
   }
 }
 
+// ## Holds
+
+// `aircraft` is the text of a Registration.
+pub data Hold {
+  aircraft: Text,
+  issuer: Text,
+  reason: Reason,
+  placed_at: Moment,
+  released_at: Moment? = none,
+}
+
+pub data HoldIndexes {
+  aircraft: store.Index<Text>,
+  open_on: store.Index<Text>,             // the aircraft
+  open_by: store.Index<Text>,             // the issuer
+  open_by_on: store.Index<(Text, Text)>,  // both
+}
+
+pub HoldIndexes is store.Indexes<Text, Hold> {
+  fn add_keys(edit self, _id: Text, hold: Hold) {
+    @aircraft.add(hold.aircraft)
+    if hold.released_at is none {
+      @open_on.add(hold.aircraft)
+      @open_by.add(hold.issuer)
+      @open_by_on.add((hold.issuer, hold.aircraft))
+    }
+  }
+}
+
 // ## History
 
 pub type Action =
@@ -173,6 +206,8 @@ pub type Action =
   | claim_released
   | task_started
   | task_finished
+  | hold_placed
+  | hold_released
 
 pub Action is Json
 
@@ -181,6 +216,7 @@ pub data About {
   aircraft: Text? = none,
   turnaround: Text? = none,
   task: Text? = none,
+  hold: Text? = none,
   person: Text? = none,
   equipment: List<Text> = [],
 }
@@ -211,6 +247,7 @@ pub type State {
   pub equipment: store.Table<Text, Equipment> = store.Table(),
   pub turnarounds: store.Table<Text, Turnaround, store.InMemory, TurnaroundIndexes> = store.Table(),
   pub tasks: store.Table<TaskKey, Task, store.InMemory, TaskIndexes> = store.Table(),
+  pub holds: store.Table<Text, Hold, store.InMemory, HoldIndexes> = store.Table(),
   pub history: store.Table<Text, Event, store.OnDisk, EventIndexes> = store.Table(),
 }
 
