@@ -94,6 +94,12 @@ pub fn claim_for(
   crew.post("{task}/claim", body.finish())
 }
 
+// Claims, starts and finishes a task.
+pub fn complete(crew: TestClient, task: Str) {
+  expect outcome(claim_for(crew, task, 0, 10)) == "201"
+  for name in ["start", "finish"] { expect step(crew, task, name) == "200" }
+}
+
 // Returns the hold's path.
 pub fn place_hold(issuer: TestClient, aircraft: Str) -> Text {
   "/holds/{issuer.post("/aircraft/{aircraft}/holds", `{"reason":"Spilled fuel"}`).text_at("id")}"

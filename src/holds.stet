@@ -10,6 +10,7 @@ import ./history
 import ./paging { Listing, listing, Wanted }
 import ./registration { Registration }
 import ./state { About, Action, database, Hold, Reason, State }
+import ./turnarounds
 
 // Open holds by one person on one aircraft. Refusing more is safe, since it's held already.
 const max_holds = 100
@@ -93,6 +94,10 @@ fn place(
     hold = Hold { aircraft, issuer: tx.user_id, reason: new.reason, placed_at: tx.now }
     state.holds.insert(id, hold)
     record(edit state, edit tx, id, hold, :hold_placed)
+    if state.turnarounds.find(it => it.on_ground, aircraft) is some((turnaround_id, _)) {
+      turnarounds.withdraw_clearance(edit state, edit tx, turnaround_id, "a hold was placed")
+    }
+
     Created(view(state, id, hold)).respond()
   })
 }

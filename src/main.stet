@@ -18,6 +18,7 @@ import ./bookings
 import ./work
 import ./calendars
 import ./holds
+import ./clearance
 import ./state { database }
 
 fn add_routes(edit router: http.Router<Text>) {
@@ -31,6 +32,7 @@ fn add_routes(edit router: http.Router<Text>) {
   work.add_routes(edit router)
   calendars.add_routes(edit router)
   holds.add_routes(edit router)
+  clearance.add_routes(edit router)
   router.health("/healthz", () => true)
 }
 

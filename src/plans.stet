@@ -186,6 +186,7 @@ fn add(coordinator: Coordinator, request: Request, id: Str, new: NewTask) -> Res
     task = Task { certification, prerequisites, description }
     state.tasks.insert(key, task)
     record(edit state, edit tx, key, :task_added, summary(task))
+    turnarounds.withdraw_clearance(edit state, edit tx, id, "a task was added")
     Created(view(state, key, task)).respond()
   })
 }

@@ -15,6 +15,7 @@ pub fn check_change(before: State, after: State, edit tx: Tx) {
   check_bookings(before, after, edit tx)
   check_work(before, after, edit tx)
   check_holds(before, after, edit tx)
+  check_clearance(before, after, edit tx)
   check_history(before, after, edit tx)
 }
 
@@ -132,6 +133,41 @@ fn check_holds(before: State, after: State, edit tx: Tx) {
   })
 
   tx.guard_rule("nobody replaces the token of someone who has an open hold", same_issuer)
+}
+
+// The rule can be broken from three sides: by a clearance, by a task or by a hold.
+fn check_clearance(before: State, after: State, edit tx: Tx) {
+  nothing_blocks = after.turnarounds.all_changes(before.turnarounds, (id, _, now) => {
+    turnaround = now else return true
+    turnaround.status is not :cleared | :departed
+      or (after.holds.count_by(it => it.open_on, turnaround.aircraft) == 0
+        and after.tasks.all().under(id).values().all(task => task.progress is :done(_)))
+  })
+
+  tx.guard_rule(
+    "nothing is cleared or departs with an open hold or an unfinished task",
+    nothing_blocks,
+  )
+
+  no_new_work = after.tasks.all_changes(before.tasks, ((id, _), _, _) => {
+    after.turnarounds.get(id)?.status is not some(:cleared | :departed)
+  })
+
+  tx.guard_rule("a cleared turnaround's tasks don't change", no_new_work)
+
+  no_new_hold = after.holds.all_changes(before.holds, (_, _, now) => {
+    hold = now else return true
+    on_ground = after.turnarounds.all_with_key(it => it.on_ground, hold.aircraft).values()
+    hold.released_at is not none or on_ground.all(turnaround => turnaround.status is not :cleared)
+  })
+
+  tx.guard_rule("an aircraft doesn't stay cleared once it's held", no_new_hold)
+
+  cleared_first = after.turnarounds.all_changes(before.turnarounds, (_, was, now) => {
+    now?.status is not some(:departed) or was?.status is some(:cleared)
+  })
+
+  tx.guard_rule("only a cleared aircraft departs", cleared_first)
 }
 
 fn check_history(before: State, after: State, edit tx: Tx) {

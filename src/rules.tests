@@ -196,3 +196,33 @@ test "history can't be forged, edited or removed" {
   expect broken(before, "bo", :crew, it => it.history.put("1", event_by("bo"))) == rule
   expect broken(before, "ann", :crew, it => it.history.remove("1")) == rule
 }
+
+fn set_status(edit airport: State, status: Status) {
+  airport.turnarounds.put("t", turnaround("N1", status))
+}
+
+test "a clearance can't be given past an unfinished task or an open hold" {
+  rule = "nothing is cleared or departs with an open hold or an unfinished task"
+  var before = sample()
+  before.tasks.put(("t", "a"), task(done_by("ann")))
+  expect broken(before, "cora", :coordinator, it => set_status(edit it, :cleared)) == ""
+  expect broken(before, "cora", :coordinator, it => set_status(edit it, :departed))
+    == "only a cleared aircraft departs"
+
+  if each(true, false) {
+    before.tasks.put(("t", "b"), task(started_by("bo")))
+  } else {
+    before.holds.put("h", hold_by("bo"))
+  }
+
+  expect broken(before, "cora", :coordinator, it => set_status(edit it, :cleared)) == rule
+}
+
+test "a clearance can't outlast a new task or a new hold" {
+  var before = sample()
+  set_status(edit before, :cleared)
+  expect broken(before, "cora", :coordinator, it => it.tasks.put(("t", "a"), task(:open)))
+    == "a cleared turnaround's tasks don't change"
+  expect broken(before, "ann", :crew, it => it.holds.put("h", hold_by("ann")))
+    == "an aircraft doesn't stay cleared once it's held"
+}

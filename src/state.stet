@@ -198,6 +198,9 @@ pub type Action =
   | turnaround_planned
   | turnaround_changed
   | turnaround_under_way
+  | turnaround_departed
+  | clearance_granted
+  | clearance_withdrawn
   | task_added
   | task_changed
   | task_removed

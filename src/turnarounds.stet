@@ -42,6 +42,21 @@ pub fn save(
   history.record(edit state, edit tx, action, about, detail)
 }
 
+// Does nothing unless the turnaround is cleared.
+pub fn withdraw_clearance(edit state: State, edit tx: Tx, id: Str, why: Str) {
+  turnaround = state.turnarounds.get(id) else panic("a turnaround is never removed")
+  if turnaround.status is :cleared {
+    save(
+      edit state,
+      edit tx,
+      id,
+      Turnaround { ..turnaround, status: :under_way },
+      :clearance_withdrawn,
+      why,
+    )
+  }
+}
+
 pub data TurnaroundView is Json {
   id: Text,
   aircraft: Text,
