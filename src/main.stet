@@ -19,6 +19,7 @@ import ./work
 import ./calendars
 import ./holds
 import ./clearance
+import ./disruptions
 import ./state { database }
 
 fn add_routes(edit router: http.Router<Text>) {
@@ -33,6 +34,7 @@ fn add_routes(edit router: http.Router<Text>) {
   calendars.add_routes(edit router)
   holds.add_routes(edit router)
   clearance.add_routes(edit router)
+  disruptions.add_routes(edit router)
   router.health("/healthz", () => true)
 }
 

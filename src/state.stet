@@ -197,6 +197,8 @@ pub type Action =
   | equipment_changed
   | turnaround_planned
   | turnaround_changed
+  | turnaround_delayed
+  | turnaround_canceled
   | turnaround_under_way
   | turnaround_departed
   | clearance_granted
@@ -221,7 +223,7 @@ pub data About {
   task: Text? = none,
   hold: Text? = none,
   person: Text? = none,
-  equipment: List<Text> = [],
+  equipment: List<Name> = [],
 }
 
 pub About is Json { omits_defaults = true }

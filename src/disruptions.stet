@@ -1,0 +1,118 @@
+// The routes for a turnaround that's delayed or canceled, which also see to its claims.
+import error
+import json { Json }
+import server/http { Request, Response }
+import server/saved_state { Tx }
+import server/verbs { Verbs }
+import ./access { Coordinator }
+import ./bookings
+import ./plans
+import ./state { Booking, database, Reason, State, Task, TaskKey, Turnaround }
+import ./turnarounds { TurnaroundView }
+
+// The start of the year 10000, which RFC 3339 can't write.
+const end_of_time = Moment.from_seconds(253_402_300_800)
+
+pub fn add_routes(edit router: http.Router<Text>) {
+  router.write("POST /turnarounds/:id/delay", delay)
+  router.write("POST /turnarounds/:id/cancellation", cancel)
+}
+
+type Minutes = Int where 1 <= it <= 525_600
+data Delay is Json { minutes: Minutes, reason: Reason }
+
+// `why` is the code that a claim for the later time would have been refused with.
+data LostClaim { task: Text, person: Text, why: Text }
+data Delayed is Json { turnaround: TurnaroundView, moved: List<Text>, released: List<LostClaim> }
+
+// Returns why the task can't be booked that much later, or none if it now is.
+fn book_later(
+  edit state: State,
+  key: TaskKey,
+  task: Task,
+  was: Booking,
+  by: Duration,
+  now: Moment,
+) -> Text? {
+  (from, until) = (max(was.from + by, now), was.until + by)
+  if until <= from or until >= end_of_time { return "bad_time" }
+  _ = bookings.book(edit state, key, task, Booking { ..was, from, until }) catch e {
+    return e.code.utf8_lossy()
+  }
+
+  none
+}
+
+// Moves the claims of tasks that haven't started, and releases those that can't move. Another
+// turnaround's bookings are never displaced.
+fn move_claims(
+  edit state: State,
+  edit tx: Tx,
+  id: Str,
+  by: Duration,
+) -> (List<Text>, List<LostClaim>) {
+  // They all give up their old times first, so that they aren't in each other's way.
+  var claimed = List<(TaskKey, Task, Booking)>()
+  for (key, task) in state.tasks.all().under(id).to_list() {
+    :claimed(booking) = task.progress else continue
+    state.tasks.put(key, Task { ..task, progress: :open })
+    claimed.push((key, task, booking))
+  }
+
+  var moved = List<Text>(), released = List<LostClaim>()
+  for (key, task, booking) in claimed {
+    if book_later(edit state, key, task, booking, by, tx.now) is some(why) {
+      plans.record_for(edit state, edit tx, key, booking, :claim_released, "by a delay: {why}")
+      released.push(LostClaim { task: key.1, person: booking.person, why })
+    } else {
+      plans.record(edit state, edit tx, key, :claim_changed, "delayed by {by}")
+      moved.push(key.1)
+    }
+  }
+
+  (moved, released)
+}
+
+// The arrival moves too, unless work has started.
+fn delay(coordinator: Coordinator, request: Request, id: Str, new: Delay) -> Response {
+  by = 1m * new.minutes
+  database.write(request, coordinator.caller, (state, tx) => {
+    var turnaround = turnarounds.find_open(state, id)
+    if turnaround.status is :planned { turnaround.arrival += by }
+    turnaround.departure += by
+    if turnaround.departure >= end_of_time {
+      fail error.with_field(error.bad_request("would pass the year 9999"), "minutes")
+    }
+
+    turnarounds.save(
+      edit state,
+      edit tx,
+      id,
+      turnaround,
+      :turnaround_delayed,
+      "by {by}: {new.reason}",
+    )
+    (moved, released) = move_claims(edit state, edit tx, id, by)
+    http.json_of(200, Delayed { turnaround: turnarounds.view(id, turnaround), moved, released })
+  })
+}
+
+data Cancellation is Json { reason: Reason }
+
+// The aircraft's holds stay open.
+fn cancel(coordinator: Coordinator, request: Request, id: Str, new: Cancellation) -> Response {
+  database.write(request, coordinator.caller, (state, tx) => {
+    canceled = Turnaround { ..turnarounds.find_open(state, id), status: :canceled }
+    for (key, task) in state.tasks.all().under(id).to_list() {
+      match task.progress {
+        :started(_, _) => fail error.conflict("a task is being worked on", code: "task_started")
+        :claimed(_) =>
+          bookings.release(edit state, edit tx, key, task, "the turnaround was canceled")
+        :open | :done(_) => {}
+      }
+    }
+
+    turnarounds.save(edit state, edit tx, id, canceled, :turnaround_canceled, new.reason)
+    http.json_of(200, turnarounds.view(id, canceled))
+  })
+}

@@ -1,0 +1,89 @@
+import server/scenarios { move_clock, Reply }
+import ./desk {
+  actions, add_task, at, certify, claim_for, complete, each_of, outcome, place_hold, Ramp, schedule,
+  step, with_ramp,
+}
+
+with scenarios
+
+fn delay_by(ramp: Ramp, minutes: Int) -> Reply {
+  body = json.object().put("minutes", minutes).put("reason", "Late inbound").finish()
+  ramp.cora.post("{ramp.turnaround}/delay", body)
+}
+
+test "a delay moves the schedule, and claims that are back to back" {
+  with_ramp(ramp => {
+    (a, b) = (add_task(ramp.cora, ramp.turnaround, "a"), add_task(ramp.cora, ramp.turnaround, "b"))
+    expect outcome(claim_for(ramp.ann, a, 10, 20, ["tug"])) == "201"
+    expect outcome(claim_for(ramp.ann, b, 20, 30, ["tug"])) == "201"
+
+    reply = delay_by(ramp, 5)
+    expect reply.json_at("moved") == `["a","b"]` and reply.json_at("released") == "[]"
+    expect reply.text_at("turnaround.arrival") == "{at(5)}"
+    expect reply.text_at("turnaround.departure") == "{at(125)}"
+    calendar = ramp.ann.get("/equipment/tug/bookings")
+    expect each_of(calendar, "items", "booking.from") == ["{at(15)}", "{at(25)}"]
+    expect each_of(calendar, "items", "booking.until") == ["{at(25)}", "{at(35)}"]
+    expect actions(ramp.turnaround)[5..] == ["turnaround_delayed", "claim_changed", "claim_changed"]
+  })
+}
+
+test "a delay releases a claim that can't move, and says why" {
+  with_ramp(ramp => {
+    task = add_task(ramp.cora, ramp.turnaround, "a")
+    other = add_task(ramp.cora, schedule(ramp.cora, "N123"), "a")
+    expect outcome(claim_for(ramp.ann, task, 10, 20, ["tug"])) == "201"
+    expect outcome(claim_for(ramp.bo, other, 60, 70, ["tug"])) == "201"
+
+    (minutes, why) = each((45, "equipment_booked"), (20, "not_certified"), (5, "bad_time"))
+    if why == "not_certified" { certify("ann", "ramp", at(30)) }
+    if why == "bad_time" { move_clock(25m) }
+    expect each_of(delay_by(ramp, minutes), "released", "why") == [why]
+    expect ramp.ann.get(task).text_at("status") == "open"
+    expect ramp.ann.get(other).text_at("booking.from") == "{at(60)}"
+    expect actions("/people/ann").last() == "claim_released"
+  })
+}
+
+test "a delay leaves the arrival and started tasks alone once work is under way" {
+  with_ramp(ramp => {
+    task = add_task(ramp.cora, ramp.turnaround, "a")
+    expect outcome(claim_for(ramp.ann, task, 0, 20)) == "201"
+      and step(ramp.ann, task, "start") == "200"
+    expect delay_by(ramp, 30).text_at("turnaround.arrival") == "{at(0)}"
+    expect ramp.ann.get(task).text_at("booking.until") == "{at(20)}"
+  })
+}
+
+test "a delay is forward, and never past the last time that can be written" {
+  with_ramp(ramp => {
+    expect delay_by(ramp, 0).status() == 400
+    task = add_task(ramp.cora, ramp.turnaround, "a")
+    expect outcome(ramp.ann.post("{task}/claim", `{"until":"9999-12-31T23:59:00Z"}`)) == "201"
+    expect each_of(delay_by(ramp, 1), "released", "why") == ["bad_time"]
+    expect outcome(ramp.cora.patch(ramp.turnaround, `{"departure":"9999-12-31T23:59:00Z"}`))
+      == "200"
+    expect delay_by(ramp, 1).text_at("field") == "minutes"
+  })
+}
+
+test "a cancellation waits for work in hand, frees the claims and leaves the holds" {
+  with_ramp(ramp => {
+    (a, b) = (add_task(ramp.cora, ramp.turnaround, "a"), add_task(ramp.cora, ramp.turnaround, "b"))
+    expect outcome(claim_for(ramp.ann, a, 0, 20, ["tug"])) == "201"
+    expect outcome(claim_for(ramp.bo, b, 0, 20)) == "201" and step(ramp.bo, b, "start") == "200"
+    _ = place_hold(ramp.bo, "G-ABCD")
+
+    path = "{ramp.turnaround}/cancellation"
+    expect outcome(ramp.cora.post(path, `{"reason":"Fog"}`)) == "409 task_started"
+    expect ramp.ann.get(a).text_at("status") == "claimed"
+    expect step(ramp.bo, b, "finish") == "200"
+    expect ramp.cora.post(path, `{"reason":"Fog"}`).text_at("status") == "canceled"
+    expect ramp.ann.get("/equipment/tug/bookings").int_at("items.size") == 0
+    expect outcome(claim_for(ramp.ann, a, 0, 20)) == "409 closed"
+
+    next = schedule(ramp.cora, "G-ABCD")
+    complete(ramp.ann, add_task(ramp.cora, next, "a"))
+    expect step(ramp.cora, next, "clearance") == "409 blocked"
+  })
+}
