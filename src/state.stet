@@ -1,9 +1,10 @@
 // The stored data. rules.stet has the rules that every change to it has to pass.
+part rules
+
 import error
 import json { Json }
 import server/saved_state { Tx }
 import server/store
-import ./rules
 
 // The name of something that appears in a path, such as a person or a task. It has only one
 // spelling, so two names that differ never mean the same thing.
@@ -259,15 +260,3 @@ pub type State {
 pub State is store.Tables
 
 pub const database = saved_state.Database<State>.new()
-
-pub State is saved_state.Stored {
-  fn rules(before: State, after: State, edit tx: Tx) { rules.check_change(before, after, edit tx) }
-
-  // A person's role or token may have been taken away since their request began.
-  fn check_caller(self, user: saved_state.AppUser, _now: Moment) {
-    hash = user.key_hash else return  // ADMIN_TOKEN has none.
-    is_current = @people.find(it => it.credential, hash) is some((_, person))
-      and person.role_code() == user.role
-    if not is_current { fail error.new(401, code: "access_changed") }
-  }
-}

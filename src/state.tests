@@ -1,7 +1,5 @@
 // These tests break each rule on purpose. The routes never do, so nothing else would notice if a
 // rule were weakened or removed.
-import server/saved_state
-import ./state { About, Credential, Equipment, Event, Name, Progress, Status, Work }
 
 fn person(role: Role, hash: Str) -> Person {
   Person {
