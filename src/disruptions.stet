@@ -51,18 +51,17 @@ fn move_claims(
   id: Str,
   by: Duration,
 ) -> (List<Text>, List<LostClaim>) {
-  // They all give up their old times first, so that they aren't in each other's way.
-  var claimed = List<(TaskKey, Task, Booking)>()
-  for (key, task) in state.tasks.all().under(id).to_list() {
-    :claimed(booking) = task.progress else continue
-    state.tasks.put(key, Task { ..task, progress: :open })
-    claimed.push((key, task, booking))
-  }
+  // The latest moves first, so that none runs into one that has yet to move.
+  claims = state.tasks.all().under(id).to_list().filter_map(((key, task)) => {
+    if task.progress is :claimed(booking) { (booking.from, key) } else { none }
+  })
 
   var moved = List<Text>(), released = List<LostClaim>()
-  for (key, task, booking) in claimed {
+  for (_, key) in reverse claims.sorted() {
+    task = state.tasks.get(key) else panic("it has just been listed")
+    :claimed(booking) = task.progress else panic("it was claimed, and is listed once")
     if book_later(edit state, key, task, booking, by, tx.now) is some(why) {
-      plans.record_for(edit state, edit tx, key, booking, :claim_released, "by a delay: {why}")
+      bookings.release(edit state, edit tx, key, task, "by a delay: {why}")
       released.push(LostClaim { task: key.1, person: booking.person, why })
     } else {
       plans.record(edit state, edit tx, key, :claim_changed, "delayed by {by}")
@@ -70,7 +69,7 @@ fn move_claims(
     }
   }
 
-  (moved, released)
+  (moved.reversed(), released.reversed())
 }
 
 // The arrival moves too, unless work has started.

@@ -29,18 +29,7 @@ pub fn find_task(state: State, key: TaskKey) -> Task {
 // Adds an event to the history of a task's turnaround, and of whom and what the task has booked.
 pub fn record(edit state: State, edit tx: Tx, key: TaskKey, action: Action, detail: Str = "") {
   task = state.tasks.get(key) else panic("an event is recorded while its task exists")
-  record_for(edit state, edit tx, key, task.booking(), action, detail)
-}
-
-// The same, for a booking that the task may no longer have.
-pub fn record_for(
-  edit state: State,
-  edit tx: Tx,
-  key: TaskKey,
-  booking: Booking?,
-  action: Action,
-  detail: Str,
-) {
+  booking = task.booking()
   turnaround = state.turnarounds.get(key.0) else panic("a turnaround is never removed")
   about = About {
     aircraft: turnaround.aircraft,
