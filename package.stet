@@ -8,3 +8,4 @@ limits src/main.stet
   may edit ($DATA or data) including $MORE_DATA
   // A plain SignedIn would let in someone who has only an invitation.
   only src/access may use http.SignedIn.admit
+  nobody may use saved_state.Tx.skip_proof

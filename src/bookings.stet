@@ -7,7 +7,7 @@ import server/verbs { Verbs }
 import ./access { Crew, Employee }
 import ./certifications { is_certified }
 import ./plans { find_task, Names }
-import ./state { Booking, database, Name, Role, State, Task, TaskKey }
+import ./state { Booking, clash, database, Name, Role, State, Task, TaskKey }
 
 const max_equipment = 10
 
@@ -22,6 +22,14 @@ pub fn add_routes(edit router: http.Router<Text>) {
 
 // Returns a booking that overlaps this one, of any task but `key` among `others`.
 fn find_overlap(state: State, others: [TaskKey], key: TaskKey, booking: Booking) -> Booking? {
+  claim if result is none {
+    every rival in others {
+      if rival != key and state.booking_at(rival) is some(theirs) {
+        theirs.until <= booking.from or booking.until <= theirs.from
+      }
+    }
+  }
+
   for other_key in others {
     if other_key == key { continue }
     task = state.tasks.get(other_key) else panic("an index has only the keys of rows")
@@ -34,6 +42,12 @@ fn find_overlap(state: State, others: [TaskKey], key: TaskKey, booking: Booking)
 
 // Fails if the booking's person or equipment is booked for another task at any time in its span.
 fn check_free(state: State, key: TaskKey, booking: Booking) {
+  claim if succeeds {
+    every rival: TaskKey {
+      if rival != key and state.booking_at(rival) is some(theirs) { not clash(booking, theirs) }
+    }
+  }
+
   persons_tasks = state.tasks.all_with_key(it => it.person, booking.person).keys()
   check_room(persons_tasks, key)
   if find_overlap(state, persons_tasks, key, booking) is some(other) {

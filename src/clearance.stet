@@ -26,6 +26,12 @@ type Blocker = hold(OpenHold) | task(UnfinishedTask) | no_tasks
 Blocker is Json { tag = :member("kind") }
 
 fn blockers_of(state: State, id: Str, turnaround: Turnaround) -> List<Blocker> {
+  claim if result.is_empty() {
+    every name: Text {
+      state.tasks.row((id, name))?.progress is none | some(:done(_))
+    }
+  }
+
   var blockers = List<Blocker>()
   holds = state.holds.all_with_key(it => it.open_on, turnaround.aircraft).limit(max_holds_shown)
   for (hold_id, hold) in holds.to_list() {
@@ -39,7 +45,11 @@ fn blockers_of(state: State, id: Str, turnaround: Turnaround) -> List<Blocker> {
 
   tasks = state.tasks.all().under(id).to_list()
   if tasks.is_empty() { blockers.push(:no_tasks) }
-  for (key, task) in tasks {
+  for at, (key, task) in tasks {
+    invariant if blockers.is_empty() {
+      every i in 0..at { tasks[i].1.progress is :done(_) }
+    }
+
     if task.progress is :done(_) { continue }
     blockers.push(:task(UnfinishedTask {
       name: key.1,

@@ -25,34 +25,40 @@ pub State is saved_state.Stored {
       tx.guard_rule("only a coordinator plans a task", keeps_plans(before, after))
     }
 
-    tx.guard_rule(
+    kept_tokens = tx.keeps_rule(
       "a person is never removed, and only they make their token",
       tokens_are_own(before, after, user),
     )
-    tx.guard_rule(
+    proved require kept_tokens
+    kept_aircraft = tx.keeps_rule(
       "a turnaround keeps its aircraft, and is final once it's closed",
       keeps_aircraft(before, after),
     )
+    proved require kept_aircraft
     tx.guard_rule(
       "no person or equipment is booked for overlapping times",
       bookings_are_apart(before, after),
     )
-    tx.guard_rule(
+    kept_starts = tx.keeps_rule(
       "a task is started by its certified claimant, after its prerequisites",
       starts_are_allowed(before, after, user, now),
     )
-    tx.guard_rule(
+    proved require kept_starts
+    kept_finishes = tx.keeps_rule(
       "a task is finished by whoever started it, and stays finished",
       finishes_are_allowed(before, after, user),
     )
-    tx.guard_rule(
+    proved require kept_finishes
+    kept_holds = tx.keeps_rule(
       "a hold is never changed, except to be released by its issuer",
       holds_are_own(before, after, user),
     )
-    tx.guard_rule(
+    proved require kept_holds
+    kept_issuers = tx.keeps_rule(
       "nobody replaces the token of someone who has an open hold",
       keeps_issuers(before, after, user),
     )
+    proved require kept_issuers
 
     // A clearance can be made wrong from three sides: by the turnaround, by a task or by a hold.
     tx.guard_rule(
@@ -61,12 +67,21 @@ pub State is saved_state.Stored {
     )
     tx.guard_rule("a cleared turnaround's tasks don't change", keeps_cleared_tasks(before, after))
     tx.guard_rule("an aircraft doesn't stay cleared once it's held", holds_withdraw(before, after))
-    tx.guard_rule("only a cleared aircraft departs", departures_are_cleared(before, after))
+    kept_departures =
+      tx.keeps_rule("only a cleared aircraft departs", departures_are_cleared(before, after))
+    proved require kept_departures
 
     tx.guard_rule(
       "history is only added to, in the name of whoever acts",
       keeps_history(before, after, user),
     )
+
+    // The tests that break a rule on purpose skip these. No route may (package.stet).
+    if not tx.skips_proof {
+      proved require if before.has_no_double_booking() { after.has_no_double_booking() }
+      proved require if before.clears_only_finished_work() { after.clears_only_finished_work() }
+      proved require if before.clears_no_held_aircraft() { after.clears_no_held_aircraft() }
+    }
   }
 
   // A person's role or token may have been taken away since their request began.

@@ -1,5 +1,5 @@
 // The stored data. rules.stet has the rules that every change to it has to pass.
-part rules
+part rules, promises
 
 import error
 import json { Json }
@@ -125,7 +125,7 @@ pub data Task {
   description: Note,
   progress: Progress = :open,
   has_begun: Bool = false,  // whether it has ever been started
-}
+} where has_begun or progress is :open | :claimed(_)
 
 pub fn Task.booking(self) -> Booking? {
   match @progress {
@@ -144,6 +144,16 @@ pub data TaskIndexes {
 
 pub TaskIndexes is store.Indexes<TaskKey, Task> {
   fn add_keys(edit self, _key: TaskKey, task: Task) {
+    claim every id: Text {
+      @person.has(id) == ((old @person).has(id) or task.booking()?.person == id)
+    }
+
+    claim every id: Text {
+      @equipment.has(id)
+        == ((old @equipment).has(id)
+          or (task.booking() is some(booked) and any item in booked.equipment { item == id }))
+    }
+
     booking = task.booking() else return
     @person.add(booking.person)
     for item in booking.equipment { @equipment.add(item) }

@@ -24,7 +24,7 @@ fn turnaround(aircraft: Str, status: Status) -> Turnaround {
 fn minute(n: Int) -> Moment { Moment.epoch() + 1m * n }
 
 fn task(progress: Progress, prerequisites: List<Name> = []) -> Task {
-  Task { certification: "ramp", prerequisites, description: "", progress }
+  Task { certification: "ramp", prerequisites, description: "", progress, has_begun: true }
 }
 
 fn booking(id: Str, from: Int, until: Int, equipment: List<Name> = []) -> Booking {

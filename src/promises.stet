@@ -1,0 +1,54 @@
+// What's proved of the whole state, and not only of the rows that one change edits. A new server
+// starts out with each of these, and rules.stet has every change keep them. They're worded from
+// the harm that must never happen, and use none of the indexes that the routes rely on.
+part of state
+
+spec fn shares_anything(a: Booking, b: Booking) -> Bool {
+  a.person == b.person or any item in a.equipment { b.equipment.has(item) }
+}
+
+pub spec fn clash(a: Booking, b: Booking) -> Bool {
+  shares_anything(a, b) and a.from < b.until and b.from < a.until
+}
+
+pub spec fn State.booking_at(self, key: TaskKey) -> Booking? {
+  match @tasks.row(key)?.progress {
+    some(:claimed(booking) | :started(booking, _)) => booking
+    else => none
+  }
+}
+
+pub spec fn State.has_no_double_booking(self) -> Bool {
+  every first: TaskKey, second: TaskKey {
+    if first != second and @booking_at(first) is some(a) and @booking_at(second) is some(b) {
+      not clash(a, b)
+    }
+  }
+}
+
+spec fn State.clears_only_finished_work(self) -> Bool {
+  every key: TaskKey {
+    if @tasks.row(key) is some(task)
+        and @turnarounds.row(key.0) is some(turnaround)
+        and turnaround.status is :cleared | :departed {
+      task.progress is :done(_)
+    }
+  }
+}
+
+spec fn State.clears_no_held_aircraft(self) -> Bool {
+  every turnaround_id: Text, hold_id: Text {
+    if @turnarounds.row(turnaround_id) is some(turnaround)
+        and turnaround.status is :cleared
+        and @holds.row(hold_id) is some(hold)
+        and hold.aircraft == turnaround.aircraft {
+      hold.released_at is not none
+    }
+  }
+}
+
+pub proof fn new_state_keeps_promises() {
+  claim State {}.has_no_double_booking()
+  claim State {}.clears_only_finished_work()
+  claim State {}.clears_no_held_aircraft()
+}
