@@ -5,14 +5,12 @@ import server/http { Created, Reply, Request, Response }
 import server/saved_state { Tx }
 import server/verbs { Verbs }
 import ./access { Crew, Employee }
+import ./calendar { Overlap }
 import ./certifications { is_certified }
 import ./plans { find_task, Names }
-import ./state { Booking, clash, database, Name, Role, State, Task, TaskKey }
+import ./state { Booking, database, Name, Role, State, Task, TaskKey }
 
 const max_equipment = 10
-
-// For one person or piece of equipment. Each new booking is compared with all of theirs.
-const max_bookings = 500
 
 pub fn add_routes(edit router: http.Router<Text>) {
   router.write("POST /turnarounds/:id/tasks/:name/claim", claim_task)
@@ -20,61 +18,27 @@ pub fn add_routes(edit router: http.Router<Text>) {
   router.write("DELETE /turnarounds/:id/tasks/:name/claim", release_claim)
 }
 
-// Returns a booking that overlaps this one, of any task but `key` among `others`.
-fn find_overlap(state: State, others: [TaskKey], key: TaskKey, booking: Booking) -> Booking? {
-  claim if result is none {
-    every rival in others {
-      if rival != key and state.booking_at(rival) is some(theirs) {
-        theirs.until <= booking.from or booking.until <= theirs.from
-      }
+fn reserve(edit state: State, key: TaskKey, booking: Booking) {
+  calendar.reserve(edit state.calendar, key, booking) catch overlap {
+    Overlap { resource, from, until } = overlap
+    if resource == calendar.person(booking.person) {
+      fail error.conflict("the claimant is booked from {from} until {until}", code: "person_booked")
     }
-  }
 
-  for other_key in others {
-    if other_key == key { continue }
-    task = state.tasks.get(other_key) else panic("an index has only the keys of rows")
-    other = task.booking() else panic("only a task with a booking is in these indexes")
-    if booking.from < other.until and other.from < booking.until { return other }
-  }
-
-  none
-}
-
-// Fails if the booking's person or equipment is booked for another task at any time in its span.
-fn check_free(state: State, key: TaskKey, booking: Booking) {
-  claim if succeeds {
-    every rival: TaskKey {
-      if rival != key and state.booking_at(rival) is some(theirs) { not clash(booking, theirs) }
-    }
-  }
-
-  persons_tasks = state.tasks.all_with_key(it => it.person, booking.person).keys()
-  check_room(persons_tasks, key)
-  if find_overlap(state, persons_tasks, key, booking) is some(other) {
-    fail error.conflict(
-      "the claimant is booked from {other.from} until {other.until}",
-      code: "person_booked",
-    )
-  }
-
-  for at, item in booking.equipment {
-    items_tasks = state.tasks.all_with_key(it => it.equipment, item).keys()
-    check_room(items_tasks, key)
-    if find_overlap(state, items_tasks, key, booking) is some(other) {
-      booked =
-        error.conflict("is booked from {other.from} until {other.until}", code: "equipment_booked")
-      fail error.with_field(booked, "equipment[{at}]")
-    }
+    at = booking.equipment.find_where(item => calendar.equipment(item) == resource)
+      else panic("it's in the booking")
+    booked = error.conflict("is booked from {from} until {until}", code: "equipment_booked")
+    fail error.with_field(booked, "equipment[{at}]")
   }
 }
 
-fn check_room(booked: [TaskKey], key: TaskKey) {
-  if booked.size >= max_bookings and not booked.has(key) {
-    fail error.conflict(
-      "a person or a piece of equipment has at most {max_bookings} bookings",
-      code: "too_many",
-    )
-  }
+// Takes away a task's booking, if it has one, and returns the task.
+pub fn unbook(edit state: State, key: TaskKey, task: Task) -> Task {
+  booking = task.booking() else return task
+  calendar.vacate(edit state.calendar, booking)
+  unbooked = Task { ..task, progress: :open }
+  state.tasks.put(key, unbooked)
+  unbooked
 }
 
 // A task that runs past its booking still has its person and its equipment.
@@ -122,11 +86,11 @@ pub fn check_in_service(state: State, equipment: [Name], except: [Name] = []) {
   }
 }
 
-// Books a task that hasn't started, and returns it. If this fails, it has changed nothing.
+// Books an open task, and returns it. If this fails, it has changed nothing.
 pub fn book(edit state: State, key: TaskKey, task: Task, booking: Booking) -> Task {
   check_certified(state, booking.person, task, booking.from)
   check_in_service(state, booking.equipment)
-  check_free(state, key, booking)
+  reserve(edit state, key, booking)
   booked = Task { ..task, progress: :claimed(booking) }
   state.tasks.put(key, booked)
   booked
@@ -156,7 +120,7 @@ fn claim_task(crew: Crew, request: Request, id: Str, name: Name, wanted: Claim) 
     if task.progress is not :open { fail plans.wrong_status(task) }
     booking = wanted.booking(tx.user_id, tx.now)
     claimed = book(edit state, key, task, booking)
-    plans.record(edit state, edit tx, key, :task_claimed, summary(booking))
+    plans.record(edit state, edit tx, key, claimed, :task_claimed, summary(booking))
     Created(plans.view(state, key, claimed)).respond()
   })
 }
@@ -169,9 +133,10 @@ fn extend(
   booking: Booking,
   started_at: Moment,
 ) -> Task {
-  held = task.booking()?.equipment else panic("a started task has a booking")
-  check_in_service(state, booking.equipment, except: held)
-  check_free(state, key, booking)
+  held = task.booking() else panic("a started task has a booking")
+  check_in_service(state, booking.equipment, except: held.equipment)
+  calendar.vacate(edit state.calendar, held)
+  reserve(edit state, key, booking)
   check_idle(state, key, booking)
   extended = Task { ..task, progress: :started(booking, started_at) }
   state.tasks.put(key, extended)
@@ -197,18 +162,19 @@ fn change_claim(
       if booking.from > tx.now { fail plans.wrong_status(task) }
       extend(edit state, key, task, booking, started_at)
     } else {
-      book(edit state, key, task, booking)
+      unbooked = unbook(edit state, key, task)
+      book(edit state, key, unbooked, booking)
     }
 
-    plans.record(edit state, edit tx, key, :claim_changed, summary(booking))
+    plans.record(edit state, edit tx, key, changed, :claim_changed, summary(booking))
     http.json_of(200, plans.view(state, key, changed))
   })
 }
 
 // Puts a claimed or started task back for someone to claim.
 pub fn release(edit state: State, edit tx: Tx, key: TaskKey, task: Task, reason: Str) {
-  plans.record(edit state, edit tx, key, :claim_released, reason)
-  state.tasks.put(key, Task { ..task, progress: :open })
+  plans.record(edit state, edit tx, key, task, :claim_released, reason)
+  _ = unbook(edit state, key, task)
 }
 
 // A coordinator may do this too, for a claimant who doesn't turn up or has to leave.

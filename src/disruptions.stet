@@ -60,11 +60,12 @@ fn move_claims(
   for (_, key) in reverse claims.sorted() {
     task = state.tasks.get(key) else panic("it has just been listed")
     :claimed(booking) = task.progress else panic("it was claimed, and is listed once")
-    if book_later(edit state, key, task, booking, by, tx.now) is some(why) {
-      bookings.release(edit state, edit tx, key, task, "by a delay: {why}")
+    unbooked = bookings.unbook(edit state, key, task)
+    if book_later(edit state, key, unbooked, booking, by, tx.now) is some(why) {
+      plans.record(edit state, edit tx, key, task, :claim_released, "by a delay: {why}")
       released.push(LostClaim { task: key.1, person: booking.person, why })
     } else {
-      plans.record(edit state, edit tx, key, :claim_changed, "delayed by {by}")
+      plans.record(edit state, edit tx, key, task, :claim_changed, "delayed by {by}")
       moved.push(key.1)
     }
   }
@@ -102,7 +103,8 @@ data Cancellation is Json { reason: Reason }
 fn cancel(coordinator: Coordinator, request: Request, id: Str, new: Cancellation) -> Response {
   database.write(request, coordinator.caller, (state, tx) => {
     canceled = Turnaround { ..turnarounds.find_open(state, id), status: :canceled }
-    for (key, task) in state.tasks.all().under(id).to_list() {
+    for key in state.tasks.all().under(id).keys() {
+      task = state.tasks.get(key) else panic("it has just been listed")
       match task.progress {
         :started(_, _) => fail error.conflict("a task is being worked on", code: "task_started")
         :claimed(_) =>

@@ -16,7 +16,7 @@ import ./turnarounds
 import ./plans
 import ./bookings
 import ./work
-import ./calendars
+import ./agendas
 import ./holds
 import ./clearance
 import ./disruptions
@@ -31,7 +31,7 @@ fn add_routes(edit router: http.Router<Text>) {
   plans.add_routes(edit router)
   bookings.add_routes(edit router)
   work.add_routes(edit router)
-  calendars.add_routes(edit router)
+  agendas.add_routes(edit router)
   holds.add_routes(edit router)
   clearance.add_routes(edit router)
   disruptions.add_routes(edit router)

@@ -6,6 +6,7 @@ import server/http { Created, Reply, Request, Response }
 import server/saved_state { Tx }
 import server/verbs { Verbs }
 import ./access { Coordinator, Employee }
+import ./calendar
 import ./history
 import ./state { About, Action, Booking, database, Name, Note, State, Task, TaskKey, Work }
 import ./turnarounds
@@ -27,8 +28,14 @@ pub fn find_task(state: State, key: TaskKey) -> Task {
 }
 
 // Adds an event to the history of a task's turnaround, and of whom and what the task has booked.
-pub fn record(edit state: State, edit tx: Tx, key: TaskKey, action: Action, detail: Str = "") {
-  task = state.tasks.get(key) else panic("an event is recorded while its task exists")
+pub fn record(
+  edit state: State,
+  edit tx: Tx,
+  key: TaskKey,
+  task: Task,
+  action: Action,
+  detail: Str = "",
+) {
   booking = task.booking()
   turnaround = state.turnarounds.get(key.0) else panic("a turnaround is never removed")
   about = About {
@@ -188,7 +195,7 @@ fn add(coordinator: Coordinator, request: Request, id: Str, new: NewTask) -> Res
     NewTask { certification, prerequisites, description, .. } = new
     task = Task { certification, prerequisites, description }
     state.tasks.insert(key, task)
-    record(edit state, edit tx, key, :task_added, summary(task))
+    record(edit state, edit tx, key, task, :task_added, summary(task))
     turnarounds.withdraw_clearance(edit state, edit tx, id, "a task was added")
     Created(view(state, key, task)).respond()
   })
@@ -216,7 +223,7 @@ fn change(
     check_prerequisites(state, key, prerequisites)
     task = Task { ..was, certification, prerequisites, description }
     state.tasks.put(key, task)
-    record(edit state, edit tx, key, :task_changed, summary(task))
+    record(edit state, edit tx, key, task, :task_changed, summary(task))
     http.json_of(200, view(state, key, task))
   })
 }
@@ -224,7 +231,8 @@ fn change(
 fn remove(coordinator: Coordinator, request: Request, id: Str, name: Name) -> Response {
   key: TaskKey = (id, name)
   database.write(request, coordinator.caller, (state, tx) => {
-    if find_task(state, key).has_begun {
+    task = find_task(state, key)
+    if task.has_begun {
       fail error.conflict("work that was begun has to be finished", code: "task_begun")
     }
 
@@ -232,7 +240,8 @@ fn remove(coordinator: Coordinator, request: Request, id: Str, name: Name) -> Re
       fail error.conflict("another task depends on this one", code: "is_prerequisite")
     }
 
-    record(edit state, edit tx, key, :task_removed)
+    record(edit state, edit tx, key, task, :task_removed)
+    if task.booking() is some(booking) { calendar.vacate(edit state.calendar, booking) }
     state.tasks.remove(key)
     http.empty(204)
   })

@@ -7,22 +7,78 @@ spec fn shares_anything(a: Booking, b: Booking) -> Bool {
   a.person == b.person or any item in a.equipment { b.equipment.has(item) }
 }
 
-pub spec fn clash(a: Booking, b: Booking) -> Bool {
+spec fn clash(a: Booking, b: Booking) -> Bool {
   shares_anything(a, b) and a.from < b.until and b.from < a.until
 }
 
-pub spec fn State.booking_at(self, key: TaskKey) -> Booking? {
+spec fn State.booking_at(self, key: TaskKey) -> Booking? {
   match @tasks.row(key)?.progress {
     some(:claimed(booking) | :started(booking, _)) => booking
     else => none
   }
 }
 
-pub spec fn State.has_no_double_booking(self) -> Bool {
+spec fn State.has_no_double_booking(self) -> Bool {
   every first: TaskKey, second: TaskKey {
     if first != second and @booking_at(first) is some(a) and @booking_at(second) is some(b) {
       not clash(a, b)
     }
+  }
+}
+
+// This is what each change keeps, and it rules out a double booking.
+spec fn State.has_sound_calendar(self) -> Bool {
+  is_in_order(@calendar) and every task: TaskKey, resource: Resource {
+    if @booking_at(task) is some(booking) and books(booking, resource) {
+      @calendar.row((resource, booking.until)) is some(slot)
+        and slot.from == booking.from
+        and slot.task == task
+    }
+  }
+}
+
+pub proof fn sound_calendar_has_no_double_booking(airport: State) {
+  require airport.has_sound_calendar()
+  claim airport.has_no_double_booking()
+
+  prove every first: TaskKey, second: TaskKey {
+    if first != second
+        and airport.booking_at(first) is some(a)
+        and airport.booking_at(second) is some(b) {
+      not clash(a, b)
+    }
+  } by {
+    never_clash(airport, first, second)
+  }
+}
+
+proof fn never_clash(airport: State, first: TaskKey, second: TaskKey) {
+  require airport.has_sound_calendar()
+  claim if first != second
+      and airport.booking_at(first) is some(a)
+      and airport.booking_at(second) is some(b) {
+    not clash(a, b)
+  }
+
+  if airport.booking_at(first) is some(a) and airport.booking_at(second) is some(b) {
+    if a.person == b.person {
+      take_turns(airport, first, second, calendar.person(a.person))
+    }
+
+    if a.equipment.first_where(item => b.equipment.has(item)) is some(item) {
+      take_turns(airport, first, second, calendar.equipment(item))
+    }
+  }
+}
+
+proof fn take_turns(airport: State, first: TaskKey, second: TaskKey, resource: Resource) {
+  require airport.has_sound_calendar()
+  claim if first != second
+      and airport.booking_at(first) is some(a)
+      and airport.booking_at(second) is some(b)
+      and books(a, resource)
+      and books(b, resource) {
+    a.until <= b.from or b.until <= a.from
   }
 }
 
@@ -48,7 +104,7 @@ spec fn State.clears_no_held_aircraft(self) -> Bool {
 }
 
 pub proof fn new_state_keeps_promises() {
-  claim State {}.has_no_double_booking()
+  claim State {}.has_sound_calendar()
   claim State {}.clears_only_finished_work()
   claim State {}.clears_no_held_aircraft()
 }

@@ -6,7 +6,8 @@ part of state
 pub State is saved_state.Stored {
   fn rules(before: State, after: State, edit tx: Tx) {
     // A new table won't compile until it's listed here.
-    State { people: _, equipment: _, turnarounds: _, tasks: _, holds: _, history: _ } = after
+    State { people: _, equipment: _, turnarounds: _, tasks: _, calendar: _, holds: _, history: _ } =
+      after
     (user, now) = (copy tx.user_id, tx.now)
 
     if tx.role != Role.administrator.code {
@@ -37,8 +38,9 @@ pub State is saved_state.Stored {
     proved require kept_aircraft
     tx.guard_rule(
       "no person or equipment is booked for overlapping times",
-      bookings_are_apart(before, after),
+      slots_are_apart(before, after),
     )
+    tx.guard_rule("every booking is in the calendar", bookings_have_slots(before, after))
     kept_starts = tx.keeps_rule(
       "a task is started by its certified claimant, after its prerequisites",
       starts_are_allowed(before, after, user, now),
@@ -78,7 +80,7 @@ pub State is saved_state.Stored {
 
     // The tests that break a rule on purpose skip these. No route may (package.stet).
     if not tx.skips_proof {
-      proved require if before.has_no_double_booking() { after.has_no_double_booking() }
+      proved require if before.has_sound_calendar() { after.has_sound_calendar() }
       proved require if before.clears_only_finished_work() { after.clears_only_finished_work() }
       proved require if before.clears_no_held_aircraft() { after.clears_no_held_aircraft() }
     }
@@ -126,20 +128,24 @@ fn keeps_plans(before: State, after: State) -> Bool {
 
 // ## Tasks
 
-fn bookings_are_apart(before: State, after: State) -> Bool {
-  after.tasks.all_changes(before.tasks, (key, _, new) => {
-    booking = new?.booking() else return true
-    is_alone(after, key, booking, after.tasks.all_with_key(it => it.person, booking.person).keys())
-      and booking.equipment.all(item => {
-        is_alone(after, key, booking, after.tasks.all_with_key(it => it.equipment, item).keys())
-      })
+// A new slot is the first to end after it begins, and the next one doesn't begin until it ends.
+fn slots_are_apart(before: State, after: State) -> Bool {
+  after.calendar.all_changes(before.calendar, ((resource, end), _, new) => {
+    slot = new else return true
+    nearest = after.calendar.all().under(resource).after((resource, slot.from)).limit(2).to_list()
+    nearest.all(((key, other)) => key.1 == end or other.from >= end)
   })
 }
 
-fn is_alone(after: State, key: TaskKey, booking: Booking, rivals: [TaskKey]) -> Bool {
-  rivals.all(rival => {
-    other = after.tasks.get(rival)?.booking() else return true
-    rival == key or max(booking.from, other.from) >= min(booking.until, other.until)
+fn bookings_have_slots(before: State, after: State) -> Bool {
+  after.tasks.all_changes(before.tasks, (key, _, _) => has_slots(after, key))
+    and after.calendar.all_old_rows(before.calendar, slot => has_slots(after, slot.task))
+}
+
+fn has_slots(after: State, task: TaskKey) -> Bool {
+  booking = after.tasks.get(task)?.booking() else return true
+  resources(booking).all(resource => {
+    after.calendar.get((resource, booking.until)) == Slot { from: booking.from, task }
   })
 }
 

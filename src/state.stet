@@ -5,6 +5,7 @@ import error
 import json { Json }
 import server/saved_state { Tx }
 import server/store
+import ./calendar { books, Calendar, is_in_order, Resource, resources, Slot }
 
 // The name of something that appears in a path, such as a person or a task. It has only one
 // spelling, so two names that differ never mean the same thing.
@@ -111,7 +112,7 @@ pub TurnaroundIndexes is store.Indexes<Text, Turnaround> {
 pub type TaskKey = (Text, Text)
 
 // It lasts up to `until` and doesn't include it, so the next booking can begin then.
-pub data Booking { person: Text, equipment: List<Name>, from: Moment, until: Moment }
+pub data Booking { person: Name, equipment: List<Name>, from: Moment, until: Moment }
   where from < until
 
 pub data Work { person: Text, equipment: List<Name>, started_at: Moment, finished_at: Moment }
@@ -134,35 +135,14 @@ pub fn Task.booking(self) -> Booking? {
   }
 }
 
-// A booking is stored only in its task. These find it by whom and what it books.
-pub data TaskIndexes {
-  person: store.Index<Text>,
-  equipment: store.Index<Text>,
-  person_at_work: store.Index<Text>,
-  equipment_in_use: store.Index<Text>,
-}
+// These are unique, so the store itself refuses to have anyone on two tasks at once.
+pub data TaskIndexes { person_at_work: store.Index<Text>, equipment_in_use: store.Index<Text> }
 
 pub TaskIndexes is store.Indexes<TaskKey, Task> {
   fn add_keys(edit self, _key: TaskKey, task: Task) {
-    claim every id: Text {
-      @person.has(id) == ((old @person).has(id) or task.booking()?.person == id)
-    }
-
-    claim every id: Text {
-      @equipment.has(id)
-        == ((old @equipment).has(id)
-          or (task.booking() is some(booked) and any item in booked.equipment { item == id }))
-    }
-
-    booking = task.booking() else return
-    @person.add(booking.person)
-    for item in booking.equipment { @equipment.add(item) }
-
-    // These are unique, so the store itself refuses to have anyone on two tasks at once.
-    if task.progress is :started(_, _) {
-      @person_at_work.add_unique(booking.person)
-      for item in booking.equipment { @equipment_in_use.add_unique(item) }
-    }
+    :started(booking, _) = task.progress else return
+    @person_at_work.add_unique(booking.person)
+    for item in booking.equipment { @equipment_in_use.add_unique(item) }
   }
 }
 
@@ -263,6 +243,7 @@ pub type State {
   pub equipment: store.Table<Text, Equipment> = store.Table(),
   pub turnarounds: store.Table<Text, Turnaround, store.InMemory, TurnaroundIndexes> = store.Table(),
   pub tasks: store.Table<TaskKey, Task, store.InMemory, TaskIndexes> = store.Table(),
+  pub calendar: Calendar = store.Table(),  // a slot for each resource of each task's booking
   pub holds: store.Table<Text, Hold, store.InMemory, HoldIndexes> = store.Table(),
   pub history: store.Table<Text, Event, store.OnDisk, EventIndexes> = store.Table(),
 }

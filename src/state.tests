@@ -37,6 +37,15 @@ fn done_by(id: Str) -> Progress {
   :done(Work { person: id, equipment: [], started_at: minute(0), finished_at: minute(0) })
 }
 
+// Saves a task of "t" and the slots for its booking, with none of the routes' checks.
+fn force(edit airport: State, name: Str, new: Task) {
+  airport.tasks.put(("t", name), new)
+  booked = new.booking() else return
+  for resource in resources(booked) {
+    airport.calendar.put((resource, booked.until), Slot { from: booked.from, task: ("t", name) })
+  }
+}
+
 // Ann and Bo are crew, and the turnaround "t" is under way.
 fn sample() -> State {
   var airport = State {}
@@ -95,25 +104,37 @@ test "a turnaround keeps its aircraft, and isn't opened again" {
 
 test "only a coordinator plans a task" {
   new = task(:open)
-  expect broken(sample(), "cora", :coordinator, it => it.tasks.put(("t", "new"), new)) == ""
-  expect broken(sample(), "ann", :crew, it => it.tasks.put(("t", "new"), new))
+  expect broken(sample(), "cora", :coordinator, it => force(edit it, "new", new)) == ""
+  expect broken(sample(), "ann", :crew, it => force(edit it, "new", new))
     == "only a coordinator plans a task"
 }
 
 test "bookings can't overlap" {
   rule = "no person or equipment is booked for overlapping times"
   var before = sample()
-  before.tasks.put(("t", "a"), task(:claimed(booking("ann", 10, 20, ["tug"]))))
-  before.tasks.put(("t", "b"), task(:open))
+  force(edit before, "a", task(:claimed(booking("ann", 10, 20, ["tug"]))))
+  force(edit before, "b", task(:open))
   for (expected, new) in [
     (rule, booking("ann", 19, 30)),
     (rule, booking("bo", 0, 11, ["belt", "tug"])),
     ("", booking("ann", 20, 30, ["tug"])),
     ("", booking("bo", 10, 20, ["belt"])),
   ] {
-    expect broken(before, new.person, :crew, it => it.tasks.put(("t", "b"), task(:claimed(new))))
+    expect broken(before, new.person, :crew, it => force(edit it, "b", task(:claimed(new))))
       == expected
   }
+}
+
+test "a booking can't be without its slots" {
+  rule = "every booking is in the calendar"
+  claimed = task(:claimed(booking("ann", 10, 20, ["tug"])))
+  var before = sample()
+  force(edit before, "a", task(:open))
+  expect broken(before, "ann", :crew, it => it.tasks.put(("t", "a"), claimed)) == rule
+
+  force(edit before, "a", claimed)
+  tug = calendar.equipment("tug")
+  expect broken(before, "bo", :crew, it => it.calendar.remove((tug, minute(20)))) == rule
 }
 
 test "a task can't be started early, uncertified or by someone else" {
@@ -129,10 +150,10 @@ test "a task can't be started early, uncertified or by someone else" {
     (rule, "ann", done_by("bo"), Task { ..claimed, progress: :open }),
   ] {
     var before = sample()
-    before.tasks.put(("t", "first"), task(first))
-    before.tasks.put(("t", "second"), second)
+    force(edit before, "first", task(first))
+    force(edit before, "second", second)
     started = Task { ..second, progress: started_by("ann") }
-    expect broken(before, user_id, :crew, it => it.tasks.put(("t", "second"), started)) == expected
+    expect broken(before, user_id, :crew, it => force(edit it, "second", started)) == expected
   }
 }
 
@@ -145,8 +166,8 @@ test "a task can't be finished unstarted or by someone else, or be undone" {
     (rule, done_by("ann"), Progress.open),
   ] {
     var before = sample()
-    before.tasks.put(("t", "a"), task(was))
-    expect broken(before, "ann", :crew, it => it.tasks.put(("t", "a"), task(now))) == expected
+    force(edit before, "a", task(was))
+    expect broken(before, "ann", :crew, it => force(edit it, "a", task(now))) == expected
   }
 }
 
@@ -202,13 +223,13 @@ fn set_status(edit airport: State, status: Status) {
 test "a clearance can't be given past an unfinished task or an open hold" {
   rule = "nothing is cleared or departs with an open hold or an unfinished task"
   var before = sample()
-  before.tasks.put(("t", "a"), task(done_by("ann")))
+  force(edit before, "a", task(done_by("ann")))
   expect broken(before, "cora", :coordinator, it => set_status(edit it, :cleared)) == ""
   expect broken(before, "cora", :coordinator, it => set_status(edit it, :departed))
     == "only a cleared aircraft departs"
 
   if each(true, false) {
-    before.tasks.put(("t", "b"), task(started_by("bo")))
+    force(edit before, "b", task(started_by("bo")))
   } else {
     before.holds.put("h", hold_by("bo"))
   }
@@ -219,7 +240,7 @@ test "a clearance can't be given past an unfinished task or an open hold" {
 test "a clearance can't outlast a new task or a new hold" {
   var before = sample()
   set_status(edit before, :cleared)
-  expect broken(before, "cora", :coordinator, it => it.tasks.put(("t", "a"), task(:open)))
+  expect broken(before, "cora", :coordinator, it => force(edit it, "a", task(:open)))
     == "a cleared turnaround's tasks don't change"
   expect broken(before, "ann", :crew, it => it.holds.put("h", hold_by("ann")))
     == "an aircraft doesn't stay cleared once it's held"

@@ -5,6 +5,7 @@ import server/saved_state { Tx }
 import server/verbs { Verbs }
 import ./access { Crew }
 import ./bookings
+import ./calendar
 import ./plans { find_task }
 import ./state { Booking, database, Name, State, Task, TaskKey, Turnaround, Work }
 import ./turnarounds
@@ -58,7 +59,7 @@ fn start(crew: Crew, request: Request, id: Str, name: Name) -> Response {
 
     started = Task { ..task, progress: :started(booking, tx.now), has_begun: true }
     state.tasks.put(key, started)
-    plans.record(edit state, edit tx, key, :task_started)
+    plans.record(edit state, edit tx, key, task, :task_started)
     http.json_of(200, plans.view(state, key, started))
   })
 }
@@ -70,7 +71,8 @@ fn finish(crew: Crew, request: Request, id: Str, name: Name) -> Response {
     task = find_task(state, key)
     :started(booking, started_at) = task.progress else fail plans.wrong_status(task)
     bookings.check_claimant(booking, tx)
-    plans.record(edit state, edit tx, key, :task_finished)
+    plans.record(edit state, edit tx, key, task, :task_finished)
+    calendar.vacate(edit state.calendar, booking)
 
     work = Work {
       person: booking.person,
