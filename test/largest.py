@@ -1,0 +1,155 @@
+#!/usr/bin/env python3
+"""Runs the built server on real sockets and files: claims that race across its cores, every limit
+at its largest, and a kill. It prints the slowest time of each kind of request."""
+import http.client
+import json
+import os
+import subprocess
+import time
+from concurrent.futures import ThreadPoolExecutor
+from datetime import datetime, timedelta, timezone
+
+ADMIN = "a-token-for-this-test-only"
+MAX_TASKS, MAX_EQUIPMENT, MAX_HOLDS, MAX_CERTIFICATIONS = 200, 10, 100, 200
+BOOKINGS = 1000  # These have no limit.
+LONGEST_NOTE = "\U0001f6eb" * 1000
+NOW = datetime.now(timezone.utc)
+slowest = {}
+
+
+def start():
+    server = subprocess.Popen(
+        [os.environ["PROGRAM"]],
+        env={**os.environ, "ADMIN_TOKEN": ADMIN},
+        stdout=subprocess.PIPE,
+        stderr=open("server.log", "a"),
+    )
+    assert server.stdout.readline(), "the server didn't start"
+    return server
+
+
+def send(token, method, path, body=None):
+    connection = http.client.HTTPConnection("127.0.0.1", int(os.environ["PORT"]), timeout=60)
+    headers = {"authorization": f"Bearer {token}", "content-type": "application/json"}
+    began = time.monotonic()
+    connection.request(method, path, None if body is None else json.dumps(body), headers)
+    response = connection.getresponse()
+    reply = json.loads(response.read() or "null")
+    connection.close()
+    kind = method + " " + "/".join(path.split("?")[0].split("/")[1::2])  # without the ids
+    slowest[kind] = max(slowest.get(kind, 0), time.monotonic() - began)
+    return response.status, reply
+
+
+def ok(*request):
+    status, reply = send(*request)
+    assert 200 <= status < 300, (request[1:3], status, reply)
+    return reply
+
+
+def refused(code, *request):
+    status, reply = send(*request)
+    assert status == 409 and reply["error"] == code, (request[1:3], status, reply)
+    return reply
+
+
+def at(minutes):
+    return (NOW + timedelta(minutes=minutes)).isoformat()
+
+
+def longest_name(number):
+    return f"{number:040}"
+
+
+def hire(name, role):
+    added = ok(ADMIN, "POST", "/people", {"id": name, "name": name, "role": role})
+    ok(ADMIN, "PUT", f"/people/{name}/certifications/ramp", {"expires_at": at(100_000)})
+    return ok(added["invitation"], "POST", "/token")["token"]
+
+
+def schedule(cora, aircraft):
+    new = {"aircraft": aircraft, "flight": "XY1", "stand": "A1", "arrival": at(0), "departure": at(60)}
+    return "/turnarounds/" + ok(cora, "POST", "/turnarounds", new)["id"]
+
+
+def add_task(cora, turnaround, name, prerequisites=()):
+    new = {"name": name, "certification": "ramp", "description": LONGEST_NOTE}
+    ok(cora, "POST", f"{turnaround}/tasks", {**new, "prerequisites": list(prerequisites)})
+    return f"{turnaround}/tasks/{name}"
+
+
+def race_for_a_tug(cora):
+    ok(ADMIN, "POST", "/equipment", {"id": "tug", "name": "Tug"})
+    turnaround = schedule(cora, "RACE")
+    racers = [(hire(f"racer-{i}", "crew"), add_task(cora, turnaround, f"t{i}")) for i in range(32)]
+    claim = {"from": at(10), "until": at(20), "equipment": ["tug"]}
+    with ThreadPoolExecutor(len(racers)) as pool:
+        replies = list(pool.map(lambda racer: send(racer[0], "POST", f"{racer[1]}/claim", claim), racers))
+    assert sorted(status for status, _ in replies) == [201] + [409] * 31
+
+
+def fill_the_calendars(cora, ann):
+    """Every task depends on all those before it, and books the same person and equipment."""
+    equipment = [longest_name(i) for i in range(MAX_EQUIPMENT)]
+    for item in equipment:
+        ok(ADMIN, "POST", "/equipment", {"id": item, "name": "Cart"})
+
+    turnarounds = []
+    for count in range(BOOKINGS):
+        place = count % MAX_TASKS
+        if place == 0:
+            turnarounds.append(schedule(cora, f"N{count}"))
+        task = add_task(cora, turnarounds[-1], longest_name(place), map(longest_name, range(place)))
+        begins = 100 + 2 * count
+        claim = {"from": at(begins), "until": at(begins + 1), "equipment": equipment}
+        ok(ann, "POST", f"{task}/claim", claim)
+
+    full = turnarounds[0]
+    refused("too_many", cora, "POST", f"{full}/tasks", {"name": "x", "certification": "ramp"})
+    last = {"prerequisites": [longest_name(MAX_TASKS - 1)]}
+    refused("cycle", cora, "PATCH", f"{full}/tasks/{longest_name(0)}", last)
+    assert len(ok(ann, "GET", f"{full}/tasks")["items"]) == MAX_TASKS
+    delayed = ok(cora, "POST", f"{full}/delay", {"minutes": 1, "reason": LONGEST_NOTE})
+    assert len(delayed["moved"]) == MAX_TASKS
+    ok(cora, "POST", f"{turnarounds[1]}/cancellation", {"reason": LONGEST_NOTE})
+    return full
+
+
+def fill_the_rest(cora, ann, full):
+    hold = {"reason": LONGEST_NOTE}
+    for issuer in [cora, ann, ADMIN]:
+        for _ in range(MAX_HOLDS):
+            ok(issuer, "POST", "/aircraft/N0/holds", hold)
+    refused("too_many", ann, "POST", "/aircraft/N0/holds", hold)
+    assert len(refused("blocked", cora, "POST", f"{full}/clearance")["blockers"]) == 200 + MAX_TASKS
+
+    expiry = {"expires_at": at(60)}
+    for i in range(MAX_CERTIFICATIONS - 1):
+        ok(ADMIN, "PUT", f"/people/ann/certifications/{longest_name(i)}", expiry)
+    refused("too_many", ADMIN, "PUT", "/people/ann/certifications/x", expiry)
+
+
+def main():
+    server = start()
+    try:
+        cora, ann = hire("cora", "coordinator"), hire("ann", "crew")
+        race_for_a_tug(cora)
+        full = fill_the_calendars(cora, ann)
+        fill_the_rest(cora, ann, full)
+
+        paths = ["/people/ann/bookings?limit=200", f"{full}/clearance", "/holds?limit=200", f"{full}/history?limit=200"]
+        before = [ok(ann, "GET", path) for path in paths]
+        server.kill()
+        server.wait()
+        server = start()
+        assert [ok(ann, "GET", path) for path in paths] == before
+
+        server.terminate()
+        assert server.wait(30) == 0
+    finally:
+        server.kill()
+        for kind, seconds in sorted(slowest.items()):
+            print(f"{seconds * 1000:6.0f} ms  {kind}")
+
+
+main()
