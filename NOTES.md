@@ -19,3 +19,52 @@
 5. Only the person who placed a hold can release it. Nobody can overrule them, or sign in as them.
 6. Only administrators change people, certifications and equipment. Only coordinators plan and clear.
 7. Whatever was acknowledged is kept, and the history of who did it is never rewritten.
+
+## Other rules
+People
+- A person has one role, and no role includes another. An administrator can't plan or claim.
+- A person is deactivated, and never removed. They can't sign in then, even to release a hold. Their
+  holds stay open, and their claims stay until a coordinator releases them, as after a change of role.
+- An invitation works once, and doesn't expire. If the reply with a token is lost, invite them again.
+- `ADMIN_TOKEN` acts under that name, so whoever has it can release the holds that it placed.
+- A certification stops being current at the moment that it expires.
+
+Turnarounds and tasks
+- A registration is the same in either case, and with or without hyphens and spaces.
+- An aircraft may have several turnarounds planned. The next can't start until the one that's under
+  way has departed or been canceled. Those two endings are final.
+- Every task names a certification. Its prerequisites are in the same turnaround, with no cycles.
+- A task can't be edited while it's started or done. It can't be removed once it has ever been
+  started, or while another depends on it.
+- A turnaround can't be canceled while a task is started. Canceling it releases its claims.
+
+Claims
+- A booking runs up to its `until`, so the next may begin then. A `from` in the past means now. It
+  needn't lie between the arrival and the departure.
+- A claim needs a certification that's current at its `from`, and equipment that's in service. Both
+  are checked again at the start.
+- A task starts only within its booking. To start early or late, change the claim first.
+- A claim that's never started stays until it's changed or released, even when its time has passed.
+- A task that runs late keeps its person and equipment. Others can book them, but can't start.
+- Finishing frees the rest of the booking. Releasing a started task makes it open again.
+- A started task's claim can get another `until` or other equipment, but can't move to later.
+
+Delays
+- A delay moves the departure, the claims of tasks that haven't started, and the arrival if no work
+  has started. A claim that can't move is released, and the reply says why. Another turnaround's
+  bookings are never displaced.
+- Changing a turnaround's times by PATCH moves no claims.
+
+Holds and clearance
+- A hold is on the aircraft, so it blocks all its turnarounds, even one that's planned later. Any
+  registration can be held. The reply's `open_turnarounds` is 0 if none is expected, as for a typo.
+- A turnaround with no tasks can't be cleared.
+- A new hold or a new task withdraws a clearance, which a coordinator then has to grant again.
+- The blockers include the first 200 open holds.
+
+Limits
+- An id, or a task's or a certification's name, has up to 40 lower-case letters, digits, `-` and `_`.
+  Other names have up to 100 characters, and a reason or a description up to 1,000.
+- A turnaround has up to 200 tasks, a claim 10 pieces of equipment, and a person 200 certifications
+  and 100 open holds on one aircraft. One delay is up to a year.
+- Nothing is purged. History is on disk, and everything else is in memory too.

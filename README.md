@@ -1,4 +1,119 @@
 # Turnaround desk
 
-An HTTP service where an airport's ground staff coordinate the work on an aircraft between its
-arrival and its departure. SPEC.md is the brief, and NOTES.md has the rules.
+An HTTP service where an airport's ground staff coordinate the work on an aircraft between arrival
+and departure. Coordinators plan tasks, crew claim and do them, anyone can place a hazard hold, and
+a departure is cleared only when every task is done and every hold is released. NOTES.md has the
+open questions and the finer rules.
+
+## Running it
+
+    stet build
+    ADMIN_TOKEN=change-me-to-a-long-secret tmp/main
+
+`ADMIN_TOKEN` signs in the first administrator, and needs at least 16 bytes. The server listens on
+`HOST` (127.0.0.1) and `PORT` (8080), and keeps its data in the folder `DATA` (data). If it's called
+by a domain name, put that in `HOSTS`. Each stored turnaround of 20 tasks takes about 15 KB of memory.
+
+This takes one turnaround from start to finish:
+
+```sh
+call() { curl -s "127.0.0.1:8080$3" -X "$2" -H "Authorization: Bearer $1" ${4:+--json "$4"}; echo; }
+field() { sed "s/.*\"$1\":\"\([^\"]*\)\".*/\1/"; }
+ADMIN=change-me-to-a-long-secret
+
+# An administrator adds a person, who exchanges their invitation for a token of their own.
+hire() {
+  invitation=$(call $ADMIN POST /people "{\"id\":\"$1\",\"name\":\"$1\",\"role\":\"$2\"}" | field invitation)
+  call "$invitation" POST /token | field token
+}
+CORA=$(hire cora coordinator)
+ANN=$(hire ann crew)
+call $ADMIN PUT /people/ann/certifications/fueling '{"expires_at":"2099-01-01T00:00:00Z"}'
+call $ADMIN POST /equipment '{"id":"truck-1","name":"Fuel truck 1"}'
+
+T=/turnarounds/$(call $CORA POST /turnarounds '{"aircraft":"G-ABCD","flight":"XY12","stand":"A1",
+  "arrival":"2030-05-01T09:00:00Z","departure":"2030-05-01T10:00:00Z"}' | field id)
+call $CORA POST $T/tasks '{"name":"fuel","certification":"fueling"}'
+call $ANN POST $T/tasks/fuel/claim '{"until":"2098-01-01T00:00:00Z","equipment":["truck-1"]}'
+call $ANN POST $T/tasks/fuel/start
+HOLD=$(call $ANN POST /aircraft/G-ABCD/holds '{"reason":"Spilled fuel"}' | field id)
+call $CORA GET $T/clearance            # The hold and the task are blocking it.
+call $ANN POST $T/tasks/fuel/finish
+call $CORA POST /holds/$HOLD/release   # 403, since it's Ann's.
+call $ANN POST /holds/$HOLD/release
+call $CORA POST $T/clearance
+call $CORA POST $T/departure
+```
+
+## Routes
+
+Bodies are JSON, and times are RFC 3339. A `?` marks a field that may be left out, and a PATCH takes
+any of its fields. `T` stands for `/turnarounds/:id`.
+
+| Who | Route | Body |
+|-|-|-|
+| Administrator | `POST /people` returns an `invitation` | `id`, `name`, `role`: `crew`, `coordinator` or `administrator` |
+| | `PATCH /people/:id` | `name`, `role`, `is_active` |
+| | `POST /people/:id/invitation` replaces a lost token | |
+| | `PUT`, `DELETE /people/:id/certifications/:name` | `expires_at` |
+| | `POST /equipment` | `id`, `name` |
+| | `PATCH /equipment/:id` | `name`, `is_in_service` |
+| Invitee | `POST /token` returns their `token` | |
+| Coordinator | `POST /turnarounds` | `aircraft`, `flight`, `stand`, `arrival`, `departure` |
+| | `PATCH T` | `flight`, `stand`, `arrival`, `departure` |
+| | `POST T/tasks` | `name`, `certification`, `prerequisites?` (names of tasks), `description?` |
+| | `PATCH`, `DELETE T/tasks/:name` | `certification`, `prerequisites`, `description` |
+| | `POST T/delay` moves the claims too | `minutes`, `reason` |
+| | `POST T/cancellation` | `reason` |
+| | `POST`, `DELETE T/clearance` | |
+| | `POST T/departure` | |
+| Crew | `POST T/tasks/:name/claim` | `from?` (now), `until`, `equipment?` (ids) |
+| Its claimant | `PATCH T/tasks/:name/claim` | `from`, `until`, `equipment` |
+| | `POST T/tasks/:name/start`, `POST T/tasks/:name/finish` | |
+| Its claimant or a coordinator | `DELETE T/tasks/:name/claim` | |
+| Anyone on the staff | `POST /aircraft/:registration/holds` | `reason` |
+| Its issuer | `POST /holds/:id/release` | |
+
+Anyone on the staff may `GET` these, and `/healthz` needs no token:
+
+- `/people`, `/people/:id`, and under that `/certifications`, `/bookings` and `/history`
+- `/equipment`, `/equipment/:id`, and under that `/bookings` and `/history`
+- `/turnarounds?status=`, `T`, `T/tasks`, `T/tasks/:name`, `T/history`, and `T/clearance`, which lists the `blockers`
+- `/aircraft/:registration/turnarounds`, `…/holds` and `…/history`
+- `/holds` (the open ones), `/holds/:id` and `/history`
+
+A turnaround is `planned`, `under_way`, `cleared`, `departed` or `canceled`. A task is `open`,
+`claimed`, `started` or `done`.
+
+A list is `{"items": […], "next": …}`. Pass `next` as `?cursor=` for the following page, and set its
+size by `?limit=`, up to 200. Tasks and certifications come whole. A refusal looks like
+`{"error": "equipment_booked", "message": "…", "field": "equipment[0]"}`. To retry a write safely,
+send an `Idempotency-Key` header.
+
+## What's proved
+
+These hold for every route, taking the store library's word for how its tables work:
+
+- No two claimed or started tasks have the same person or equipment booked at overlapping times.
+- A task is started only by its claimant, with its prerequisites done and a certification for it
+  that hasn't expired. Only a started task is finished, by whoever has its claim, and it stays done.
+- A turnaround that's cleared or departed has no unfinished task, and a cleared one's aircraft has no
+  open hold. Only a cleared turnaround departs, and its aircraft never changes.
+- Only its issuer releases a hold, and a hold is never edited or removed. Nobody else stores a token
+  for a person, and nobody else replaces it while they have an open hold. That a token signs in the
+  right person is only tested.
+
+## What's checked as it runs
+
+A change that breaks one of those rules, or one of these, isn't saved:
+
+- Only administrators change people and equipment, and only coordinators plan, clear and close.
+- No person or equipment is on two started tasks, and no aircraft has two turnarounds under way.
+- History is only added to.
+
+## What's only tested
+
+That fair requests are accepted, what the replies and the history say, cycles in a plan, how a delay
+moves claims, and that acknowledged changes outlast crashes. The tests include requests that race,
+disk faults, and long random runs against a plain model. test/largest.py takes the built server to
+each of its limits.

@@ -8,19 +8,19 @@ import server/http
 import server/saved_state
 import server/saved_state_disk
 import ./access
-import ./people
-import ./history
-import ./certifications
-import ./equipment
-import ./turnarounds
-import ./plans
-import ./bookings
-import ./work
 import ./agendas
-import ./holds
+import ./bookings
+import ./certifications
 import ./clearance
 import ./disruptions
+import ./equipment
+import ./history
+import ./holds
+import ./people
+import ./plans
 import ./state { database }
+import ./turnarounds
+import ./work
 
 fn add_routes(edit router: http.Router<Text>) {
   people.add_routes(edit router)
