@@ -46,6 +46,11 @@ pub State is saved_state.Stored {
       starts_are_allowed(before, after, user, now),
     )
     proved require kept_starts
+    kept_started = tx.keeps_rule(
+      "a started task keeps its plan, its claimant and its starting time",
+      keeps_started_tasks(before, after),
+    )
+    proved require kept_started
     kept_finishes = tx.keeps_rule(
       "a task is finished by whoever started it, and stays finished",
       finishes_are_allowed(before, after, user),
@@ -119,14 +124,17 @@ fn keeps_schedules(before: State, after: State) -> Bool {
 
 fn keeps_plans(before: State, after: State) -> Bool {
   after.tasks.all_changes(before.tasks, (_, was, new) => {
-    was is some(old_row)
-      and new is some(new_row)
-      and new_row.certification == old_row.certification
-      and new_row.prerequisites == old_row.prerequisites
+    was is some(old_row) and new is some(new_row) and has_same_plan(old_row, new_row)
   })
 }
 
 // ## Tasks
+
+fn has_same_plan(a: Task, b: Task) -> Bool {
+  a.certification == b.certification
+    and a.prerequisites == b.prerequisites
+    and a.description == b.description
+}
 
 // A new slot is the first to end after it begins, and the next one doesn't begin until it ends.
 fn slots_are_apart(before: State, after: State) -> Bool {
@@ -153,13 +161,30 @@ fn starts_are_allowed(before: State, after: State, user: Str, now: Moment) -> Bo
   after.tasks.all_changes(before.tasks, ((id, _), was, new) => {
     task = new else return true
     if task.progress is not :started(_, _) or was?.progress is some(:started(_, _)) { return true }
-    was?.progress is some(:claimed(claimed))
+    was is some(old_row)
+      and has_same_plan(old_row, task)
+      and old_row.progress is :claimed(claimed)
       and claimed.person == user
       and task.booking() == claimed
       and task.prerequisites.all(name => before.tasks.get((id, name))?.progress is some(:done(_)))
       and before.people.get(user) is some(person)
       and person.certifications.get(task.certification) is some(expires_at)
       and now < expires_at
+  })
+}
+
+// What was checked at the start has to stay true until the finish. Whoever takes over a task that
+// was released has to start it again.
+fn keeps_started_tasks(before: State, after: State) -> Bool {
+  after.tasks.all_changes(before.tasks, (_, was, new) => {
+    old_row = was else return true
+    task = new else return true
+    :started(held, since) = old_row.progress else return true
+    has_same_plan(old_row, task) and match task.progress {
+      :started(booking, started_at) => booking.person == held.person and started_at == since
+      :done(work) => work.person == held.person and work.started_at == since
+      :open | :claimed(_) => true
+    }
   })
 }
 

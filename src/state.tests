@@ -39,6 +39,10 @@ fn done_by(id: Str) -> Progress {
 
 // Saves a task of "t" and the slots for its booking, with none of the routes' checks.
 fn force(edit airport: State, name: Str, new: Task) {
+  if airport.tasks.get(("t", name))?.booking() is some(replaced) {
+    calendar.vacate(edit airport.calendar, replaced)
+  }
+
   airport.tasks.put(("t", name), new)
   booked = new.booking() else return
   for resource in resources(booked) {
@@ -102,11 +106,28 @@ test "a turnaround keeps its aircraft, and isn't opened again" {
   expect broken(before, "cora", :coordinator, it => it.turnarounds.put("t", swapped)) == rule
 }
 
+// The task with each part of its plan changed.
+fn replanned(was: Task) -> List<Task> {
+  [
+    Task { ..was, certification: "tow" },
+    Task { ..was, prerequisites: ["first"] },
+    Task { ..was, description: "Something else" },
+  ]
+}
+
 test "only a coordinator plans a task" {
+  rule = "only a coordinator plans a task"
   new = task(:open)
   expect broken(sample(), "cora", :coordinator, it => force(edit it, "new", new)) == ""
-  expect broken(sample(), "ann", :crew, it => force(edit it, "new", new))
-    == "only a coordinator plans a task"
+  expect broken(sample(), "ann", :crew, it => force(edit it, "new", new)) == rule
+
+  var before = sample()
+  force(edit before, "first", new)
+  force(edit before, "a", new)
+  for edited in replanned(new) {
+    expect broken(before, "cora", :coordinator, it => force(edit it, "a", edited)) == ""
+    expect broken(before, "ann", :crew, it => force(edit it, "a", edited)) == rule
+  }
 }
 
 test "bookings can't overlap" {
@@ -154,6 +175,40 @@ test "a task can't be started early, uncertified or by someone else" {
     force(edit before, "second", second)
     started = Task { ..second, progress: started_by("ann") }
     expect broken(before, user_id, :crew, it => force(edit it, "second", started)) == expected
+  }
+}
+
+test "a task can't lose a prerequisite or change its certification as it starts" {
+  claimed = task(:claimed(booking("ann", 0, 10)))
+  var before = sample()
+  force(edit before, "first", task(:open))
+  for was in replanned(claimed) {
+    force(edit before, "a", was)
+    expect broken(before, "ann", :coordinator, it => force(edit it, "a", task(started_by("ann"))))
+      == "a task is started by its certified claimant, after its prerequisites"
+  }
+}
+
+test "a started task can't be handed over, replanned or backdated" {
+  rule = "a started task keeps its plan, its claimant and its starting time"
+  started = task(started_by("ann"))
+  var before = sample()
+  force(edit before, "first", task(done_by("bo")))
+  force(edit before, "a", started)
+  for edited in replanned(started) + replanned(task(done_by("ann"))) {
+    expect broken(before, "ann", :coordinator, it => force(edit it, "a", edited)) == rule
+  }
+
+  backdated = Work { person: "ann", equipment: [], started_at: minute(-5), finished_at: minute(0) }
+  for (expected, progress) in [
+    ("", Progress.started(booking("ann", 0, 20, ["tug"]), minute(0))),
+    ("", Progress.open),
+    (rule, started_by("bo")),
+    (rule, done_by("bo")),
+    (rule, Progress.started(booking("ann", 0, 10), minute(-5))),
+    (rule, Progress.done(backdated)),
+  ] {
+    expect broken(before, "ann", :crew, it => force(edit it, "a", task(progress))) == expected
   }
 }
 
