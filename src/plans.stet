@@ -228,6 +228,16 @@ fn change(
   })
 }
 
+fn is_prerequisite(state: State, id: Str, name: Name) -> Bool {
+  claim if not result {
+    every other: Text {
+      if state.tasks.row((id, other)) is some(task) { not task.prerequisites.has(name) }
+    }
+  }
+
+  state.tasks.all().under(id).to_list().any(((_, task)) => task.prerequisites.has(name))
+}
+
 fn remove(coordinator: Coordinator, request: Request, id: Str, name: Name) -> Response {
   key: TaskKey = (id, name)
   database.write(request, coordinator.caller, (state, tx) => {
@@ -236,7 +246,7 @@ fn remove(coordinator: Coordinator, request: Request, id: Str, name: Name) -> Re
       fail error.conflict("work that was begun has to be finished", code: "task_begun")
     }
 
-    if state.tasks.all().under(id).values().any(other => other.prerequisites.has(name)) {
+    if is_prerequisite(state, id, name) {
       fail error.conflict("another task depends on this one", code: "is_prerequisite")
     }
 

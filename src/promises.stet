@@ -82,6 +82,23 @@ proof fn take_turns(airport: State, first: TaskKey, second: TaskKey, resource: R
   }
 }
 
+spec fn State.has_every_prerequisite(self) -> Bool {
+  every id: Text, name: Text {
+    if @tasks.row((id, name)) is some(task) {
+      every first in task.prerequisites { @tasks.row((id, first)) is not none }
+    }
+  }
+}
+
+// Whatever was edited or removed since, no work is ahead of what it has to wait for.
+spec fn State.works_in_order(self) -> Bool {
+  every id: Text, name: Text {
+    if @tasks.row((id, name)) is some(task) and task.progress is :started(_, _) | :done(_) {
+      every first in task.prerequisites { @tasks.row((id, first))?.progress is some(:done(_)) }
+    }
+  }
+}
+
 spec fn State.clears_only_finished_work(self) -> Bool {
   every key: TaskKey {
     if @tasks.row(key) is some(task)
@@ -105,6 +122,8 @@ spec fn State.clears_no_held_aircraft(self) -> Bool {
 
 pub proof fn new_state_keeps_promises() {
   claim State {}.has_sound_calendar()
+  claim State {}.has_every_prerequisite()
+  claim State {}.works_in_order()
   claim State {}.clears_only_finished_work()
   claim State {}.clears_no_held_aircraft()
 }

@@ -56,6 +56,20 @@ pub State is saved_state.Stored {
       finishes_are_allowed(before, after, user),
     )
     proved require kept_finishes
+    kept_begun = tx.keeps_rule(
+      "a task that was ever started is never removed",
+      keeps_begun_tasks(before, after),
+    )
+    proved require kept_begun
+    kept_prerequisites = tx.keeps_rule(
+      "every prerequisite is a task of the same turnaround",
+      prerequisites_exist(before, after),
+    )
+    proved require kept_prerequisites
+    tx.guard_rule(
+      "a task that another depends on is never removed",
+      keeps_prerequisites(before, after),
+    )
     kept_holds = tx.keeps_rule(
       "a hold is never changed, except to be released by its issuer",
       holds_are_own(before, after, user),
@@ -86,6 +100,8 @@ pub State is saved_state.Stored {
     // The tests that break a rule on purpose skip these. No route may (package.stet).
     if not tx.skips_proof {
       proved require if before.has_sound_calendar() { after.has_sound_calendar() }
+      proved require if before.has_every_prerequisite() { after.has_every_prerequisite() }
+      proved require if before.works_in_order() { after.works_in_order() }
       proved require if before.clears_only_finished_work() { after.clears_only_finished_work() }
       proved require if before.clears_no_held_aircraft() { after.clears_no_held_aircraft() }
     }
@@ -193,6 +209,28 @@ fn finishes_are_allowed(before: State, after: State, user: Str) -> Bool {
     if was?.progress is some(:done(_)) { return false }
     if new?.progress is not some(:done(_)) { return true }
     was?.progress is some(:started(booking, _)) and booking.person == user
+  })
+}
+
+// Nor can it be marked as never begun, and then removed by a later change.
+fn keeps_begun_tasks(before: State, after: State) -> Bool {
+  after.tasks.all_changes(before.tasks, (_, was, new) => {
+    was?.has_begun != true or new?.has_begun == true
+  })
+}
+
+fn prerequisites_exist(before: State, after: State) -> Bool {
+  after.tasks.all_changes(before.tasks, ((id, _), was, new) => {
+    task = new else return true
+    was?.prerequisites == task.prerequisites
+      or task.prerequisites.all(name => after.tasks.has((id, name)))
+  })
+}
+
+fn keeps_prerequisites(before: State, after: State) -> Bool {
+  after.tasks.all_changes(before.tasks, ((id, name), _, new) => {
+    if new is not none { return true }
+    after.tasks.all().under(id).values().all(task => task.prerequisites.all(first => first != name))
   })
 }
 

@@ -226,6 +226,36 @@ test "a task can't be finished unstarted or by someone else, or be undone" {
   }
 }
 
+test "a task that was ever started can't be removed, or be passed off as new" {
+  rule = "a task that was ever started is never removed"
+  fresh = Task { ..task(:open), has_begun: false }
+  var before = sample()
+  force(edit before, "a", fresh)
+  expect broken(before, "cora", :coordinator, it => it.tasks.remove(("t", "a"))) == ""
+
+  force(edit before, "a", task(each(started_by("ann"), Progress.open)))
+  expect broken(before, "cora", :coordinator, it => it.tasks.remove(("t", "a"))) == rule
+  expect broken(before, "cora", :coordinator, it => force(edit it, "a", fresh)) == rule
+}
+
+test "a prerequisite can't be removed, made up or taken from another turnaround" {
+  rule = "every prerequisite is a task of the same turnaround"
+  fresh = Task { ..task(:open), has_begun: false }
+  var before = sample()
+  before.tasks.put(("u", "elsewhere"), fresh)
+  force(edit before, "first", fresh)
+  force(edit before, "second", Task { ..fresh, prerequisites: ["first"] })
+  expect broken(before, "cora", :coordinator, it => it.tasks.remove(("t", "second"))) == ""
+  expect broken(before, "cora", :coordinator, it => it.tasks.remove(("t", "first")))
+    == "a task that another depends on is never removed"
+
+  name = each("second", "third")
+  for (expected, other) in [("", "first"), (rule, "nothing"), (rule, "elsewhere")] {
+    planned = Task { ..fresh, prerequisites: [other] }
+    expect broken(before, "cora", :coordinator, it => force(edit it, name, planned)) == expected
+  }
+}
+
 fn hold_by(issuer: Str) -> Hold {
   Hold { aircraft: "N1", issuer, reason: "Fuel", placed_at: minute(0) }
 }
