@@ -70,6 +70,36 @@ pub State is saved_state.Stored {
       "a task that another depends on is never removed",
       keeps_prerequisites(before, after),
     )
+    kept_names =
+      tx.keeps_rule("nobody claims a task in another's name", claims_are_own(before, after, user))
+    proved require kept_names
+    if tx.role != Role.coordinator.code {
+      tx.guard_rule(
+        "only its claimant or a coordinator changes or releases a claim",
+        keeps_others_claims(before, after, user),
+      )
+    }
+
+    if tx.role != Role.crew.code {
+      tx.guard_rule(
+        "only crew claim, start and finish tasks",
+        only_releases_or_delays(before, after),
+      )
+    }
+
+    kept_claims = tx.keeps_rule(
+      "a claim is for a time to come, when its claimant is certified",
+      claims_are_certified(before, after, now),
+    )
+    proved require kept_claims
+    kept_service = tx.keeps_rule(
+      "equipment is in service when it's booked or put to work",
+      equipment_is_in_service(before, after),
+    )
+    proved require kept_service
+    kept_times =
+      tx.keeps_rule("a task starts within its booking", starts_are_on_time(before, after, now))
+    proved require kept_times
     kept_holds = tx.keeps_rule(
       "a hold is never changed, except to be released by its issuer",
       holds_are_own(before, after, user),
@@ -183,9 +213,21 @@ fn starts_are_allowed(before: State, after: State, user: Str, now: Moment) -> Bo
       and claimed.person == user
       and task.booking() == claimed
       and task.prerequisites.all(name => before.tasks.get((id, name))?.progress is some(:done(_)))
-      and before.people.get(user) is some(person)
-      and person.certifications.get(task.certification) is some(expires_at)
-      and now < expires_at
+      and may_do(before, user, task, now)
+  })
+}
+
+fn may_do(airport: State, id: Str, task: Task, at: Moment) -> Bool {
+  airport.people.get(id) is some(person)
+    and person.certifications.get(task.certification) is some(expires_at)
+    and at < expires_at
+}
+
+fn starts_are_on_time(before: State, after: State, now: Moment) -> Bool {
+  after.tasks.all_changes(before.tasks, (_, was, new) => {
+    some(:started(booking, started_at)) = new?.progress else return true
+    was?.progress is some(:started(_, _))
+      or (started_at == now and booking.from <= now < booking.until)
   })
 }
 
@@ -231,6 +273,52 @@ fn keeps_prerequisites(before: State, after: State) -> Bool {
   after.tasks.all_changes(before.tasks, ((id, name), _, new) => {
     if new is not none { return true }
     after.tasks.all().under(id).values().all(task => task.prerequisites.all(first => first != name))
+  })
+}
+
+// ## Claims
+
+fn claims_are_own(before: State, after: State, user: Str) -> Bool {
+  after.tasks.all_changes(before.tasks, (_, was, new) => {
+    booking = new?.booking() else return true
+    booking.person == user or was?.booking()?.person == booking.person
+  })
+}
+
+fn keeps_others_claims(before: State, after: State, user: Str) -> Bool {
+  after.tasks.all_old_rows(before.tasks, task => {
+    task.booking() is not some(booking) or booking.person == user
+  })
+}
+
+fn only_releases_or_delays(before: State, after: State) -> Bool {
+  after.tasks.all_changes(before.tasks, (_, was, new) => {
+    task = new else return true
+    if task.progress is :open or was?.progress == task.progress { return true }
+    was?.progress is some(:claimed(held))
+      and task.progress is :claimed(moved)
+      and moved.equipment == held.equipment
+      and moved.from >= held.from
+  })
+}
+
+fn claims_are_certified(before: State, after: State, now: Moment) -> Bool {
+  after.tasks.all_changes(before.tasks, (_, was, new) => {
+    task = new else return true
+    :claimed(booking) = task.progress else return true
+    was?.progress == task.progress
+      or (now <= booking.from and may_do(before, booking.person, task, booking.from))
+  })
+}
+
+// A started task may keep what has been taken out of service since it started.
+fn equipment_is_in_service(before: State, after: State) -> Bool {
+  after.tasks.all_changes(before.tasks, (_, was, new) => {
+    booking = new?.booking() else return true
+    was?.progress == new?.progress or booking.equipment.all(item => {
+      before.equipment.get(item)?.is_in_service == true
+        or (was?.progress is some(:started(held, _)) and held.equipment.has(item))
+    })
   })
 }
 

@@ -50,10 +50,14 @@ fn force(edit airport: State, name: Str, new: Task) {
   }
 }
 
-// Ann and Bo are crew, and the turnaround "t" is under way.
+// Ann and Bo are crew, the van is out of service, and the turnaround "t" is under way.
 fn sample() -> State {
   var airport = State {}
   for id in ["ann", "bo"] { airport.people.put(id, person(:crew, id)) }
+  for id in ["tug", "belt", "van"] {
+    airport.equipment.put(id, Equipment { name: id, is_in_service: id != "van" })
+  }
+
   airport.turnarounds.put("t", turnaround("N1", :under_way))
   airport
 }
@@ -253,6 +257,92 @@ test "a prerequisite can't be removed, made up or taken from another turnaround"
   for (expected, other) in [("", "first"), (rule, "nothing"), (rule, "elsewhere")] {
     planned = Task { ..fresh, prerequisites: [other] }
     expect broken(before, "cora", :coordinator, it => force(edit it, name, planned)) == expected
+  }
+}
+
+// Like `broken`, for a change that takes one task from `was` to `now`.
+fn broken_by_step(user_id: Str, role: Role, was: Progress, now: Progress) -> Text {
+  var before = sample()
+  force(edit before, "a", task(was))
+  broken(before, user_id, role, it => force(edit it, "a", task(now)))
+}
+
+fn claimed_by(id: Str, from: Int = 0, until: Int = 10, equipment: List<Name> = []) -> Progress {
+  :claimed(booking(id, from, until, equipment))
+}
+
+test "a claim can't be made for someone else, or be given to them" {
+  rule = "nobody claims a task in another's name"
+  expect broken_by_step("ann", :crew, :open, claimed_by("ann")) == ""
+  role = each(Role.all)
+  expect broken_by_step("ann", role, :open, claimed_by("bo")) == rule
+  expect broken_by_step("ann", role, claimed_by("ann"), claimed_by("bo")) == rule
+}
+
+test "someone else's claim can't be taken, moved or released, except by a coordinator" {
+  rule = "only its claimant or a coordinator changes or releases a claim"
+  for (was, now) in [
+    (claimed_by("ann"), claimed_by("ann", 5, 15)),
+    (claimed_by("ann"), Progress.open),
+    (started_by("ann"), Progress.open),
+  ] {
+    expect broken_by_step("ann", :crew, was, now) == ""
+    expect broken_by_step("cora", :coordinator, was, now) == ""
+    expect broken_by_step("bo", :crew, was, now) == rule
+    expect broken_by_step("al", :administrator, was, now) == rule
+  }
+
+  expect broken_by_step("bo", :crew, claimed_by("ann"), claimed_by("bo")) == rule
+}
+
+test "someone who has left the crew can only release or delay their claim" {
+  for (was, now) in [
+    (Progress.open, claimed_by("ann")),
+    (claimed_by("ann"), claimed_by("ann", equipment: ["tug"])),
+    (claimed_by("ann", 5), claimed_by("ann")),
+    (claimed_by("ann"), started_by("ann")),
+    (started_by("ann"), done_by("ann")),
+  ] {
+    expect broken_by_step("ann", :crew, was, now) == ""
+    for role in [Role.coordinator, :administrator] {
+      expect broken_by_step("ann", role, was, now) == "only crew claim, start and finish tasks"
+    }
+  }
+}
+
+test "a claim can't begin in the past, or once its certification has expired" {
+  rule = "a claim is for a time to come, when its claimant is certified"
+  was = each(Progress.open, claimed_by("ann"))
+  expect broken_by_step("ann", :crew, was, claimed_by("ann", 59, 70)) == ""
+  expect broken_by_step("ann", :crew, was, claimed_by("ann", 60, 70)) == rule
+  expect broken_by_step("ann", :crew, was, claimed_by("ann", -1, 10)) == rule
+}
+
+test "equipment that's unknown or out of service can't be booked or put to work" {
+  rule = "equipment is in service when it's booked or put to work"
+  with_van = Progress.started(booking("ann", 0, 10, ["van"]), minute(0))
+  for (expected, was, now) in [
+    (rule, Progress.open, claimed_by("ann", equipment: ["tug", "van"])),
+    (rule, Progress.open, claimed_by("ann", equipment: ["crane"])),
+    (rule, claimed_by("ann", equipment: ["van"]), with_van),
+    (rule, started_by("ann"), with_van),
+    ("", with_van, Progress.started(booking("ann", 0, 20, ["van"]), minute(0))),
+  ] {
+    expect broken_by_step("ann", :crew, was, now) == expected
+  }
+}
+
+test "a task can't be started outside its booking, or at another time than it says" {
+  rule = "a task starts within its booking"
+  for (expected, from, until, said) in [
+    ("", 0, 1, 0),
+    (rule, 1, 9, 0),
+    (rule, -9, 0, 0),
+    (rule, 0, 9, 1),
+  ] {
+    booked = booking("ann", from, until)
+    expect broken_by_step("ann", :crew, :claimed(booked), :started(booked, minute(said)))
+      == expected
   }
 }
 
