@@ -8,7 +8,7 @@ import ./access { Crew, Employee }
 import ./calendar { Overlap }
 import ./certifications { is_certified }
 import ./plans { find_task, Names }
-import ./state { Booking, database, Name, Role, State, Task, TaskKey }
+import ./state { Booking, database, Name, Role, shares_anything, State, Task, TaskKey }
 
 const max_equipment = 10
 
@@ -43,12 +43,32 @@ pub fn unbook(edit state: State, key: TaskKey, task: Task) -> Task {
 
 // A task that runs past its booking still has its person and its equipment.
 pub fn check_idle(state: State, key: TaskKey, booking: Booking) {
+  claim if succeeds {
+    every other: TaskKey {
+      if other != key and state.tasks.row(other)?.progress is some(:started(busy, _)) {
+        not shares_anything(booking, busy)
+      }
+    }
+  }
+
   if state.tasks.find(it => it.person_at_work, booking.person) is some((other, _))
       and other != key {
     fail error.conflict("the claimant hasn't finished another task", code: "person_at_work")
   }
 
+  prove every other: TaskKey {
+    if other != key and state.tasks.row(other)?.progress is some(:started(busy, _)) {
+      busy.person != booking.person
+    }
+  }
+
   for at, item in booking.equipment {
+    invariant every other: TaskKey {
+      if other != key and state.tasks.row(other)?.progress is some(:started(busy, _)) {
+        every i in 0..at { not busy.equipment.has(booking.equipment[i]) }
+      }
+    }
+
     if state.tasks.find(it => it.equipment_in_use, item) is some((other, _)) and other != key {
       in_use = error.conflict("is still in use for another task", code: "equipment_in_use")
       fail error.with_field(in_use, "equipment[{at}]")

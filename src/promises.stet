@@ -3,7 +3,7 @@
 // the harm that must never happen, and use none of the indexes that the routes rely on.
 part of state
 
-spec fn shares_anything(a: Booking, b: Booking) -> Bool {
+pub spec fn shares_anything(a: Booking, b: Booking) -> Bool {
   a.person == b.person or any item in a.equipment { b.equipment.has(item) }
 }
 
@@ -82,6 +82,17 @@ proof fn take_turns(airport: State, first: TaskKey, second: TaskKey, resource: R
   }
 }
 
+// This ignores the times that were booked, since a task can run past them.
+spec fn State.has_no_double_work(self) -> Bool {
+  every first: TaskKey, second: TaskKey {
+    if first != second
+        and @tasks.row(first)?.progress is some(:started(a, _))
+        and @tasks.row(second)?.progress is some(:started(b, _)) {
+      not shares_anything(a, b)
+    }
+  }
+}
+
 spec fn State.has_every_prerequisite(self) -> Bool {
   every id: Text, name: Text {
     if @tasks.row((id, name)) is some(task) {
@@ -122,6 +133,7 @@ spec fn State.clears_no_held_aircraft(self) -> Bool {
 
 pub proof fn new_state_keeps_promises() {
   claim State {}.has_sound_calendar()
+  claim State {}.has_no_double_work()
   claim State {}.has_every_prerequisite()
   claim State {}.works_in_order()
   claim State {}.clears_only_finished_work()

@@ -130,6 +130,7 @@ pub State is saved_state.Stored {
     // The tests that break a rule on purpose skip these. No route may (package.stet).
     if not tx.skips_proof {
       proved require if before.has_sound_calendar() { after.has_sound_calendar() }
+      proved require if before.has_no_double_work() { after.has_no_double_work() }
       proved require if before.has_every_prerequisite() { after.has_every_prerequisite() }
       proved require if before.works_in_order() { after.works_in_order() }
       proved require if before.clears_only_finished_work() { after.clears_only_finished_work() }

@@ -140,6 +140,19 @@ pub data TaskIndexes { person_at_work: store.Index<Text>, equipment_in_use: stor
 
 pub TaskIndexes is store.Indexes<TaskKey, Task> {
   fn add_keys(edit self, _key: TaskKey, task: Task) {
+    claim every id: Text {
+      @person_at_work.has(id)
+        == ((old @person_at_work).has(id)
+          or (task.progress is :started(booking, _) and booking.person == id))
+    }
+
+    claim every id: Text {
+      @equipment_in_use.has(id)
+        == ((old @equipment_in_use).has(id)
+          or (task.progress is :started(booking, _)
+            and any item in booking.equipment { item == id }))
+    }
+
     :started(booking, _) = task.progress else return
     @person_at_work.add_unique(booking.person)
     for item in booking.equipment { @equipment_in_use.add_unique(item) }

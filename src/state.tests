@@ -346,6 +346,19 @@ test "a task can't be started outside its booking, or at another time than it sa
   }
 }
 
+test "the store refuses to have a person or equipment on two started tasks" {
+  var airport = sample()
+  force(edit airport, "late", task(:started(booking("ann", -20, -10, ["tug"]), minute(-20))))
+  for (is_refused, next) in [
+    (true, booking("ann", 0, 10)),
+    (true, booking("bo", 0, 10, ["belt", "tug"])),
+    (false, booking("bo", 0, 10, ["belt"])),
+  ] {
+    expect airport.tasks.has_conflict(("u", "a"), task(:started(next, minute(0)))) == is_refused
+    expect not airport.tasks.has_conflict(("u", "a"), task(:claimed(next)))
+  }
+}
+
 fn hold_by(issuer: Str) -> Hold {
   Hold { aircraft: "N1", issuer, reason: "Fuel", placed_at: minute(0) }
 }
