@@ -32,6 +32,10 @@ fn blockers_of(state: State, id: Str, turnaround: Turnaround) -> List<Blocker> {
     }
   }
 
+  claim if result.is_empty() {
+    any name: Text { state.tasks.row((id, name)) is not none }
+  }
+
   var blockers = List<Blocker>()
   holds = state.holds.all_with_key(it => it.open_on, turnaround.aircraft).limit(max_holds_shown)
   for (hold_id, hold) in holds.to_list() {
@@ -45,9 +49,10 @@ fn blockers_of(state: State, id: Str, turnaround: Turnaround) -> List<Blocker> {
 
   tasks = state.tasks.all().under(id).to_list()
   if tasks.is_empty() { blockers.push(:no_tasks) }
+  prove if not tasks.is_empty() { state.tasks.row((id, tasks[0].0.1)) is not none }
   for at, (key, task) in tasks {
     invariant if blockers.is_empty() {
-      every i in 0..at { tasks[i].1.progress is :done(_) }
+      not tasks.is_empty() and every i in 0..at { tasks[i].1.progress is :done(_) }
     }
 
     if task.progress is :done(_) { continue }

@@ -97,22 +97,37 @@ fn delay(coordinator: Coordinator, request: Request, id: Str, new: Delay) -> Res
   })
 }
 
+// Fails if a task is being worked on.
+fn release_claims(edit state: State, edit tx: Tx, id: Str) {
+  claim if succeeds {
+    every name: Text {
+      state.tasks.row((id, name))?.progress is none | some(:open | :done(_))
+    }
+  }
+
+  keys = state.tasks.all().under(id).keys()
+  for at, key in keys {
+    invariant every other: TaskKey {
+      state.tasks.row(other)?.progress is none | some(:open | :done(_))
+        or (keys[at..].has(other) or other.0 != id)
+    }
+
+    task = state.tasks.get(key) else panic("it has just been listed")
+    match task.progress {
+      :started(_, _) => fail error.conflict("a task is being worked on", code: "task_started")
+      :claimed(_) => bookings.release(edit state, edit tx, key, task, "the turnaround was canceled")
+      :open | :done(_) => {}
+    }
+  }
+}
+
 data Cancellation is Json { reason: Reason }
 
 // The aircraft's holds stay open.
 fn cancel(coordinator: Coordinator, request: Request, id: Str, new: Cancellation) -> Response {
   database.write(request, coordinator.caller, (state, tx) => {
     canceled = Turnaround { ..turnarounds.find_open(state, id), status: :canceled }
-    for key in state.tasks.all().under(id).keys() {
-      task = state.tasks.get(key) else panic("it has just been listed")
-      match task.progress {
-        :started(_, _) => fail error.conflict("a task is being worked on", code: "task_started")
-        :claimed(_) =>
-          bookings.release(edit state, edit tx, key, task, "the turnaround was canceled")
-        :open | :done(_) => {}
-      }
-    }
-
+    release_claims(edit state, edit tx, id)
     turnarounds.save(edit state, edit tx, id, canceled, :turnaround_canceled, new.reason)
     http.json_of(200, turnarounds.view(id, canceled))
   })

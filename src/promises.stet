@@ -131,11 +131,54 @@ spec fn State.clears_no_held_aircraft(self) -> Bool {
   }
 }
 
+// An aircraft may have several turnarounds, and a clearance only looks at one of them.
+spec fn State.clears_no_aircraft_being_worked_on(self) -> Bool {
+  every cleared_id: Text, key: TaskKey {
+    if @turnarounds.row(cleared_id) is some(cleared)
+        and cleared.status is :cleared
+        and @tasks.row(key)?.progress is some(:started(_, _)) {
+      @turnarounds.row(key.0) is some(busy) and busy.aircraft != cleared.aircraft
+    }
+  }
+}
+
+spec fn State.has_one_turnaround_on_ground(self) -> Bool {
+  every first: Text, second: Text {
+    if first != second
+        and @turnarounds.row(first) is some(a)
+        and a.status is :under_way | :cleared
+        and @turnarounds.row(second) is some(b)
+        and b.status is :under_way | :cleared {
+      a.aircraft != b.aircraft
+    }
+  }
+}
+
+// This is what each change keeps, and it rules out work on a cleared aircraft.
+spec fn State.has_sound_stages(self) -> Bool {
+  @has_one_turnaround_on_ground() and every key: TaskKey {
+    if @tasks.row(key) is some(task) {
+      @turnarounds.row(key.0) is some(turnaround) and match task.progress {
+        :open => true
+        :claimed(_) => turnaround.status is :planned | :under_way
+        :started(_, _) => turnaround.status is :under_way
+        :done(_) => turnaround.status is not :planned
+      }
+    }
+  }
+}
+
+pub proof fn sound_stages_keep_work_off_cleared_aircraft(airport: State) {
+  require airport.has_sound_stages()
+  claim airport.clears_no_aircraft_being_worked_on()
+}
+
 pub proof fn new_state_keeps_promises() {
   claim State {}.has_sound_calendar()
   claim State {}.has_no_double_work()
   claim State {}.has_every_prerequisite()
   claim State {}.works_in_order()
+  claim State {}.has_sound_stages()
   claim State {}.clears_only_finished_work()
   claim State {}.clears_no_held_aircraft()
 }

@@ -116,11 +116,16 @@ pub State is saved_state.Stored {
       "nothing is cleared or departs with an open hold or an unfinished task",
       nothing_blocks(before, after),
     )
+    tx.guard_rule("nothing is cleared before it has a task", clears_only_plans(before, after))
     tx.guard_rule("a cleared turnaround's tasks don't change", keeps_cleared_tasks(before, after))
     tx.guard_rule("an aircraft doesn't stay cleared once it's held", holds_withdraw(before, after))
     kept_departures =
       tx.keeps_rule("only a cleared aircraft departs", departures_are_cleared(before, after))
     proved require kept_departures
+    tx.guard_rule(
+      "a task is claimed only in an open turnaround, and worked on only in one that's under way",
+      tasks_suit_turnarounds(before, after),
+    )
 
     tx.guard_rule(
       "history is only added to, in the name of whoever acts",
@@ -133,6 +138,10 @@ pub State is saved_state.Stored {
       proved require if before.has_no_double_work() { after.has_no_double_work() }
       proved require if before.has_every_prerequisite() { after.has_every_prerequisite() }
       proved require if before.works_in_order() { after.works_in_order() }
+      proved require if before.has_sound_stages() and before.clears_only_finished_work() {
+        after.has_sound_stages()
+      }
+
       proved require if before.clears_only_finished_work() { after.clears_only_finished_work() }
       proved require if before.clears_no_held_aircraft() { after.clears_no_held_aircraft() }
     }
@@ -366,6 +375,12 @@ fn nothing_blocks(before: State, after: State) -> Bool {
   })
 }
 
+fn clears_only_plans(before: State, after: State) -> Bool {
+  after.turnarounds.all_changes(before.turnarounds, (id, _, new) => {
+    new?.status is not some(:cleared) or after.tasks.count_under(id) > 0
+  })
+}
+
 fn keeps_cleared_tasks(before: State, after: State) -> Bool {
   after.tasks.all_changes(before.tasks, ((id, _), _, _) => {
     after.turnarounds.get(id)?.status is not some(:cleared | :departed)
@@ -384,6 +399,28 @@ fn departures_are_cleared(before: State, after: State) -> Bool {
   after.turnarounds.all_changes(before.turnarounds, (_, was, new) => {
     new?.status is not some(:departed) or was?.status is some(:cleared)
   })
+}
+
+// This can be broken by changing a task, or its turnaround's status.
+fn tasks_suit_turnarounds(before: State, after: State) -> Bool {
+  after.tasks.all_changes(before.tasks, ((id, _), _, new) => {
+    task = new else return true
+    after.turnarounds.get(id) is some(turnaround) and suits(task.progress, turnaround.status)
+  })
+    and after.turnarounds.all_changes(before.turnarounds, (id, was, new) => {
+      turnaround = new else return true
+      was?.status == turnaround.status
+        or after.tasks.all().under(id).values().all(task => suits(task.progress, turnaround.status))
+    })
+}
+
+fn suits(progress: Progress, status: Status) -> Bool {
+  match progress {
+    :open => true
+    :claimed(_) => not status.is_closed
+    :started(_, _) => status is :under_way
+    :done(_) => status is not :planned
+  }
 }
 
 // ## History

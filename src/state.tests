@@ -433,3 +433,34 @@ test "a clearance can't outlast a new task or a new hold" {
   expect broken(before, "ann", :crew, it => it.holds.put("h", hold_by("ann")))
     == "an aircraft doesn't stay cleared once it's held"
 }
+
+test "a turnaround with no tasks can't be cleared" {
+  expect broken(sample(), "cora", :coordinator, it => set_status(edit it, :cleared))
+    == "nothing is cleared before it has a task"
+}
+
+test "a claim or work in hand can't be left in a turnaround that's over, or not under way" {
+  rule = "a task is claimed only in an open turnaround, and worked on only in one that's under way"
+  for (expected, progress, status) in [
+    ("", done_by("ann"), Status.canceled),
+    (rule, claimed_by("ann"), Status.canceled),
+    (rule, started_by("ann"), Status.canceled),
+    (rule, started_by("ann"), Status.planned),
+    (rule, done_by("ann"), Status.planned),
+  ] {
+    var before = sample()
+    force(edit before, "a", task(progress))
+    expect broken(before, "cora", :coordinator, it => set_status(edit it, status)) == expected
+  }
+
+  for (expected, status, was, now) in [
+    ("", Status.planned, Progress.open, claimed_by("ann")),
+    (rule, Status.canceled, Progress.open, claimed_by("ann")),
+    (rule, Status.planned, claimed_by("ann"), started_by("ann")),
+  ] {
+    var before = sample()
+    set_status(edit before, status)
+    force(edit before, "a", task(was))
+    expect broken(before, "ann", :crew, it => force(edit it, "a", task(now))) == expected
+  }
+}
