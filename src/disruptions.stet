@@ -107,6 +107,7 @@ fn release_claims(edit state: State, edit tx: Tx, id: Str) {
 
   keys = state.tasks.all().under(id).keys()
   for at, key in keys {
+    invariant state.history.count_in(:all) >= (old state).history.count_in(:all)
     invariant every other: TaskKey {
       state.tasks.row(other)?.progress is none | some(:open | :done(_))
         or (keys[at..].has(other) or other.0 != id)

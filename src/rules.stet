@@ -127,10 +127,13 @@ pub State is saved_state.Stored {
       tasks_suit_turnarounds(before, after),
     )
 
-    tx.guard_rule(
+    kept_history = tx.keeps_rule(
       "history is only added to, in the name of whoever acts",
-      keeps_history(before, after, user),
+      keeps_history(before, after, user, now),
     )
+    proved require kept_history
+    kept_records = tx.keeps_rule("every change adds to the history", is_recorded(before, after))
+    proved require kept_records
 
     // The tests that break a rule on purpose skip these. No route may (package.stet).
     if not tx.skips_proof {
@@ -425,8 +428,17 @@ fn suits(progress: Progress, status: Status) -> Bool {
 
 // ## History
 
-fn keeps_history(before: State, after: State, user: Str) -> Bool {
+fn keeps_history(before: State, after: State, user: Str, now: Moment) -> Bool {
   after.history.all_changes(before.history, (_, was, new) => {
-    was is none and new is some(event) and event.by == user
+    was is none and new is some(event) and event.by == user and event.at == now
   })
+}
+
+fn is_recorded(before: State, after: State) -> Bool {
+  after.history.size() > before.history.size()
+    or (after.people.all_changes(before.people, (_, _, _) => false)
+      and after.equipment.all_changes(before.equipment, (_, _, _) => false)
+      and after.turnarounds.all_changes(before.turnarounds, (_, _, _) => false)
+      and after.tasks.all_changes(before.tasks, (_, _, _) => false)
+      and after.holds.all_changes(before.holds, (_, _, _) => false))
 }

@@ -63,11 +63,19 @@ fn sample() -> State {
 }
 
 // Returns the name of the rule that an edit breaks, or "" if it breaks none.
-fn broken(before: State, user_id: Str, role: Role, make_edit: fn(edit State)) -> Text {
+fn broken_as_is(before: State, user_id: Str, role: Role, make_edit: fn(edit State)) -> Text {
   var after = copy before, tx = saved_state.fake_tx(user_id, Moment.epoch(), role: role.code)
   make_edit(edit after)
   saved_state.run_rules(before, after, edit tx)
   if tx.broken_rule is some(rule) { rule.text() } else { "" }
+}
+
+// The same, with an event added to the history.
+fn broken(before: State, user_id: Str, role: Role, make_edit: fn(edit State)) -> Text {
+  broken_as_is(before, user_id, role, it => {
+    make_edit(edit it)
+    it.history.put("latest", event_by(user_id))
+  })
 }
 
 test "a person can change only their own token" {
@@ -402,6 +410,21 @@ test "history can't be forged, edited or removed" {
   expect broken(before, "bo", :crew, it => it.history.put("2", event_by("ann"))) == rule
   expect broken(before, "bo", :crew, it => it.history.put("1", event_by("bo"))) == rule
   expect broken(before, "ann", :crew, it => it.history.remove("1")) == rule
+
+  backdated = Event { ..event_by("bo"), at: minute(-1) }
+  expect broken(before, "bo", :crew, it => it.history.put("2", backdated)) == rule
+}
+
+test "nothing is changed without a trace" {
+  rule = "every change adds to the history"
+  before = sample()
+  expect broken_as_is(before, "ann", :crew, _ => {}) == ""
+  expect broken_as_is(before, "ann", :crew, it => it.people.put("ann", person(:crew, "new")))
+    == rule
+  expect broken_as_is(before, "al", :administrator, it => it.equipment.remove("van")) == rule
+  expect broken_as_is(before, "cora", :coordinator, it => set_status(edit it, :canceled)) == rule
+  expect broken_as_is(before, "cora", :coordinator, it => force(edit it, "a", task(:open))) == rule
+  expect broken_as_is(before, "ann", :crew, it => it.holds.put("h", hold_by("ann"))) == rule
 }
 
 fn set_status(edit airport: State, status: Status) {
