@@ -32,7 +32,7 @@ pub spec fn is_in_order(calendar: Calendar) -> Bool {
   }
 }
 
-spec fn is_free(calendar: Calendar, resource: Resource, booking: Booking) -> Bool {
+pub spec fn is_free(calendar: Calendar, resource: Resource, booking: Booking) -> Bool {
   every end: Moment {
     if calendar.row((resource, end)) is some(slot) {
       end <= booking.from or booking.until <= slot.from
@@ -75,6 +75,12 @@ pub fn reserve(edit calendar: Calendar, task: TaskKey, booking: Booking) {
   claim if succeeds and is_in_order(old calendar) {
     every resource: Resource {
       if books(booking, resource) { is_free(old calendar, resource, booking) }
+    }
+  }
+
+  claim if fails and is_in_order(old calendar) {
+    any resource: Resource {
+      books(booking, resource) and not is_free(old calendar, resource, booking)
     }
   }
 

@@ -82,6 +82,33 @@ proof fn take_turns(airport: State, first: TaskKey, second: TaskKey, resource: R
   }
 }
 
+// A slot that was left behind would keep a person or equipment from being booked, for nothing.
+spec fn State.has_no_stale_slot(self) -> Bool {
+  every resource: Resource, end: Moment {
+    if @calendar.row((resource, end)) is some(slot) {
+      @booking_at(slot.task) is some(booking)
+        and books(booking, resource)
+        and booking.from == slot.from
+        and booking.until == end
+    }
+  }
+}
+
+// A server that refused every claim would never double-book either. With `calendar.reserve`'s
+// claim, this says that one is only refused as booked if it clashes with another task's.
+pub proof fn calendar_is_free_unless_bookings_clash(
+  airport: State,
+  wanted: Booking,
+  resource: Resource,
+) {
+  require airport.has_no_stale_slot() and books(wanted, resource)
+  require every key: TaskKey {
+    if airport.booking_at(key) is some(other) { not clash(wanted, other) }
+  }
+
+  claim calendar.is_free(airport.calendar, resource, wanted)
+}
+
 // This ignores the times that were booked, since a task can run past them.
 spec fn State.has_no_double_work(self) -> Bool {
   every first: TaskKey, second: TaskKey {
@@ -175,6 +202,7 @@ pub proof fn sound_stages_keep_work_off_cleared_aircraft(airport: State) {
 
 pub proof fn new_state_keeps_promises() {
   claim State {}.has_sound_calendar()
+  claim State {}.has_no_stale_slot()
   claim State {}.has_no_double_work()
   claim State {}.has_every_prerequisite()
   claim State {}.works_in_order()

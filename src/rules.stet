@@ -138,6 +138,10 @@ pub State is saved_state.Stored {
     // The tests that break a rule on purpose skip these. No route may (package.stet).
     if not tx.skips_proof {
       proved require if before.has_sound_calendar() { after.has_sound_calendar() }
+      proved require if before.has_sound_calendar() and before.has_no_stale_slot() {
+        after.has_no_stale_slot()
+      }
+
       proved require if before.has_no_double_work() { after.has_no_double_work() }
       proved require if before.has_every_prerequisite() { after.has_every_prerequisite() }
       proved require if before.works_in_order() { after.works_in_order() }
