@@ -8,4 +8,7 @@ limits src/main.stet
   may edit ($DATA or data) including $MORE_DATA
   // A plain SignedIn would let in someone who has only an invitation.
   only src/access may use http.SignedIn.admit
+  // Any other module could read a new token's hash, or sign someone in its own way.
+  only src/tokens, src/main may use auth.new_token  // http.serve calls it for src/main.
+  only src/access may use auth.by_hash, auth.by_proof
   nobody may use saved_state.Tx.skip_proof

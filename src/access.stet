@@ -8,6 +8,7 @@ import server/auth
 import server/http { SignedIn }
 import server/verbs { NoDatabase }
 import ./state { database, invited_code, Role }
+import ./tokens
 
 // The token of the first administrator, who isn't one of the stored people.
 pub fn admin_key() -> keys.Key {
@@ -27,9 +28,8 @@ pub fn sign_in(admin_key: keys.Key, request: http.SignInRequest) -> auth.SignIn<
   if proof is not none { return auth.by_proof(proof, Role.administrator.code) }
 
   auth.by_hash(request.bearer(), hash => {
-    found = database.state().people.find(it => it.credential, codec.hex(hash))
-    (id, person) = found else return :unknown
-    :found(id, person.role_code())
+    (id, role) = tokens.holder(database.state().people, codec.hex(hash)) else return :unknown
+    :found(id, role)
   })
 }
 

@@ -1,13 +1,13 @@
 import server/scenarios { move_clock }
 import ./desk { actions, admin, at, certify, hire, outcome, with_server }
-import ./state { Credential }
+import ./tokens
 
 test "a certification is current up to, and not at, the moment that it expires" {
   expiry = Moment.from_seconds(1000)
   ann = Person {
     name: "Ann",
     role: :crew,
-    credential: Credential { hash: "", is_invitation: false },
+    credential: tokens.fake_credential(""),
     certifications: Map.of_pairs([("fuel", expiry)]),
   }
 

@@ -1,14 +1,13 @@
 // The routes for the airport's staff, and for getting a token.
-import codec
 import error
 import json { Json }
-import server/auth
 import server/http { Created, Reply, Request, Response }
 import server/verbs { Verbs }
 import ./access { Administrator, Employee, Invitee }
 import ./history
 import ./paging { Listing, listing, Wanted }
-import ./state { About, Credential, database, Label, Name, Person, Role }
+import ./state { About, database, Label, Name, Person, Role }
+import ./tokens
 
 pub fn add_routes(edit router: http.Router<Text>) {
   router.read("GET /people", list)
@@ -49,14 +48,13 @@ fn show(_: Employee, request: Request, id: Name) -> PersonView {
 data NewPerson is Json { id: Name, name: Label, role: Role }
 
 fn add(admin: Administrator, request: Request, new: NewPerson) -> Response {
-  invitation = auth.new_token()
-  credential = Credential { hash: codec.hex(invitation.hash), is_invitation: true }
+  invitation = tokens.new_invitation()
   database.write(request, admin.caller, (state, tx) => {
     if state.people.has(new.id) { fail error.conflict("that id is in use", code: "id_taken") }
-    person = Person { name: new.name, role: new.role, credential }
+    person = Person { name: new.name, role: new.role, credential: invitation.credential() }
     state.people.insert(new.id, person)
     history.record(edit state, edit tx, :person_added, About { person: new.id }, summary(person))
-    Created(view(new.id, person)).respond().with_token("invitation", invitation)
+    invitation.add_to(Created(view(new.id, person)).respond())
   })
 }
 
@@ -80,10 +78,9 @@ fn change(
 
 // For a token that's been lost or stolen, which stops working.
 fn invite_again(admin: Administrator, request: Request, id: Name) -> Response {
-  invitation = auth.new_token()
-  credential = Credential { hash: codec.hex(invitation.hash), is_invitation: true }
+  invitation = tokens.new_invitation()
   database.write(request, admin.caller, (state, tx) => {
-    person = Person { ..error.found(state.people.get(id)), credential }
+    person = Person { ..error.found(state.people.get(id)), credential: invitation.credential() }
 
     // Whoever accepted the invitation could release their holds.
     if state.holds.count_by(it => it.open_by, id) > 0 {
@@ -92,18 +89,17 @@ fn invite_again(admin: Administrator, request: Request, id: Name) -> Response {
 
     state.people.put(id, person)
     history.record(edit state, edit tx, :person_invited_again, About { person: id })
-    Created(view(id, person)).respond().with_token("invitation", invitation)
+    invitation.add_to(Created(view(id, person)).respond())
   })
 }
 
 fn accept_invitation(invitee: Invitee, request: Request) -> Response {
-  token = auth.new_token()
-  credential = Credential { hash: codec.hex(token.hash), is_invitation: false }
+  token = tokens.new_token()
   database.write(request, invitee.caller, (state, tx) => {
     invited = state.people.get(tx.user_id) else panic("only a stored person has an invitation")
-    person = Person { ..invited, credential }
+    person = Person { ..invited, credential: token.credential() }
     state.people.put(tx.user_id, person)
     history.record(edit state, edit tx, :invitation_accepted, About { person: tx.user_id })
-    Created(view(tx.user_id, person)).respond().with_token("token", token)
+    token.add_to(Created(view(tx.user_id, person)).respond())
   })
 }

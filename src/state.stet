@@ -6,6 +6,7 @@ import json { Json }
 import server/saved_state { Tx }
 import server/store
 import ./calendar { books, Calendar, is_in_order, Resource, resources, Slot }
+import ./tokens { Credential, People }
 
 // The name of something that appears in a path, such as a person or a task. It has only one
 // spelling, so two names that differ never mean the same thing.
@@ -34,10 +35,6 @@ pub table Role  | code: Int {
 
 pub Role is Json
 
-// A new person gets an invitation, which can only be exchanged for a token. So the administrator
-// who hands it over never sees the token, and can't act as them. Only hashes are stored.
-pub data Credential { hash: Text, is_invitation: Bool }
-
 // The role code of someone who has signed in with an invitation.
 pub const invited_code = 0
 
@@ -47,18 +44,6 @@ pub data Person {
   credential: Credential,
   is_active: Bool = true,
   certifications: Map<Text, Moment> = Map(),  // when each expires
-}
-
-pub fn Person.role_code(self) -> Int {
-  if @credential.is_invitation { invited_code } else { @role.code }
-}
-
-pub data PersonIndexes { credential: store.Index<Text> }
-
-pub PersonIndexes is store.Indexes<Text, Person> {
-  fn add_keys(edit self, _id: Text, person: Person) {
-    if person.is_active { @credential.add_unique(person.credential.hash) }
-  }
 }
 
 // ## Equipment
@@ -252,7 +237,7 @@ pub EventIndexes is store.Indexes<Text, Event> {
 // ## The whole state
 
 pub type State {
-  pub people: store.Table<Text, Person, store.InMemory, PersonIndexes> = store.Table(),
+  pub people: People = store.Table(),
   pub equipment: store.Table<Text, Equipment> = store.Table(),
   pub turnarounds: store.Table<Text, Turnaround, store.InMemory, TurnaroundIndexes> = store.Table(),
   pub tasks: store.Table<TaskKey, Task, store.InMemory, TaskIndexes> = store.Table(),

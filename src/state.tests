@@ -5,7 +5,7 @@ fn person(role: Role, hash: Str) -> Person {
   Person {
     name: "Someone",
     role,
-    credential: Credential { hash, is_invitation: false },
+    credential: tokens.fake_credential(hash),
     certifications: Map.of_pairs([("ramp", minute(60)), ("fuel", minute(0))]),
   }
 }
@@ -389,7 +389,7 @@ test "the issuer of an open hold can't be invited again" {
   var before = sample()
   invited = Person {
     ..person(:crew, "ann"),
-    credential: Credential { hash: "new", is_invitation: true },
+    credential: tokens.fake_credential("new", is_invitation: true),
   }
 
   expect broken(before, "al", :administrator, it => it.people.put("ann", invited)) == ""

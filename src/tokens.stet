@@ -1,0 +1,51 @@
+// Tokens, invitations and their hashes. Nobody can overrule a hold only so long as these stay
+// secret, so the fields that have them are private, and no other module can put one in a reply, the
+// history or the log. Keep this module small, and have nothing in it return a hash.
+import codec
+import client/new_token { NewToken }
+import server/auth
+import server/http { Response }
+import server/store
+import ./state { invited_code, Person }
+
+// A new person gets an invitation, which can only be exchanged for a token. So the administrator
+// who hands it over never sees the token, and can't act as them. Only hashes are stored.
+pub type Credential { hash: Text, pub readonly is_invitation: Bool }
+
+pub Credential is store.Row
+
+// The index is private too, since the cursor of a page in its order would show a hash.
+pub type PersonIndexes { credential: store.Index<Text> }
+
+pub PersonIndexes is store.Indexes<Text, Person> {
+  fn add_keys(edit self, _id: Text, person: Person) {
+    if person.is_active { @credential.add_unique(person.credential.hash) }
+  }
+}
+
+pub type People = store.Table<Text, Person, store.InMemory, PersonIndexes>
+
+// Returns the id of whoever has the token or invitation with this hash, and their role's code.
+pub fn holder(people: People, hash: Str) -> (Text, Int)? {
+  (id, person) = try people.find(it => it.credential, hash)
+  (id, if person.credential.is_invitation { invited_code } else { person.role.code })
+}
+
+// A token or an invitation that has just been made.
+pub type Secret { token: NewToken, is_invitation: Bool }
+
+pub fn new_invitation() -> Secret { Secret { token: auth.new_token(), is_invitation: true } }
+pub fn new_token() -> Secret { Secret { token: auth.new_token(), is_invitation: false } }
+
+pub fn Secret.credential(self) -> Credential {
+  Credential { hash: codec.hex(@token.hash), is_invitation: @is_invitation }
+}
+
+// Call this in the change that saves its credential. A repeat of that request then gets 409.
+pub fn Secret.add_to(self, take response: Response) -> Response {
+  if @is_invitation {
+    response.with_token("invitation", @token)
+  } else {
+    response.with_token("token", @token)
+  }
+}
