@@ -35,6 +35,13 @@ fn summary(person: Person) -> Text {
   "{person.name}, {person.role}, {activity}"
 }
 
+// What the replies and the history say of a person is the same whichever token they have.
+pub proof fn token_is_not_shown(id: Str, person: Person, other: tokens.Credential) {
+  require other.is_invitation == person.credential.is_invitation
+  claim view(id, Person { ..person, credential: other }) == view(id, person)
+  claim summary(Person { ..person, credential: other }) == summary(person)
+}
+
 fn list(_: Employee, request: Request, wanted: Wanted) -> Listing<PersonView> {
   database.read(request, state => {
     listing(state.people.all().page(wanted.cursor, wanted.limit, (id, person) => view(id, person)))

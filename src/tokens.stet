@@ -27,6 +27,21 @@ pub type People = store.Table<Text, Person, store.InMemory, PersonIndexes>
 
 // Returns the id of whoever has the token or invitation with this hash, and their role's code.
 pub fn holder(people: People, hash: Str) -> (Text, Int)? {
+  // Nobody is signed in by another's token, when deactivated, or with a role by an invitation.
+  claim if result is some((id, code)) {
+    people.row(id) is some(person)
+      and person.credential.hash == hash
+      and person.is_active
+      and code == if person.credential.is_invitation { 0 } else { person.role.code }
+  }
+
+  // And nobody is locked out.
+  claim every id: Text {
+    if people.row(id) is some(person) and person.is_active and person.credential.hash == hash {
+      result?.0 == id
+    }
+  }
+
   (id, person) = try people.find(it => it.credential, hash)
   (id, if person.credential.is_invitation { invited_code } else { person.role.code })
 }
