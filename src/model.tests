@@ -3,39 +3,45 @@
 // calls none of the server's code. Its times are whole minutes after 09:00.
 import json
 import random { Rng }
-import server/scenarios { move_clock, Reply, TestClient }
+import server/scenarios { move_clock, power_loss, Reply, start, TestClient }
 import ./desk {
-  add_equipment, add_task, admin, at, certify, claim_for, each_of, hire, place_hold, Ramp, schedule,
+  add_equipment, admin, at, certify, claim_for, each_of, hire, place_hold, Ramp, schedule,
   with_ramp,
 }
 
 const all_equipment: List<Text> = ["tug", "belt", "van"]
 
 type Stage = open | claimed | started | done
+type Phase = planned | under_way | cleared | departed | canceled
 
-// `flight`, `person` and `after` are positions in the model's lists.
+data Flight { path: Text, aircraft: Text, phase: Phase = :planned }
+
+// `flight` and `person` are positions in the model's lists. No two jobs have the same name.
 data Job {
+  name: Text,
   path: Text,
   flight: Int,
-  after: Int?,
+  after: List<Text>,
+  certification: Text = "ramp",
   stage: Stage = :open,
+  has_begun: Bool = false,
   person: Int = 0,
   equipment: List<Text> = [],
   from: Int = 0,
   until: Int = 0,
 }
 
-data OpenHold { path: Text, flight: Int, issuer: Int }
+data OpenHold { path: Text, aircraft: Text, issuer: Int }
 
 data Model {
   cora: TestClient,
   crew: List<TestClient>,
-  flights: List<Text>,
+  flights: List<Flight> = [],
   jobs: List<Job> = [],
+  names_used: Int = 0,
   holds: List<OpenHold> = [],
-  expiries: List<Int> = [900, 900, 900],
+  expiries: Map<(Int, Text), Int> = Map(),  // by person and certification
   out_of_service: List<Text> = [],
-  is_cleared: List<Bool> = [false, false],
   now: Int = 0,
   seen: Set<(Text, Bool)> = Set(),  // each kind of step that was taken, and whether it was allowed
 }
@@ -62,8 +68,13 @@ fn Model.is_idle(self, job: Job) -> Bool {
   not @jobs.any(other => other.stage is :started and job.shares_with(other))
 }
 
+fn Model.is_open(self, flight: Int) -> Bool { @flights[flight].phase is not :departed | :canceled }
+
 fn Model.is_fit(self, job: Job, time: Int) -> Bool {
-  time < @expiries[job.person] and not job.equipment.any(item => @out_of_service.has(item))
+  @is_open(job.flight)
+    and @expiries.get((job.person, job.certification)) is some(expiry)
+    and time < expiry
+    and not job.equipment.any(item => @out_of_service.has(item))
 }
 
 fn Model.can_book(self, job: Job) -> Bool { @is_free(job) and @is_fit(job, job.from) }
@@ -79,13 +90,26 @@ fn Model.can_start(self, job: Job) -> Bool {
   job.stage is :claimed
     and job.from <= @now < job.until
     and @is_fit(job, @now)
-    and (job.after is not some(first) or @jobs[first].stage is :done)
+    and @jobs.all(other => other.stage is :done or not job.after.has(other.name))
     and @is_idle(job)
+    and not @flights.any(other => {
+      other.path != @flights[job.flight].path
+        and other.aircraft == @flights[job.flight].aircraft
+        and other.phase is :under_way | :cleared
+    })
 }
 
-fn Model.can_clear(self, flight: Int) -> Bool {
-  @jobs.all(job => job.flight != flight or job.stage is :done)
-    and @holds.all(hold => hold.flight != flight)
+fn Model.jobs_of(self, flight: Int) -> List<Job> { @jobs.filter(job => job.flight == flight) }
+
+fn Model.blocker_count(self, flight: Int) -> Int {
+  jobs = @jobs_of(flight)
+  of_jobs = if jobs.is_empty() { 1 } else { jobs.count(job => job.stage is not :done) }
+  of_jobs + @holds.count(hold => hold.aircraft == @flights[flight].aircraft)
+}
+
+// Whether one of these jobs is `name`, or waits for it however indirectly.
+fn Model.leads_to(self, names: [Text], name: Str) -> Bool {
+  names.has(name) or @jobs.any(job => names.has(job.name) and @leads_to(job.after, name))
 }
 
 fn Model.agree(edit self, kind: Str, reply: Reply, is_allowed: Bool) -> Bool {
@@ -141,7 +165,10 @@ fn Model.change_claim(edit self, i: Int, person: Int, edit rng: Rng) {
 fn Model.start_job(edit self, i: Int, person: Int) {
   job = copy @jobs[i]
   reply = @crew[person].post("{job.path}/start", "")
-  if @agree("start", reply, job.person == person and @can_start(job)) { @jobs[i].stage = :started }
+  if @agree("start", reply, job.person == person and @can_start(job)) {
+    @jobs[i] = Job { ..job, stage: :started, has_begun: true }
+    @flights[job.flight].phase = :under_way
+  }
 }
 
 fn Model.finish_job(edit self, i: Int, person: Int) {
@@ -162,9 +189,11 @@ fn Model.release_claim(edit self, i: Int, client: TestClient) {
 
 // It's usually one of the first few that are unfinished, so that flights get to be cleared.
 fn Model.some_job(self, edit rng: Rng) -> Int {
-  waiting = List.filled_by(@jobs.size, i => i).filter(i => @jobs[i].stage is not :done)
+  waiting = List
+    .filled_by(@jobs.size, i => i)
+    .filter(i => @jobs[i].stage is not :done and @is_open(@jobs[i].flight))
   if waiting.is_empty() or rng.below(10) == 0 { return rng.below(@jobs.size) }
-  waiting[rng.below(min(waiting.size, 6))]
+  waiting[rng.below(min(waiting.size, 4))]
 }
 
 // Has someone act on a task, usually its claimant and in the way that's next.
@@ -172,19 +201,23 @@ fn Model.work(edit self, edit rng: Rng) {
   i = @some_job(edit rng)
   job = copy @jobs[i]
   person = if job.stage is :open or rng.below(8) == 0 { rng.below(@crew.size) } else { job.person }
-  match if rng.below(3) == 0 { rng.below(8) } else { Int(job.stage) } {
+  match if rng.below(3) == 0 { rng.below(9) } else { Int(job.stage) } {
     0 => @claim_job(i, person, edit rng)
+    1..=2 if rng.below(3) == 0 => @change_claim(i, person, edit rng)
     1 => @start_job(i, person)
     2 => @finish_job(i, person)
     3 => @release_claim(i, copy @crew[person])
     4 => @release_claim(i, copy @cora)
+    5 if job.stage is :started => @cancel(job.flight)
     else => @change_claim(i, person, edit rng)
   }
 }
 
-fn Model.hold(edit self, flight: Int, issuer: Int) {
-  @holds.push(OpenHold { path: place_hold(@crew[issuer], "N{flight}"), flight, issuer })
-  @is_cleared[flight] = false
+fn Model.hold(edit self, aircraft: Str, issuer: Int) {
+  @holds.push(OpenHold { path: place_hold(@crew[issuer], aircraft), aircraft, issuer })
+  for edit flight in @flights {
+    if flight.aircraft == aircraft and flight.phase is :cleared { flight.phase = :under_way }
+  }
 }
 
 fn Model.release_hold(edit self, person: Int) {
@@ -196,18 +229,57 @@ fn Model.release_hold(edit self, person: Int) {
 
 // ## The coordinator's steps
 
-// Adds a task, which depends on the one that was added before it if `is_dependent`.
-fn Model.plan(edit self, flight: Int, is_dependent: Bool) {
-  after = if is_dependent { @jobs.find_last_where(job => job.flight == flight) } else { none }
-  prerequisites: List<Text> = if after is some(first) { [first.zero_pad(3)] } else { [] }
-  path = add_task(@cora, @flights[flight], @jobs.size.zero_pad(3), prerequisites)
-  @jobs.push(Job { path, flight, after })
-  @is_cleared[flight] = false
+// Picks from a flight's jobs, and now and then from another's.
+fn Model.some_names(self, flight: Int, edit rng: Rng) -> List<Text> {
+  @jobs
+    .filter(job => rng.below(if job.flight == flight { 3 } else { 10 * @jobs.size }) == 0)
+    .map(job => job.name)
+}
+
+fn Model.are_in(self, flight: Int, names: [Text]) -> Bool {
+  names.all(name => @jobs_of(flight).any(job => job.name == name))
+}
+
+fn Model.plan(edit self, flight: Int, after: List<Text>) {
+  @names_used += 1
+  (name, tasks) = (@names_used.zero_pad(3), "{@flights[flight].path}/tasks")
+  body = json.object().put("name", name).put("certification", "ramp").put("prerequisites", after)
+  if @agree("plan", @cora.post(tasks, body.finish()), @is_open(flight) and @are_in(flight, after)) {
+    @jobs.push(Job { name, path: "{tasks}/{name}", flight, after })
+    if @flights[flight].phase is :cleared { @flights[flight].phase = :under_way }
+  }
+}
+
+fn Model.add_flight(edit self, aircraft: Str) {
+  @flights.push(Flight { path: schedule(@cora, aircraft), aircraft })
+  @plan(@flights.size - 1, [])
+}
+
+fn Model.replan(edit self, i: Int, edit rng: Rng) {
+  job = copy @jobs[i]
+  (after, certification) = (@some_names(job.flight, edit rng), some_certification(edit rng))
+  body = json.object().put("certification", certification).put("prerequisites", after).finish()
+  is_allowed = @is_open(job.flight)
+    and job.stage is :open | :claimed
+    and @are_in(job.flight, after)
+    and not @leads_to(after, job.name)
+  if @agree("replan", @cora.patch(job.path, body), is_allowed) {
+    @jobs[i] = Job { ..job, after, certification }
+  }
+}
+
+fn Model.remove_job(edit self, i: Int) {
+  job = copy @jobs[i]
+  is_needed = job.has_begun or @jobs.any(other => other.after.has(job.name))
+  if @agree("remove", @cora.delete(job.path), @is_open(job.flight) and not is_needed) {
+    _ = @jobs.remove(i)
+  }
 }
 
 fn Model.delay(edit self, flight: Int, minutes: Int) {
   body = json.object().put("minutes", minutes).put("reason", "Fog").finish()
-  expect @cora.post("{@flights[flight]}/delay", body).status() == 200
+  reply = @cora.post("{@flights[flight].path}/delay", body)
+  if not @agree("delay", reply, @is_open(flight)) { return }
   before = copy @jobs
   for edit job in @jobs {
     if job.flight == flight and job.stage is :claimed { job.stage = :open }
@@ -221,22 +293,62 @@ fn Model.delay(edit self, flight: Int, minutes: Int) {
 }
 
 fn Model.clear(edit self, flight: Int) {
-  reply = @cora.post("{@flights[flight]}/clearance", "")
-  if @agree("clear", reply, @can_clear(flight) and not @is_cleared[flight]) {
-    @is_cleared[flight] = true
+  Flight { path, phase, .. } = copy @flights[flight]
+  is_allowed = phase is :planned | :under_way and @blocker_count(flight) == 0
+  if @agree("clear", @cora.post("{path}/clearance", ""), is_allowed) {
+    @flights[flight].phase = :cleared
   }
+}
+
+fn Model.withdraw(edit self, flight: Int) {
+  Flight { path, phase, .. } = copy @flights[flight]
+  if @agree("withdraw", @cora.delete("{path}/clearance"), phase is :cleared) {
+    @flights[flight].phase = :under_way
+  }
+}
+
+// When a flight is over, its aircraft gets another.
+fn Model.close(edit self, flight: Int, phase: Phase) {
+  @flights[flight].phase = phase
+  @add_flight(copy @flights[flight].aircraft)
+}
+
+fn Model.depart(edit self, flight: Int) {
+  Flight { path, phase, .. } = copy @flights[flight]
+  if @agree("depart", @cora.post("{path}/departure", ""), phase is :cleared) {
+    @close(flight, :departed)
+  }
+}
+
+fn Model.cancel(edit self, flight: Int) {
+  reply = @cora.post("{@flights[flight].path}/cancellation", `{"reason":"Fog"}`)
+  is_busy = @jobs_of(flight).any(job => job.stage is :started)
+  if not @agree("cancel", reply, @is_open(flight) and not is_busy) { return }
+  for edit job in @jobs {
+    if job.flight == flight and job.stage is :claimed { job.stage = :open }
+  }
+
+  @close(flight, :canceled)
 }
 
 // ## The administrator's steps
 
+fn some_certification(edit rng: Rng) -> Text {
+  if rng.below(3) == 0 { "fuel" } else { "ramp" }
+}
+
+fn Model.certify_until(edit self, person: Int, name: Str, expiry: Int) {
+  certify(@crew[person].name, name, at(expiry))
+  @expiries[(person, name)] = expiry
+}
+
 // A certification is revoked, or else it's about to expire, or it lasts all day.
 fn Model.recertify(edit self, person: Int, edit rng: Rng) {
-  id = copy @crew[person].name
-  @expiries[person] = @now + if rng.below(4) == 0 { 2 } else { 900 }
-  certify(id, "ramp", at(@expiries[person]))
+  name = some_certification(edit rng)
+  @certify_until(person, name, @now + if rng.below(4) == 0 { 2 } else { 900 })
   if rng.below(8) == 0 {
-    expect admin().delete("/people/{id}/certifications/ramp").status() == 204
-    @expiries[person] = 0
+    expect admin().delete("/people/{@crew[person].name}/certifications/{name}").status() == 204
+    _ = @expiries.swap_remove((person, name))
   }
 }
 
@@ -249,25 +361,54 @@ fn Model.set_in_service(edit self, id: Str, is_in_service: Bool) {
 
 // ## A run
 
+// It's usually one that's open.
+fn Model.some_flight(self, edit rng: Rng) -> Int {
+  is_any = rng.below(8) == 0
+  choices = List.filled_by(@flights.size, i => i).filter(i => is_any or @is_open(i))
+  choices[rng.below(choices.size)]
+}
+
+// Few flights are ready at any time, so chance alone would seldom act on one that's cleared.
+fn Model.see_off(edit self, edit rng: Rng) {
+  flight = List
+      .filled_by(@flights.size, i => i)
+      .first_where(i => @is_open(i) and @blocker_count(i) == 0)
+    else return
+  match if @flights[flight].phase is :cleared { rng.below(5) } else { -1 } {
+    -1 => @clear(flight)
+    0 => @withdraw(flight)
+    1 => @hold(copy @flights[flight].aircraft, rng.below(@crew.size))
+    2 => @plan(flight, [])
+    else => @depart(flight)
+  }
+}
+
 fn Model.take_step(edit self, edit rng: Rng) {
-  (flight, person) = (rng.below(2), rng.below(@crew.size))
-  match rng.below(50) {
-    0..=1 => @plan(flight, rng.below(2) == 0)
-    2 => @hold(flight, person)
-    3..=7 => @release_hold(person)
-    8 => @recertify(person, edit rng)
-    9 => @set_in_service(all_equipment[rng.below(all_equipment.size)], rng.below(3) > 0)
-    10 => @delay(flight, 1 + rng.below(3))
-    11..=14 => {
+  (flight, person) = (@some_flight(edit rng), rng.below(@crew.size))
+  match if @jobs.is_empty() { 0 } else { rng.below(100) } {
+    0..=1 => @plan(flight, @some_names(flight, edit rng))
+    2..=5 => @replan(@some_job(edit rng), edit rng)
+    6 => @remove_job(@some_job(edit rng))
+    7..=8 => @delay(flight, 1 + rng.below(3))
+    9..=11 => @clear(flight)
+    12 => @withdraw(flight)
+    13 => @depart(flight)
+    14..=23 => @see_off(edit rng)
+    24 => @cancel(flight)
+    25 => @hold(copy @flights[flight].aircraft, person)
+    26..=33 => @release_hold(person)
+    34..=35 => @recertify(person, edit rng)
+    36..=37 => @set_in_service(all_equipment[rng.below(all_equipment.size)], rng.below(4) > 0)
+    38..=42 => {
       move_clock(1m)
       @now += 1
     }
-    15..=17 => @clear(flight)
     else => @work(edit rng)
   }
 }
 
-// The server's clock is a few seconds ahead of the model's.
+// Requests take time, so the server's clock gets ahead of the model's. A run has to end before
+// that's a whole minute, and 2,000 steps take about half of one.
 fn to_the_minute(time: Str) -> Str { time.first_bytes(16) }
 
 fn Model.check_bookings(self, resource: Str, has_it: fn(Job) -> Bool) {
@@ -285,13 +426,22 @@ fn Model.check_bookings(self, resource: Str, has_it: fn(Job) -> Bool) {
   }
 }
 
-fn Model.check_server(self) {
-  for flight, path in @flights {
-    stages = @jobs.filter(job => job.flight == flight).map(job => "{job.stage}")
-    expect each_of(@cora.get("{path}/tasks"), "items", "status") == stages
-    expect (@cora.get(path).text_at("status") == "cleared") == @is_cleared[flight]
+fn Model.check_flight(self, flight: Int) {
+  (path, jobs) = (@flights[flight].path, @jobs_of(flight))
+  shown = @cora.get("{path}/tasks")
+  expect each_of(shown, "items", "status") == jobs.map(job => "{job.stage}")
+  for i, job in jobs {
+    expect shown.json_at("items.{i}.prerequisites") == json.encode(job.after)
   }
 
+  clearance = @cora.get("{path}/clearance")
+  expect clearance.text_at("status") == "{@flights[flight].phase}"
+  expect clearance.int_at("blockers.size")
+    == if @is_open(flight) { @blocker_count(flight) } else { 0 }
+}
+
+fn Model.check_server(self) {
+  for flight in 0..@flights.size { @check_flight(flight) }
   for person, client in @crew {
     @check_bookings("/people/{client.name}", job => job.person == person)
   }
@@ -302,19 +452,19 @@ fn Model.check_server(self) {
 }
 
 fn run_model(ramp: Ramp, seed: u8, steps: Int) -> Model {
-  crew = [ramp.ann, ramp.bo, hire("cy", "crew")]
-  certify("cy", "ramp", at(900))
   add_equipment("van")
   var rng = random.new(seed)
-  var model = Model {
-    cora: ramp.cora,
-    crew,
-    flights: ["N0", "N1"].map(it => schedule(ramp.cora, it)),
-  }
-
-  for flight in [0, 1, 0, 1] { model.plan(flight, true) }
+  var model = Model { cora: ramp.cora, crew: [ramp.ann, ramp.bo, hire("cy", "crew")] }
+  for person in 0..3 { model.certify_until(person, "ramp", 900) }
+  for person in 0..2 { model.certify_until(person, "fuel", 900) }
+  for aircraft in ["N0", "N0", "N1"] { model.add_flight(aircraft) }
   for count in 1..=steps {
     model.take_step(edit rng)
+    if count % 200 == 0 {
+      power_loss()
+      start([])
+    }
+
     if count % 20 == 0 { model.check_server() }
   }
 
@@ -334,10 +484,10 @@ test "the server agrees with a plain model" (seed: Seed) with scenarios {
 test "a long run has each kind of step both allowed and refused" with scenarios {
   set_time_limit(5m)
   with_ramp(ramp => {
-    seen = run_model(ramp, 32, 2000).seen
+    seen = run_model(ramp, each(32, 33, 34), 2000).seen
     for kind in [
       "claim", "change claim", "extend", "start", "finish", "release claim", "release hold",
-      "clear",
+      "plan", "replan", "remove", "delay", "clear", "withdraw", "depart", "cancel",
     ] {
       expect seen.has((kind, true)) and seen.has((kind, false))
     }
