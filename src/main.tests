@@ -17,8 +17,8 @@ fn set_up_staff(name: Str) -> Customer {
   for person in [crew, mate] { certify(person.name, "ramp", at(900)) }
   certify(crew.name, "fuel", at(900))
   expect admin().delete("/people/{crew.name}/certifications/fuel").status() == 204
-  tug = "{name}-tug"
-  add_equipment(tug)
+  (tug, belt) = ("{name}-tug", "{name}-belt")
+  for id in [tug, belt] { add_equipment(id) }
 
   aircraft = name.first_bytes(8)
   gone = schedule(coordinator, "{aircraft}1")
@@ -36,7 +36,8 @@ fn set_up_staff(name: Str) -> Customer {
   (a, b) = (add_task(coordinator, busy, "a"), add_task(coordinator, busy, "b", ["a"]))
   c = add_task(coordinator, busy, "c")
   expect coordinator.patch(c, `{"prerequisites":["a","b"]}`).status() == 200
-  expect outcome(claim_for(mate, c, 50, 60)) == "201" and mate.delete("{c}/claim").status() == 204
+  expect outcome(claim_for(mate, c, 50, 60, [tug, belt])) == "201"
+    and mate.delete("{c}/claim").status() == 204
   expect outcome(claim_for(crew, a, 0, 20, [tug])) == "201" and step(crew, a, "start") == "200"
   expect outcome(claim_for(mate, b, 20, 30, [tug])) == "201"
   expect outcome(mate.patch("{b}/claim", `{"until":"2027-03-01T09:40:00Z"}`)) == "200"
@@ -65,17 +66,23 @@ test "each route refuses those whose work it isn't" {
 }
 
 // The search sends its set-up again for every short run, so this one is as small as it can be.
-fn set_up_one_flight(name: Str) -> Customer {
+fn set_up_one_aircraft(name: Str) -> Customer {
   (coordinator, crew) = (hire("{name}-coord", "coordinator"), hire("{name}-crew", "crew"))
   certify(crew.name, "ramp", at(900))
   add_equipment("{name}-tug")
+  gone = schedule(coordinator, name.first_bytes(8))
+  complete(crew, add_task(coordinator, gone, "a"))
+  expect step(coordinator, gone, "clearance") == "200"
+  expect coordinator.delete("{gone}/clearance").status() == 204
+  for last in ["clearance", "departure"] { expect step(coordinator, gone, last) == "200" }
+
   turnaround = schedule(coordinator, name.first_bytes(8))
   complete(crew, add_task(coordinator, turnaround, "a"))
   expect step(coordinator, turnaround, "clearance") == "200"
   expect step(crew, place_hold(crew, name.first_bytes(8)), "release") == "200"
   task = add_task(coordinator, turnaround, "b", ["a"])
   expect outcome(claim_for(crew, task, 0, 20, ["{name}-tug"])) == "201"
-  Customer { people: [coordinator, crew, admin()] }
+  Customer { people: [coordinator, crew, admin(), invite("{name}-new", "crew")] }
 }
 
 // A seed takes many seconds, so all 128 would be too slow for the gate.
@@ -83,7 +90,7 @@ type FewSeeds = request_search.Seed where it < 8
 
 test "no sequence of requests breaks a rule, panics or gets a 500" (seed: FewSeeds) {
   set_time_limit(10m)
-  request_search.run(with_server, seed, set_up_one_flight, requests: 400)
+  request_search.run(with_server, seed, set_up_one_aircraft, requests: 400)
 }
 
 fn report_spill(crew: TestClient) -> Reply {
