@@ -36,11 +36,15 @@ pub State is saved_state.Stored {
       keeps_aircraft(before, after),
     )
     proved require kept_aircraft
+
+    // The calendar
     tx.guard_rule(
       "no person or equipment is booked for overlapping times",
       slots_are_apart(before, after),
     )
     tx.guard_rule("every booking is in the calendar", bookings_have_slots(before, after))
+
+    // Work
     kept_starts = tx.keeps_rule(
       "a task is started by its certified claimant, after its prerequisites",
       starts_are_allowed(before, after, user, now),
@@ -56,6 +60,8 @@ pub State is saved_state.Stored {
       finishes_are_allowed(before, after, user),
     )
     proved require kept_finishes
+
+    // Plans
     kept_begun = tx.keeps_rule(
       "a task that was ever started is never removed",
       keeps_begun_tasks(before, after),
@@ -70,6 +76,8 @@ pub State is saved_state.Stored {
       "a task that another depends on is never removed",
       keeps_prerequisites(before, after),
     )
+
+    // Claims
     kept_names =
       tx.keeps_rule("nobody claims a task in another's name", claims_are_own(before, after, user))
     proved require kept_names
@@ -100,6 +108,8 @@ pub State is saved_state.Stored {
     kept_times =
       tx.keeps_rule("a task starts within its booking", starts_are_on_time(before, after, now))
     proved require kept_times
+
+    // Holds
     kept_holds = tx.keeps_rule(
       "a hold is never changed, except to be released by its issuer",
       holds_are_own(before, after, user),
@@ -127,6 +137,7 @@ pub State is saved_state.Stored {
       tasks_suit_turnarounds(before, after),
     )
 
+    // History
     kept_history = tx.keeps_rule(
       "history is only added to, in the name of whoever acts",
       keeps_history(before, after, user, now),
@@ -369,7 +380,7 @@ fn keeps_issuers(before: State, after: State, user: Str) -> Bool {
 fn keeps_aircraft(before: State, after: State) -> Bool {
   after.turnarounds.all_changes(before.turnarounds, (_, was, new) => {
     old_row = was else return true
-    not old_row.status.is_closed and new?.aircraft == old_row.aircraft
+    old_row.status is not :departed | :canceled and new?.aircraft == old_row.aircraft
   })
 }
 
@@ -424,7 +435,7 @@ fn tasks_suit_turnarounds(before: State, after: State) -> Bool {
 fn suits(progress: Progress, status: Status) -> Bool {
   match progress {
     :open => true
-    :claimed(_) => not status.is_closed
+    :claimed(_) => status is not :departed | :canceled
     :started(_, _) => status is :under_way
     :done(_) => status is not :planned
   }

@@ -114,7 +114,7 @@ test "a turnaround keeps its aircraft, and isn't opened again" {
   expect broken(before, "cora", :coordinator, it => it.turnarounds.put("t", swapped)) == rule
   expect broken(before, "cora", :coordinator, it => it.turnarounds.remove("t")) == rule
 
-  before.turnarounds.put("t", turnaround("N2", :canceled))
+  before.turnarounds.put("t", turnaround("N2", each(Status.canceled, Status.departed)))
   expect broken(before, "cora", :coordinator, it => it.turnarounds.put("t", swapped)) == rule
 }
 
