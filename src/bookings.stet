@@ -90,6 +90,10 @@ pub fn check_certified(state: State, person_id: Str, task: Task, at: Moment) {
 }
 
 pub fn check_in_service(state: State, equipment: [Name], except: [Name] = []) {
+  claim succeeds == every id in equipment {
+    except.has(id) or state.equipment.row(id)?.is_in_service == true
+  }
+
   for at, id in equipment {
     if except.has(id) { continue }
     item = state.equipment.get(id) else {

@@ -58,6 +58,15 @@ fn move_claims(
 
   var moved = List<Text>(), released = List<LostClaim>()
   for (_, key) in reverse claims.sorted() {
+    // Without this, the proof of the rule about equipment takes too long a search.
+    invariant identical(state.equipment, (old state).equipment) and every other: TaskKey {
+      if state.tasks.row(other) is some(row) and row != (old state).tasks.row(other) {
+        row.progress is :open
+          or (row.progress is :claimed(later)
+            and every item in later.equipment { state.equipment.row(item)?.is_in_service == true })
+      }
+    }
+
     task = state.tasks.get(key) else panic("it has just been listed")
     :claimed(booking) = task.progress else panic("it was claimed, and is listed once")
     unbooked = bookings.unbook(edit state, key, task)
