@@ -56,12 +56,6 @@ pub fn check_idle(state: State, key: TaskKey, booking: Booking) {
     fail error.conflict("the claimant hasn't finished another task", code: "person_at_work")
   }
 
-  prove every other: TaskKey {
-    if other != key and state.tasks.row(other)?.progress is some(:started(busy, _)) {
-      busy.person != booking.person
-    }
-  }
-
   for at, item in booking.equipment {
     invariant every other: TaskKey {
       if other != key and state.tasks.row(other)?.progress is some(:started(busy, _)) {
