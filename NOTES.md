@@ -5,6 +5,9 @@
   there's no override. If they lose their token or leave for good, the aircraft can't be cleared
   here again. An administrator can't give them a new token meanwhile, since whoever got that token
   could release the hold.
+- **Can an administrator be trusted with an invitation?** They could exchange it themselves, and act
+  as that person. If they then passed the token on and kept a copy, they could release that person's
+  holds. So people should accept only an invitation, and never a token, from someone else.
 - **Should a hold stop work on the aircraft?** Here it only stops clearance and departure, because
   mopping up the fuel is a task too.
 - **Must a certification last to the end of a task?** The spec asks for one at the start, so a task
@@ -12,12 +15,15 @@
 
 ## Rules that must always hold
 1. A task starts only when its prerequisites are finished, and only by its claimant, who holds a
-   current certification for it.
+   current certification for it. Only they finish it, and its plan doesn't change meanwhile.
 2. No person or piece of equipment is booked for overlapping times, even when claims arrive together.
 3. No person or piece of equipment is at work on two tasks at once, even when one runs late.
 4. An aircraft is never cleared while one of its tasks is unfinished or one of its holds is open.
+   Removing a task that was begun, or that another depends on, is no way round that.
 5. Only the person who placed a hold can release it. Nobody can overrule them, or sign in as them.
+   A token or an invitation is shown once, to whoever asked for it, and its hash never.
 6. Only administrators change people, certifications and equipment. Only coordinators plan and clear.
+   Only crew claim, for themselves, and only a coordinator delays or releases another's claim.
 7. Whatever was acknowledged is kept, and the history of who did it is never rewritten.
 
 ## Other rules

@@ -92,28 +92,67 @@ send an `Idempotency-Key` header.
 
 ## What's proved
 
-These hold for every route, taking the store library's word for how its tables work:
+These hold for every route, on a server that started empty. They take the store library's word for
+how its tables work.
 
+Bookings
 - No two claimed or started tasks have the same person or equipment booked at overlapping times.
-- A task is started only by its claimant, with its prerequisites done and a certification for it
-  that hasn't expired. Only a started task is finished, by whoever has its claim, and it stays done.
-- A turnaround that's cleared or departed has no unfinished task, and a cleared one's aircraft has no
-  open hold. Only a cleared turnaround departs, and its aircraft never changes.
-- Only its issuer releases a hold, and a hold is never edited or removed. Nobody else stores a token
-  for a person, and nobody else replaces it while they have an open hold. That a token signs in the
-  right person is only tested.
+- No person or equipment is on two started tasks, however late one runs.
+- The calendar refuses a booking only if it overlaps another task's. That a route books the times
+  that were asked for, and refuses nothing else unfairly, is only tested.
+- Nobody claims a task in another's name, or gives them a claim. A claim that's made or changed
+  before the start doesn't begin in the past, and its claimant is certified when it begins.
+- Equipment is in service when it's booked, and when its task starts.
+
+Work
+- A task is started only by its claimant, within its booking, with its prerequisites done and a
+  certification for it that hasn't expired.
+- While it's started, it keeps its claimant, its starting time and its plan. It's finished only by
+  whoever started it, and then never changes.
+- A task that was ever started isn't removed, and nor is one that another depends on. Every
+  prerequisite of a started or done task is done.
+
+Clearance
+- A turnaround that's cleared or departed has no unfinished task. A cleared one's aircraft has no
+  open hold, and no started task in any of its turnarounds.
+- An aircraft has at most one turnaround that's under way or cleared.
+- Only a cleared turnaround departs. A turnaround's aircraft never changes. One that has departed or
+  been canceled stays so, and has no claimed or started task.
+
+Holds and tokens
+- Only its issuer releases a hold, and a hold is never otherwise edited, or removed. Nobody else
+  stores a token for a person, and nobody else replaces it while they have an open hold.
+- Looking up a hash finds just the active person whose token or invitation has it, and an invitation
+  gives no role. That sign-in hashes what was sent, and acts as whoever was found, is only tested.
+- A person's own record in a reply, and its summary in the history, don't depend on which token they
+  have. For other replies, the compiler keeps tokens and stored hashes private to src/tokens.stet.
+  That this module gives nothing away is only tested.
+
+History
+- Each change to a person, equipment, a turnaround, a task or a hold adds an entry, with who made it
+  and when. No entry is edited or removed. What else an entry says is only tested.
 
 ## What's checked as it runs
 
-A change that breaks one of those rules, or one of these, isn't saved:
+These aren't proved, but a change that breaks one isn't saved:
 
 - Only administrators change people and equipment, and only coordinators plan, clear and close.
-- No person or equipment is on two started tasks, and no aircraft has two turnarounds under way.
-- History is only added to.
+- Only crew claim, start and finish. Only its claimant or a coordinator changes or releases a claim,
+  and a coordinator can only release it or delay it.
+- A turnaround with no tasks isn't cleared.
+- The caller's token and role are still good when their change is made.
+
+src/rules.stet also checks each change against most of the proved rules.
 
 ## What's only tested
 
-That fair requests are accepted, what the replies and the history say, cycles in a plan, how a delay
-moves claims, and that acknowledged changes outlast crashes. The tests include requests that race,
-disk faults, and long random runs against a plain model. test/largest.py takes the built server to
-each of its limits.
+- That fair requests are accepted, what the replies and the history say, cycles in a plan, and how a
+  delay moves claims. Long random runs of planning, claiming, working, holding, delaying, clearing,
+  departing and canceling are compared with a plain model.
+- That acknowledged changes outlast crashes and disk faults, and how requests that race end.
+- That a token or an invitation is only in the reply that hands it out, and never in the log or on
+  disk, and that its hash is in no reply. Every route is tried, by each kind of caller. Timing isn't.
+  The server library's audit log names some callers by the first 16 digits of that hash, which can't
+  be used to sign in.
+
+test/largest.py takes the built server to each of its limits.
