@@ -138,7 +138,7 @@ These aren't proved, but a change that breaks one isn't saved:
 
 - Only administrators change people and equipment, and only coordinators plan, clear and close.
 - Only crew claim, start and finish. Only its claimant or a coordinator changes or releases a claim,
-  and a coordinator can only release it or delay it.
+  and a coordinator can't make it begin earlier or change its equipment.
 - A turnaround with no tasks isn't cleared.
 - The caller's token and role are still good when their change is made.
 
