@@ -87,3 +87,20 @@ test "a cancellation waits for work in hand, frees the claims and leaves the hol
     expect step(ramp.cora, next, "clearance") == "409 blocked"
   })
 }
+
+test "a cancellation is no way round work that was left half done" {
+  with_ramp(ramp => {
+    fueling = add_task(ramp.cora, ramp.turnaround, "fueling")
+    expect outcome(claim_for(ramp.ann, fueling, 0, 20)) == "201"
+    expect step(ramp.ann, fueling, "start") == "200"
+    expect outcome(ramp.cora.delete("{fueling}/claim")) == "204"
+
+    path = "{ramp.turnaround}/cancellation"
+    expect outcome(ramp.cora.post(path, `{"reason":"Fog"}`)) == "409 task_begun"
+    expect outcome(claim_for(ramp.bo, fueling, 0, 20)) == "201"
+    expect outcome(ramp.cora.post(path, `{"reason":"Fog"}`)) == "409 task_begun"
+
+    for name in ["start", "finish"] { expect step(ramp.bo, fueling, name) == "200" }
+    expect outcome(ramp.cora.post(path, `{"reason":"Fog"}`)) == "200"
+  })
+}
