@@ -208,7 +208,7 @@ fn Model.work(edit self, edit rng: Rng) {
     2 => @finish_job(i, person)
     3 => @release_claim(i, copy @crew[person])
     4 => @release_claim(i, copy @cora)
-    5 if job.stage is :started => @cancel(job.flight)
+    5 if job.has_begun => @cancel(job.flight)
     else => @change_claim(i, person, edit rng)
   }
 }
@@ -322,7 +322,7 @@ fn Model.depart(edit self, flight: Int) {
 
 fn Model.cancel(edit self, flight: Int) {
   reply = @cora.post("{@flights[flight].path}/cancellation", `{"reason":"Fog"}`)
-  is_busy = @jobs_of(flight).any(job => job.stage is :started)
+  is_busy = @jobs_of(flight).any(job => job.has_begun and job.stage is not :done)
   if not @agree("cancel", reply, @is_open(flight) and not is_busy) { return }
   for edit job in @jobs {
     if job.flight == flight and job.stage is :claimed { job.stage = :open }

@@ -158,12 +158,15 @@ spec fn State.clears_no_held_aircraft(self) -> Bool {
   }
 }
 
-// An aircraft may have several turnarounds, and a clearance only looks at one of them.
-spec fn State.clears_no_aircraft_being_worked_on(self) -> Bool {
+// An aircraft may have several turnarounds, and a clearance only looks at one of them. Work is half
+// done from its first start to its finish, even while nobody is at it.
+spec fn State.clears_no_aircraft_with_half_done_work(self) -> Bool {
   every cleared_id: Text, key: TaskKey {
     if @turnarounds.row(cleared_id) is some(cleared)
         and cleared.status is :cleared
-        and @tasks.row(key)?.progress is some(:started(_, _)) {
+        and @tasks.row(key) is some(task)
+        and task.has_begun
+        and task.progress is not :done(_) {
       @turnarounds.row(key.0) is some(busy) and busy.aircraft != cleared.aircraft
     }
   }
@@ -181,11 +184,12 @@ spec fn State.has_one_turnaround_on_ground(self) -> Bool {
   }
 }
 
-// This is what each change keeps, and it rules out work on a cleared aircraft.
+// This is what each change keeps, and it rules out half-done work on a cleared aircraft.
 spec fn State.has_sound_stages(self) -> Bool {
   @has_one_turnaround_on_ground() and every key: TaskKey {
     if @tasks.row(key) is some(task) {
       @turnarounds.row(key.0) is some(turnaround) and match task.progress {
+        :open | :claimed(_) if task.has_begun => turnaround.status is :under_way
         :open => true
         :claimed(_) => turnaround.status is :planned | :under_way
         :started(_, _) => turnaround.status is :under_way
@@ -197,7 +201,7 @@ spec fn State.has_sound_stages(self) -> Bool {
 
 pub proof fn sound_stages_keep_work_off_cleared_aircraft(airport: State) {
   require airport.has_sound_stages()
-  claim airport.clears_no_aircraft_being_worked_on()
+  claim airport.clears_no_aircraft_with_half_done_work()
 }
 
 pub proof fn new_state_keeps_promises() {
