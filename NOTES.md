@@ -19,7 +19,8 @@
 2. No person or piece of equipment is booked for overlapping times, even when claims arrive together.
 3. No person or piece of equipment is at work on two tasks at once, even when one runs late.
 4. An aircraft is never cleared while one of its tasks is unfinished or one of its holds is open.
-   Removing a task that was begun, or that another depends on, is no way round that.
+   Removing a task that was begun, or that another depends on, is no way round that. Nor is canceling
+   a turnaround whose work is half done.
 5. Only the person who placed a hold can release it. Nobody can overrule them, or sign in as them.
    A token or an invitation is shown once, to whoever asked for it, and its hash never.
 6. Only administrators change people, certifications and equipment. Only coordinators plan and clear.
@@ -42,7 +43,8 @@ Turnarounds and tasks
 - Every task names a certification. Its prerequisites are in the same turnaround, with no cycles.
 - A task can't be edited while it's started or done. It can't be removed once it has ever been
   started, or while another depends on it.
-- A turnaround can't be canceled while a task is started. Canceling it releases its claims.
+- A turnaround can't be canceled until every task that was ever started is finished, even one whose
+  claim was released. Canceling it releases its claims, and drops the tasks that never began.
 
 Claims
 - A booking runs up to its `until`, so the next may begin then. A `from` in the past means now. It

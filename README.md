@@ -114,10 +114,10 @@ Work
 
 Clearance
 - A turnaround that's cleared or departed has no unfinished task. A cleared one's aircraft has no
-  open hold, and no started task in any of its turnarounds.
+  open hold, and no task that was begun and not finished in any of its turnarounds.
 - An aircraft has at most one turnaround that's under way or cleared.
 - Only a cleared turnaround departs. A turnaround's aircraft never changes. One that has departed or
-  been canceled stays so, and has no claimed or started task.
+  been canceled stays so, and has no task that's claimed or half done.
 
 Holds and tokens
 - Only its issuer releases a hold, and a hold is never otherwise edited, or removed. Nobody else

@@ -106,11 +106,15 @@ fn delay(coordinator: Coordinator, request: Request, id: Str, new: Delay) -> Res
   })
 }
 
-// Fails if a task is being worked on.
+spec fn is_settled(task: Task) -> Bool {
+  task.progress is :done(_) or (task.progress is :open and not task.has_begun)
+}
+
+// Fails if a task is half done, since the aircraft's next turnaround could be cleared without it.
 fn release_claims(edit state: State, edit tx: Tx, id: Str) {
   claim if succeeds {
     every name: Text {
-      state.tasks.row((id, name))?.progress is none | some(:open | :done(_))
+      if state.tasks.row((id, name)) is some(task) { is_settled(task) }
     }
   }
 
@@ -118,13 +122,15 @@ fn release_claims(edit state: State, edit tx: Tx, id: Str) {
   for at, key in keys {
     invariant state.history.count_in(:all) >= (old state).history.count_in(:all)
     invariant every other: TaskKey {
-      state.tasks.row(other)?.progress is none | some(:open | :done(_))
-        or (keys[at..].has(other) or other.0 != id)
+      if state.tasks.row(other) is some(row) and other.0 == id {
+        is_settled(row) or keys[at..].has(other)
+      }
     }
 
     task = state.tasks.get(key) else panic("it has just been listed")
     match task.progress {
       :started(_, _) => fail error.conflict("a task is being worked on", code: "task_started")
+      :open | :claimed(_) if task.has_begun => fail plans.must_be_finished()
       :claimed(_) => bookings.release(edit state, edit tx, key, task, "the turnaround was canceled")
       :open | :done(_) => {}
     }

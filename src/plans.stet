@@ -66,6 +66,11 @@ pub fn wrong_status(task: Task) -> error.Error {
   error.conflict("the task is {status_of(task)}", code: "task_{status_of(task)}")
 }
 
+// The refusal of a step that would drop a task once it has begun.
+pub fn must_be_finished() -> error.Error {
+  error.conflict("work that was begun has to be finished", code: "task_begun")
+}
+
 // The names of a task's prerequisites that aren't finished.
 pub fn waiting_for(state: State, key: TaskKey, task: Task) -> List<Name> {
   task.prerequisites.filter(name => {
@@ -242,10 +247,7 @@ fn remove(coordinator: Coordinator, request: Request, id: Str, name: Name) -> Re
   key: TaskKey = (id, name)
   database.write(request, coordinator.caller, (state, tx) => {
     task = find_task(state, key)
-    if task.has_begun {
-      fail error.conflict("work that was begun has to be finished", code: "task_begun")
-    }
-
+    if task.has_begun { fail must_be_finished() }
     if is_prerequisite(state, id, name) {
       fail error.conflict("another task depends on this one", code: "is_prerequisite")
     }
