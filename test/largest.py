@@ -1,6 +1,6 @@
 #!/usr/bin/env python3
 """Runs the built server on real sockets and files: claims that race across its cores, every limit
-at its largest, and a kill. It prints the slowest time of each kind of request."""
+at its largest, a kill and a flood. It prints the slowest time of each kind of request."""
 import http.client
 import json
 import os
@@ -17,10 +17,10 @@ NOW = datetime.now(timezone.utc)
 slowest = {}
 
 
-def start():
+def start(**settings):
     server = subprocess.Popen(
         [os.environ["PROGRAM"]],
-        env={**os.environ, "ADMIN_TOKEN": ADMIN},
+        env={**os.environ, "ADMIN_TOKEN": ADMIN, **settings},
         stdout=subprocess.PIPE,
         stderr=open("server.log", "a"),
     )
@@ -137,7 +137,33 @@ def fill_the_rest(cora, ann, full):
     refused("too_many", ADMIN, "PUT", "/people/ann/certifications/x", expiry)
 
 
+def flood_with_holds(releases):
+    """One person places holds until even the shortest is refused. Others still have room."""
+    server = start(DATA=f"flooded-{releases}", STET_MEMORY="64M")
+    try:
+        cora, ann, bo = hire("cora", "coordinator"), hire("ann", "crew"), hire("bo", "crew")
+        placed = 0
+        for reason in [LONGEST_NOTE, "x"]:
+            while True:
+                aircraft = "N1" if releases else f"X{placed}"
+                status, reply = send(bo, "POST", f"/aircraft/{aircraft}/holds", {"reason": reason})
+                if status != 201:
+                    break
+                placed += 1
+                if releases:
+                    send(bo, "POST", f"/holds/{reply['id']}/release")
+
+        ok(ann, "POST", "/aircraft/N2/holds", {"reason": LONGEST_NOTE})
+        add_task(cora, schedule(cora, "N2"), "mop")
+    finally:
+        server.kill()
+        server.wait()
+
+
 def main():
+    for releases in [False, True]:
+        flood_with_holds(releases)
+
     server = start()
     try:
         cora, ann = hire("cora", "coordinator"), hire("ann", "crew")
