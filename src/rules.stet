@@ -120,6 +120,7 @@ pub State is saved_state.Stored {
       keeps_issuers(before, after, user),
     )
     proved require kept_issuers
+    tx.guard_rule("nobody places more than 2,000 holds in a day", holds_are_few(before, after))
 
     // A clearance can be made wrong from three sides: by the turnaround, by a task or by a hold.
     tx.guard_rule(
@@ -356,6 +357,16 @@ fn holds_are_own(before: State, after: State, user: Str) -> Bool {
   after.holds.all_changes(before.holds, (_, was, new) => {
     hold = new else return false
     hold.issuer == user and (was is none or was == Hold { ..hold, released_at: none })
+  })
+}
+
+// Holds are the only rows in memory that anyone on the staff can keep adding.
+fn holds_are_few(before: State, after: State) -> Bool {
+  after.holds.all_changes(before.holds, (_, was, new) => {
+    hold = new else return true
+    if was is not none { return true }
+    theirs = after.holds.all_by(it => it.placed_by).under(hold.issuer)
+    theirs.after((hold.issuer, hold.placed_at - 24h)).count() <= 2000
   })
 }
 

@@ -157,14 +157,16 @@ pub data Hold {
 
 pub data HoldIndexes {
   aircraft: store.Index<Text>,
-  open_on: store.Index<Text>,             // the aircraft
-  open_by: store.Index<Text>,             // the issuer
-  open_by_on: store.Index<(Text, Text)>,  // both
+  open_on: store.Index<Text>,              // the aircraft
+  open_by: store.Index<Text>,              // the issuer
+  open_by_on: store.Index<(Text, Text)>,   // both
+  placed_by: store.Index<(Text, Moment)>,  // the issuer, and when
 }
 
 pub HoldIndexes is store.Indexes<Text, Hold> {
   fn add_keys(edit self, _id: Text, hold: Hold) {
     @aircraft.add(hold.aircraft)
+    @placed_by.add((hold.issuer, hold.placed_at))
     if hold.released_at is none {
       @open_on.add(hold.aircraft)
       @open_by.add(hold.issuer)

@@ -385,6 +385,23 @@ test "a hold can't be released by anyone else, taken over, moved or removed" {
   expect broken(before, "ann", role, it => it.holds.remove("h")) == rule
 }
 
+test "one person's holds in a day are limited, wherever they are and even once released" {
+  for (expected, issuer, count, placed_at) in [
+    ("nobody places more than 2,000 holds in a day", "ann", 2000, minute(-1439)),
+    ("", "ann", 1999, minute(-1439)),
+    ("", "ann", 2000, minute(-1440)),
+    ("", "bo", 2000, minute(0)),
+  ] {
+    var before = sample()
+    for i in 0..count {
+      earlier = Hold { ..hold_by(issuer), aircraft: "X{i}", placed_at, released_at: placed_at }
+      before.holds.put("{i}", earlier)
+    }
+
+    expect broken(before, "ann", :crew, it => it.holds.put("h", hold_by("ann"))) == expected
+  }
+}
+
 test "the issuer of an open hold can't be invited again" {
   var before = sample()
   invited = Person {
