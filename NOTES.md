@@ -75,4 +75,5 @@ Limits
   Other names have up to 100 characters, and a reason or a description up to 1,000.
 - A turnaround has up to 200 tasks, a claim 10 pieces of equipment, and a person 200 certifications
   and 100 open holds on one aircraft. One delay is up to a year.
+- A person places up to 2,000 holds in any 24 hours, counting those that they've released.
 - Nothing is purged. History is on disk, and everything else is in memory too.

@@ -140,6 +140,7 @@ These aren't proved, but a change that breaks one isn't saved:
 - Only crew claim, start and finish. Only its claimant or a coordinator changes or releases a claim,
   and a coordinator can't make it begin earlier or change its equipment.
 - A turnaround with no tasks isn't cleared.
+- Nobody places more than 2,000 holds in 24 hours.
 - The caller's token and role are still good when their change is made.
 
 src/rules.stet also checks each change against most of the proved rules.
@@ -155,4 +156,4 @@ src/rules.stet also checks each change against most of the proved rules.
   The server library's audit log names some callers by the first 16 digits of that hash, which can't
   be used to sign in.
 
-test/largest.py takes the built server to each of its limits.
+test/largest.py takes the built server to each of its limits, and floods a small one with holds.

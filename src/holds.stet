@@ -15,6 +15,10 @@ import ./turnarounds
 // Open holds by one person on one aircraft. Refusing more is safe, since it's held already.
 const max_holds = 100
 
+// Holds placed by one person in 24 hours. Each stays in memory, so without this one person could
+// leave no room for anyone else's. It's enough to hold a large airport's aircraft several times.
+const max_holds_a_day = 2000
+
 pub fn add_routes(edit router: http.Router<Text>) {
   router.read("GET /holds", list_open)
   router.read("GET /holds/:id", show)
@@ -72,6 +76,23 @@ fn record(edit state: State, edit tx: Tx, id: Str, hold: Hold, action: Action) {
   history.record(edit state, edit tx, action, about, hold.reason)
 }
 
+fn check_limits(state: State, issuer: Str, aircraft: Str, now: Moment) {
+  if state.holds.count_by(it => it.open_by_on, (issuer, aircraft)) >= max_holds {
+    fail error.conflict(
+      "you already have {max_holds} open holds on this aircraft",
+      code: "too_many",
+    )
+  }
+
+  recent = state.holds.all_by(it => it.placed_by).under(issuer).after((issuer, now - 24h))
+  if recent.count() >= max_holds_a_day {
+    fail error.conflict(
+      "you have placed {max_holds_a_day} holds in 24 hours, so have someone else place this one",
+      code: "too_many",
+    )
+  }
+}
+
 data NewHold is Json { reason: Reason }
 
 fn place(
@@ -83,12 +104,7 @@ fn place(
   aircraft = registration.text
   database.write(request, employee.caller, (state, tx) => {
     tx.allow_when_full()  // A danger has to be reported even if the server is short of room.
-    if state.holds.count_by(it => it.open_by_on, (tx.user_id, aircraft)) >= max_holds {
-      fail error.conflict(
-        "you already have {max_holds} open holds on this aircraft",
-        code: "too_many",
-      )
-    }
+    check_limits(state, tx.user_id, aircraft, tx.now)
 
     id = tx.new_id()
     hold = Hold { aircraft, issuer: tx.user_id, reason: new.reason, placed_at: tx.now }

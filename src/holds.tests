@@ -1,6 +1,6 @@
 import tasks
-import server/scenarios
-import ./desk { actions, admin, each_of, place_hold, step, with_ramp }
+import server/scenarios { move_clock }
+import ./desk { actions, admin, each_of, outcome, place_hold, step, with_ramp }
 
 with scenarios
 
@@ -30,6 +30,18 @@ test "a hold needs a reason, and shows whether its aircraft is expected" {
     expect ramp.ann.post("/aircraft/G-ABCD/holds", `{"reason":" "}`).status() == 400
     expect ramp.ann.get(place_hold(ramp.ann, "G-ABCD")).int_at("open_turnarounds") == 1
     expect ramp.ann.get(place_hold(ramp.ann, "G-ABCE")).int_at("open_turnarounds") == 0
+  })
+}
+
+test "someone at their limit for the day can still release a hold, and place one a day later" {
+  set_time_limit(5m)
+  with_ramp(ramp => {
+    holds = List.filled_by(2000, i => place_hold(ramp.ann, "N{i % 300}"))
+    move_clock(23h)
+    expect step(ramp.ann, holds[0], "release") == "200"
+    expect outcome(ramp.ann.post("/aircraft/G-ABCD/holds", `{"reason":"Fuel"}`)) == "409 too_many"
+    move_clock(1h)
+    expect outcome(ramp.ann.post("/aircraft/G-ABCD/holds", `{"reason":"Fuel"}`)) == "201"
   })
 }
 

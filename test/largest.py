@@ -11,6 +11,7 @@ from datetime import datetime, timedelta, timezone
 
 ADMIN = "a-token-for-this-test-only"
 MAX_TASKS, MAX_EQUIPMENT, MAX_HOLDS, MAX_CERTIFICATIONS = 200, 10, 100, 200
+MAX_HOLDS_A_DAY = 2000
 BOOKINGS = 1000  # These have no limit.
 LONGEST_NOTE = "\U0001f6eb" * 1000
 NOW = datetime.now(timezone.utc)
@@ -151,10 +152,12 @@ def flood_with_holds(releases):
                     break
                 placed += 1
                 if releases:
-                    send(bo, "POST", f"/holds/{reply['id']}/release")
+                    ok(bo, "POST", f"/holds/{reply['id']}/release")
 
         ok(ann, "POST", "/aircraft/N2/holds", {"reason": LONGEST_NOTE})
         add_task(cora, schedule(cora, "N2"), "mop")
+        assert placed == MAX_HOLDS_A_DAY
+        refused("too_many", bo, "POST", "/aircraft/N2/holds", {"reason": "x"})
     finally:
         server.kill()
         server.wait()
