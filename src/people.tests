@@ -74,6 +74,25 @@ test "a new role and a deactivation take effect at once" {
   })
 }
 
+test "an administrator who has lost the role can't get back in by an invitation that they made" {
+  with_server(() => {
+    al = hire("al", "administrator")
+    for id in ["bo", "cy"] { _ = hire(id, "administrator") }
+    cy = accept(bearing("cy", al.post("/people/cy/invitation", "").text_at("invitation")))
+    kept = [al.post("/people", ann_as_crew), al.post("/people/bo/invitation", "")]
+    loss = each(`{"is_active":false}`, `{"role":"crew"}`, `{"role":"coordinator"}`)
+    expect admin().patch("/people/al", loss).status() == 200
+    for reply in kept {
+      expect bearing("al", reply.text_at("invitation")).post("/token", "").status() == 401
+    }
+
+    // Whoever had accepted keeps their token, and the others can be invited again.
+    expect cy.get("/people").status() == 200
+    invitation = admin().post("/people/bo/invitation", "").text_at("invitation")
+    expect accept(bearing("bo", invitation)).get("/people").status() == 200
+  })
+}
+
 test "people are listed in pages" {
   with_server(() => {
     for id in ["cy", "ann", "bo"] { _ = invite(id, "crew") }
