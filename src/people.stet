@@ -58,7 +58,7 @@ fn add(admin: Administrator, request: Request, new: NewPerson) -> Response {
   invitation = tokens.new_invitation()
   database.write(request, admin.caller, (state, tx) => {
     if state.people.has(new.id) { fail error.conflict("that id is in use", code: "id_taken") }
-    person = Person { name: new.name, role: new.role, credential: invitation.credential() }
+    person = Person { name: new.name, role: new.role, credential: invitation.credential(tx.user_id) }
     state.people.insert(new.id, person)
     history.record(edit state, edit tx, :person_added, About { person: new.id }, summary(person))
     invitation.add_to(Created(view(new.id, person)).respond())
@@ -87,7 +87,7 @@ fn change(
 fn invite_again(admin: Administrator, request: Request, id: Name) -> Response {
   invitation = tokens.new_invitation()
   database.write(request, admin.caller, (state, tx) => {
-    person = Person { ..error.found(state.people.get(id)), credential: invitation.credential() }
+    person = Person { ..error.found(state.people.get(id)), credential: invitation.credential(tx.user_id) }
 
     // Whoever accepted the invitation could release their holds.
     if state.holds.count_by(it => it.open_by, id) > 0 {
@@ -104,7 +104,7 @@ fn accept_invitation(invitee: Invitee, request: Request) -> Response {
   token = tokens.new_token()
   database.write(request, invitee.caller, (state, tx) => {
     invited = state.people.get(tx.user_id) else panic("only a stored person has an invitation")
-    person = Person { ..invited, credential: token.credential() }
+    person = Person { ..invited, credential: token.credential(tx.user_id) }
     state.people.put(tx.user_id, person)
     history.record(edit state, edit tx, :invitation_accepted, About { person: tx.user_id })
     token.add_to(Created(view(tx.user_id, person)).respond())

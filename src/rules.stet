@@ -31,6 +31,9 @@ pub State is saved_state.Stored {
       tokens_are_own(before, after, user),
     )
     proved require kept_tokens
+    kept_inviters =
+      tx.keeps_rule("an invitation says who made it", names_inviters(before, after, user))
+    proved require kept_inviters
     kept_aircraft = tx.keeps_rule(
       "a turnaround keeps its aircraft, and is final once it's closed",
       keeps_aircraft(before, after),
@@ -374,6 +377,13 @@ fn tokens_are_own(before: State, after: State, user: Str) -> Bool {
   after.people.all_changes(before.people, (id, was, new) => {
     person = new else return false
     id == user or person.credential.is_invitation or was?.credential == person.credential
+  })
+}
+
+fn names_inviters(before: State, after: State, user: Str) -> Bool {
+  after.people.all_changes(before.people, (_, was, new) => {
+    credential = new?.credential else return true
+    was?.credential == credential or not credential.is_invitation or credential.made_by == user
   })
 }
 

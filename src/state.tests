@@ -93,6 +93,17 @@ test "an administrator can't make someone's token, or remove them" {
   expect broken(sample(), "al", :administrator, it => it.people.remove("bo")) == rule
 }
 
+fn invited_by(id: Str) -> Person {
+  Person { ..person(:crew, ""), credential: tokens.fake_invitation(id) }
+}
+
+test "an invitation can't be made in another's name, or in nobody's" {
+  expect broken(sample(), "al", :administrator, it => it.people.put("bo", invited_by("al"))) == ""
+  forged = invited_by(each("ADMIN_TOKEN", ""))
+  expect broken(sample(), "al", :administrator, it => it.people.put("bo", forged))
+    == "an invitation says who made it"
+}
+
 test "only an administrator changes equipment" {
   tug = Equipment { name: "Tug", is_in_service: true }
   expect broken(sample(), "al", :administrator, it => it.equipment.put("tug", tug)) == ""
@@ -404,11 +415,7 @@ test "one person's holds in a day are limited, wherever they are and even once r
 
 test "the issuer of an open hold can't be invited again" {
   var before = sample()
-  invited = Person {
-    ..person(:crew, "ann"),
-    credential: tokens.fake_credential("new", is_invitation: true),
-  }
-
+  invited = invited_by("al")
   expect broken(before, "al", :administrator, it => it.people.put("ann", invited)) == ""
   before.holds.put("h", hold_by("ann"))
   expect broken(before, "al", :administrator, it => it.people.put("ann", invited))

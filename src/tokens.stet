@@ -10,7 +10,11 @@ import ./state { invited_code, Person }
 
 // A new person gets an invitation, which can only be exchanged for a token. So the administrator
 // who hands it over never sees the token, and can't act as them. Only hashes are stored.
-pub type Credential { hash: Text, pub readonly is_invitation: Bool }
+pub type Credential {
+  hash: Text,
+  pub readonly is_invitation: Bool,
+  pub readonly made_by: Text = "",  // empty if it was saved before this was recorded
+}
 
 pub Credential is store.Row
 
@@ -25,6 +29,13 @@ pub PersonIndexes is store.Indexes<Text, Person> {
 
 pub type People = store.Table<Text, Person, store.InMemory, PersonIndexes>
 
+// Whoever made an invitation has seen it, so it mustn't outlast their right to make one.
+spec fn is_left_behind(people: People, credential: Credential) -> Bool {
+  credential.is_invitation
+    and people.row(credential.made_by) is some(inviter)
+    and not (inviter.is_active and inviter.role is :administrator)
+}
+
 // Returns the id of whoever has the token or invitation with this hash, and their role's code.
 pub fn holder(people: People, hash: Str) -> (Text, Int)? {
   // Nobody is signed in by another's token, when deactivated, or with a role by an invitation.
@@ -35,10 +46,15 @@ pub fn holder(people: People, hash: Str) -> (Text, Int)? {
       and code == if person.credential.is_invitation { 0 } else { person.role.code }
   }
 
-  // And nobody is locked out.
+  // A former administrator has no way back in.
+  claim if result is some((id, _)) {
+    people.row(id) is some(person) and not is_left_behind(people, person.credential)
+  }
+
+  // And nobody else is locked out.
   claim every id: Text {
     if people.row(id) is some(person) and person.is_active and person.credential.hash == hash {
-      result?.0 == id
+      result?.0 == id or is_left_behind(people, person.credential)
     }
   }
 
@@ -52,8 +68,8 @@ pub type Secret { token: NewToken, is_invitation: Bool }
 pub fn new_invitation() -> Secret { Secret { token: auth.new_token(), is_invitation: true } }
 pub fn new_token() -> Secret { Secret { token: auth.new_token(), is_invitation: false } }
 
-pub fn Secret.credential(self) -> Credential {
-  Credential { hash: codec.hex(@token.hash), is_invitation: @is_invitation }
+pub fn Secret.credential(self, made_by: Str) -> Credential {
+  Credential { hash: codec.hex(@token.hash), is_invitation: @is_invitation, made_by }
 }
 
 // Call this in the change that saves its credential. A repeat of that request then gets 409.

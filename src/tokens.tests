@@ -7,8 +7,10 @@ import ./desk {
   with_server,
 }
 
-pub fn fake_credential(hash: Str, is_invitation: Bool = false) -> Credential {
-  Credential { hash, is_invitation }
+pub fn fake_credential(hash: Str) -> Credential { Credential { hash, is_invitation: false } }
+
+pub fn fake_invitation(made_by: Str) -> Credential {
+  Credential { hash: "invited", is_invitation: true, made_by }
 }
 
 fn hash_of(secret: Str) -> Text { codec.hex(sha256.sha256(secret)) }
