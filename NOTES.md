@@ -33,6 +33,8 @@ People
 - A person is deactivated, and never removed. They can't sign in then, even to release a hold. Their
   holds stay open, and their claims stay until a coordinator releases them, as after a change of role.
 - An invitation works once, and doesn't expire. If the reply with a token is lost, invite them again.
+- An invitation works only while whoever made it is an active administrator. That never ends one
+  made by `ADMIN_TOKEN`, even if that's changed, or by a build that didn't record who made it.
 - `ADMIN_TOKEN` acts under that name, so whoever has it can release the holds that it placed.
 - A certification stops being current at the moment that it expires.
 

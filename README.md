@@ -123,7 +123,8 @@ Holds and tokens
 - Only its issuer releases a hold, and a hold is never otherwise edited, or removed. Nobody else
   stores a token for a person, and nobody else replaces it while they have an open hold.
 - Looking up a hash finds just the active person whose token or invitation has it, and an invitation
-  gives no role. That sign-in hashes what was sent, and acts as whoever was found, is only tested.
+  gives no role. An invitation finds nobody while the person who made it is deactivated or has
+  another role. That sign-in hashes what was sent, and acts as whoever was found, is only tested.
 - A person's own record in a reply, and its summary in the history, don't depend on which token they
   have. For other replies, the compiler keeps tokens and stored hashes private to src/tokens.stet.
   That this module gives nothing away is only tested.

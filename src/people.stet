@@ -58,7 +58,12 @@ fn add(admin: Administrator, request: Request, new: NewPerson) -> Response {
   invitation = tokens.new_invitation()
   database.write(request, admin.caller, (state, tx) => {
     if state.people.has(new.id) { fail error.conflict("that id is in use", code: "id_taken") }
-    person = Person { name: new.name, role: new.role, credential: invitation.credential(tx.user_id) }
+    person = Person {
+      name: new.name,
+      role: new.role,
+      credential: invitation.credential(tx.user_id),
+    }
+
     state.people.insert(new.id, person)
     history.record(edit state, edit tx, :person_added, About { person: new.id }, summary(person))
     invitation.add_to(Created(view(new.id, person)).respond())
@@ -87,7 +92,10 @@ fn change(
 fn invite_again(admin: Administrator, request: Request, id: Name) -> Response {
   invitation = tokens.new_invitation()
   database.write(request, admin.caller, (state, tx) => {
-    person = Person { ..error.found(state.people.get(id)), credential: invitation.credential(tx.user_id) }
+    person = Person {
+      ..error.found(state.people.get(id)),
+      credential: invitation.credential(tx.user_id),
+    }
 
     // Whoever accepted the invitation could release their holds.
     if state.holds.count_by(it => it.open_by, id) > 0 {

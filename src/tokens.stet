@@ -59,7 +59,11 @@ pub fn holder(people: People, hash: Str) -> (Text, Int)? {
   }
 
   (id, person) = try people.find(it => it.credential, hash)
-  (id, if person.credential.is_invitation { invited_code } else { person.role.code })
+  if not person.credential.is_invitation { return (id, person.role.code) }
+
+  // ADMIN_TOKEN isn't a stored person, and never loses its role.
+  inviter = people.get(person.credential.made_by) else return (id, invited_code)
+  if inviter.is_active and inviter.role is :administrator { (id, invited_code) } else { none }
 }
 
 // A token or an invitation that has just been made.
