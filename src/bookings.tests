@@ -128,6 +128,20 @@ test "a started task gets more time or other equipment only if that's free" {
   })
 }
 
+test "equipment that's taken off a claim has that in its history" {
+  with_ramp(ramp => {
+    task = add_task(ramp.cora, ramp.turnaround, "a")
+    expect outcome(claim_for(ramp.ann, task, 0, 10, ["tug"])) == "201"
+    if each(true, false) { expect step(ramp.ann, task, "start") == "200" }
+    expect outcome(ramp.ann.patch("{task}/claim", `{"equipment":["belt"]}`)) == "200"
+    for id in ["tug", "belt"] {
+      latest = ramp.bo.get("/equipment/{id}/history")
+      expect latest.text_at("items.0.action") == "claim_changed"
+      expect latest.text_at("items.0.detail").ends_with(", no longer with tug")
+    }
+  })
+}
+
 test "a claim is released by its claimant or a coordinator, even once it's started" {
   with_ramp(ramp => {
     task = add_task(ramp.cora, ramp.turnaround, "a")
