@@ -42,6 +42,7 @@ data Model {
   holds: List<OpenHold> = [],
   expiries: Map<(Int, Text), Int> = Map(),  // by person and certification
   out_of_service: List<Text> = [],
+  last_events: Map<Text, Text> = Map(),  // the id last seen in each person's or equipment's history
   now: Int = 0,
   seen: Set<(Text, Bool)> = Set(),  // each kind of step that was taken, and whether it was allowed
 }
@@ -426,6 +427,23 @@ fn Model.check_bookings(self, resource: Str, has_it: fn(Job) -> Bool) {
   }
 }
 
+// The paths of the person and the equipment that a job has booked.
+fn Model.resources_of(self, job: Job) -> List<Text> {
+  if not job.is_booked() { return [] }
+  job.equipment.map(id => "/equipment/{id}") + ["/people/{@crew[job.person].name}"]
+}
+
+// Whatever a step does to a booking is in the history of all that it had before, or has now.
+fn Model.check_histories(edit self, before: [Job]) {
+  changed = before.filter(job => not @jobs.has(job)) + @jobs.filter(job => not before.has(job))
+  for resource in Set.of(changed.flat_map(job => @resources_of(job))).keys() {
+    latest = @cora.get("{resource}/history?limit=1")
+    expect changed.any(job => job.name == latest.text_at("items.0.about.task"))
+    expect @last_events.get(resource) != latest.text_at("items.0.id")
+    @last_events[resource] = latest.text_at("items.0.id")
+  }
+}
+
 fn Model.check_flight(self, flight: Int) {
   (path, jobs) = (@flights[flight].path, @jobs_of(flight))
   shown = @cora.get("{path}/tasks")
@@ -459,7 +477,9 @@ fn run_model(ramp: Ramp, seed: u8, steps: Int) -> Model {
   for person in 0..2 { model.certify_until(person, "fuel", 900) }
   for aircraft in ["N0", "N0", "N1"] { model.add_flight(aircraft) }
   for count in 1..=steps {
+    before = copy model.jobs
     model.take_step(edit rng)
+    model.check_histories(before)
     if count % 200 == 0 {
       power_loss()
       start([])
