@@ -58,6 +58,7 @@ Claims
 - A task that runs late keeps its person and equipment. Others can book them, but can't start.
 - Finishing frees the rest of the booking. Releasing a started task makes it open again.
 - A started task's claim can get another `until` or other equipment, but can't move to later.
+- A task's `work` shows the equipment that it had last. What it gave up is in the history.
 
 Delays
 - A delay moves the departure, the claims of tasks that haven't started, and the arrival if no work

@@ -7,6 +7,7 @@ import server/verbs { Verbs }
 import ./access { Crew, Employee }
 import ./calendar { Overlap }
 import ./certifications { is_certified }
+import ./history
 import ./plans { find_task, Names }
 import ./state { Booking, database, Name, Role, shares_anything, State, Task, TaskKey }
 
@@ -161,6 +162,22 @@ fn extend(
   extended
 }
 
+// The event is also in the history of any equipment that was given up.
+fn record_change(
+  edit state: State,
+  edit tx: Tx,
+  key: TaskKey,
+  task: Task,
+  was: Booking,
+  new: Booking,
+) {
+  given_up = was.equipment.filter(item => not new.equipment.has(item))
+  var about = plans.about_task(state, key, task), detail = summary(new)
+  about.equipment += given_up
+  if not given_up.is_empty() { detail += ", no longer with {given_up.join(", ")}" }
+  history.record(edit state, edit tx, :claim_changed, about, detail)
+}
+
 // If the new booking is refused, the old one is kept.
 fn change_claim(
   crew: Crew,
@@ -184,7 +201,7 @@ fn change_claim(
       book(edit state, key, unbooked, booking)
     }
 
-    plans.record(edit state, edit tx, key, changed, :claim_changed, summary(booking))
+    record_change(edit state, edit tx, key, changed, was, booking)
     http.json_of(200, plans.view(state, key, changed))
   })
 }

@@ -27,6 +27,18 @@ pub fn find_task(state: State, key: TaskKey) -> Task {
   error.found(state.tasks.get(key))
 }
 
+pub fn about_task(state: State, key: TaskKey, task: Task) -> About {
+  booking = task.booking()
+  turnaround = state.turnarounds.get(key.0) else panic("a turnaround is never removed")
+  About {
+    aircraft: turnaround.aircraft,
+    turnaround: key.0,
+    task: key.1,
+    person: booking?.person,
+    equipment: booking?.equipment else [],
+  }
+}
+
 // Adds an event to the history of a task's turnaround, and of whom and what the task has booked.
 pub fn record(
   edit state: State,
@@ -36,17 +48,7 @@ pub fn record(
   action: Action,
   detail: Str = "",
 ) {
-  booking = task.booking()
-  turnaround = state.turnarounds.get(key.0) else panic("a turnaround is never removed")
-  about = About {
-    aircraft: turnaround.aircraft,
-    turnaround: key.0,
-    task: key.1,
-    person: booking?.person,
-    equipment: booking?.equipment else [],
-  }
-
-  history.record(edit state, edit tx, action, about, detail)
+  history.record(edit state, edit tx, action, about_task(state, key, task), detail)
 }
 
 pub type TaskStatus = open | claimed | started | done
