@@ -88,6 +88,14 @@ test "nothing is booked for no time, or in the past" {
   })
 }
 
+test "a claim can't end after the last time that a reply can show" {
+  with_ramp(ramp => {
+    task = add_task(ramp.cora, ramp.turnaround, "a")
+    reply = ramp.ann.post("{task}/claim", `{"until":"9999-12-31T23:59:59-05:00"}`)
+    expect reply.status() == 400 and reply.text_at("field") == "until"
+  })
+}
+
 fn until_body(minutes: Int) -> Text { json.object().put("until", at(minutes)).finish() }
 
 test "a claimant changes their booking, and keeps the old one if that's refused" {
