@@ -1,5 +1,6 @@
 // Tests of the whole server. The first two find each route by themselves, including any new one.
 import tasks
+import time
 import server/access_test { Customer }
 import server/request_search
 import server/scenarios { Reply, TestClient }
@@ -91,6 +92,54 @@ type FewSeeds = request_search.Seed where it < 8
 test "no sequence of requests breaks a rule, panics or gets a 500" (seed: FewSeeds) {
   set_time_limit(10m)
   request_search.run(with_server, seed, set_up_one_aircraft, requests: 400)
+}
+
+// An offset or a leap second can take these just past either end of the years 0 to 9999.
+const earliest_times: List<Text> = [
+  "0000-01-01T00:00:00", "0000-01-01T00:00:59.999999", "0000-01-01T23:59:00",
+]
+
+const latest_times: List<Text> = [
+  "9999-12-31T00:00:59", "9999-12-31T23:59:00", "9999-12-31T23:59:59.999999", "9999-12-31T23:59:60",
+]
+
+// Sends each time as `field`, in several zones. The reply has it at `shown_at`.
+fn check_times(locals: [Text], field: Str, shown_at: Str, send: fn(Text) -> Reply) {
+  for local in locals {
+    for zone in ["Z", "+00:01", "-00:01", "+23:59", "-23:59"] {
+      reply = send("\"{field}\":\"{local}{zone}\"")
+      if time.parse("{local}{zone}") is some(sent) {
+        expect time.parse(reply.text_at(shown_at)) == sent
+      } else {
+        expect reply.status() == 400 and reply.text_at("field") == field
+      }
+    }
+  }
+}
+
+test "a time comes back as the same time in RFC 3339, or is refused because it can't" {
+  with_ramp(ramp => {
+    for (times, field, other) in [
+      (earliest_times, "arrival", "departure"),
+      (latest_times, "departure", "arrival"),
+    ] {
+      rest = `"aircraft":"N1","flight":"X","stand":"A",` + "\"{other}\":\"{at(0)}\""
+      check_times(times, field, field, it => ramp.cora.post("/turnarounds", "\{{it},{rest}}"))
+      check_times(times, field, field, it => ramp.cora.patch(ramp.turnaround, "\{{it}}"))
+    }
+
+    check_times(earliest_times + latest_times, "expires_at", "items.0.expires_at", it => {
+      admin().put("/people/bo/certifications/ramp", "\{{it}}")
+    })
+
+    path = "{add_task(ramp.cora, ramp.turnaround, "a")}/claim"
+    expect ramp.ann.post(path, `{"until":"2030-01-01T00:00:00Z"}`).status() == 201
+    check_times(latest_times, "until", "booking.until", it => ramp.ann.patch(path, "\{{it}}"))
+    check_times(latest_times, "until", "booking.until", it => {
+      _ = ramp.ann.delete(path)
+      ramp.ann.post(path, "\{{it}}")
+    })
+  })
 }
 
 fn report_spill(crew: TestClient) -> Reply {
