@@ -79,4 +79,5 @@ Limits
 - A turnaround has up to 200 tasks, a claim 10 pieces of equipment, and a person 200 certifications
   and 100 open holds on one aircraft. One delay is up to a year.
 - A person places up to 2,000 holds in any 24 hours, counting those that they've released.
+- A time that's saved has to be in the years 0 to 9999 once it's turned into UTC.
 - Nothing is purged. History is on disk, and everything else is in memory too.

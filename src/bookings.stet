@@ -10,6 +10,7 @@ import ./certifications { is_certified }
 import ./history
 import ./plans { find_task, Names }
 import ./state { Booking, database, Name, Role, shares_anything, State, Task, TaskKey }
+import ./times
 
 const max_equipment = 10
 
@@ -122,6 +123,7 @@ data Claim is Json { from: Moment?, until: Moment, equipment: EquipmentList = []
 
 // Nothing is booked in the past, where it could overlap work that's finished.
 fn Claim.booking(self, person: Str, now: Moment) -> Booking {
+  times.check_writable("until", @until)
   from = max(@from else now, now)
   if @until <= from {
     fail error.with_field(error.bad_request("must be in the future, and after from"), "until")

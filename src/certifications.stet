@@ -6,6 +6,7 @@ import server/verbs { Verbs }
 import ./access { Administrator, Employee }
 import ./history
 import ./state { About, database, Name, Person }
+import ./times
 
 const max_per_person = 200
 
@@ -39,6 +40,7 @@ data Grant is Json { expires_at: Moment }
 
 // This also renews one, or corrects its date.
 fn grant(admin: Administrator, request: Request, id: Name, name: Name, new: Grant) -> Response {
+  times.check_writable("expires_at", new.expires_at)
   database.write(request, admin.caller, (state, tx) => {
     var person = error.found(state.people.get(id))
     person.certifications[name] = new.expires_at

@@ -8,10 +8,8 @@ import ./access { Coordinator }
 import ./bookings
 import ./plans
 import ./state { Booking, database, Reason, State, Task, TaskKey, Turnaround }
+import ./times
 import ./turnarounds { TurnaroundView }
-
-// The start of the year 10000, which RFC 3339 can't write.
-const end_of_time = Moment.from_seconds(253_402_300_800)
 
 pub fn add_routes(edit router: http.Router<Text>) {
   router.write("POST /turnarounds/:id/delay", delay)
@@ -35,7 +33,7 @@ fn book_later(
   now: Moment,
 ) -> Text? {
   (from, until) = (max(was.from + by, now), was.until + by)
-  if until <= from or until >= end_of_time { return "bad_time" }
+  if until <= from or not times.is_writable(until) { return "bad_time" }
   _ = bookings.book(edit state, key, task, Booking { ..was, from, until }) catch e {
     return e.code.utf8_lossy()
   }
@@ -89,7 +87,7 @@ fn delay(coordinator: Coordinator, request: Request, id: Str, new: Delay) -> Res
     var turnaround = turnarounds.find_open(state, id)
     if turnaround.status is :planned { turnaround.arrival += by }
     turnaround.departure += by
-    if turnaround.departure >= end_of_time {
+    if not times.is_writable(turnaround.departure) {
       fail error.with_field(error.bad_request("would pass the year 9999"), "minutes")
     }
 

@@ -9,6 +9,7 @@ import ./history
 import ./paging { Listing, listing, Wanted }
 import ./registration { Registration }
 import ./state { About, Action, database, Label, State, Status, Turnaround }
+import ./times
 
 pub fn add_routes(edit router: http.Router<Text>) {
   router.read("GET /turnarounds", list)
@@ -113,6 +114,8 @@ data Schedule is Json { flight: Label, stand: Label, arrival: Moment, departure:
 
 fn scheduled(aircraft: Str, schedule: Schedule, status: Status) -> Turnaround {
   Schedule { flight, stand, arrival, departure } = schedule
+  times.check_writable("arrival", arrival)
+  times.check_writable("departure", departure)
   if departure <= arrival {
     fail error.with_field(error.bad_request("must be after the arrival"), "departure")
   }
