@@ -158,6 +158,19 @@ spec fn State.clears_no_held_aircraft(self) -> Bool {
   }
 }
 
+// This one is about a change. The route and the stored rule find a person's holds by the same
+// index, so a slip in that would get past both.
+spec fn takes_over_no_issuer(before: State, after: State, user: Str) -> Bool {
+  every id: Text {
+    if after.holds.row(id) is some(hold)
+        and hold.released_at is none
+        and hold.issuer != user
+        and before.people.row(hold.issuer) is some(issuer) {
+      after.people.row(hold.issuer)?.credential == issuer.credential
+    }
+  }
+}
+
 // An aircraft may have several turnarounds, and a clearance only looks at one of them. Work is half
 // done from its first start to its finish, even while nobody is at it.
 spec fn State.clears_no_aircraft_with_half_done_work(self) -> Bool {

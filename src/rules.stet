@@ -118,6 +118,8 @@ pub State is saved_state.Stored {
       holds_are_own(before, after, user),
     )
     proved require kept_holds
+    kept_open = tx.keeps_rule("a hold is open when it's placed", new_holds_are_open(before, after))
+    proved require kept_open
     kept_issuers = tx.keeps_rule(
       "nobody replaces the token of someone who has an open hold",
       keeps_issuers(before, after, user),
@@ -166,6 +168,7 @@ pub State is saved_state.Stored {
 
       proved require if before.clears_only_finished_work() { after.clears_only_finished_work() }
       proved require if before.clears_no_held_aircraft() { after.clears_no_held_aircraft() }
+      proved require takes_over_no_issuer(before, after, user)
     }
   }
 
@@ -360,6 +363,13 @@ fn holds_are_own(before: State, after: State, user: Str) -> Bool {
   after.holds.all_changes(before.holds, (_, was, new) => {
     hold = new else return false
     hold.issuer == user and (was is none or was == Hold { ..hold, released_at: none })
+  })
+}
+
+fn new_holds_are_open(before: State, after: State) -> Bool {
+  after.holds.all_changes(before.holds, (_, was, new) => {
+    hold = new else return true
+    was is not none or hold.released_at is none
   })
 }
 

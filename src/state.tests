@@ -396,6 +396,12 @@ test "a hold can't be released by anyone else, taken over, moved or removed" {
   expect broken(before, "ann", role, it => it.holds.remove("h")) == rule
 }
 
+test "a hold can't be saved as released already, which would block nothing" {
+  released = Hold { ..hold_by("ann"), released_at: minute(0) }
+  expect broken(sample(), "ann", :crew, it => it.holds.put("h", released))
+    == "a hold is open when it's placed"
+}
+
 test "one person's holds in a day are limited, wherever they are and even once released" {
   for (expected, issuer, count, placed_at) in [
     ("nobody places more than 2,000 holds in a day", "ann", 2000, minute(-1439)),
