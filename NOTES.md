@@ -7,11 +7,23 @@
   could release the hold.
 - **Can an administrator be trusted with an invitation?** They could exchange it themselves, and act
   as that person. If they then passed the token on and kept a copy, they could release that person's
-  holds. So people should accept only an invitation, and never a token, from someone else.
+  holds. So people should accept only an invitation, and never a token, from someone else. A token
+  that an administrator got that way also outlasts their dismissal. Ruling this out takes a way to
+  reach people that administrators can't read, such as the airport's own sign-in.
+- **Should people be able to replace their own token?** They can't now, so a token that leaks while
+  its person has an open hold can be stopped only by deactivating them, which strands the hold. If
+  they could, so could the thief, who would then be the only one able to release it.
+- **Is 2,000 holds a day for each person the right limit, and may old records be purged?** The spec
+  has no limit, but without one, one person could fill the memory and keep out everyone's holds. An
+  account can still add about 10 MB of holds a day. Nothing limits the history on disk, or what
+  coordinators and administrators add. A server with no room left refuses a hold with 507, and may
+  still record that aircraft's departure.
+- **Should a claim have a longest span?** It has none, so one person can book equipment for years,
+  until a coordinator releases the claim.
 - **Should a hold stop work on the aircraft?** Here it only stops clearance and departure, because
   mopping up the fuel is a task too.
 - **Must a certification last to the end of a task?** The spec asks for one at the start, so a task
-  that has started can be finished after its certification expires.
+  that has started can be extended and finished after its certification expires or is revoked.
 
 ## Rules that must always hold
 1. A task starts only when its prerequisites are finished, and only by its claimant, who holds a
@@ -71,6 +83,10 @@ Holds and clearance
   registration can be held. The reply's `open_turnarounds` is 0 if none is expected, as for a typo.
 - A turnaround with no tasks can't be cleared.
 - A new hold or a new task withdraws a clearance, which a coordinator then has to grant again.
+- A hold's events are in its aircraft's history, and in a turnaround's only while that's under way
+  or cleared.
+- A repeat with the same `Idempotency-Key` gets the first reply, so a clearance's may say `cleared`
+  after a hold has withdrawn it. The departure is still refused.
 - The blockers include the first 200 open holds.
 
 Limits

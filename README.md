@@ -101,8 +101,10 @@ Bookings
 - The calendar refuses a booking only if it overlaps another task's. That a route books the times
   that were asked for, and refuses nothing else unfairly, is only tested.
 - Nobody claims a task in another's name, or gives them a claim. A claim that's made or changed
-  before the start doesn't begin in the past, and its claimant is certified when it begins.
-- Equipment is in service when it's booked, and when its task starts.
+  before the start doesn't begin in the past, and its claimant then has a certification that lasts
+  until it begins. The claim stays if that's later revoked, or the task comes to need another.
+- Equipment is in service when it's booked, and when its task starts. A started task may keep, and
+  book more time with, what has been taken out of service since.
 
 Work
 - A task is started only by its claimant, within its booking, with its prerequisites done and a
@@ -120,8 +122,10 @@ Clearance
   been canceled stays so, and has no task that's claimed or half done.
 
 Holds and tokens
-- Only its issuer releases a hold, and a hold is never otherwise edited, or removed. Nobody else
-  stores a token for a person, and nobody else replaces it while they have an open hold.
+- A hold is open when it's placed, and only its issuer releases it. It's never otherwise edited, or
+  removed. That it's put on the aircraft that was named, however that's spelled, is only tested.
+- Nobody else stores a token for a person, and nobody else replaces it while they have an open hold.
+  Whoever has a person's invitation counts as that person, even the administrator who made it.
 - Looking up a hash finds just the active person whose token or invitation has it, and an invitation
   gives no role. An invitation finds nobody while the person who made it is deactivated or has
   another role. That sign-in hashes what was sent, and acts as whoever was found, is only tested.
