@@ -93,7 +93,8 @@ send an `Idempotency-Key` header.
 ## What's proved
 
 These hold for every route, on a server that started empty. They take the store library's word for
-how its tables work.
+how its tables work. An earlier build could cancel a turnaround whose work was half done, and such a
+turnaround still blocks nothing.
 
 Bookings
 - No two claimed or started tasks have the same person or equipment booked at overlapping times.
