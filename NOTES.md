@@ -1,29 +1,9 @@
 # Notes
 
 ## Open questions
-- **What if a hold's issuer can never release it?** The spec says that nobody can overrule them, so
-  there's no override. If they lose their token or leave for good, the aircraft can't be cleared
-  here again. An administrator can't give them a new token meanwhile, since whoever got that token
-  could release the hold.
-- **Can an administrator be trusted with an invitation?** They could exchange it themselves, and act
-  as that person. If they then passed the token on and kept a copy, they could release that person's
-  holds. So people should accept only an invitation, and never a token, from someone else. A token
-  that an administrator got that way also outlasts their dismissal. Ruling this out takes a way to
-  reach people that administrators can't read, such as the airport's own sign-in.
-- **Should people be able to replace their own token?** They can't now, so a token that leaks while
-  its person has an open hold can be stopped only by deactivating them, which strands the hold. If
-  they could, so could the thief, who would then be the only one able to release it.
-- **Is 2,000 holds a day for each person the right limit, and may old records be purged?** The spec
-  has no limit, but without one, one person could fill the memory and keep out everyone's holds. An
-  account can still add about 10 MB of holds a day. Nothing limits the history on disk, or what
-  coordinators and administrators add. A server with no room left refuses a hold with 507, and may
-  still record that aircraft's departure.
-- **Should a claim have a longest span?** It has none, so one person can book equipment for years,
-  until a coordinator releases the claim.
-- **Should a hold stop work on the aircraft?** Here it only stops clearance and departure, because
-  mopping up the fuel is a task too.
-- **Must a certification last to the end of a task?** The spec asks for one at the start, so a task
-  that has started can be extended and finished after its certification expires or is revoked.
+- **Should `late_minutes` stop at the end of 9999, as the times that are shown do?** The ticket says
+  only that a later time *shows* as that year's last second. So lateness, warnings, the order of
+  tasks and the critical path all go by the true time, and a late aircraft is never called on time.
 
 ## Rules that must always hold
 1. A task starts only when its prerequisites are finished, and only by its claimant, who holds a
@@ -38,6 +18,11 @@
 6. Only administrators change people, certifications and equipment. Only coordinators plan and clear.
    Only crew claim, for themselves, and only a coordinator delays or releases another's claim.
 7. Whatever was acknowledged is kept, and the history of who did it is never rewritten.
+8. A forecast never starts a task before its prerequisites finish, or has a person or piece of
+   equipment on two tasks at once, even across turnarounds.
+9. An aircraft with an open hold is always shown as held.
+10. A forecast is only advice. It changes nothing, and never decides whether a claim, a start or a
+    clearance is accepted.
 
 ## Other rules
 People
@@ -47,14 +32,22 @@ People
 - An invitation works once, and doesn't expire. If the reply with a token is lost, invite them again.
 - An invitation works only while whoever made it is an active administrator. That never ends one
   made by `ADMIN_TOKEN`, even if that's changed, or by a build that didn't record who made it.
+- Administrators are trusted with invitations. One who exchanges an invitation can act as that
+  person, even after being dismissed. So accept only an invitation, and never a token, from anyone.
+- People don't replace their own tokens. One that leaks while its person has an open hold can be
+  stopped only by deactivating them.
 - `ADMIN_TOKEN` acts under that name, so whoever has it can release the holds that it placed.
 - A certification stops being current at the moment that it expires.
+- A certification needn't last to a task's end. A started task can be extended and finished after
+  it expires or is revoked.
 
 Turnarounds and tasks
 - A registration is the same in either case, and with or without hyphens and spaces.
 - An aircraft may have several turnarounds planned. The next can't start until the one that's under
   way has departed or been canceled. Those two endings are final.
 - Every task names a certification. Its prerequisites are in the same turnaround, with no cycles.
+- A task's `minutes` are part of its plan, and only the forecast uses them. A task that has none is
+  shown without that field.
 - A task can't be edited while it's started or done. It can't be removed once it has ever been
   started, or while another depends on it.
 - A turnaround can't be canceled until every task that was ever started is finished, even one whose
@@ -63,6 +56,7 @@ Turnarounds and tasks
 Claims
 - A booking runs up to its `until`, so the next may begin then. A `from` in the past means now. It
   needn't lie between the arrival and the departure.
+- A claim has no longest span.
 - A claim needs a certification that's current at its `from`, and equipment that's in service. Both
   are checked again at the start.
 - A task starts only within its booking. To start early or late, change the claim first.
@@ -81,6 +75,9 @@ Delays
 Holds and clearance
 - A hold is on the aircraft, so it blocks all its turnarounds, even one that's planned later. Any
   registration can be held. The reply's `open_turnarounds` is 0 if none is expected, as for a typo.
+- A hold has no override. If its issuer loses their token or leaves for good, the aircraft can't be
+  cleared here again.
+- A hold stops clearance and departure, and doesn't stop work.
 - A turnaround with no tasks can't be cleared.
 - A new hold or a new task withdraws a clearance, which a coordinator then has to grant again.
 - A hold's events are in its aircraft's history, and in a turnaround's only while that's under way
@@ -89,6 +86,23 @@ Holds and clearance
   after a hold has withdrawn it. The departure is still refused.
 - The blockers include the first 200 open holds.
 
+Forecasts
+- One forecast covers every turnaround that hasn't departed or been canceled. A task without
+  `minutes` counts as 15.
+- A done task has its real times. A started one has its real start, and finishes its minutes after
+  that, or now if that's later.
+- Any other task lasts its minutes, even if it was once started and released. It starts as soon as
+  it can: not before now, its booking's `from`, its prerequisites' finishes or, while its turnaround
+  is `planned`, the arrival, and not while its person or any of its equipment is on another task.
+- Of tasks that want the same person or equipment, the one that can start soonest goes first. In a
+  tie, the one with the earlier `from` does.
+- Nothing else moves a time: not a hold, a warning, or another turnaround of the same aircraft.
+- A time past 9999 shows as that year's last second.
+- Real times are never adjusted. If the clock was set back, a task that's yet to start still waits
+  for a real finish that's now in the future.
+- Each page of `GET /forecasts` is a new forecast, with its own `as_of`.
+- With 1,000 turnarounds of 20 claimed tasks, either route answers within a second.
+
 Limits
 - An id, or a task's or a certification's name, has up to 40 lower-case letters, digits, `-` and `_`.
   Other names have up to 100 characters, and a reason or a description up to 1,000.
@@ -96,4 +110,5 @@ Limits
   and 100 open holds on one aircraft. One delay is up to a year.
 - A person places up to 2,000 holds in any 24 hours, counting those that they've released.
 - A time that's saved has to be in the years 0 to 9999 once it's turned into UTC.
-- Nothing is purged. History is on disk, and everything else is in memory too.
+- Nothing is purged. History is on disk, and everything else is in memory too. A server with no room
+  left refuses a hold with 507, and may still record that aircraft's departure.
