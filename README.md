@@ -61,8 +61,8 @@ any of its fields. `T` stands for `/turnarounds/:id`.
 | Invitee | `POST /token` returns their `token` | |
 | Coordinator | `POST /turnarounds` | `aircraft`, `flight`, `stand`, `arrival`, `departure` |
 | | `PATCH T` | `flight`, `stand`, `arrival`, `departure` |
-| | `POST T/tasks` | `name`, `certification`, `prerequisites?` (names of tasks), `description?` |
-| | `PATCH`, `DELETE T/tasks/:name` | `certification`, `prerequisites`, `description` |
+| | `POST T/tasks` | `name`, `certification`, `prerequisites?` (names of tasks), `description?`, `minutes?` (1 to 1,440) |
+| | `PATCH`, `DELETE T/tasks/:name` | `certification`, `prerequisites`, `description`, `minutes` (null removes it) |
 | | `POST T/delay` moves the claims too | `minutes`, `reason` |
 | | `POST T/cancellation` | `reason` |
 | | `POST`, `DELETE T/clearance` | |

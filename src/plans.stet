@@ -8,7 +8,9 @@ import server/verbs { Verbs }
 import ./access { Coordinator, Employee }
 import ./calendar
 import ./history
-import ./state { About, Action, Booking, database, Name, Note, State, Task, TaskKey, Work }
+import ./state {
+  About, Action, Booking, database, Name, Note, State, Task, TaskKey, TaskMinutes, Work,
+}
 import ./turnarounds
 
 const max_tasks = 200
@@ -119,6 +121,7 @@ pub data TaskView is Json {
   description: Text,
   certification: Text,
   prerequisites: List<Text>,
+  minutes: Int?,
   waiting_for: List<Name>,
   status: TaskStatus,
   booking: BookingView?,
@@ -132,6 +135,7 @@ pub fn view(state: State, key: TaskKey, task: Task) -> TaskView {
     description: task.description,
     certification: task.certification,
     prerequisites: task.prerequisites,
+    minutes: task.minutes,
     waiting_for: waiting_for(state, key, task),
     status: status_of(task),
     booking: task.booking().map(booking => booking_view(booking)),
@@ -175,8 +179,10 @@ fn check_prerequisites(state: State, key: TaskKey, prerequisites: [Name]) {
 }
 
 fn summary(task: Task) -> Text {
-  if task.prerequisites.is_empty() { return "needs {task.certification}" }
-  "needs {task.certification}, after {task.prerequisites.join(", ")}"
+  var text = "needs {task.certification}"
+  if task.minutes is some(minutes) { text += ", takes {minutes.with_noun("minute", "minutes")}" }
+  if not task.prerequisites.is_empty() { text += ", after {task.prerequisites.join(", ")}" }
+  text
 }
 
 data NewTask is Json {
@@ -184,6 +190,7 @@ data NewTask is Json {
   certification: Name,
   prerequisites: Names = [],
   description: Note = "",
+  minutes: TaskMinutes?,
 }
 
 fn add(coordinator: Coordinator, request: Request, id: Str, new: NewTask) -> Response {
@@ -199,8 +206,8 @@ fn add(coordinator: Coordinator, request: Request, id: Str, new: NewTask) -> Res
     }
 
     check_prerequisites(state, key, new.prerequisites)
-    NewTask { certification, prerequisites, description, .. } = new
-    task = Task { certification, prerequisites, description }
+    NewTask { certification, prerequisites, description, minutes, .. } = new
+    task = Task { certification, prerequisites, description, minutes }
     state.tasks.insert(key, task)
     record(edit state, edit tx, key, task, :task_added, summary(task))
     turnarounds.withdraw_clearance(edit state, edit tx, id, "a task was added")
@@ -208,7 +215,12 @@ fn add(coordinator: Coordinator, request: Request, id: Str, new: NewTask) -> Res
   })
 }
 
-data Plan is Json { certification: Name, prerequisites: Names, description: Note }
+data Plan is Json {
+  certification: Name,
+  prerequisites: Names,
+  description: Note,
+  minutes: TaskMinutes?,
+}
 
 fn change(
   coordinator: Coordinator,
@@ -221,14 +233,15 @@ fn change(
   database.write(request, coordinator.caller, (state, tx) => {
     was = find_task(state, key)
     if was.progress is :started(_, _) | :done(_) { fail wrong_status(was) }
-    Plan { certification, prerequisites, description } = patch.applied_to(Plan {
+    Plan { certification, prerequisites, description, minutes } = patch.applied_to(Plan {
       certification: was.certification,
       prerequisites: was.prerequisites,
       description: was.description,
+      minutes: was.minutes,
     })
 
     check_prerequisites(state, key, prerequisites)
-    task = Task { ..was, certification, prerequisites, description }
+    task = Task { ..was, certification, prerequisites, description, minutes }
     state.tasks.put(key, task)
     record(edit state, edit tx, key, task, :task_changed, summary(task))
     http.json_of(200, view(state, key, task))

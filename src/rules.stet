@@ -215,6 +215,7 @@ fn has_same_plan(a: Task, b: Task) -> Bool {
   a.certification == b.certification
     and a.prerequisites == b.prerequisites
     and a.description == b.description
+    and a.minutes == b.minutes
 }
 
 // A new slot is the first to end after it begins, and the next one doesn't begin until it ends.

@@ -104,11 +104,14 @@ pub data Work { person: Text, equipment: List<Name>, started_at: Moment, finishe
 
 pub type Progress = open | claimed(Booking) | started(Booking, Moment) | done(Work)
 
+pub type TaskMinutes = Int where 1 <= it <= 1440
+
 // `prerequisites` are the names of other tasks in the same turnaround.
 pub data Task {
   certification: Name,
   prerequisites: List<Name>,
   description: Note,
+  minutes: TaskMinutes? = none,  // how long it's expected to take
   progress: Progress = :open,
   has_begun: Bool = false,  // whether it has ever been started
 } where has_begun or progress is :open | :claimed(_)

@@ -135,6 +135,7 @@ fn replanned(was: Task) -> List<Task> {
     Task { ..was, certification: "tow" },
     Task { ..was, prerequisites: ["first"] },
     Task { ..was, description: "Something else" },
+    Task { ..was, minutes: 20 },
   ]
 }
 
