@@ -14,6 +14,7 @@ import ./certifications
 import ./clearance
 import ./disruptions
 import ./equipment
+import ./forecasts
 import ./history
 import ./holds
 import ./people
@@ -35,6 +36,7 @@ fn add_routes(edit router: http.Router<Text>) {
   holds.add_routes(edit router)
   clearance.add_routes(edit router)
   disruptions.add_routes(edit router)
+  forecasts.add_routes(edit router)
   router.health("/healthz", () => true)
 }
 

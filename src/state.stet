@@ -75,6 +75,7 @@ pub data Turnaround {
 
 pub data TurnaroundIndexes {
   departure: store.Index<Moment>,
+  open_departure: store.Index<Moment>,  // until it has departed or been canceled
   status: store.Index<(Text, Moment)>,
   aircraft: store.Index<Text>,
   open: store.Index<Text>,       // the aircraft, until it has departed or been canceled
@@ -86,7 +87,11 @@ pub TurnaroundIndexes is store.Indexes<Text, Turnaround> {
     @departure.add(turnaround.departure)
     @status.add((turnaround.status.name, turnaround.departure))
     @aircraft.add(turnaround.aircraft)
-    if not turnaround.status.is_closed { @open.add(turnaround.aircraft) }
+    if not turnaround.status.is_closed {
+      @open.add(turnaround.aircraft)
+      @open_departure.add(turnaround.departure)
+    }
+
     if turnaround.status is :under_way | :cleared { @on_ground.add_unique(turnaround.aircraft) }
   }
 }

@@ -7,6 +7,11 @@ const end_of_time = Moment.from_seconds(253_402_300_800)
 
 pub fn is_writable(time: Moment) -> Bool { start_of_time <= time < end_of_time }
 
+// For a time that's worked out, and so can't be refused. One past 9999 is that year's last second.
+pub fn shown(time: Moment) -> Moment {
+  if time < end_of_time { time } else { end_of_time - 1s }
+}
+
 // Call this for each time in a request that's going to be saved.
 pub fn check_writable(field: Literal, time: Moment) {
   if not is_writable(time) {

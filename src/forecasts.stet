@@ -1,0 +1,195 @@
+// The routes that say when each aircraft will be ready, and what threatens that.
+import format
+import json { Json }
+import server/http { Request }
+import server/verbs { Verbs }
+import ./access { Employee }
+import ./calendar { Resource }
+import ./certifications { is_certified }
+import ./dispatch
+import ./plans { TaskStatus }
+import ./state { Booking, database, State, Task, TaskKey, Turnaround, Work }
+import ./times
+import ./timetable { Job, Pending, Span, Timetable, Timing }
+import ./turnarounds
+
+const default_minutes = 15
+
+pub fn add_routes(edit router: http.Router<Text>) {
+  router.read("GET /turnarounds/:id/forecast", show)
+}
+
+// ## Times
+
+// It covers all open turnarounds, since they wait for each other's people and equipment.
+// `positions` says which of the timetable's jobs each task is.
+data Forecast { now: Moment, timetable: Timetable, positions: Map<TaskKey, Size> }
+
+fn length_of(task: Task) -> Duration { 1m * (task.minutes else default_minutes) }
+
+fn timing_of(task: Task, turnaround: Turnaround, now: Moment) -> Timing {
+  length = length_of(task)
+  opens = if turnaround.status is :planned { max(now, turnaround.arrival) } else { now }
+  match task.progress {
+    :done(work) => :done(Span { start: work.started_at, finish: work.finished_at })
+    :started(_, start) => :started(Span { start, finish: max(start + length, now) })
+    :claimed(Booking { from, .. }) =>
+      :pending(Pending { not_before: max(opens, from), length, from })
+    :open => :pending(Pending { not_before: opens, length, from: none })
+  }
+}
+
+fn resources_of(task: Task) -> List<Resource> {
+  match task.progress {
+    :open => []
+    :claimed(booking) | :started(booking, _) => calendar.resources(booking)
+    :done(Work { person, equipment, .. }) =>
+      [calendar.person(person)] + equipment.map(id => calendar.equipment(id))
+  }
+}
+
+fn Forecast.new(state: State, now: Moment) -> Forecast {
+  var jobs = List<Job>(), positions = Map<TaskKey, Size>()
+  for (id, turnaround) in state.turnarounds.all_by(it => it.open_departure).to_list() {
+    tasks = state.tasks.all().under(id).to_list()
+    for at, (key, _) in tasks { positions[key] = jobs.size + at }
+    for (key, task) in tasks {
+      jobs.push(Job {
+        task: key,
+        timing: timing_of(task, turnaround, now),
+        prerequisites: task.prerequisites.map(name => positions[(id, name)]),
+        resources: resources_of(task),
+      })
+    }
+  }
+
+  Forecast { now, timetable: dispatch.plan(jobs), positions }
+}
+
+// ## Warnings
+
+// They're shown in this order.
+type Warning = unclaimed | no_estimate | overdue | outside_booking | cannot_start
+Warning is Json
+
+fn can_start(state: State, task: Task, booking: Booking, start: Moment) -> Bool {
+  is_fit = state.people.read(booking.person, person => {
+    person.is_active and person.role is :crew and is_certified(person, task.certification, start)
+  }) else panic("a claimant is a stored person")
+
+  is_fit and booking.equipment.all(id => {
+    state.equipment.read(id, item => item.is_in_service) else panic("equipment is never removed")
+  })
+}
+
+fn warnings_of(state: State, task: Task, span: Span, now: Moment) -> List<Warning> {
+  if task.progress is :done(_) { return [] }
+  Warning.all.filter(warning => match warning {
+    :unclaimed => task.progress is :open
+    :no_estimate => task.minutes is none
+    :overdue => task.progress is :started(_, started_at) and now - started_at > length_of(task)
+    :outside_booking => task.booking() is some(booking) and span.finish > booking.until
+    :cannot_start =>
+      task.progress is :claimed(booking) and not can_start(state, task, booking, span.start)
+  })
+}
+
+// Its times are the true ones, even if they're past the year 9999.
+data TaskForecast { name: Text, status: TaskStatus, span: Span, warnings: List<Warning> }
+
+// By name.
+fn Forecast.tasks_of(self, state: State, id: Str) -> List<TaskForecast> {
+  state.tasks.all().under(id).to_list().map(((key, task)) => {
+    span = @timetable.span(@positions[key])
+    warnings = warnings_of(state, task, span, @now)
+    TaskForecast { name: key.1, status: plans.status_of(task), span, warnings }
+  })
+}
+
+// ## Replies
+
+type Outlook = held | late | at_risk | on_time
+Outlook is Json
+
+fn outlook_of(state: State, aircraft: Str, late_minutes: Int, tasks: [TaskForecast]) -> Outlook {
+  if state.holds.count_by(it => it.open_on, aircraft) > 0 { return :held }
+  if late_minutes > 0 { return :late }
+  if tasks.is_empty() or tasks.any(task => not task.warnings.is_empty()) { return :at_risk }
+  :on_time
+}
+
+data Summary {
+  turnaround: Text,
+  aircraft: Text,
+  flight: Text,
+  stand: Text,
+  departure: Moment,
+  as_of: Moment,
+  ready_at: Moment?,
+  late_minutes: Int,
+  outlook: Outlook,
+}
+
+Summary is Json { writes_null = true }
+
+fn summary_of(
+  state: State,
+  id: Str,
+  turnaround: Turnaround,
+  tasks: [TaskForecast],
+  now: Moment,
+) -> Summary {
+  Turnaround { aircraft, flight, stand, departure, .. } = turnaround
+  ready_at = tasks.map(task => task.span.finish).max()
+  late_minutes = if ready_at is some(time) and time > departure {
+    (time - departure).round_up(1m) / 1m
+  } else {
+    0
+  }
+
+  Summary {
+    turnaround: id,
+    aircraft,
+    flight,
+    stand,
+    departure: times.shown(departure),
+    as_of: now,
+    ready_at: ready_at.map(time => times.shown(time)),
+    late_minutes,
+    outlook: outlook_of(state, aircraft, late_minutes, tasks),
+  }
+}
+
+data TaskView is Json {
+  name: Text,
+  status: TaskStatus,
+  start: Moment,
+  finish: Moment,
+  warnings: List<Warning>,
+}
+
+fn task_view(task: TaskForecast) -> TaskView {
+  TaskForecast { name, status, span, warnings } = task
+  TaskView {
+    name,
+    status,
+    start: times.shown(span.start),
+    finish: times.shown(span.finish),
+    warnings,
+  }
+}
+
+data Details is Json { summary: format.Flat<Summary>, tasks: List<TaskView> }
+
+fn show(_: Employee, request: Request, id: Str) -> Details {
+  now = Clock.now()
+  database.read(request, state => {
+    turnaround = turnarounds.find_open(state, id)
+    forecast = Forecast(state, now)
+    tasks = forecast.tasks_of(state, id)
+    Details {
+      summary: format.Flat(summary_of(state, id, turnaround, tasks, now)),
+      tasks: tasks.sorted_by(task => (task.span.start, task.name[..])).map(task => task_view(task)),
+    }
+  })
+}

@@ -1,0 +1,262 @@
+// The ticket's cases are on 2030-05-01, which is still to come in a scene.
+import time
+import server/scenarios { move_clock, Reply, TestClient }
+import ./desk {
+  add_equipment, admin, at, certify, claim_for, each_of, outcome, place_hold, Ramp, schedule, step,
+  with_ramp,
+}
+
+with scenarios
+
+// That day's time, given as "09:45".
+fn on_the_day(clock: Str) -> Moment {
+  time.parse("2030-05-01T{clock}:00Z") else panic("that's a valid time")
+}
+
+fn clock_of(time: Str) -> Text { time[11..16] }
+
+// Ann and Bo are certified until the end of 9999, and there's a truck.
+fn with_airport(scene: fn(Ramp)) {
+  with_ramp(ramp => {
+    expect ramp.cora.post("{ramp.turnaround}/cancellation", `{"reason":"Unused"}`).status() == 200
+    for id in ["ann", "bo"] { certify(id, "ramp", last_second()) }
+    add_equipment("truck")
+    scene(ramp)
+  })
+}
+
+fn last_second() -> Moment {
+  time.parse("9999-12-31T23:59:59Z") else panic("that's a valid time")
+}
+
+fn Ramp.stop_between(self, aircraft: Str, arrival: Moment, departure: Moment) -> Text {
+  path = schedule(@cora, aircraft)
+  body = json.object().put("arrival", arrival).put("departure", departure).finish()
+  expect @cora.patch(path, body).status() == 200
+  path
+}
+
+// Schedules a turnaround from 09:00 on the day, and returns its path.
+fn Ramp.stop(self, aircraft: Str, until: Str) -> Text {
+  @stop_between(aircraft, on_the_day("09:00"), on_the_day(until))
+}
+
+fn Ramp.plan(self, stop: Str, name: Str, minutes: Int, after: List<Text> = []) -> Text {
+  task = desk.add_task(@cora, stop, name, after)
+  @set_minutes(task, minutes)
+  task
+}
+
+fn Ramp.set_minutes(self, task: Str, minutes: Int) {
+  expect @cora.patch(task, json.object().put("minutes", minutes).finish()).status() == 200
+}
+
+fn book(crew: TestClient, task: Str, from: Str, until: Str, equipment: List<Text> = []) {
+  body = json.object()
+    .put("from", on_the_day(from))
+    .put("until", on_the_day(until))
+    .put("equipment", equipment)
+  expect outcome(crew.post("{task}/claim", body.finish())) == "201"
+}
+
+fn Ramp.forecast(self, stop: Str) -> Reply { @ann.get("{stop}/forecast") }
+
+// Each task, as in "fuel 09:00-09:15 unclaimed no_estimate".
+fn Ramp.runs(self, stop: Str) -> List<Text> {
+  reply = @forecast(stop)
+  List.filled_by(reply.int_at("tasks.size"), i => {
+    (start, finish) = (reply.text_at("tasks.{i}.start"), reply.text_at("tasks.{i}.finish"))
+    var line = "{reply.text_at("tasks.{i}.name")} {clock_of(start)}-{clock_of(finish)}"
+    for warning in json.decode<List<Text>>(reply.json_at("tasks.{i}.warnings")) {
+      line += " {warning}"
+    }
+
+    line
+  })
+}
+
+// The outlook, when it's ready and how late that is, as in "late 09:47 +2".
+fn Ramp.verdict(self, stop: Str) -> Text {
+  reply = @forecast(stop)
+  "{reply.text_at("outlook")} {clock_of(reply.text_at("ready_at"))} +{reply.int_at("late_minutes")}"
+}
+
+test "too much work for a stop makes it late" {
+  with_airport(ramp => {
+    a = ramp.stop("NA", "09:45")
+    _ = ramp.plan(a, "deboard", 10)
+    for name in ["fuel", "clean"] { _ = ramp.plan(a, name, 15, ["deboard"]) }
+    board = ramp.plan(a, "board", 22, ["fuel", "clean"])
+    expect ramp.runs(a) == [
+      "deboard 09:00-09:10 unclaimed",
+      "clean 09:10-09:25 unclaimed",
+      "fuel 09:10-09:25 unclaimed",
+      "board 09:25-09:47 unclaimed",
+    ]
+    expect ramp.verdict(a) == "late 09:47 +2"
+
+    ramp.set_minutes(board, 20)
+    expect ramp.verdict(a) == "at_risk 09:45 +0"
+  })
+}
+
+test "a turnaround with no tasks is at risk, and a task with no minutes counts as 15" {
+  with_airport(ramp => {
+    a = ramp.stop("NA", "09:45")
+    reply = ramp.forecast(a)
+    expect "/turnarounds/{reply.text_at("turnaround")}" == a
+    expect ["aircraft", "flight", "stand"].map(field => reply.text_at(field)) == ["NA", "XY1", "A1"]
+    expect reply.text_at("departure") == "{on_the_day("09:45")}"
+    expect reply.text_at("as_of").starts_with("2027-03-01T09:00:")
+    expect reply.json_at("ready_at") == "null" and reply.int_at("late_minutes") == 0
+    expect reply.text_at("outlook") == "at_risk" and reply.json_at("tasks") == "[]"
+
+    _ = desk.add_task(ramp.cora, a, "fuel")
+    expect ramp.runs(a) == ["fuel 09:00-09:15 unclaimed no_estimate"]
+    expect ramp.forecast("/turnarounds/none").status() == 404
+  })
+}
+
+test "a truck that runs late at one stand delays another, unless that one can have it first" {
+  with_airport(ramp => {
+    (a, b) = (ramp.stop("NA", "10:00"), ramp.stop("NB", "09:40"))
+    deboard = ramp.plan(a, "deboard", 14)
+    book(ramp.ann, ramp.plan(a, "fuel", 15, ["deboard"]), "09:00", "09:15", ["truck"])
+    book(ramp.bo, ramp.plan(b, "fuel", 15), "09:15", "09:30", ["truck"])
+    expect ramp.runs(a)[1] == "fuel 09:14-09:29 outside_booking"
+    expect ramp.runs(b) == ["fuel 09:29-09:44 outside_booking"]
+    expect ramp.verdict(a) == "at_risk 09:29 +0" and ramp.verdict(b) == "late 09:44 +4"
+
+    ramp.set_minutes(deboard, 15)
+    expect ramp.runs(a)[1] == "fuel 09:15-09:30 outside_booking"
+    expect ramp.runs(b) == ["fuel 09:30-09:45 outside_booking"]
+
+    ramp.set_minutes(deboard, 16)
+    expect ramp.runs(b) == ["fuel 09:15-09:30"] and ramp.verdict(b) == "on_time 09:30 +0"
+    expect ramp.runs(a)[1] == "fuel 09:30-09:45 outside_booking"
+  })
+}
+
+test "claims in the wrong order are accepted, and forecast in the order that works" {
+  with_airport(ramp => {
+    a = ramp.stop("NA", "09:45")
+    fuel = ramp.plan(a, "fuel", 15)
+    book(ramp.ann, ramp.plan(a, "board", 10, ["fuel"]), "09:00", "09:10")
+    book(ramp.ann, fuel, "09:10", "09:25")
+    expect ramp.runs(a) == ["fuel 09:10-09:25", "board 09:25-09:35 outside_booking"]
+    expect ramp.verdict(a) == "at_risk 09:35 +0"
+  })
+}
+
+test "the outlook follows a certification, a hold, a delay and a cancellation" {
+  with_airport(ramp => {
+    a = ramp.stop("NA", "09:45")
+    book(ramp.ann, ramp.plan(a, "fuel", 15), "09:00", "09:15")
+    expect ramp.verdict(a) == "on_time 09:15 +0"
+
+    certify("ann", "ramp", on_the_day("09:00"))
+    expect ramp.runs(a) == ["fuel 09:00-09:15 cannot_start"]
+    expect ramp.verdict(a) == "at_risk 09:15 +0"
+
+    certify("ann", "ramp", last_second())
+    hold = place_hold(ramp.bo, "NA")
+    expect ramp.verdict(a) == "held 09:15 +0"
+
+    expect step(ramp.bo, hold, "release") == "200"
+    expect ramp.cora.post("{a}/delay", `{"minutes":30,"reason":"Fog"}`).status() == 200
+    expect ramp.runs(a) == ["fuel 09:30-09:45"] and ramp.verdict(a) == "on_time 09:45 +0"
+
+    expect ramp.cora.post("{a}/cancellation", `{"reason":"Fog"}`).status() == 200
+    expect outcome(ramp.forecast(a)) == "409 closed"
+  })
+}
+
+test "a claim can't start without an active crew member, or with equipment out of service" {
+  with_airport(ramp => {
+    a = ramp.stop("NA", "09:45")
+    book(ramp.ann, ramp.plan(a, "fuel", 15), "09:00", "09:15", ["tug", "truck"])
+    for (path, broken, mended) in [
+      ("/people/ann", `{"is_active":false}`, `{"is_active":true}`),
+      ("/people/ann", `{"role":"coordinator"}`, `{"role":"crew"}`),
+      ("/equipment/truck", `{"is_in_service":false}`, `{"is_in_service":true}`),
+    ] {
+      expect admin().patch(path, broken).status() == 200
+      expect admin().get("{a}/forecast").json_at("tasks.0.warnings") == `["cannot_start"]`
+      expect admin().patch(path, mended).status() == 200
+      expect ramp.runs(a) == ["fuel 09:00-09:15"]
+    }
+  })
+}
+
+fn moment_at(reply: Reply, field: Str) -> Moment {
+  time.parse(reply.text_at(field)) else panic("a reply's times are RFC 3339")
+}
+
+test "a started task keeps the truck until it's finished, however long that takes" {
+  with_airport(ramp => {
+    (a, b) = (schedule(ramp.cora, "NA"), schedule(ramp.cora, "NB"))
+    hers = ramp.plan(a, "fuel", 10)
+    expect outcome(claim_for(ramp.ann, hers, 0, 1, ["truck"])) == "201"
+    start = moment_at(ramp.ann.post("{hers}/start", ""), "work.started_at")
+    expect outcome(claim_for(ramp.bo, ramp.plan(b, "fuel", 5), 1, 6, ["truck"])) == "201"
+    expect moment_at(ramp.forecast(a), "tasks.0.start") == start
+    expect moment_at(ramp.forecast(a), "tasks.0.finish") == start + 10m
+    expect moment_at(ramp.forecast(b), "tasks.0.start") == start + 10m
+    expect ramp.runs(a) == ["fuel 09:00-09:10 outside_booking"]
+    expect ramp.runs(b) == ["fuel 09:10-09:15 outside_booking"]
+    expect outcome(ramp.cora.patch(hers, `{"minutes":20}`)) == "409 task_started"
+
+    move_clock(12m)
+    (of_a, of_b) = (ramp.forecast(a), ramp.forecast(b))
+    expect of_a.text_at("tasks.0.finish") == of_a.text_at("as_of")
+    expect of_b.text_at("tasks.0.start") == of_b.text_at("as_of")
+    expect ramp.runs(a) == ["fuel 09:00-09:12 overdue outside_booking"]
+
+    finish = moment_at(ramp.ann.post("{hers}/finish", ""), "work.finished_at")
+    move_clock(3m)
+    done = ramp.forecast(a)
+    expect moment_at(done, "tasks.0.start") == start and moment_at(done, "tasks.0.finish") == finish
+    expect done.text_at("tasks.0.status") == "done" and ramp.runs(a) == ["fuel 09:00-09:12"]
+
+    expect step(ramp.cora, a, "clearance") == "200" and ramp.verdict(a) == "on_time 09:12 +0"
+    expect step(ramp.cora, a, "departure") == "200" and outcome(ramp.forecast(a)) == "409 closed"
+  })
+}
+
+test "the arrival holds tasks back only until one has started" {
+  with_airport(ramp => {
+    a = ramp.stop_between("NA", at(30), at(60))
+    early = ramp.plan(a, "chocks", 5)
+    _ = ramp.plan(a, "fuel", 10)
+    expect outcome(claim_for(ramp.ann, early, 0, 40)) == "201"
+    expect ramp.runs(a) == ["chocks 09:30-09:35", "fuel 09:30-09:40 unclaimed"]
+    expect step(ramp.ann, early, "start") == "200"
+    expect ramp.runs(a) == ["chocks 09:00-09:05", "fuel 09:00-09:10 unclaimed"]
+  })
+}
+
+test "being late by any part of a minute counts as a whole one" {
+  with_airport(ramp => {
+    for (short, expected) in [(0s, 0), (1us, 1), (1m, 1), (61s, 2)] {
+      a = ramp.stop_between("NA", on_the_day("09:00"), on_the_day("09:15") - short)
+      _ = ramp.plan(a, "fuel", 15)
+      expect ramp.forecast(a).int_at("late_minutes") == expected
+    }
+  })
+}
+
+test "a time past 9999 shows as its last second, and is still late" {
+  with_airport(ramp => {
+    a = ramp.stop_between("NA", last_second() - 10m, last_second())
+    _ = ramp.plan(a, "fuel", 15)
+    _ = ramp.plan(a, "board", 20, ["fuel"])
+    reply = ramp.forecast(a)
+    expect each_of(reply, "tasks", "name") == ["fuel", "board"]
+    expect moment_at(reply, "tasks.0.start") == last_second() - 10m
+    for field in ["tasks.0.finish", "tasks.1.start", "tasks.1.finish", "ready_at"] {
+      expect moment_at(reply, field) == last_second()
+    }
+
+    expect ramp.verdict(a) == "late 23:59 +25"
+  })
+}
