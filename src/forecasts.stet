@@ -6,6 +6,7 @@ import server/verbs { Verbs }
 import ./access { Employee }
 import ./calendar { Resource }
 import ./certifications { is_certified }
+import ./critical_path
 import ./dispatch
 import ./plans { TaskStatus }
 import ./state { Booking, database, State, Task, TaskKey, Turnaround, Work }
@@ -179,7 +180,13 @@ fn task_view(task: TaskForecast) -> TaskView {
   }
 }
 
-data Details is Json { summary: format.Flat<Summary>, tasks: List<TaskView> }
+data Step is Json { turnaround: Text, task: Text }
+
+data Details is Json {
+  summary: format.Flat<Summary>,
+  tasks: List<TaskView>,
+  critical_path: List<Step>,
+}
 
 fn show(_: Employee, request: Request, id: Str) -> Details {
   now = Clock.now()
@@ -187,9 +194,11 @@ fn show(_: Employee, request: Request, id: Str) -> Details {
     turnaround = turnarounds.find_open(state, id)
     forecast = Forecast(state, now)
     tasks = forecast.tasks_of(state, id)
+    path = critical_path.of_turnaround(forecast.timetable, id)
     Details {
       summary: format.Flat(summary_of(state, id, turnaround, tasks, now)),
       tasks: tasks.sorted_by(task => (task.span.start, task.name[..])).map(task => task_view(task)),
+      critical_path: path.map(key => Step { turnaround: key.0, task: key.1 }),
     }
   })
 }

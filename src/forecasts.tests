@@ -81,6 +81,15 @@ fn Ramp.verdict(self, stop: Str) -> Text {
   "{reply.text_at("outlook")} {clock_of(reply.text_at("ready_at"))} +{reply.int_at("late_minutes")}"
 }
 
+// The critical path, as the paths of its tasks.
+fn Ramp.critical(self, stop: Str) -> List<Text> {
+  reply = @forecast(stop)
+  List.filled_by(reply.int_at("critical_path.size"), i => {
+    id = reply.text_at("critical_path.{i}.turnaround")
+    "/turnarounds/{id}/tasks/{reply.text_at("critical_path.{i}.task")}"
+  })
+}
+
 test "too much work for a stop makes it late" {
   with_airport(ramp => {
     a = ramp.stop("NA", "09:45")
@@ -94,6 +103,7 @@ test "too much work for a stop makes it late" {
       "board 09:25-09:47 unclaimed",
     ]
     expect ramp.verdict(a) == "late 09:47 +2"
+    expect ramp.critical(a) == ["{a}/tasks/deboard", "{a}/tasks/clean", board]
 
     ramp.set_minutes(board, 20)
     expect ramp.verdict(a) == "at_risk 09:45 +0"
@@ -110,6 +120,7 @@ test "a turnaround with no tasks is at risk, and a task with no minutes counts a
     expect reply.text_at("as_of").starts_with("2027-03-01T09:00:")
     expect reply.json_at("ready_at") == "null" and reply.int_at("late_minutes") == 0
     expect reply.text_at("outlook") == "at_risk" and reply.json_at("tasks") == "[]"
+    expect reply.json_at("critical_path") == "[]"
 
     _ = desk.add_task(ramp.cora, a, "fuel")
     expect ramp.runs(a) == ["fuel 09:00-09:15 unclaimed no_estimate"]
@@ -126,6 +137,7 @@ test "a truck that runs late at one stand delays another, unless that one can ha
     expect ramp.runs(a)[1] == "fuel 09:14-09:29 outside_booking"
     expect ramp.runs(b) == ["fuel 09:29-09:44 outside_booking"]
     expect ramp.verdict(a) == "at_risk 09:29 +0" and ramp.verdict(b) == "late 09:44 +4"
+    expect ramp.critical(b) == [deboard, "{a}/tasks/fuel", "{b}/tasks/fuel"]
 
     ramp.set_minutes(deboard, 15)
     expect ramp.runs(a)[1] == "fuel 09:15-09:30 outside_booking"
@@ -134,6 +146,7 @@ test "a truck that runs late at one stand delays another, unless that one can ha
     ramp.set_minutes(deboard, 16)
     expect ramp.runs(b) == ["fuel 09:15-09:30"] and ramp.verdict(b) == "on_time 09:30 +0"
     expect ramp.runs(a)[1] == "fuel 09:30-09:45 outside_booking"
+    expect ramp.critical(a) == ["{b}/tasks/fuel", "{a}/tasks/fuel"]
   })
 }
 
@@ -211,12 +224,14 @@ test "a started task keeps the truck until it's finished, however long that take
     expect of_a.text_at("tasks.0.finish") == of_a.text_at("as_of")
     expect of_b.text_at("tasks.0.start") == of_b.text_at("as_of")
     expect ramp.runs(a) == ["fuel 09:00-09:12 overdue outside_booking"]
+    expect ramp.critical(b) == [hers, "{b}/tasks/fuel"]
 
     finish = moment_at(ramp.ann.post("{hers}/finish", ""), "work.finished_at")
     move_clock(3m)
     done = ramp.forecast(a)
     expect moment_at(done, "tasks.0.start") == start and moment_at(done, "tasks.0.finish") == finish
     expect done.text_at("tasks.0.status") == "done" and ramp.runs(a) == ["fuel 09:00-09:12"]
+    expect ramp.critical(a) == [] and ramp.critical(b) == ["{b}/tasks/fuel"]
 
     expect step(ramp.cora, a, "clearance") == "200" and ramp.verdict(a) == "on_time 09:12 +0"
     expect step(ramp.cora, a, "departure") == "200" and outcome(ramp.forecast(a)) == "409 closed"
@@ -258,5 +273,22 @@ test "a time past 9999 shows as its last second, and is still late" {
     }
 
     expect ramp.verdict(a) == "late 23:59 +25"
+  })
+}
+
+test "a tie in the critical path goes to the least turnaround id, and then the least name" {
+  with_airport(ramp => {
+    stops = [ramp.stop("NA", "10:00"), ramp.stop("NB", "10:00")].sorted()
+    _ = ramp.plan(stops[0], "a-bystander", 15)
+    towing = ramp.plan(stops[0], "tow", 15)
+    book(ramp.ann, towing, "09:00", "09:15", ["tug"])
+    _ = ramp.plan(stops[1], "clean", 15)
+    for name in ["load", "water"] { _ = ramp.plan(stops[1], name, 5, ["clean"]) }
+    book(ramp.bo, "{stops[1]}/tasks/load", "09:15", "09:20", ["tug"])
+    expect ramp.critical(stops[1]) == [towing, "{stops[1]}/tasks/load"]
+
+    // Now it finishes before the loading starts, and not just as it does.
+    ramp.set_minutes(towing, 14)
+    expect ramp.critical(stops[1]) == ["{stops[1]}/tasks/clean", "{stops[1]}/tasks/load"]
   })
 }
