@@ -80,6 +80,7 @@ Anyone on the staff may `GET` these, and `/healthz` needs no token:
 - `/equipment`, `/equipment/:id`, and under that `/bookings` and `/history`
 - `/turnarounds?status=`, `T`, `T/tasks`, `T/tasks/:name`, `T/history`, and `T/clearance`, which lists the `blockers`
 - `/aircraft/:registration/turnarounds`, `…/holds` and `…/history`
+- `T/forecast` and `/forecasts?outlook=` (below)
 - `/holds` (the open ones), `/holds/:id` and `/history`
 
 A turnaround is `planned`, `under_way`, `cleared`, `departed` or `canceled`. A task is `open`,
@@ -89,6 +90,34 @@ A list is `{"items": […], "next": …}`. Pass `next` as `?cursor=` for the fol
 size by `?limit=`, up to 200. Tasks and certifications come whole. A refusal looks like
 `{"error": "equipment_booked", "message": "…", "field": "equipment[0]"}`. To retry a write safely,
 send an `Idempotency-Key` header.
+
+## Forecasts
+
+`GET T/forecast` says when an aircraft will be ready, from its tasks' `minutes` (15 if there are
+none), their bookings, and the people and equipment that they share with other turnarounds. NOTES.md
+has the rules for its times. It's only advice, and gets 409 once the turnaround has departed or been
+canceled. Beside `turnaround`, `aircraft`, `flight`, `stand` and `departure`, it has:
+
+| Field | Meaning |
+|-|-|
+| `as_of` | The "now" that was used |
+| `ready_at` | The latest finish, or null with no tasks |
+| `late_minutes` | How far that passes the departure, rounded up, or 0 |
+| `outlook` | `held` if the aircraft has an open hold, or else `late`, or else `at_risk` if it has a warning or no tasks, or else `on_time` |
+| `tasks` | By start and then name, each with `name`, `status`, `start`, `finish` and `warnings` |
+| `critical_path` | Unfinished tasks as `{"turnaround", "task"}`, ending with the one of its own that finishes last. Each finishes just as the next starts, and is its prerequisite or shares its person or equipment. Ties go to the least turnaround id, then name |
+
+An unfinished task's warnings come in this order:
+
+- `unclaimed`: it's open.
+- `no_estimate`: it has no `minutes`.
+- `overdue`: it's started, and has run longer than its minutes.
+- `outside_booking`: it finishes after its booking's `until`.
+- `cannot_start`: it's claimed, but its claimant is deactivated, is no longer crew or won't be
+  certified at its forecast start, or its equipment is out of service.
+
+`GET /forecasts` lists them without `tasks` and `critical_path`, by departure and then id.
+`?outlook=` keeps one outlook.
 
 ## What's proved
 

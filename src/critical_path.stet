@@ -1,4 +1,5 @@
-// The chain of tasks that decides when a turnaround is ready. It may pass through other turnarounds.
+// The chain of tasks that decides when a turnaround is ready. It may pass through other
+// turnarounds.
 import ./state { TaskKey }
 import ./timetable { Job, Timetable }
 

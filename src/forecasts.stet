@@ -8,6 +8,7 @@ import ./calendar { Resource }
 import ./certifications { is_certified }
 import ./critical_path
 import ./dispatch
+import ./paging { Listing, listing, Wanted }
 import ./plans { TaskStatus }
 import ./state { Booking, database, State, Task, TaskKey, Turnaround, Work }
 import ./times
@@ -17,6 +18,7 @@ import ./turnarounds
 const default_minutes = 15
 
 pub fn add_routes(edit router: http.Router<Text>) {
+  router.read("GET /forecasts", list)
   router.read("GET /turnarounds/:id/forecast", show)
 }
 
@@ -200,5 +202,20 @@ fn show(_: Employee, request: Request, id: Str) -> Details {
       tasks: tasks.sorted_by(task => (task.span.start, task.name[..])).map(task => task_view(task)),
       critical_path: path.map(key => Step { turnaround: key.0, task: key.1 }),
     }
+  })
+}
+
+data Filter is http.Query { outlook: Outlook? }
+
+// By departure, and then by id.
+fn list(_: Employee, request: Request, filter: Filter, wanted: Wanted) -> Listing<Summary> {
+  now = Clock.now()
+  database.read(request, state => {
+    forecast = Forecast(state, now)
+    rows = state.turnarounds.all_by(it => it.open_departure)
+    listing(rows.page<Summary>(wanted.cursor, wanted.limit, (id, turnaround) => {
+      summary = summary_of(state, id, turnaround, forecast.tasks_of(state, id), now)
+      if filter.outlook is none or filter.outlook == summary.outlook { summary } else { none }
+    }))
   })
 }

@@ -90,6 +90,11 @@ fn Ramp.critical(self, stop: Str) -> List<Text> {
   })
 }
 
+// The paths of the turnarounds on one page of the list.
+fn stops_in(page: Reply) -> List<Text> {
+  each_of(page, "items", "turnaround").map(id => "/turnarounds/{id}")
+}
+
 test "too much work for a stop makes it late" {
   with_airport(ramp => {
     a = ramp.stop("NA", "09:45")
@@ -138,6 +143,8 @@ test "a truck that runs late at one stand delays another, unless that one can ha
     expect ramp.runs(b) == ["fuel 09:29-09:44 outside_booking"]
     expect ramp.verdict(a) == "at_risk 09:29 +0" and ramp.verdict(b) == "late 09:44 +4"
     expect ramp.critical(b) == [deboard, "{a}/tasks/fuel", "{b}/tasks/fuel"]
+    expect stops_in(ramp.bo.get("/forecasts")) == [b, a]
+    expect stops_in(ramp.bo.get("/forecasts?outlook=late")) == [b]
 
     ramp.set_minutes(deboard, 15)
     expect ramp.runs(a)[1] == "fuel 09:15-09:30 outside_booking"
@@ -181,6 +188,7 @@ test "the outlook follows a certification, a hold, a delay and a cancellation" {
 
     expect ramp.cora.post("{a}/cancellation", `{"reason":"Fog"}`).status() == 200
     expect outcome(ramp.forecast(a)) == "409 closed"
+    expect stops_in(ramp.bo.get("/forecasts")) == []
   })
 }
 
@@ -290,5 +298,34 @@ test "a tie in the critical path goes to the least turnaround id, and then the l
     // Now it finishes before the loading starts, and not just as it does.
     ramp.set_minutes(towing, 14)
     expect ramp.critical(stops[1]) == ["{stops[1]}/tasks/clean", "{stops[1]}/tasks/load"]
+  })
+}
+
+test "the list is paged by departure and then id, with or without a filter" {
+  with_airport(ramp => {
+    tied = ["N1", "N2", "N1", "N3", "N1"].map(aircraft => ramp.stop(aircraft, "10:00"))
+    first = ramp.stop("N4", "09:30")
+    _ = place_hold(ramp.bo, "n-1")
+    for (filter, expected) in [
+      ("", [first] + tied.sorted()),
+      ("held", [tied[0], tied[2], tied[4]].sorted()),
+      ("on_time", []),
+    ] {
+      var found = List<Text>(), cursor = ""
+      loop {
+        page = ramp.bo.get("/forecasts?outlook={filter}&limit=2&cursor={cursor}")
+        found += stops_in(page)
+        if page.json_at("next") == "null" { break }
+        expect page.int_at("items.size") == 2
+        cursor = page.text_at("next")
+      }
+
+      expect found == expected
+    }
+
+    item = ramp.bo.get("/forecasts").json_at("items.0")
+    expect item.contains(`"ready_at":null`) and not item.contains("tasks")
+    expect not item.contains("critical_path")
+    expect ramp.bo.get("/forecasts?outlook=early").text_at("field") == "outlook"
   })
 }
