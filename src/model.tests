@@ -8,6 +8,7 @@ import ./desk {
   add_equipment, admin, at, certify, claim_for, each_of, hire, place_hold, Ramp, schedule,
   with_ramp,
 }
+import ./forecast_model { check_forecasts, Fitness }
 
 const all_equipment: List<Text> = ["tug", "belt", "van"]
 
@@ -45,6 +46,7 @@ data Model {
   last_events: Map<Text, Text> = Map(),  // the id last seen in each person's or equipment's history
   now: Int = 0,
   seen: Set<(Text, Bool)> = Set(),  // each kind of step that was taken, and whether it was allowed
+  forecast_words: Set<Text> = Set(),  // each outlook and warning that was shown
 }
 
 // ## What's allowed
@@ -241,10 +243,24 @@ fn Model.are_in(self, flight: Int, names: [Text]) -> Bool {
   names.all(name => @jobs_of(flight).any(job => job.name == name))
 }
 
+// The model doesn't keep a task's minutes, since they never decide what's allowed.
+fn minutes_for(count: Int) -> Int? {
+  match count % 8 {
+    0 => none
+    1 => 70
+    2 => 3
+    else => 1  // Few tasks stay started for long enough to overrun any more.
+  }
+}
+
 fn Model.plan(edit self, flight: Int, after: List<Text>) {
   @names_used += 1
   (name, tasks) = (@names_used.zero_pad(3), "{@flights[flight].path}/tasks")
-  body = json.object().put("name", name).put("certification", "ramp").put("prerequisites", after)
+  body = json.object()
+    .put("name", name)
+    .put("certification", "ramp")
+    .put("prerequisites", after)
+    .put("minutes", minutes_for(@names_used))
   if @agree("plan", @cora.post(tasks, body.finish()), @is_open(flight) and @are_in(flight, after)) {
     @jobs.push(Job { name, path: "{tasks}/{name}", flight, after })
     if @flights[flight].phase is :cleared { @flights[flight].phase = :under_way }
@@ -259,7 +275,11 @@ fn Model.add_flight(edit self, aircraft: Str) {
 fn Model.replan(edit self, i: Int, edit rng: Rng) {
   job = copy @jobs[i]
   (after, certification) = (@some_names(job.flight, edit rng), some_certification(edit rng))
-  body = json.object().put("certification", certification).put("prerequisites", after).finish()
+  body = json.object()
+    .put("certification", certification)
+    .put("prerequisites", after)
+    .put("minutes", minutes_for(@now + i))
+    .finish()
   is_allowed = @is_open(job.flight)
     and job.stage is :open | :claimed
     and @are_in(job.flight, after)
@@ -409,7 +429,7 @@ fn Model.take_step(edit self, edit rng: Rng) {
 }
 
 // Requests take time, so the server's clock gets ahead of the model's. A run has to end before
-// that's a whole minute, and 2,000 steps take about half of one.
+// that's a whole minute, and 2,000 steps take about 50 seconds.
 fn to_the_minute(time: Str) -> Str { time.first_bytes(16) }
 
 fn Model.check_bookings(self, resource: Str, has_it: fn(Job) -> Bool) {
@@ -458,6 +478,15 @@ fn Model.check_flight(self, flight: Int) {
     == if @is_open(flight) { @blocker_count(flight) } else { 0 }
 }
 
+// `unplanned` is a turnaround that the scene began with, and that no step touches.
+fn Model.check_forecasts(edit self, unplanned: Str) {
+  paths =
+    @flights.filter(flight => flight.phase is not :departed | :canceled).map(flight => flight.path)
+  expiries = @expiries.map((key, expiry) => ((copy @crew[key.0].name, copy key.1), at(expiry)))
+  fitness = Fitness { expiries: Map.of_pairs(expiries), out_of_service: @out_of_service }
+  @forecast_words.extend(check_forecasts(@cora, paths + [unplanned], fitness))
+}
+
 fn Model.check_server(self) {
   for flight in 0..@flights.size { @check_flight(flight) }
   for person, client in @crew {
@@ -477,7 +506,7 @@ fn run_model(ramp: Ramp, seed: u8, steps: Int) -> Model {
   for person in 0..2 { model.certify_until(person, "fuel", 900) }
   for aircraft in ["N0", "N0", "N1"] { model.add_flight(aircraft) }
   for count in 1..=steps {
-    before = copy model.jobs
+    (before, minute) = (copy model.jobs, model.now)
     model.take_step(edit rng)
     model.check_histories(before)
     if count % 200 == 0 {
@@ -485,6 +514,7 @@ fn run_model(ramp: Ramp, seed: u8, steps: Int) -> Model {
       start([])
     }
 
+    if model.now > minute { model.check_forecasts(ramp.turnaround) }
     if count % 20 == 0 { model.check_server() }
   }
 
@@ -504,7 +534,11 @@ test "the server agrees with a plain model" (seed: Seed) with scenarios {
 test "a long run has each kind of step both allowed and refused" with scenarios {
   set_time_limit(5m)
   with_ramp(ramp => {
-    seen = run_model(ramp, each(32, 33, 34), 2000).seen
+    Model { seen, forecast_words, .. } = run_model(ramp, each(32, 33, 34), 2000)
+    expect forecast_words.keys().sorted() == [
+      "at_risk", "cannot_start", "held", "late", "no_estimate", "on_time", "outside_booking",
+      "overdue", "unclaimed",
+    ]
     for kind in [
       "claim", "change claim", "extend", "start", "finish", "release claim", "release hold",
       "plan", "replan", "remove", "delay", "clear", "withdraw", "depart", "cancel",
