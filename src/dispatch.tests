@@ -1,3 +1,4 @@
+import random { Rng }
 import ./calendar { Resource }
 import ./timetable { Pending, Span, Timing }
 
@@ -58,4 +59,52 @@ test "a job waits for a finish that's in the future because the clock was set ba
     job(booked(0, 5), ["ann"]),
     job(booked(0, 5), ["bo"], [0]),
   ]) == [20, 0, 30, 30]
+}
+
+// ## A plain version
+
+// Tries every job for each turn.
+fn plain_plan(jobs: List<Job>) -> Timetable {
+  var table = Timetable(jobs)
+  loop {
+    choices = List.filled_by(table.jobs.size, at => at).filter_map(at => {
+      :pending(pending) = table.jobs[at].timing else return none
+      if table.spans[at] is not none { return none }
+      (try table.soonest_start(at), pending.from else pending.not_before, at)
+    })
+
+    (_, _, next) = choices.min() else return table
+    _ = table.place(next)
+  }
+}
+
+// The times are close together, so that there are many ties.
+fn random_jobs(edit rng: Rng) -> List<Job> {
+  (count, pool, most, spread) =
+    (rng.below(300), 1 + rng.below(30), 1 + rng.below(11), 1 + rng.below(200))
+  var names = List.filled_by(pool, i => "{i}"), jobs = List<Job>()
+  for at in 0..count {
+    rng.shuffle(edit names)
+    resources = copy names.first_items(if rng.below(2) == 0 { most } else { rng.below(most) })
+    (from, minutes) = (rng.below(spread), 1 + rng.below(5))
+    after = List.filled_by(min(at, rng.below(3)), _ => Size(rng.below(at)))
+    not_before = minute(max(from, rng.below(10)))
+    jobs.push(match rng.below(30) {
+      0 => job(:done(between(-10, rng.below(6) - 3)), resources)
+      1 => job(:started(between(-5, minutes)), resources)
+      else => job(
+        :pending(Pending { not_before, length: 1m * minutes, from: minute(from) }),
+        resources,
+        after,
+      )
+    })
+  }
+
+  jobs
+}
+
+test "the plan is the same as when every job is tried for each turn" (seed: u16) {
+  var rng = random.new(seed)
+  jobs = random_jobs(edit rng)
+  expect plan(jobs).spans == plain_plan(jobs).spans
 }
