@@ -11,7 +11,7 @@ from datetime import datetime, timedelta, timezone
 
 ADMIN = "a-token-for-this-test-only"
 MAX_TASKS, MAX_EQUIPMENT, MAX_HOLDS, MAX_CERTIFICATIONS = 200, 10, 100, 200
-MAX_HOLDS_A_DAY = 2000
+MAX_HOLDS_A_DAY, MAX_MINUTES = 2000, 1440
 BOOKINGS = 1000  # These have no limit.
 LONGEST_NOTE = "\U0001f6eb" * 1000
 NOW = datetime.now(timezone.utc)
@@ -74,7 +74,7 @@ def schedule(cora, aircraft):
 
 
 def add_task(cora, turnaround, name, prerequisites=()):
-    new = {"name": name, "certification": "ramp", "description": LONGEST_NOTE}
+    new = {"name": name, "certification": "ramp", "description": LONGEST_NOTE, "minutes": MAX_MINUTES}
     ok(cora, "POST", f"{turnaround}/tasks", {**new, "prerequisites": list(prerequisites)})
     return f"{turnaround}/tasks/{name}"
 
@@ -110,6 +110,8 @@ def fill_the_calendars(cora, ann):
     last = {"prerequisites": [longest_name(MAX_TASKS - 1)]}
     refused("cycle", cora, "PATCH", f"{full}/tasks/{longest_name(0)}", last)
     assert len(ok(ann, "GET", f"{full}/tasks")["items"]) == MAX_TASKS
+    assert len(ok(ann, "GET", f"{turnarounds[-1]}/forecast")["critical_path"]) == BOOKINGS
+    assert len(ok(ann, "GET", "/forecasts?outlook=late")["items"]) == len(turnarounds) + 1
     delayed = ok(cora, "POST", f"{full}/delay", {"minutes": 1, "reason": LONGEST_NOTE})
     assert len(delayed["moved"]) == MAX_TASKS
     ok(cora, "POST", f"{turnarounds[1]}/cancellation", {"reason": LONGEST_NOTE})
