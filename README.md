@@ -163,6 +163,16 @@ Holds and tokens
   have. For other replies, the compiler keeps tokens and stored hashes private to src/tokens.stet.
   That this module gives nothing away is only tested.
 
+Forecasts
+- In a forecast's timetable, a task that has yet to start doesn't start before its prerequisites
+  finish, or have a person or equipment while another task does, in any turnaround. Done and started
+  tasks keep the times that they're given. That the timetable is given the stored tasks, with their
+  times, prerequisites, people and equipment, and that the reply shows its times, is only tested.
+- A forecast's outlook is `held` just when its aircraft has an open hold. It's not `on_time` or
+  `at_risk` if a task that it lists finishes after the departure.
+- The compiler checks that the forecast routes save nothing, and that no other route works out a
+  forecast. That a task's `minutes` decide nothing else is only tested.
+
 History
 - Each change to a person, equipment, a turnaround, a task or a hold adds an entry, with who made it
   and when. No entry is edited or removed. What else an entry says is only tested.

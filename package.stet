@@ -11,4 +11,7 @@ limits src/main.stet
   // Any other module could read a new token's hash, or sign someone in its own way.
   only src/tokens, src/main may use auth.new_token  // http.serve calls it for src/main.
   only src/access may use auth.by_hash, auth.by_proof
+  // A forecast is only advice, so no route that decides anything can ask for one.
+  only src/main may use src/forecasts.stet
+  only src/forecasts, src/dispatch, src/critical_path may use src/dispatch.stet, src/timetable.stet
   nobody may use saved_state.Tx.skip_proof

@@ -7,8 +7,8 @@ import ./calendar { Resource }
 // A count has four bits. A booking has a person and up to 10 pieces of equipment.
 const max_resources = 15
 
-// 64 jobs, whose ranks are consecutive. Each has one bit of every word, so `counts[0]` has the lowest
-// bit of all their counts.
+// 64 jobs, whose ranks are consecutive. Each has one bit of every word, so `counts[0]` has the
+// lowest bit of all their counts.
 data Group { waiting: u64 = 0, counts: [u64; 4] = [0; 4] }
 
 fn Group.count_up(edit self, jobs: u64) {

@@ -30,6 +30,8 @@ fn becomes_due(table: Timetable, job: Size) -> Event {
 // Places every job. The one that can start soonest goes first, or in a tie the one that's booked
 // from the earliest.
 pub fn plan(jobs: List<Job>) -> Timetable {
+  claim result.jobs == jobs
+
   var table = Timetable(jobs), backlog = Backlog(jobs.size), events = Heap<Event>()
   dependents =
     Graph.of(jobs, (edges, job) => for first in job.prerequisites { edges.add(first) }).reversed()

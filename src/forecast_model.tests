@@ -1,5 +1,6 @@
-// A plain forecast, for model.tests to compare the server's with. It follows the ticket's words, and
-// calls none of the server's code. Ties turn on exact times, so it reads those from the other routes.
+// A plain forecast, for model.tests to compare the server's with. It follows the ticket's words,
+// and calls none of the server's code. Ties turn on exact times, so it reads those from the other
+// routes.
 import json { Json }
 import server/scenarios { TestClient }
 
@@ -120,13 +121,16 @@ data Airport { stops: List<Stop>, tasks: List<Task>, holds: List<Hold>, fitness:
 
 fn Airport.forecast(self, stop: Stop, now: Moment) -> Forecast {
   runs = runs_of(@stops, @tasks, now)
-  tasks = runs.filter(run => run.task.turnaround == stop.id).map(run => Line {
-    name: run.task.name,
-    status: run.task.status,
-    start: run.start,
-    finish: run.finish,
-    warnings: warnings_of(run, @fitness, now),
-  }).sorted_by(line => (line.start, line.name[..]))
+  tasks = runs
+    .filter(run => run.task.turnaround == stop.id)
+    .map(run => Line {
+      name: run.task.name,
+      status: run.task.status,
+      start: run.start,
+      finish: run.finish,
+      warnings: warnings_of(run, @fitness, now),
+    })
+    .sorted_by(line => (line.start, line.name[..]))
 
   var late_minutes = 0
   while tasks.any(line => line.finish > stop.departure + 1m * late_minutes) { late_minutes += 1 }
@@ -142,7 +146,15 @@ fn Airport.forecast(self, stop: Stop, now: Moment) -> Forecast {
 
   ready_at = tasks.map(line => line.finish).max()
   critical_path = path_of(stop.id, runs)
-  Forecast { turnaround: stop.id, as_of: now, ready_at, late_minutes, outlook, tasks, critical_path }
+  Forecast {
+    turnaround: stop.id,
+    as_of: now,
+    ready_at,
+    late_minutes,
+    outlook,
+    tasks,
+    critical_path,
+  }
 }
 
 fn items_at<T: Json + Owned>(client: TestClient, path: Str) -> List<T> {

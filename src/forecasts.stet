@@ -114,7 +114,15 @@ fn Forecast.tasks_of(self, state: State, id: Str) -> List<TaskForecast> {
 type Outlook = held | late | at_risk | on_time
 Outlook is Json
 
+spec fn is_held(state: State, aircraft: Str) -> Bool {
+  any id: Text {
+    state.holds.row(id) is some(hold) and hold.aircraft == aircraft and hold.released_at is none
+  }
+}
+
 fn outlook_of(state: State, aircraft: Str, late_minutes: Int, tasks: [TaskForecast]) -> Outlook {
+  claim (result is :held) == is_held(state, aircraft)
+
   if state.holds.count_by(it => it.open_on, aircraft) > 0 { return :held }
   if late_minutes > 0 { return :late }
   if tasks.is_empty() or tasks.any(task => not task.warnings.is_empty()) { return :at_risk }
@@ -142,6 +150,14 @@ fn summary_of(
   tasks: [TaskForecast],
   now: Moment,
 ) -> Summary {
+  claim result.aircraft == turnaround.aircraft
+  claim (result.outlook is :held) == is_held(state, result.aircraft)
+
+  // An aircraft is never said to be on time if one of its tasks finishes after the departure.
+  claim if result.outlook is :on_time | :at_risk {
+    every task in tasks { task.span.finish <= turnaround.departure }
+  }
+
   Turnaround { aircraft, flight, stand, departure, .. } = turnaround
   ready_at = tasks.map(task => task.span.finish).max()
   late_minutes = if ready_at is some(time) and time > departure {
