@@ -195,6 +195,8 @@ src/rules.stet also checks each change against most of the proved rules.
 - That fair requests are accepted, what the replies and the history say, cycles in a plan, and how a
   delay moves claims. Long random runs of planning, claiming, working, holding, delaying, clearing,
   departing and canceling are compared with a plain model.
+- A forecast's times, warnings and critical path, including which task goes first and that none waits
+  needlessly. The same runs compare both routes with a plain forecast.
 - That acknowledged changes outlast crashes and disk faults, and how requests that race end.
 - That a token or an invitation is only in the reply that hands it out, and never in the log or on
   disk, and that its hash is in no reply. Every route is tried, by each kind of caller. Timing isn't.
@@ -202,3 +204,5 @@ src/rules.stet also checks each change against most of the proved rules.
   be used to sign in.
 
 test/largest.py takes the built server to each of its limits, and floods a small one with holds.
+test/busiest.py checks that both forecast routes answer within a second, with 1,000 turnarounds of 20
+claimed tasks that all wait for the same person and equipment.

@@ -1,4 +1,5 @@
 // The ticket's cases are on 2030-05-01, which is still to come in a scene.
+import tasks
 import time
 import server/scenarios { move_clock, Reply, TestClient }
 import ./desk {
@@ -327,5 +328,57 @@ test "the list is paged by departure and then id, with or without a filter" {
     expect item.contains(`"ready_at":null`) and not item.contains("tasks")
     expect not item.contains("critical_path")
     expect ramp.bo.get("/forecasts?outlook=early").text_at("field") == "outlook"
+  })
+}
+
+test "after the clock is set back, a task still waits for the real finish of the one before" {
+  with_airport(ramp => {
+    (a, b) = (schedule(ramp.cora, "NA"), schedule(ramp.cora, "NB"))
+    fuel = ramp.plan(a, "fuel", 5)
+    _ = ramp.plan(a, "board", 5, ["fuel"])
+    expect outcome(claim_for(ramp.ann, fuel, 0, 1, ["truck"])) == "201"
+    expect outcome(claim_for(ramp.bo, ramp.plan(b, "fuel", 5), 1, 30, ["truck"])) == "201"
+    expect outcome(claim_for(ramp.ann, ramp.plan(b, "clean", 5), 1, 30)) == "201"
+    expect step(ramp.ann, fuel, "start") == "200"
+    move_clock(20m)
+    expect step(ramp.ann, fuel, "finish") == "200"
+    move_clock(-15m)
+    expect ramp.runs(a) == ["fuel 09:00-09:20", "board 09:20-09:25 unclaimed"]
+    expect ramp.runs(b) == ["clean 09:20-09:25", "fuel 09:20-09:25"]
+  })
+}
+
+test "a forecast that races a finish keeps the tasks in order" {
+  with_airport(ramp => {
+    a = schedule(ramp.cora, "NA")
+    fuel = ramp.plan(a, "fuel", 5)
+    _ = ramp.plan(a, "board", 5, ["fuel"])
+    expect outcome(claim_for(ramp.ann, fuel, 0, 5)) == "201"
+    expect step(ramp.ann, fuel, "start") == "200"
+    replies = tasks.map_index(6, i => {
+      if i == 2 { ramp.ann.post("{fuel}/finish", "") } else { ramp.bo.get("{a}/forecast") }
+    })
+
+    expect replies.all(reply => reply.status() == 200)
+    for reply in replies[..2] + replies[3..] {
+      expect each_of(reply, "tasks", "name") == ["fuel", "board"]
+      expect moment_at(reply, "tasks.1.start")
+        == max(moment_at(reply, "tasks.0.finish"), moment_at(reply, "as_of"))
+    }
+  })
+}
+
+test "a forecast is only advice" {
+  with_airport(ramp => {
+    a = ramp.stop_between("NA", at(0), at(1))
+    fuel = ramp.plan(a, "fuel", 1440)
+    history = desk.actions("")
+    expect ramp.forecast(a).text_at("outlook") == "late"
+    expect stops_in(ramp.bo.get("/forecasts")) == [a] and desk.actions("") == history
+
+    move_clock(5m)
+    desk.complete(ramp.ann, fuel)
+    expect ramp.verdict(a) == "late 09:05 +5"
+    for last in ["clearance", "departure"] { expect step(ramp.cora, a, last) == "200" }
   })
 }
