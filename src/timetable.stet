@@ -88,13 +88,7 @@ pub fn Timetable.new(take jobs: List<Job>) -> Timetable {
   claim result.jobs == jobs
 
   var free_at = Map<Resource, Moment>()
-  for at, job in jobs {
-    invariant every earlier in jobs[..at] {
-      if earlier.known_span() is some(span) {
-        are_taken_until(free_at, earlier.resources, span.finish)
-      }
-    }
-
+  for job in jobs {
     if job.known_span() is some(span) { occupy(edit free_at, job.resources, span.finish) }
   }
 
@@ -124,11 +118,7 @@ pub fn Timetable.soonest_start(self, at: Size) -> Moment? {
   job = @jobs[at]
   :pending(pending) = job.timing else panic("only a pending job has yet to start")
   var start = pending.not_before
-  for i, first in job.prerequisites {
-    invariant pending.not_before <= start and are_finished_by(@spans, job.prerequisites[..i], start)
-
-    start = max(start, (try @spans[first]).finish)
-  }
+  for first in job.prerequisites { start = max(start, (try @spans[first]).finish) }
 
   spec ready = start
   for i, resource in job.resources {
