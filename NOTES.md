@@ -1,9 +1,15 @@
 # Notes
 
 ## Open questions
-- **Should `late_minutes` stop at the end of 9999, as the times that are shown do?** The ticket says
-  only that a later time *shows* as that year's last second. So lateness, warnings, the order of
-  tasks and the critical path all go by the true time, and a late aircraft is never called on time.
+- **What should a correction do when the old aircraft has an open hold?** The ticket doesn't say. A
+  hold on a wrong registration may be about the aircraft that's really at the stand, and leaving it
+  behind would let a coordinator overrule its issuer (rules 4 and 5). So once work has begun, the
+  correction is refused until the hold is released. A `planned` turnaround may leave a held aircraft,
+  as it always could by being canceled and planned again. If that hold was meant for the new aircraft,
+  someone has to place it there.
+- **Should a cleared turnaround that's corrected to a held aircraft lose its clearance, or be
+  refused?** The ticket says that it keeps its status, but rule 4 forbids that. The correction is
+  accepted and the clearance is withdrawn, since a refusal would leave it free to depart.
 
 ## Rules that must always hold
 1. A task starts only when its prerequisites are finished, and only by its claimant, who holds a
@@ -23,6 +29,8 @@
 9. An aircraft with an open hold is always shown as held.
 10. A forecast is only advice. It changes nothing, and never decides whether a claim, a start or a
     clearance is accepted.
+11. Correcting a turnaround's aircraft never loses or changes a task, a claim or reported work.
+12. A request that's refused changes nothing, not even the other fields that it sent.
 
 ## Other rules
 People
@@ -52,6 +60,19 @@ Turnarounds and tasks
   started, or while another depends on it.
 - A turnaround can't be canceled until every task that was ever started is finished, even one whose
   claim was released. Canceling it releases its claims, and drops the tasks that never began.
+
+Correcting the aircraft
+- A coordinator can correct it until the turnaround has departed or been canceled. Another spelling
+  of the present registration is no change of aircraft.
+- The turnaround keeps its id and its status, and is then listed and forecast as the new aircraft's
+  alone. But if it's cleared and the new aircraft has an open hold, its clearance is withdrawn.
+- One that's under way or cleared is refused with 409 `aircraft_held` while its present aircraft has
+  an open hold, or else `aircraft_busy` while the new one has a turnaround that's under way or cleared.
+- Holds never move. Each stays on the registration that it named.
+- A correction is one `aircraft_changed` entry, in the histories of the turnaround and both aircraft,
+  with both registrations in its `detail`. Its `about` has the new `aircraft` and the `former_aircraft`.
+  Earlier entries stay under the aircraft that they named, and later ones go under the new one.
+- If the same request changes another field, a `turnaround_changed` entry follows that one.
 
 Claims
 - A booking runs up to its `until`, so the next may begin then. A `from` in the past means now. It
@@ -97,7 +118,8 @@ Forecasts
 - Of tasks that want the same person or equipment, the one that can start soonest goes first. In a
   tie, the one with the earlier `from` does.
 - Nothing else moves a time: not a hold, a warning, or another turnaround of the same aircraft.
-- A time past 9999 shows as that year's last second.
+- A time past 9999 shows as that year's last second. Lateness, warnings, the order of tasks and the
+  critical path go by the true times.
 - Real times are never adjusted. If the clock was set back, a task that's yet to start still waits
   for a real finish that's now in the future.
 - Each page of `GET /forecasts` is a new forecast, with its own `as_of`.
