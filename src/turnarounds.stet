@@ -29,6 +29,26 @@ pub fn find_open(state: State, id: Str) -> Turnaround {
   turnaround
 }
 
+fn is_on_ground(state: State, aircraft: Str) -> Bool {
+  claim if not result {
+    every id: Text {
+      if state.turnarounds.row(id) is some(other) and other.status is :under_way | :cleared {
+        other.aircraft != aircraft
+      }
+    }
+  }
+
+  state.turnarounds.find(it => it.on_ground, aircraft) is not none
+}
+
+// An aircraft has only one turnaround that's under way, so that it can't be cleared by one while
+// there's work on it in another.
+pub fn check_not_busy(state: State, aircraft: Str) {
+  if is_on_ground(state, aircraft) {
+    fail error.conflict("another turnaround of this aircraft is under way", code: "aircraft_busy")
+  }
+}
+
 // Saves a turnaround, and records why.
 pub fn save(
   edit state: State,

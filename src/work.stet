@@ -31,26 +31,11 @@ fn check_within(booking: Booking, now: Moment) {
   }
 }
 
-fn is_on_ground(state: State, aircraft: Str) -> Bool {
-  claim if not result {
-    every id: Text {
-      if state.turnarounds.row(id) is some(other) and other.status is :under_way | :cleared {
-        other.aircraft != aircraft
-      }
-    }
-  }
-
-  state.turnarounds.find(it => it.on_ground, aircraft) is not none
-}
-
-// A turnaround gets under way with its first task. An aircraft has only one that's under way, so
-// that it can't be cleared by one while there's work on it in another.
+// A turnaround gets under way with its first task.
 fn get_under_way(edit state: State, edit tx: Tx, id: Str) {
   turnaround = turnarounds.find_open(state, id)
   if turnaround.status is not :planned { return }
-  if is_on_ground(state, turnaround.aircraft) {
-    fail error.conflict("another turnaround of this aircraft is under way", code: "aircraft_busy")
-  }
+  turnarounds.check_not_busy(state, turnaround.aircraft)
 
   under_way = Turnaround { ..turnaround, status: :under_way }
   turnarounds.save(edit state, edit tx, id, under_way, :turnaround_under_way)
