@@ -60,7 +60,7 @@ any of its fields. `T` stands for `/turnarounds/:id`.
 | | `PATCH /equipment/:id` | `name`, `is_in_service` |
 | Invitee | `POST /token` returns their `token` | |
 | Coordinator | `POST /turnarounds` | `aircraft`, `flight`, `stand`, `arrival`, `departure` |
-| | `PATCH T` | `flight`, `stand`, `arrival`, `departure` |
+| | `PATCH T` | `aircraft` (below), `flight`, `stand`, `arrival`, `departure` |
 | | `POST T/tasks` | `name`, `certification`, `prerequisites?` (names of tasks), `description?`, `minutes?` (1 to 1,440) |
 | | `PATCH`, `DELETE T/tasks/:name` | `certification`, `prerequisites`, `description`, `minutes` (null removes it) |
 | | `POST T/delay` moves the claims too | `minutes`, `reason` |
@@ -90,6 +90,18 @@ A list is `{"items": […], "next": …}`. Pass `next` as `?cursor=` for the fol
 size by `?limit=`, up to 200. Tasks and certifications come whole. A refusal looks like
 `{"error": "equipment_booked", "message": "…", "field": "equipment[0]"}`. To retry a write safely,
 send an `Idempotency-Key` header.
+
+## Correcting the aircraft
+
+`PATCH T` with another `aircraft` makes it that aircraft's turnaround, with the same id, status, tasks,
+claims and work. The histories of the turnaround and of both aircraft show `aircraft_changed`. Holds
+stay on the registration that they named. Once work has begun, there are three exceptions:
+
+| If | Then |
+|-|-|
+| The present aircraft has an open hold | 409 `aircraft_held`. Its issuer has to release it, after holding the right aircraft if the danger is there |
+| The new one has a turnaround that's under way or cleared | 409 `aircraft_busy`. To swap two aircraft, first move one turnaround to a registration that's not in use |
+| The turnaround is cleared, and the new one has an open hold | It's corrected, and its clearance is withdrawn |
 
 ## Forecasts
 
@@ -148,8 +160,8 @@ Clearance
 - A turnaround that's cleared or departed has no unfinished task. A cleared one's aircraft has no
   open hold, and no task that was begun and not finished in any of its turnarounds.
 - An aircraft has at most one turnaround that's under way or cleared.
-- Only a cleared turnaround departs. A turnaround's aircraft never changes. One that has departed or
-  been canceled stays so, and has no task that's claimed or half done.
+- Only a cleared turnaround departs. One that has departed or been canceled never changes, and has no
+  task that's claimed or half done.
 
 Holds and tokens
 - A hold is open when it's placed, and only its issuer releases it. It's never otherwise edited, or

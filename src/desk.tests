@@ -34,6 +34,11 @@ pub fn at(minutes: Int) -> Moment {
   nine + 1m * minutes
 }
 
+// A time on 2030-05-01, given as "09:45". That day is still to come in a scene.
+pub fn on_the_day(clock: Str) -> Moment {
+  time.parse("2030-05-01T{clock}:00Z") else panic("that's a valid time")
+}
+
 pub fn certify(id: Str, name: Str, expires_at: Moment) {
   body = json.object().put("expires_at", expires_at).finish()
   expect admin().put("/people/{id}/certifications/{name}", body).status() == 200
@@ -54,6 +59,10 @@ pub fn schedule(coordinator: TestClient, aircraft: Str) -> Text {
     .put("departure", at(120))
     .finish()
   "/turnarounds/{coordinator.post("/turnarounds", body).text_at("id")}"
+}
+
+pub fn correct(client: TestClient, turnaround: Str, aircraft: Str) -> Reply {
+  client.patch(turnaround, json.object().put("aircraft", aircraft).finish())
 }
 
 // Adds a task that needs the certification "ramp", and returns its path.
@@ -92,6 +101,15 @@ pub fn claim_for(
 ) -> Reply {
   body = json.object().put("from", at(from)).put("until", at(until)).put("equipment", equipment)
   crew.post("{task}/claim", body.finish())
+}
+
+// Claims a task between two times on 2030-05-01.
+pub fn book(crew: TestClient, task: Str, from: Str, until: Str, equipment: List<Text> = []) {
+  body = json.object()
+    .put("from", on_the_day(from))
+    .put("until", on_the_day(until))
+    .put("equipment", equipment)
+  expect outcome(crew.post("{task}/claim", body.finish())) == "201"
 }
 
 // Claims, starts and finishes a task.

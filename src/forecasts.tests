@@ -3,16 +3,11 @@ import tasks
 import time
 import server/scenarios { move_clock, Reply, TestClient }
 import ./desk {
-  add_equipment, admin, at, certify, claim_for, each_of, outcome, place_hold, Ramp, schedule, step,
-  with_ramp,
+  add_equipment, admin, at, book, certify, claim_for, each_of, on_the_day, outcome, place_hold,
+  Ramp, schedule, step, with_ramp,
 }
 
 with scenarios
-
-// That day's time, given as "09:45".
-fn on_the_day(clock: Str) -> Moment {
-  time.parse("2030-05-01T{clock}:00Z") else panic("that's a valid time")
-}
 
 fn clock_of(time: Str) -> Text { time[11..16] }
 
@@ -50,14 +45,6 @@ fn Ramp.plan(self, stop: Str, name: Str, minutes: Int, after: List<Text> = []) -
 
 fn Ramp.set_minutes(self, task: Str, minutes: Int) {
   expect @cora.patch(task, json.object().put("minutes", minutes).finish()).status() == 200
-}
-
-fn book(crew: TestClient, task: Str, from: Str, until: Str, equipment: List<Text> = []) {
-  body = json.object()
-    .put("from", on_the_day(from))
-    .put("until", on_the_day(until))
-    .put("equipment", equipment)
-  expect outcome(crew.post("{task}/claim", body.finish())) == "201"
 }
 
 fn Ramp.forecast(self, stop: Str) -> Reply { @ann.get("{stop}/forecast") }

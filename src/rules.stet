@@ -34,11 +34,11 @@ pub State is saved_state.Stored {
     kept_inviters =
       tx.keeps_rule("an invitation says who made it", names_inviters(before, after, user))
     proved require kept_inviters
-    kept_aircraft = tx.keeps_rule(
-      "a turnaround keeps its aircraft, and is final once it's closed",
-      keeps_aircraft(before, after),
+    kept_turnarounds = tx.keeps_rule(
+      "a turnaround is never removed, and is final once it's closed",
+      keeps_turnarounds(before, after),
     )
-    proved require kept_aircraft
+    proved require kept_turnarounds
 
     // The calendar
     tx.guard_rule(
@@ -409,10 +409,10 @@ fn keeps_issuers(before: State, after: State, user: Str) -> Bool {
 
 // ## Clearance
 
-fn keeps_aircraft(before: State, after: State) -> Bool {
+fn keeps_turnarounds(before: State, after: State) -> Bool {
   after.turnarounds.all_changes(before.turnarounds, (_, was, new) => {
     old_row = was else return true
-    old_row.status is not :departed | :canceled and new?.aircraft == old_row.aircraft
+    old_row.status is not :departed | :canceled and new is not none
   })
 }
 

@@ -200,6 +200,7 @@ pub type Action =
   | turnaround_canceled
   | turnaround_under_way
   | turnaround_departed
+  | aircraft_changed
   | clearance_granted
   | clearance_withdrawn
   | task_added
@@ -218,6 +219,7 @@ pub Action is Json
 // What an event concerns.
 pub data About {
   aircraft: Text? = none,
+  former_aircraft: Text? = none,  // the one that `aircraft` replaces
   turnaround: Text? = none,
   task: Text? = none,
   hold: Text? = none,
@@ -240,6 +242,7 @@ pub EventIndexes is store.Indexes<Text, Event> {
     if event.about.person is some(id) { @subject.add((Subject.person.name, id)) }
     for id in event.about.equipment { @subject.add((Subject.equipment.name, id)) }
     if event.about.aircraft is some(id) { @subject.add((Subject.aircraft.name, id)) }
+    if event.about.former_aircraft is some(id) { @subject.add((Subject.aircraft.name, id)) }
     if event.about.turnaround is some(id) { @subject.add((Subject.turnaround.name, id)) }
   }
 }

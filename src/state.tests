@@ -118,15 +118,18 @@ test "only a coordinator schedules" {
     == "only a coordinator schedules, clears or closes a turnaround"
 }
 
-test "a turnaround keeps its aircraft, and isn't opened again" {
-  rule = "a turnaround keeps its aircraft, and is final once it's closed"
+test "a turnaround can't be removed, or be changed once it's closed" {
+  rule = "a turnaround is never removed, and is final once it's closed"
   var before = sample()
   swapped = turnaround("N2", :under_way)
-  expect broken(before, "cora", :coordinator, it => it.turnarounds.put("t", swapped)) == rule
+  expect broken(before, "cora", :coordinator, it => it.turnarounds.put("t", swapped)) == ""
   expect broken(before, "cora", :coordinator, it => it.turnarounds.remove("t")) == rule
 
-  before.turnarounds.put("t", turnaround("N2", each(Status.canceled, Status.departed)))
-  expect broken(before, "cora", :coordinator, it => it.turnarounds.put("t", swapped)) == rule
+  closed = each(Status.canceled, Status.departed)
+  before.turnarounds.put("t", turnaround("N2", closed))
+  for edited in [swapped, turnaround("N1", closed)] {
+    expect broken(before, "cora", :coordinator, it => it.turnarounds.put("t", edited)) == rule
+  }
 }
 
 // The task with each part of its plan changed.

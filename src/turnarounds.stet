@@ -130,20 +130,7 @@ fn show(_: Employee, request: Request, id: Str) -> TurnaroundView {
   database.read(request, state => view(id, error.found(state.turnarounds.get(id))))
 }
 
-data Schedule is Json { flight: Label, stand: Label, arrival: Moment, departure: Moment }
-
-fn scheduled(aircraft: Str, schedule: Schedule, status: Status) -> Turnaround {
-  Schedule { flight, stand, arrival, departure } = schedule
-  times.check_writable("arrival", arrival)
-  times.check_writable("departure", departure)
-  if departure <= arrival {
-    fail error.with_field(error.bad_request("must be after the arrival"), "departure")
-  }
-
-  Turnaround { aircraft, flight, stand, arrival, departure, status }
-}
-
-data NewTurnaround is Json {
+data Schedule is Json {
   aircraft: Registration,
   flight: Label,
   stand: Label,
@@ -151,9 +138,25 @@ data NewTurnaround is Json {
   departure: Moment,
 }
 
-fn add(coordinator: Coordinator, request: Request, new: NewTurnaround) -> Response {
-  NewTurnaround { aircraft, flight, stand, arrival, departure } = new
-  turnaround = scheduled(aircraft.text, Schedule { flight, stand, arrival, departure }, :planned)
+fn schedule_of(turnaround: Turnaround) -> Schedule {
+  Turnaround { flight, stand, arrival, departure, .. } = turnaround
+  aircraft = Registration.read(turnaround.aircraft) else panic("it was saved from a Registration")
+  Schedule { aircraft, flight, stand, arrival, departure }
+}
+
+fn scheduled(schedule: Schedule, status: Status) -> Turnaround {
+  Schedule { aircraft, flight, stand, arrival, departure } = schedule
+  times.check_writable("arrival", arrival)
+  times.check_writable("departure", departure)
+  if departure <= arrival {
+    fail error.with_field(error.bad_request("must be after the arrival"), "departure")
+  }
+
+  Turnaround { aircraft: aircraft.text, flight, stand, arrival, departure, status }
+}
+
+fn add(coordinator: Coordinator, request: Request, new: Schedule) -> Response {
+  turnaround = scheduled(new, :planned)
   database.write(request, coordinator.caller, (state, tx) => {
     id = tx.new_id()
     state.turnarounds.insert(id, turnaround)
@@ -163,7 +166,44 @@ fn add(coordinator: Coordinator, request: Request, new: NewTurnaround) -> Respon
   })
 }
 
-// The aircraft can't be changed, since that would leave its holds behind.
+fn is_held(state: State, aircraft: Str) -> Bool {
+  state.holds.count_by(it => it.open_on, aircraft) > 0
+}
+
+// Once work has begun, a hold on the wrong registration may be about the aircraft that's really at
+// the stand. Only its issuer can say, so the turnaround can't leave it behind.
+fn check_correction(state: State, was: Turnaround, aircraft: Str) {
+  if was.status is :planned { return }
+  if is_held(state, was.aircraft) {
+    fail error.conflict(
+      "work has begun, so the present aircraft's holds have to be released first",
+      code: "aircraft_held",
+    )
+  }
+
+  check_not_busy(state, aircraft)
+}
+
+// Saves a turnaround that has another aircraft than it had, and maybe other changes too.
+fn save_correction(edit state: State, edit tx: Tx, id: Str, was: Turnaround, new: Turnaround) {
+  state.turnarounds.put(id, new)
+  about = About { aircraft: new.aircraft, turnaround: id }
+  history.record(
+    edit state,
+    edit tx,
+    :aircraft_changed,
+    About { ..about, former_aircraft: was.aircraft },
+    "from {was.aircraft} to {new.aircraft}",
+  )
+  if new != (Turnaround { ..was, aircraft: new.aircraft }) {
+    history.record(edit state, edit tx, :turnaround_changed, about, summary(new))
+  }
+
+  if is_held(state, new.aircraft) {
+    withdraw_clearance(edit state, edit tx, id, "the new aircraft has an open hold")
+  }
+}
+
 fn change(
   coordinator: Coordinator,
   request: Request,
@@ -171,10 +211,15 @@ fn change(
   patch: http.Patch<Schedule>,
 ) -> Response {
   database.write(request, coordinator.caller, (state, tx) => {
-    Turnaround { aircraft, flight, stand, arrival, departure, status } = find_open(state, id)
-    schedule = patch.applied_to(Schedule { flight, stand, arrival, departure })
-    turnaround = scheduled(aircraft, schedule, status)
-    save(edit state, edit tx, id, turnaround, :turnaround_changed, summary(turnaround))
-    http.json_of(200, view(id, turnaround))
+    was = find_open(state, id)
+    new = scheduled(patch.applied_to(schedule_of(was)), was.status)
+    if new.aircraft == was.aircraft {
+      save(edit state, edit tx, id, new, :turnaround_changed, summary(new))
+    } else {
+      check_correction(state, was, new.aircraft)
+      save_correction(edit state, edit tx, id, was, new)
+    }
+
+    http.json_of(200, view(id, find_open(state, id)))  // It may have lost its clearance.
   })
 }

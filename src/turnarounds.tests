@@ -1,5 +1,9 @@
-import server/scenarios
-import ./desk { actions, at, each_of, hire, outcome, schedule, with_server }
+import json
+import server/scenarios { power_loss, start }
+import ./desk {
+  actions, add_equipment, add_task, admin, at, book, certify, claim_for, complete, correct, each_of,
+  hire, on_the_day, outcome, place_hold, Ramp, schedule, step, with_ramp, with_server,
+}
 
 with scenarios
 
@@ -21,11 +25,10 @@ test "a coordinator schedules turnarounds, which are listed by departure" {
   })
 }
 
-test "a turnaround keeps its aircraft, and departs after it arrives" {
+test "a turnaround's status can't be patched, and it departs after it arrives" {
   with_server(() => {
     cora = hire("cora", "coordinator")
     turnaround = schedule(cora, "G-ABCD")
-    expect cora.patch(turnaround, `{"aircraft":"N123"}`).status() == 400
     expect cora.patch(turnaround, `{"status":"cleared"}`).status() == 400
     reply = cora.patch(turnaround, `{"departure":"2027-03-01T09:00:00Z"}`)
     expect reply.status() == 400 and reply.text_at("field") == "departure"
@@ -37,5 +40,200 @@ test "only a coordinator schedules" {
   with_server(() => {
     someone = hire("ann", each("crew", "administrator"))
     expect outcome(someone.post("/turnarounds", `{}`)) == "403 wrong_role"
+  })
+}
+
+// ## Correcting the aircraft
+
+// A turnaround's aircraft and status, as in "GABCD planned".
+fn standing(turnaround: Str) -> Text {
+  reply = admin().get(turnaround)
+  "{reply.text_at("aircraft")} {reply.text_at("status")}"
+}
+
+// Corrects the ramp's turnaround, and returns its standing.
+fn Ramp.correct_to(self, aircraft: Str) -> Text {
+  reply = correct(@cora, @turnaround, aircraft)
+  expect reply.status() == 200 and reply.body == @cora.get(@turnaround).body
+  standing(@turnaround)
+}
+
+// Takes a new turnaround as far as a status that's open.
+fn Ramp.advance(self, turnaround: Str, status: Status) {
+  if status is not :planned { complete(@ann, add_task(@cora, turnaround, "fuel")) }
+  if status is :cleared { expect step(@cora, turnaround, "clearance") == "200" }
+}
+
+// The paths of an aircraft's turnarounds.
+fn listed_under(aircraft: Str) -> List<Text> {
+  ids = each_of(admin().get("/aircraft/{aircraft}/turnarounds"), "items", "id")
+  ids.map(id => "/turnarounds/{id}")
+}
+
+fn snapshot(paths: [Str]) -> List<Text> { paths.map(path => admin().get(path).json_at("items")) }
+
+test "a corrected turnaround keeps its claims and is the new aircraft's, after a restart too" {
+  with_ramp(ramp => {
+    Ramp { cora, ann, turnaround, .. } = ramp
+    stop = json.object().put("arrival", on_the_day("09:00")).put("departure", on_the_day("10:00"))
+    expect cora.patch(turnaround, stop.finish()).status() == 200
+    certify("ann", "ramp", on_the_day("23:00"))
+    add_equipment("truck")
+    book(ann, add_task(cora, turnaround, "fuel"), "09:10", "09:25", ["truck"])
+    tasks = "{turnaround}/tasks"
+    kept = [tasks[..], "/people/ann/bookings", "/equipment/truck/bookings"]
+    before = snapshot(kept)
+
+    reply = cora.patch(turnaround, `{"aircraft":"g-wxyz","stand":"B2"}`)
+    expect reply.status() == 200 and "/turnarounds/{reply.text_at("id")}" == turnaround
+    expect reply.text_at("stand") == "B2"
+    if each(false, true) {
+      power_loss()
+      start([])
+    }
+
+    expect cora.get(turnaround).body == reply.body and standing(turnaround) == "GWXYZ planned"
+    expect snapshot(kept) == before
+    expect listed_under("G-WXYZ") == [turnaround] and listed_under("G-ABCD").is_empty()
+    expect cora.get("{turnaround}/forecast").text_at("aircraft") == "GWXYZ"
+    expect each_of(cora.get("/forecasts"), "items", "aircraft") == ["GWXYZ"]
+    expect actions("/aircraft/G-WXYZ") == ["aircraft_changed", "turnaround_changed"]
+    expect actions("/aircraft/G-ABCD").last() == "aircraft_changed"
+  })
+}
+
+test "work goes on through a correction, and each aircraft's history has its own part" {
+  with_ramp(ramp => {
+    fuel = add_task(ramp.cora, ramp.turnaround, "fuel")
+    expect outcome(claim_for(ramp.ann, fuel, 0, 10)) == "201"
+    expect step(ramp.ann, fuel, "start") == "200"
+    started = ramp.ann.get(fuel)
+    expect ramp.correct_to("G-WXYZ") == "GWXYZ under_way"
+    expect ramp.ann.get(fuel).body == started.body
+    expect step(ramp.ann, fuel, "finish") == "200"
+
+    expect actions("/aircraft/G-ABCD").last_items(2) == ["task_started", "aircraft_changed"]
+    expect actions("/aircraft/G-WXYZ") == ["aircraft_changed", "task_finished"]
+    expect actions(ramp.turnaround).last_items(3)
+      == ["task_started", "aircraft_changed", "task_finished"]
+    latest = ramp.ann.get("/aircraft/G-ABCD/history")
+    expect latest.text_at("items.0.by") == "cora"
+    expect latest.text_at("items.0.detail") == "from GABCD to GWXYZ"
+    expect latest.text_at("items.0.about.aircraft") == "GWXYZ"
+    expect latest.text_at("items.0.about.former_aircraft") == "GABCD"
+  })
+}
+
+test "a correction keeps a clearance, and is too late after the departure" {
+  with_ramp(ramp => {
+    ramp.advance(ramp.turnaround, :cleared)
+    expect ramp.correct_to("G-WXYZ") == "GWXYZ cleared"
+    expect step(ramp.cora, ramp.turnaround, "departure") == "200"
+    expect outcome(correct(ramp.cora, ramp.turnaround, "G-ABCD")) == "409 closed"
+    expect standing(ramp.turnaround) == "GWXYZ departed"
+  })
+}
+
+test "another spelling is no change of aircraft, even of one that's busy or held" {
+  with_ramp(ramp => {
+    status = each(Status.planned, Status.under_way, Status.cleared)
+    ramp.advance(ramp.turnaround, status)
+    if status is :under_way { _ = place_hold(ramp.bo, "G-ABCD") }
+    expect ramp.correct_to("g abcd") == "GABCD {status}"
+    expect not actions("").has("aircraft_changed")
+  })
+}
+
+test "a bad correction, or one by another role, changes nothing" {
+  with_ramp(ramp => {
+    before = snapshot(["/turnarounds", "/history"])
+    for (field, body) in [
+      ("aircraft", `{"aircraft":"G/WXYZ","stand":"B2"}`),
+      ("aircraft", `{"aircraft":null}`),
+      ("departure", `{"aircraft":"G-WXYZ","departure":"2027-03-01T08:00:00Z"}`),
+    ] {
+      reply = ramp.cora.patch(ramp.turnaround, body)
+      expect reply.status() == 400 and reply.text_at("field") == field
+    }
+
+    for client in [ramp.ann, admin()] {
+      expect outcome(correct(client, ramp.turnaround, "G-WXYZ")) == "403 wrong_role"
+    }
+
+    expect snapshot(["/turnarounds", "/history"]) == before
+  })
+}
+
+test "a correction can be undone, and is too late after a cancellation" {
+  with_ramp(ramp => {
+    expect ramp.correct_to("G-WXYZ") == "GWXYZ planned"
+    expect ramp.correct_to("G-ABCD") == "GABCD planned"
+    expect listed_under("G-ABCD") == [ramp.turnaround] and listed_under("G-WXYZ").is_empty()
+    for aircraft in ["G-ABCD", "G-WXYZ"] {
+      expect each_of(ramp.ann.get("/aircraft/{aircraft}/history?limit=2"), "items", "detail")
+        == ["from GWXYZ to GABCD", "from GABCD to GWXYZ"]
+    }
+
+    expect ramp.cora.post("{ramp.turnaround}/cancellation", `{"reason":"Fog"}`).status() == 200
+    expect outcome(correct(ramp.cora, ramp.turnaround, "G-WXYZ")) == "409 closed"
+  })
+}
+
+// Sends G-WXYZ with another stand, checks that nothing changed, and returns how that ended.
+fn Ramp.refusal(self) -> Text {
+  before = snapshot(["/turnarounds", "/holds", "/history"])
+  reply = @cora.patch(@turnaround, `{"aircraft":"G-WXYZ","stand":"B2"}`)
+  expect snapshot(["/turnarounds", "/holds", "/history"]) == before
+  outcome(reply)
+}
+
+test "a clearance isn't carried over to an aircraft with an open hold" {
+  with_ramp(ramp => {
+    ramp.advance(ramp.turnaround, :cleared)
+    expect step(ramp.bo, place_hold(ramp.bo, "N123"), "release") == "200"
+    expect ramp.correct_to("N123") == "N123 cleared"
+
+    hold = place_hold(ramp.bo, "G-WXYZ")
+    expect ramp.correct_to("G-WXYZ") == "GWXYZ under_way"
+    expect actions("/aircraft/G-WXYZ") == ["hold_placed", "aircraft_changed", "clearance_withdrawn"]
+    expect ramp.cora.get("{ramp.turnaround}/forecast").text_at("outlook") == "held"
+    expect step(ramp.cora, ramp.turnaround, "departure") == "409 not_cleared"
+    expect step(ramp.cora, ramp.turnaround, "clearance") == "409 blocked"
+    expect step(ramp.bo, hold, "release") == "200"
+    expect step(ramp.cora, ramp.turnaround, "clearance") == "200"
+  })
+}
+
+test "once work has begun, a correction is no way round a hold" {
+  with_ramp(ramp => {
+    ramp.advance(ramp.turnaround, each(Status.under_way, Status.cleared))
+    hold = place_hold(ramp.bo, "G-ABCD")
+    expect ramp.refusal() == "409 aircraft_held"
+    expect step(ramp.bo, hold, "release") == "200"
+    expect ramp.correct_to("G-WXYZ") == "GWXYZ under_way"
+  })
+}
+
+test "before work begins, a held aircraft can be replaced, and keeps its hold" {
+  with_ramp(ramp => {
+    _ = place_hold(ramp.bo, "G-ABCD")
+    expect ramp.correct_to("G-WXYZ") == "GWXYZ planned"
+    expect each_of(ramp.bo.get("/holds"), "items", "aircraft") == ["GABCD"]
+    ramp.advance(ramp.turnaround, :cleared)
+    expect ramp.correct_to("G-ABCD") == "GABCD under_way"
+  })
+}
+
+test "a correction can't give an aircraft two turnarounds that are under way or cleared" {
+  with_ramp(ramp => {
+    ours = each(Status.planned, Status.under_way, Status.cleared)
+    theirs = each(Status.planned, Status.under_way, Status.cleared)
+    ramp.advance(ramp.turnaround, ours)
+    ramp.advance(schedule(ramp.cora, "G-WXYZ"), theirs)
+    if ours is :planned or theirs is :planned {
+      expect ramp.correct_to("G-WXYZ") == "GWXYZ {ours}"
+    } else {
+      expect ramp.refusal() == "409 aircraft_busy"
+    }
   })
 }
