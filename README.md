@@ -163,6 +163,15 @@ Clearance
 - Only a cleared turnaround departs. One that has departed or been canceled never changes, and has no
   task that's claimed or half done.
 
+Correcting the aircraft
+- A correction adds, changes and removes no task, claim or reported work.
+- It keeps the turnaround's status, except that a clearance is withdrawn just when the new aircraft
+  has an open hold.
+- A turnaround that's under way or cleared never leaves an aircraft that has an open hold. A planned
+  one may.
+- That a fair correction is accepted and saves the registration that was sent, and that a refused
+  one saves nothing, is only tested.
+
 Holds and tokens
 - A hold is open when it's placed, and only its issuer releases it. It's never otherwise edited, or
   removed. That it's put on the aircraft that was named, however that's spelled, is only tested.

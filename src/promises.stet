@@ -171,6 +171,19 @@ spec fn takes_over_no_issuer(before: State, after: State, user: Str) -> Bool {
   }
 }
 
+// So is this. Once work has begun, a hold that blocks a turnaround does so until it's released.
+spec fn escapes_no_hold(before: State, after: State) -> Bool {
+  every turnaround_id: Text, hold_id: Text {
+    if before.turnarounds.row(turnaround_id) is some(turnaround)
+        and turnaround.status is not :planned
+        and after.holds.row(hold_id) is some(hold)
+        and hold.released_at is none
+        and hold.aircraft == turnaround.aircraft {
+      after.turnarounds.row(turnaround_id)?.aircraft == hold.aircraft
+    }
+  }
+}
+
 // An aircraft may have several turnarounds, and a clearance only looks at one of them. Work is half
 // done from its first start to its finish, even while nobody is at it.
 spec fn State.clears_no_aircraft_with_half_done_work(self) -> Bool {

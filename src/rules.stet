@@ -143,6 +143,22 @@ pub State is saved_state.Stored {
       tasks_suit_turnarounds(before, after),
     )
 
+    // Correcting the aircraft
+    kept_work = tx.keeps_rule(
+      "a correction changes no task, claim or work",
+      corrections_keep_work(before, after),
+    )
+    proved require kept_work
+    kept_status = tx.keeps_rule(
+      "a correction keeps the status, unless that would clear a held aircraft",
+      corrections_keep_status(before, after),
+    )
+    proved require kept_status
+    tx.guard_rule(
+      "once work has begun, a correction leaves no open hold behind",
+      corrections_leave_no_hold(before, after),
+    )
+
     // History
     kept_history = tx.keeps_rule(
       "history is only added to, in the name of whoever acts",
@@ -168,6 +184,7 @@ pub State is saved_state.Stored {
 
       proved require if before.clears_only_finished_work() { after.clears_only_finished_work() }
       proved require if before.clears_no_held_aircraft() { after.clears_no_held_aircraft() }
+      proved require escapes_no_hold(before, after)
       proved require takes_over_no_issuer(before, after, user)
     }
   }
@@ -471,6 +488,41 @@ fn suits(progress: Progress, status: Status) -> Bool {
     :started(_, _) => status is :under_way
     :done(_) => status is not :planned
   }
+}
+
+// ## Correcting the aircraft
+
+// Whether each turnaround whose aircraft changed passes a test of its old row and its new one.
+fn all_corrections(
+  before: State,
+  after: State,
+  passes: fn(Turnaround, Turnaround) -> Bool,
+) -> Bool {
+  after.turnarounds.all_changes(before.turnarounds, (_, was, new) => {
+    old_row = was else return true
+    new_row = new else return true
+    new_row.aircraft == old_row.aircraft or passes(old_row, new_row)
+  })
+}
+
+fn corrections_keep_work(before: State, after: State) -> Bool {
+  all_corrections(before, after, (_, _) => {
+    after.tasks.all_changes(before.tasks, (_, _, _) => false)
+      and after.calendar.all_changes(before.calendar, (_, _, _) => false)
+  })
+}
+
+fn corrections_keep_status(before: State, after: State) -> Bool {
+  all_corrections(before, after, (was, new) => {
+    is_held = after.holds.count_by(it => it.open_on, new.aircraft) > 0
+    new.status == if was.status is :cleared and is_held { :under_way } else { was.status }
+  })
+}
+
+fn corrections_leave_no_hold(before: State, after: State) -> Bool {
+  all_corrections(before, after, (was, _) => {
+    was.status is :planned or after.holds.count_by(it => it.open_on, was.aircraft) == 0
+  })
 }
 
 // ## History

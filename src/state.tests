@@ -521,3 +521,62 @@ test "a claim or work in hand can't be left in a turnaround that's over, or not 
     expect broken(before, "ann", :crew, it => force(edit it, "a", task(now))) == expected
   }
 }
+
+// Makes "t" a turnaround of N2.
+fn correct(edit airport: State, status: Status) {
+  airport.turnarounds.put("t", turnaround("N2", status))
+}
+
+test "a correction can't add, release or remove a task, or book anything" {
+  var before = sample()
+  force(edit before, "a", task(claimed_by("ann")))
+  force(edit before, "b", Task { ..task(:open), has_begun: false })
+  expect broken(before, "cora", :coordinator, it => correct(edit it, :under_way)) == ""
+
+  slip = each("add", "release", "remove", "book")
+  rule = broken(before, "cora", :coordinator, it => {
+    correct(edit it, :under_way)
+    match slip {
+      "add" => force(edit it, "c", task(:open))
+      "release" => force(edit it, "a", task(:open))
+      "remove" => it.tasks.remove(("t", "b"))
+      else => {
+        slot = Slot { from: minute(0), task: ("t", "a") }
+        it.calendar.put((calendar.person("bo"), minute(10)), slot)
+      }
+    }
+  })
+
+  expect rule == "a correction changes no task, claim or work"
+}
+
+test "a correction can't change the status, except to withdraw a held aircraft's clearance" {
+  rule = "a correction keeps the status, unless that would clear a held aircraft"
+  for (expected, is_held, was, now) in [
+    ("", false, Status.cleared, Status.cleared),
+    ("", true, Status.cleared, Status.under_way),
+    (rule, false, Status.cleared, Status.under_way),
+    (rule, false, Status.cleared, Status.departed),
+    (rule, false, Status.under_way, Status.cleared),
+    (rule, true, Status.under_way, Status.canceled),
+  ] {
+    var before = sample()
+    force(edit before, "a", task(done_by("ann")))
+    set_status(edit before, was)
+    if is_held {
+      before.holds.put("h", Hold { ..hold_by("bo"), aircraft: "N2" })
+    }
+
+    expect broken(before, "cora", :coordinator, it => correct(edit it, now)) == expected
+  }
+}
+
+test "a correction can leave an open hold behind only before work has begun" {
+  var before = sample()
+  before.holds.put("h", hold_by("bo"))
+  expect broken(before, "cora", :coordinator, it => correct(edit it, :under_way))
+    == "once work has begun, a correction leaves no open hold behind"
+
+  set_status(edit before, :planned)
+  expect broken(before, "cora", :coordinator, it => correct(edit it, :planned)) == ""
+}
