@@ -215,7 +215,7 @@ src/rules.stet also checks each change against most of the proved rules.
 
 - That fair requests are accepted, what the replies and the history say, cycles in a plan, and how a
   delay moves claims. Long random runs of planning, claiming, working, holding, delaying, clearing,
-  departing and canceling are compared with a plain model.
+  departing, canceling and correcting the aircraft are compared with a plain model.
 - A forecast's times, warnings and critical path, including which task goes first and that none waits
   needlessly. The same runs compare both routes with a plain forecast.
 - That acknowledged changes outlast crashes and disk faults, and how requests that race end.

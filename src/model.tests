@@ -5,7 +5,7 @@ import json
 import random { Rng }
 import server/scenarios { move_clock, power_loss, Reply, start, TestClient }
 import ./desk {
-  add_equipment, admin, at, certify, claim_for, each_of, hire, place_hold, Ramp, schedule,
+  add_equipment, admin, at, certify, claim_for, correct, each_of, hire, place_hold, Ramp, schedule,
   with_ramp,
 }
 import ./forecast_model { check_forecasts, Fitness }
@@ -72,6 +72,8 @@ fn Model.is_idle(self, job: Job) -> Bool {
 }
 
 fn Model.is_open(self, flight: Int) -> Bool { @flights[flight].phase is not :departed | :canceled }
+
+fn Model.is_held(self, aircraft: Str) -> Bool { @holds.any(hold => hold.aircraft == aircraft) }
 
 fn Model.is_fit(self, job: Job, time: Int) -> Bool {
   @is_open(job.flight)
@@ -289,6 +291,21 @@ fn Model.replan(edit self, i: Int, edit rng: Rng) {
   }
 }
 
+// Work that has begun can't leave a held aircraft, or join one whose other flight has begun too.
+fn Model.correct_aircraft(edit self, flight: Int, edit rng: Rng) {
+  (was, aircraft) = (copy @flights[flight], "N{rng.below(3)}")
+  is_busy =
+    @flights.any(other => other.aircraft == aircraft and other.phase is :under_way | :cleared)
+  is_safe =
+    aircraft == was.aircraft or was.phase is :planned or not (@is_held(was.aircraft) or is_busy)
+  reply = correct(@cora, was.path, aircraft)
+  if not @agree("correct", reply, @is_open(flight) and is_safe) { return }
+  @flights[flight].aircraft = aircraft
+  if was.phase is :cleared and @is_held(aircraft) { @flights[flight].phase = :under_way }
+  expect reply.text_at("aircraft") == aircraft
+  expect reply.text_at("status") == "{@flights[flight].phase}"
+}
+
 fn Model.remove_job(edit self, i: Int) {
   job = copy @jobs[i]
   is_needed = job.has_begun or @jobs.any(other => other.after.has(job.name))
@@ -395,11 +412,12 @@ fn Model.see_off(edit self, edit rng: Rng) {
       .filled_by(@flights.size, i => i)
       .first_where(i => @is_open(i) and @blocker_count(i) == 0)
     else return
-  match if @flights[flight].phase is :cleared { rng.below(5) } else { -1 } {
+  match if @flights[flight].phase is :cleared { rng.below(6) } else { -1 } {
     -1 => @clear(flight)
     0 => @withdraw(flight)
     1 => @hold(copy @flights[flight].aircraft, rng.below(@crew.size))
     2 => @plan(flight, [])
+    3 => @correct_aircraft(flight, edit rng)
     else => @depart(flight)
   }
 }
@@ -424,6 +442,7 @@ fn Model.take_step(edit self, edit rng: Rng) {
       move_clock(1m)
       @now += 1
     }
+    43..=45 => @correct_aircraft(flight, edit rng)
     else => @work(edit rng)
   }
 }
@@ -541,7 +560,7 @@ test "a long run has each kind of step both allowed and refused" with scenarios 
     ]
     for kind in [
       "claim", "change claim", "extend", "start", "finish", "release claim", "release hold",
-      "plan", "replan", "remove", "delay", "clear", "withdraw", "depart", "cancel",
+      "plan", "replan", "remove", "delay", "clear", "withdraw", "depart", "cancel", "correct",
     ] {
       expect seen.has((kind, true)) and seen.has((kind, false))
     }
