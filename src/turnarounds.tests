@@ -1,4 +1,5 @@
 import json
+import tasks
 import server/scenarios { power_loss, start }
 import ./desk {
   actions, add_equipment, add_task, admin, at, book, certify, claim_for, complete, correct, each_of,
@@ -80,8 +81,8 @@ test "a corrected turnaround keeps its claims and is the new aircraft's, after a
     certify("ann", "ramp", on_the_day("23:00"))
     add_equipment("truck")
     book(ann, add_task(cora, turnaround, "fuel"), "09:10", "09:25", ["truck"])
-    tasks = "{turnaround}/tasks"
-    kept = [tasks[..], "/people/ann/bookings", "/equipment/truck/bookings"]
+    plan = "{turnaround}/tasks"
+    kept = [plan[..], "/people/ann/bookings", "/equipment/truck/bookings"]
     before = snapshot(kept)
 
     reply = cora.patch(turnaround, `{"aircraft":"g-wxyz","stand":"B2"}`)
@@ -235,5 +236,35 @@ test "a correction can't give an aircraft two turnarounds that are under way or 
     } else {
       expect ramp.refusal() == "409 aircraft_busy"
     }
+  })
+}
+
+test "a hold on the new aircraft that arrives with a correction wins, whichever is first" {
+  with_ramp(ramp => {
+    ramp.advance(ramp.turnaround, :cleared)
+    _ = simulate(
+      only: [],
+      () => tasks.all(
+        () => correct(ramp.cora, ramp.turnaround, "G-WXYZ"),
+        () => place_hold(ramp.bo, "G-WXYZ"),
+      ),
+    )
+    expect standing(ramp.turnaround) == "GWXYZ under_way"
+  })
+}
+
+test "a correction and a first start can't both get one aircraft under way" {
+  with_ramp(ramp => {
+    ramp.advance(ramp.turnaround, :cleared)
+    task = add_task(ramp.cora, schedule(ramp.cora, "G-WXYZ"), "fuel")
+    expect outcome(claim_for(ramp.bo, task, 0, 10)) == "201"
+    outcomes = simulate(
+      only: [],
+      () => tasks.all(
+        () => outcome(correct(ramp.cora, ramp.turnaround, "G-WXYZ")),
+        () => step(ramp.bo, task, "start"),
+      ),
+    )
+    expect [outcomes.0, outcomes.1].sorted() == ["200", "409 aircraft_busy"]
   })
 }
