@@ -140,6 +140,15 @@ def fill_the_rest(cora, ann, full):
     refused("too_many", ADMIN, "PUT", "/people/ann/certifications/x", expiry)
 
 
+def correct_the_aircraft(cora, full):
+    """It has the most tasks, and comes back to the aircraft with the most holds."""
+    tasks = ok(cora, "GET", f"{full}/tasks")
+    for aircraft in ["ABCDEFGHIJ", "N0"]:
+        changes = {"aircraft": aircraft, "flight": LONGEST_NOTE[:100], "stand": LONGEST_NOTE[:100]}
+        assert ok(cora, "PATCH", full, changes)["aircraft"] == aircraft
+        assert ok(cora, "GET", f"{full}/tasks") == tasks
+
+
 def flood_with_holds(releases):
     """One person places holds until even the shortest is refused. Others still have room."""
     server = start(DATA=f"flooded-{releases}", STET_MEMORY="64M")
@@ -175,6 +184,7 @@ def main():
         race_for_a_tug(cora)
         full = fill_the_calendars(cora, ann)
         fill_the_rest(cora, ann, full)
+        correct_the_aircraft(cora, full)
 
         paths = ["/people/ann/bookings?limit=200", f"{full}/clearance", "/holds?limit=200", f"{full}/history?limit=200"]
         before = [ok(ann, "GET", path) for path in paths]
