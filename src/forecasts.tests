@@ -272,6 +272,17 @@ test "a time past 9999 shows as its last second, and is still late" {
   })
 }
 
+test "past 9999, warnings and the critical path go by the true times" {
+  with_airport(ramp => {
+    a = ramp.stop_between("NA", last_second() - 10m, last_second())
+    (fuel, water) = (ramp.plan(a, "fuel", 15), ramp.plan(a, "water", 20))
+    body = json.object().put("until", last_second()).finish()
+    expect outcome(ramp.ann.post("{fuel}/claim", body)) == "201"
+    expect ramp.runs(a) == ["fuel 23:49-23:59 outside_booking", "water 23:49-23:59 unclaimed"]
+    expect ramp.critical(a) == [water]
+  })
+}
+
 test "a tie in the critical path goes to the least turnaround id, and then the least name" {
   with_airport(ramp => {
     stops = [ramp.stop("NA", "10:00"), ramp.stop("NB", "10:00")].sorted()
