@@ -68,7 +68,8 @@ Correcting the aircraft
   alone. But if it's cleared and the new aircraft has an open hold, its clearance is withdrawn.
 - One that's under way or cleared is refused with 409 `aircraft_held` while its present aircraft has
   an open hold, or else `aircraft_busy` while the new one has a turnaround that's under way or cleared.
-- Holds never move. Each stays on the registration that it named.
+- Holds never move. Each stays on the registration that it named. Half-done work does move, so it
+  then blocks the new aircraft and not the old one.
 - A correction is one `aircraft_changed` entry, in the histories of the turnaround and both aircraft,
   with both registrations in its `detail`. Its `about` has the new `aircraft` and the `former_aircraft`.
   Earlier entries stay under the aircraft that they named, and later ones go under the new one.

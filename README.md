@@ -95,7 +95,7 @@ send an `Idempotency-Key` header.
 
 `PATCH T` with another `aircraft` makes it that aircraft's turnaround, with the same id, status, tasks,
 claims and work. The histories of the turnaround and of both aircraft show `aircraft_changed`. Holds
-stay on the registration that they named. Once work has begun, there are three exceptions:
+stay on the registration that they named. Once work has begun, three cases need more care:
 
 | If | Then |
 |-|-|
