@@ -134,8 +134,10 @@ An unfinished task's warnings come in this order:
 ## What's proved
 
 These hold for every route, on a server that started empty. They take the store library's word for
-how its tables work. An earlier build could cancel a turnaround whose work was half done, and such a
-turnaround still blocks nothing.
+how its tables work. Data from an earlier build can have two exceptions: a turnaround that was
+canceled with work half done blocks nothing, and an invitation may outlast its maker's dismissal.
+
+An aircraft here means a registration. Nothing proves that it's the one that's really at the stand.
 
 Bookings
 - No two claimed or started tasks have the same person or equipment booked at overlapping times.
@@ -143,16 +145,16 @@ Bookings
 - The calendar refuses a booking only if it overlaps another task's. That a route books the times
   that were asked for, and refuses nothing else unfairly, is only tested.
 - Nobody claims a task in another's name, or gives them a claim. A claim that's made or changed
-  before the start doesn't begin in the past, and its claimant then has a certification that lasts
-  until it begins. The claim stays if that's later revoked, or the task comes to need another.
+  before the start doesn't begin in the past, and its claimant is certified for the time that it
+  begins. The claim stays if that certification is later revoked, or the task comes to need another.
 - Equipment is in service when it's booked, and when its task starts. A started task may keep, and
   book more time with, what has been taken out of service since.
 
 Work
 - A task is started only by its claimant, within its booking, with its prerequisites done and a
   certification for it that hasn't expired.
-- While it's started, it keeps its claimant, its starting time and its plan. It's finished only by
-  whoever started it, and then never changes.
+- Until it's finished or its claim is released, a started task keeps its claimant, its starting time
+  and its plan. It's finished only by whoever last started it, and then never changes.
 - A task that was ever started isn't removed, and nor is one that another depends on. Every
   prerequisite of a started or done task is done.
 
@@ -160,43 +162,48 @@ Clearance
 - A turnaround that's cleared or departed has no unfinished task. A cleared one's aircraft has no
   open hold, and no task that was begun and not finished in any of its turnarounds.
 - An aircraft has at most one turnaround that's under way or cleared.
-- Only a cleared turnaround departs. One that has departed or been canceled never changes, and has no
-  task that's claimed or half done.
+- Only a cleared turnaround departs. One that has departed or been canceled keeps its status, aircraft,
+  flight, stand and times for good, and has no task that's claimed or half done. A canceled one's plan
+  can't be edited either, but that isn't proved.
 
 Correcting the aircraft
-- A correction adds, changes and removes no task, claim or reported work.
+- A correction adds, changes and removes no task, claim or reported work. Half-done work goes with
+  the turnaround, so it no longer stops the old aircraft from being cleared.
 - It keeps the turnaround's status, except that a clearance is withdrawn just when the new aircraft
   has an open hold.
 - A turnaround that's under way or cleared never leaves an aircraft that has an open hold. A planned
-  one may.
+  one may, and that hold then no longer blocks it.
 - That a fair correction is accepted and saves the registration that was sent, and that a refused
   one saves nothing, is only tested.
 
 Holds and tokens
 - A hold is open when it's placed, and only its issuer releases it. It's never otherwise edited, or
   removed. That it's put on the aircraft that was named, however that's spelled, is only tested.
-- Nobody else stores a token for a person, and nobody else replaces it while they have an open hold.
-  Whoever has a person's invitation counts as that person, even the administrator who made it.
-- Looking up a hash finds just the active person whose token or invitation has it, and an invitation
-  gives no role. An invitation finds nobody while the person who made it is deactivated or has
-  another role. That sign-in hashes what was sent, and acts as whoever was found, is only tested.
-- A person's own record in a reply, and its summary in the history, don't depend on which token they
-  have. For other replies, the compiler keeps tokens and stored hashes private to src/tokens.stet.
-  That this module gives nothing away is only tested.
+- Only a person can make their own token, and nobody else can replace it while they have an open
+  hold. But whoever has a person's invitation counts as them, even the administrator who made it.
+- A token or an invitation signs in only its own person, and only while they're active. An invitation
+  gives no role, and doesn't work while its maker is deactivated or no longer an administrator. What's
+  proved is looking the person up by the token's hash. The rest of signing in is only tested.
+- A person's record, in a reply or the history, gives away nothing of their token. The compiler lets
+  only src/tokens.stet read a stored hash. That nothing leaks from there, or from sign-in, which sees
+  the caller's own token and its hash, is only tested.
 
 Forecasts
 - In a forecast's timetable, a task that has yet to start doesn't start before its prerequisites
   finish, or have a person or equipment while another task does, in any turnaround. Done and started
-  tasks keep the times that they're given. That the timetable is given the stored tasks, with their
-  times, prerequisites, people and equipment, and that the reply shows its times, is only tested.
+  tasks keep the times that they're given.
 - A forecast's outlook is `held` just when its aircraft has an open hold. It's not `on_time` or
   `at_risk` if a task that it lists finishes after the departure.
+- Those two are proved of the calculation. That it's given the right tasks, that the reply shows its
+  answers, and that a list leaves out no turnaround, is only tested.
 - The compiler checks that the forecast routes save nothing, and that no other route works out a
   forecast. That a task's `minutes` decide nothing else is only tested.
 
 History
-- Each change to a person, equipment, a turnaround, a task or a hold adds an entry, with who made it
-  and when. No entry is edited or removed. What else an entry says is only tested.
+- A request that changes a person, equipment, a turnaround, a task or a hold adds at least one entry,
+  with who made it and when. No entry is edited or removed.
+- That each thing it changed gets an entry, as each claim does in a delay, is only tested. So is what
+  else an entry says, and whose histories show it.
 
 ## What's checked as it runs
 
