@@ -125,6 +125,8 @@ Forecasts
   for a real finish that's now in the future.
 - Each page of `GET /forecasts` is a new forecast, with its own `as_of`.
 - With 1,000 turnarounds of 20 claimed tasks, either route answers within a second.
+- Only the server's memory limits how much a forecast covers, and it has no time limit. One is worked
+  out at a time for each core, up to four. Other callers wait their turn, and `as_of` is when it came.
 
 Limits
 - An id, or a task's or a certification's name, has up to 40 lower-case letters, digits, `-` and `_`.

@@ -12,7 +12,14 @@ open questions and the finer rules.
 
 `ADMIN_TOKEN` signs in the first administrator, and needs at least 16 bytes. The server listens on
 `HOST` (127.0.0.1) and `PORT` (8080), and keeps its data in the folder `DATA` (data). If it's called
-by a domain name, put that in `HOSTS`. Each stored turnaround of 20 tasks takes about 15 KB of memory.
+by a domain name, put that in `HOSTS`.
+
+The server may use as much memory as `STET_MEMORY` says, or else its container's or its machine's.
+**Allow 100 KB for each open turnaround of 20 tasks,** such as `STET_MEMORY=2G` for 22,000 and `4G`
+for 40,000, and 30 KB for each closed one. A turnaround takes up to 15 KB to store, each forecast
+takes about 15 KB more for every open one, and up to four forecasts are worked out at once. Allow
+five times as much if most claims have ten pieces of equipment with long ids. A forecast that doesn't
+fit gets 507 `over_memory`, or 503. One of 22,000 turnarounds takes about a second.
 
 This takes one turnaround from start to finish:
 
@@ -233,4 +240,5 @@ src/rules.stet also checks each change against most of the proved rules.
 
 test/largest.py takes the built server to each of its limits, and floods a small one with holds.
 test/busiest.py checks that both forecast routes answer within a second, with 1,000 turnarounds of 20
-claimed tasks that all wait for the same person and equipment.
+claimed tasks that all wait for the same person and equipment. slow/weeks_ahead.py, which the gate
+doesn't run, asks for the forecasts of 22,000 and 40,000 turnarounds, and for a hundred at once.

@@ -1,6 +1,10 @@
 // The routes that say when each aircraft will be ready, and what threatens that.
+import error
 import format
 import json { Json }
+import semaphore
+import system
+import tasks as std_tasks
 import server/http { Request }
 import server/verbs { Verbs }
 import ./access { Employee }
@@ -17,9 +21,16 @@ import ./turnarounds
 
 const default_minutes = 15
 
+// A forecast's memory grows with all that's planned, so only a few are worked out at once.
+pub locked port Turns = semaphore.Semaphore
+
 pub fn add_routes(edit router: http.Router<Text>) {
-  router.read("GET /forecasts", list)
-  router.read("GET /turnarounds/:id/forecast", show)
+  // Nothing limits how much is planned, so the usual limits on a request would refuse a fair one.
+  // With a `time_limit`, `cpu` isn't a total, and only limits a stretch without a pause.
+  router.with(http.Options { memory: system.no_limit, time_limit: forever, cpu: 60s }, group => {
+    group.read("GET /forecasts", list)
+    group.read("GET /turnarounds/:id/forecast", show)
+  })
 }
 
 // ## Times
@@ -206,9 +217,21 @@ data Details is Json {
   critical_path: List<Step>,
 }
 
+// Waits for a turn, and then gives `read` the state and the time.
+fn read_in_turn<T: Copy + Owned>(
+  request: Request,
+  read: pure fn(State, Moment) -> T fails error.Error,
+) -> T {
+  semaphore.with_permit(Turns, () => {
+    now = Clock.now()
+    database.read(request, state => read(state, now))
+  }) catch std_tasks.CancelReason(_) {
+    fail error.stopped("the forecast was waiting for its turn")
+  }
+}
+
 fn show(_: Employee, request: Request, id: Str) -> Details {
-  now = Clock.now()
-  database.read(request, state => {
+  read_in_turn(request, (state, now) => {
     turnaround = turnarounds.find_open(state, id)
     forecast = Forecast(state, now)
     tasks = forecast.tasks_of(state, id)
@@ -225,8 +248,7 @@ data Filter is http.Query { outlook: Outlook? }
 
 // By departure, and then by id.
 fn list(_: Employee, request: Request, filter: Filter, wanted: Wanted) -> Listing<Summary> {
-  now = Clock.now()
-  database.read(request, state => {
+  read_in_turn(request, (state, now) => {
     forecast = Forecast(state, now)
     rows = state.turnarounds.all_by(it => it.open_departure)
     listing(rows.page<Summary>(wanted.cursor, wanted.limit, (id, turnaround) => {

@@ -1,6 +1,7 @@
 // A service that coordinates the work on aircraft between arrival and departure. NOTES.md lists the
 // rules that must always hold, and rules.stet enforces them on every change.
 import cores
+import semaphore
 import settings
 import system
 import server/config
@@ -49,8 +50,10 @@ fn main() {
 
   // Check the settings first, since opening the data may upgrade it, and that can't be undone.
   http_config.validate(host)
-  with saved_state.Store = saved_state_disk.open(database) {
-    cores.each(config.core_count(port), _ => {
+  core_count = config.core_count(port)
+  with saved_state.Store = saved_state_disk.open(database),
+      forecasts.Turns = semaphore.Semaphore.new(core_count) {
+    cores.each(core_count, _ => {
       http.serve(
         host,
         port,
