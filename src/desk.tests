@@ -49,14 +49,14 @@ pub fn add_equipment(id: Str) {
   expect admin().post("/equipment", body).status() == 201
 }
 
-// Schedules a turnaround from 09:00 until 11:00, and returns its path.
-pub fn schedule(coordinator: TestClient, aircraft: Str) -> Text {
+// Schedules a turnaround, by default from 09:00 until 11:00, and returns its path.
+pub fn schedule(coordinator: TestClient, aircraft: Str, from: Int = 0, until: Int = 120) -> Text {
   body = json.object()
     .put("aircraft", aircraft)
     .put("flight", "XY1")
     .put("stand", "A1")
-    .put("arrival", at(0))
-    .put("departure", at(120))
+    .put("arrival", at(from))
+    .put("departure", at(until))
     .finish()
   "/turnarounds/{coordinator.post("/turnarounds", body).text_at("id")}"
 }
@@ -117,6 +117,14 @@ pub fn complete(crew: TestClient, task: Str) {
   expect outcome(claim_for(crew, task, 0, 10)) == "201"
   for name in ["start", "finish"] { expect step(crew, task, name) == "200" }
 }
+
+// Claims a task until 09:30, and starts it.
+pub fn begin(crew: TestClient, task: Str, equipment: List<Text> = []) {
+  expect outcome(claim_for(crew, task, 0, 30, equipment)) == "201"
+  expect step(crew, task, "start") == "200"
+}
+
+pub fn take_back(client: TestClient, task: Str) -> Text { outcome(client.delete("{task}/start")) }
 
 // Returns the hold's path.
 pub fn place_hold(issuer: TestClient, aircraft: Str) -> Text {

@@ -1,6 +1,8 @@
-import server/scenarios { move_clock }
+import tasks
+import server/scenarios { move_clock, power_loss }
 import ./desk {
-  actions, add_task, admin, at, certify, claim_for, outcome, schedule, step, with_ramp,
+  actions, add_task, admin, at, begin, certify, claim_for, complete, each_of, outcome, Ramp,
+  schedule, step, take_back, with_ramp,
 }
 
 with scenarios
@@ -101,5 +103,111 @@ test "an aircraft has one turnaround under way" {
     expect outcome(claim_for(ramp.bo, second, 0, 10)) == "201"
     expect step(ramp.ann, first, "start") == "200"
     expect step(ramp.bo, second, "start") == "409 aircraft_busy"
+  })
+}
+
+// ## Taking back a start
+
+// Schedules G-ABCD's turnaround for the same time tomorrow, and returns its path and its task's.
+fn Ramp.plan_tomorrow(self) -> (Text, Text) {
+  tomorrow = schedule(@cora, "G-ABCD", 1440, 1500)
+  (tomorrow, add_task(@cora, tomorrow, "fuel"))
+}
+
+fn status_at(path: Str) -> Text { admin().get(path).text_at("status") }
+
+fn Ramp.cancel(self, turnaround: Str) -> Text {
+  outcome(@cora.post("{turnaround}/cancellation", `{"reason":"Fog"}`))
+}
+
+test "a start in the wrong turnaround is taken back, which frees the aircraft" {
+  with_ramp(ramp => {
+    (tomorrow, fuel) = ramp.plan_tomorrow()
+    begin(ramp.ann, fuel, ["tug"])
+    expect take_back(ramp.bo, fuel) == "403 not_starter"
+    for other in [ramp.cora, admin()] { expect take_back(other, fuel) == "403 wrong_role" }
+    expect take_back(ramp.ann, fuel) == "204"
+
+    if each(false, true) {
+      power_loss()
+      scenarios.start([])
+    }
+
+    expect status_at(fuel) == "open" and not ramp.bo.get(fuel).contains(`"work"`)
+    expect status_at(tomorrow) == "planned"
+    for path in ["/people/ann", "/equipment/tug"] {
+      expect ramp.bo.get("{path}/bookings").json_at("items") == "[]"
+    }
+
+    for path in [copy tomorrow, "/aircraft/G-ABCD", "/people/ann", "/equipment/tug"] {
+      expect actions(path).last_items(3) == ["task_started", "claim_released", "start_taken_back"]
+      expect ramp.bo.get("{path}/history").text_at("items.0.by") == "ann"
+    }
+
+    expect take_back(ramp.ann, fuel) == "409 not_started"
+    begin(ramp.ann, add_task(ramp.cora, ramp.turnaround, "fuel"))
+    expect outcome(ramp.cora.delete(fuel)) == "204" and ramp.cancel(tomorrow) == "200"
+  })
+}
+
+test "a start is taken back even after a release, but not once the task has had two" {
+  with_ramp(ramp => {
+    (tomorrow, fuel) = ramp.plan_tomorrow()
+    begin(ramp.ann, fuel)
+    expect outcome(ramp.ann.delete("{fuel}/claim")) == "204"
+    booking = claim_for(ramp.bo, fuel, 0, 30).json_at("booking")
+    expect take_back(ramp.bo, fuel) == "403 not_starter" and take_back(ramp.ann, fuel) == "204"
+    expect status_at(tomorrow) == "planned" and status_at(fuel) == "claimed"
+    expect ramp.bo.get(fuel).json_at("booking") == booking
+
+    expect step(ramp.bo, fuel, "start") == "200"
+      and outcome(ramp.bo.delete("{fuel}/claim")) == "204"
+    begin(each(ramp.ann, ramp.bo), fuel)
+    for crew in [ramp.ann, ramp.bo] { expect take_back(crew, fuel) == "409 task_begun" }
+    expect ramp.cancel(tomorrow) == "409 task_begun"
+  })
+}
+
+test "finished work isn't taken back, and keeps its turnaround under way" {
+  with_ramp(ramp => {
+    [fuel, clean] =
+      ["fuel", "clean"].map(name => add_task(ramp.cora, ramp.turnaround, name)) else panic("two")
+    complete(ramp.ann, fuel)
+    for crew in [ramp.ann, ramp.bo] { expect take_back(crew, fuel) == "409 task_done" }
+    begin(ramp.bo, clean)
+    expect take_back(ramp.bo, clean) == "204" and status_at(ramp.turnaround) == "under_way"
+
+    refusal = ramp.cora.post("{ramp.turnaround}/clearance", "")
+    expect refusal.status() == 409 and each_of(refusal, "blockers", "name") == ["clean"]
+  })
+}
+
+test "of a finish and a taking back that arrive together, just one succeeds" {
+  with_ramp(ramp => {
+    fuel = add_task(ramp.cora, ramp.turnaround, "fuel")
+    begin(ramp.ann, fuel)
+    ends = simulate(
+      only: [],
+      () => tasks.all(() => step(ramp.ann, fuel, "finish"), () => take_back(ramp.ann, fuel)),
+    )
+    expect (ends, status_at(fuel), status_at(ramp.turnaround)) is (
+      ("200", "409 task_done"),
+      "done",
+      "under_way",
+    ) | (("409 task_open", "204"), "open", "planned")
+  })
+}
+
+test "another task's start that races a taking back leaves the turnaround under way" {
+  with_ramp(ramp => {
+    [fuel, clean] =
+      ["fuel", "clean"].map(name => add_task(ramp.cora, ramp.turnaround, name)) else panic("two")
+    begin(ramp.ann, fuel)
+    expect outcome(claim_for(ramp.bo, clean, 0, 30)) == "201"
+    ends = simulate(
+      only: [],
+      () => tasks.all(() => step(ramp.bo, clean, "start"), () => take_back(ramp.ann, fuel)),
+    )
+    expect ends == ("200", "204") and status_at(ramp.turnaround) == "under_way"
   })
 }
