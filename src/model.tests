@@ -25,7 +25,7 @@ data Job {
   after: List<Text>,
   certification: Text = "ramp",
   stage: Stage = :open,
-  has_begun: Bool = false,
+  starters: List<Int> = [],  // who made each start that wasn't taken back
   person: Int = 0,
   equipment: List<Text> = [],
   from: Int = 0,
@@ -52,6 +52,7 @@ data Model {
 // ## What's allowed
 
 fn Job.is_booked(self) -> Bool { @stage is :claimed | :started }
+fn Job.has_begun(self) -> Bool { not @starters.is_empty() }
 
 fn Job.shares_with(self, other: Job) -> Bool {
   @path != other.path
@@ -171,9 +172,27 @@ fn Model.start_job(edit self, i: Int, person: Int) {
   job = copy @jobs[i]
   reply = @crew[person].post("{job.path}/start", "")
   if @agree("start", reply, job.person == person and @can_start(job)) {
-    @jobs[i] = Job { ..job, stage: :started, has_begun: true }
+    @jobs[i] = Job { ..job, stage: :started, starters: job.starters + [person] }
     @flights[job.flight].phase = :under_way
   }
+}
+
+fn Model.take_back(edit self, i: Int, person: Int) {
+  job = copy @jobs[i]
+  reply = @crew[person].delete("{job.path}/start")
+  is_possible = job.stage is not :done and job.starters.size == 1
+  if not @agree("take back", reply, is_possible and job.starters[0] == person) {
+    expect reply.status() == if is_possible { 403 } else { 409 }
+    return
+  }
+
+  @jobs[i].starters = []
+  if job.person == person { @jobs[i].stage = :open }
+  if not @jobs_of(job.flight).any(other => other.has_begun()) {
+    @flights[job.flight].phase = :planned
+  }
+
+  @check_flight(job.flight)
 }
 
 fn Model.finish_job(edit self, i: Int, person: Int) {
@@ -213,7 +232,9 @@ fn Model.work(edit self, edit rng: Rng) {
     2 => @finish_job(i, person)
     3 => @release_claim(i, copy @crew[person])
     4 => @release_claim(i, copy @cora)
-    5 if job.has_begun => @cancel(job.flight)
+    5 if job.has_begun() => @cancel(job.flight)
+    6 => @take_back(i, job.starters.first() else person)
+    7 => @take_back(i, rng.below(@crew.size))
     else => @change_claim(i, person, edit rng)
   }
 }
@@ -308,7 +329,7 @@ fn Model.correct_aircraft(edit self, flight: Int, edit rng: Rng) {
 
 fn Model.remove_job(edit self, i: Int) {
   job = copy @jobs[i]
-  is_needed = job.has_begun or @jobs.any(other => other.after.has(job.name))
+  is_needed = job.has_begun() or @jobs.any(other => other.after.has(job.name))
   if @agree("remove", @cora.delete(job.path), @is_open(job.flight) and not is_needed) {
     _ = @jobs.remove(i)
   }
@@ -360,7 +381,7 @@ fn Model.depart(edit self, flight: Int) {
 
 fn Model.cancel(edit self, flight: Int) {
   reply = @cora.post("{@flights[flight].path}/cancellation", `{"reason":"Fog"}`)
-  is_busy = @jobs_of(flight).any(job => job.has_begun and job.stage is not :done)
+  is_busy = @jobs_of(flight).any(job => job.has_begun() and job.stage is not :done)
   if not @agree("cancel", reply, @is_open(flight) and not is_busy) { return }
   for edit job in @jobs {
     if job.flight == flight and job.stage is :claimed { job.stage = :open }
@@ -559,8 +580,8 @@ test "a long run has each kind of step both allowed and refused" with scenarios 
       "overdue", "unclaimed",
     ]
     for kind in [
-      "claim", "change claim", "extend", "start", "finish", "release claim", "release hold",
-      "plan", "replan", "remove", "delay", "clear", "withdraw", "depart", "cancel", "correct",
+      "claim", "change claim", "extend", "start", "finish", "release claim", "release hold", "plan",
+      "replan", "remove", "delay", "clear", "withdraw", "depart", "cancel", "correct", "take back",
     ] {
       expect seen.has((kind, true)) and seen.has((kind, false))
     }

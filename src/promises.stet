@@ -230,6 +230,15 @@ pub proof fn sound_stages_keep_work_off_cleared_aircraft(airport: State) {
   claim airport.clears_no_aircraft_with_half_done_work()
 }
 
+// A turnaround on the ground keeps its aircraft's others from starting, so it has to have work.
+spec fn State.blocks_only_for_work(self) -> Bool {
+  every id: Text {
+    if @turnarounds.row(id)?.status is some(:under_way | :cleared) {
+      any name: Text { @tasks.row((id, name))?.has_begun == true }
+    }
+  }
+}
+
 pub proof fn new_state_keeps_promises() {
   claim State {}.has_sound_calendar()
   claim State {}.has_no_stale_slot()
@@ -237,6 +246,7 @@ pub proof fn new_state_keeps_promises() {
   claim State {}.has_every_prerequisite()
   claim State {}.works_in_order()
   claim State {}.has_sound_stages()
+  claim State {}.blocks_only_for_work()
   claim State {}.clears_only_finished_work()
   claim State {}.clears_no_held_aircraft()
 }

@@ -63,11 +63,16 @@ pub State is saved_state.Stored {
       finishes_are_allowed(before, after, user),
     )
     proved require kept_finishes
+    kept_starters = tx.keeps_rule(
+      "a task's only start is in the name of whoever made it",
+      names_starters(before, after, user),
+    )
+    proved require kept_starters
 
     // Plans
     kept_begun = tx.keeps_rule(
-      "a task that was ever started is never removed",
-      keeps_begun_tasks(before, after),
+      "a task that has begun is never removed, and only its one starter undoes that",
+      keeps_begun_tasks(before, after, user),
     )
     proved require kept_begun
     kept_prerequisites = tx.keeps_rule(
@@ -142,6 +147,10 @@ pub State is saved_state.Stored {
       "a task is claimed only in an open turnaround, and worked on only in one that's under way",
       tasks_suit_turnarounds(before, after),
     )
+    tx.guard_rule(
+      "a turnaround is planned again just when its last start is taken back",
+      replans_with_last_start(before, after),
+    )
 
     // Correcting the aircraft
     kept_work = tx.keeps_rule(
@@ -182,6 +191,7 @@ pub State is saved_state.Stored {
         after.has_sound_stages()
       }
 
+      proved require if before.blocks_only_for_work() { after.blocks_only_for_work() }
       proved require if before.clears_only_finished_work() { after.clears_only_finished_work() }
       proved require if before.clears_no_held_aircraft() { after.clears_no_held_aircraft() }
       proved require escapes_no_hold(before, after)
@@ -213,10 +223,13 @@ fn keeps_equipment(before: State, after: State) -> Bool {
   after.equipment.all_changes(before.equipment, (_, _, _) => false)
 }
 
-// Starting a task gets a turnaround under way, and a hold puts it back there.
+// Starting a task gets a turnaround under way, a hold puts it back there, and taking back a start
+// may make it planned again.
 fn keeps_schedules(before: State, after: State) -> Bool {
   after.turnarounds.all_changes(before.turnarounds, (_, was, new) => {
-    was is some(old_row) and new == Turnaround { ..old_row, status: :under_way }
+    old_row = was else return false
+    new == (Turnaround { ..old_row, status: :under_way })
+      or (old_row.status is :under_way and new == Turnaround { ..old_row, status: :planned })
   })
 }
 
@@ -307,11 +320,29 @@ fn finishes_are_allowed(before: State, after: State, user: Str) -> Bool {
   })
 }
 
-// Nor can it be marked as never begun, and then removed by a later change.
-fn keeps_begun_tasks(before: State, after: State) -> Bool {
+// Whoever is named can take the start back, so any later start has to end that.
+fn names_starters(before: State, after: State, user: Str) -> Bool {
   after.tasks.all_changes(before.tasks, (_, was, new) => {
-    was?.has_begun != true or new?.has_begun == true
+    some(:one(starter)) = new?.starts else return true
+    if new?.progress is some(:started(_, _)) and was?.progress is not some(:started(_, _)) {
+      starter == user and was?.has_begun == false
+    } else {
+      was?.starts == new?.starts
+    }
   })
+}
+
+// Nor can anyone else mark it as never begun, and have it removed by a later change.
+fn keeps_begun_tasks(before: State, after: State, user: Str) -> Bool {
+  after.tasks.all_changes(before.tasks, (_, was, new) => {
+    if was?.has_begun != true { return true }
+    task = new else return false
+    task.has_begun or (was?.starts is some(:one(starter)) and starter == user)
+  })
+}
+
+fn is_taken_back(was: Task?, new: Task?) -> Bool {
+  was?.has_begun == true and new?.has_begun == false
 }
 
 fn prerequisites_exist(before: State, after: State) -> Bool {
@@ -339,14 +370,16 @@ fn claims_are_own(before: State, after: State, user: Str) -> Bool {
 }
 
 fn keeps_others_claims(before: State, after: State, user: Str) -> Bool {
-  after.tasks.all_old_rows(before.tasks, task => {
-    task.booking() is not some(booking) or booking.person == user
+  after.tasks.all_changes(before.tasks, (_, was, new) => {
+    booking = was?.booking() else return true
+    booking.person == user or (is_taken_back(was, new) and new?.progress == was?.progress)
   })
 }
 
 fn only_releases_or_delays(before: State, after: State) -> Bool {
   after.tasks.all_changes(before.tasks, (_, was, new) => {
     task = new else return true
+    if is_taken_back(was, new) { return false }
     if task.progress is :open or was?.progress == task.progress { return true }
     was?.progress is some(:claimed(held))
       and task.progress is :claimed(moved)
@@ -488,6 +521,23 @@ fn suits(progress: Progress, status: Status) -> Bool {
     :started(_, _) => status is :under_way
     :done(_) => status is not :planned
   }
+}
+
+// This too can be broken from either side.
+fn replans_with_last_start(before: State, after: State) -> Bool {
+  after.tasks.all_changes(before.tasks, ((id, _), was, new) => {
+    not is_taken_back(was, new)
+      or (after.turnarounds.get(id)?.status is some(:planned)) == has_no_work(after, id)
+  })
+    and after.turnarounds.all_changes(before.turnarounds, (id, was, new) => {
+      was?.status is none | some(:planned)
+        or new?.status is not some(:planned)
+        or has_no_work(after, id)
+    })
+}
+
+fn has_no_work(airport: State, id: Str) -> Bool {
+  airport.tasks.all().under(id).values().all(task => not task.has_begun)
 }
 
 // ## Correcting the aircraft

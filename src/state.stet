@@ -52,7 +52,7 @@ pub data Equipment { name: Label, is_in_service: Bool }
 
 // ## Turnarounds
 
-// A turnaround is under way from when its first task starts.
+// A turnaround is under way once one of its tasks has begun.
 pub table Status | is_closed: Bool {
   planned        | false
   under_way      | false
@@ -109,6 +109,10 @@ pub data Work { person: Text, equipment: List<Name>, started_at: Moment, finishe
 
 pub type Progress = open | claimed(Booking) | started(Booking, Moment) | done(Work)
 
+// How often a task has been started, and by whom if that's once. There's no record if it has never
+// been started, or only by a build that didn't keep one.
+pub type Starts = unrecorded | one(Text) | several
+
 pub type TaskMinutes = Int where 1 <= it <= 1440
 
 // `prerequisites` are the names of other tasks in the same turnaround.
@@ -118,8 +122,9 @@ pub data Task {
   description: Note,
   minutes: TaskMinutes? = none,  // how long it's expected to take
   progress: Progress = :open,
-  has_begun: Bool = false,  // whether it has ever been started
-} where has_begun or progress is :open | :claimed(_)
+  has_begun: Bool = false,  // whether it has a start that wasn't taken back
+  starts: Starts = :unrecorded,
+} where has_begun or (progress is :open | :claimed(_) and starts is :unrecorded)
 
 pub fn Task.booking(self) -> Booking? {
   match @progress {

@@ -254,7 +254,7 @@ test "a task can't be finished unstarted or by someone else, or be undone" {
 }
 
 test "a task that was ever started can't be removed, or be passed off as new" {
-  rule = "a task that was ever started is never removed"
+  rule = "a task that has begun is never removed, and only its one starter undoes that"
   fresh = Task { ..task(:open), has_begun: false }
   var before = sample()
   force(edit before, "a", fresh)
@@ -263,6 +263,82 @@ test "a task that was ever started can't be removed, or be passed off as new" {
   force(edit before, "a", task(each(started_by("ann"), Progress.open)))
   expect broken(before, "cora", :coordinator, it => it.tasks.remove(("t", "a"))) == rule
   expect broken(before, "cora", :coordinator, it => force(edit it, "a", fresh)) == rule
+}
+
+fn never_begun(progress: Progress) -> Task { Task { ..task(progress), has_begun: false } }
+fn begun_by(id: Str, progress: Progress) -> Task { Task { ..task(progress), starts: :one(id) } }
+
+test "nobody is named as a task's only starter unless they are" {
+  rule = "a task's only start is in the name of whoever made it"
+  (claimed, started) = (claimed_by("ann"), started_by("ann"))
+  for (expected, was, now) in [
+    ("", never_begun(claimed), begun_by("ann", started)),
+    ("", begun_by("ann", started), begun_by("ann", :open)),
+    (rule, never_begun(claimed), begun_by("bo", started)),
+    (rule, task(claimed), begun_by("ann", started)),
+    (rule, begun_by("ann", claimed), begun_by("ann", started)),
+    (rule, begun_by("bo", claimed), begun_by("bo", started)),
+    (rule, begun_by("bo", :open), begun_by("ann", :open)),
+  ] {
+    var before = sample()
+    force(edit before, "a", was)
+    expect broken(before, "ann", :crew, it => force(edit it, "a", now)) == expected
+  }
+}
+
+test "a start is taken back only by the crew member who made the only one, and not once done" {
+  rule = "a task that has begun is never removed, and only its one starter undoes that"
+  for (expected, role, was, now) in [
+    ("", Role.crew, begun_by("ann", started_by("ann")), Progress.open),
+    ("", Role.crew, begun_by("ann", claimed_by("bo")), claimed_by("bo")),
+    (rule, Role.crew, begun_by("bo", :open), Progress.open),
+    (rule, Role.crew, task(started_by("ann")), Progress.open),
+    (rule, Role.crew, Task { ..task(started_by("ann")), starts: :several }, Progress.open),
+    (
+      "only crew claim, start and finish tasks",
+      Role.coordinator,
+      begun_by("ann", :open),
+      Progress.open,
+    ),
+    (
+      "only its claimant or a coordinator changes or releases a claim",
+      Role.crew,
+      begun_by("ann", claimed_by("bo")),
+      Progress.open,
+    ),
+    (
+      "a task is finished by whoever started it, and stays finished",
+      Role.crew,
+      begun_by("ann", done_by("ann")),
+      Progress.open,
+    ),
+  ] {
+    var before = sample()
+    force(edit before, "other", task(:open))
+    force(edit before, "a", was)
+    expect broken(before, "ann", role, it => force(edit it, "a", never_begun(now))) == expected
+  }
+}
+
+test "a turnaround can't be planned with work begun, or stay under way with none" {
+  rule = "a turnaround is planned again just when its last start is taken back"
+  for (expected, other, status) in [
+    ("", never_begun(:open), Status.planned),
+    ("", task(:open), Status.under_way),
+    (rule, never_begun(:open), Status.under_way),
+    (rule, task(:open), Status.planned),
+  ] {
+    var before = sample()
+    force(edit before, "other", other)
+    force(edit before, "a", begun_by("ann", :open))
+    expect broken(before, "ann", :crew, it => set_status(edit it, :planned)) == rule
+    found = broken(before, "ann", :crew, it => {
+      force(edit it, "a", never_begun(:open))
+      set_status(edit it, status)
+    })
+
+    expect found == expected
+  }
 }
 
 test "a prerequisite can't be removed, made up or taken from another turnaround" {

@@ -7,7 +7,7 @@ import ./access { Crew }
 import ./bookings
 import ./calendar
 import ./plans { find_task }
-import ./state { Booking, database, Name, State, Task, TaskKey, Turnaround, Work }
+import ./state { Booking, database, Name, Starts, State, Task, TaskKey, Turnaround, Work }
 import ./turnarounds
 
 pub fn add_routes(edit router: http.Router<Text>) {
@@ -54,7 +54,8 @@ fn start(crew: Crew, request: Request, id: Str, name: Name) -> Response {
     bookings.check_idle(state, key, booking)
     get_under_way(edit state, edit tx, id)
 
-    started = Task { ..task, progress: :started(booking, tx.now), has_begun: true }
+    starts: Starts = if task.has_begun { :several } else { :one(tx.user_id) }
+    started = Task { ..task, progress: :started(booking, tx.now), has_begun: true, starts }
     state.tasks.put(key, started)
     plans.record(edit state, edit tx, key, task, :task_started)
     http.json_of(200, plans.view(state, key, started))
