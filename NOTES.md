@@ -18,7 +18,7 @@
 3. No person or piece of equipment is at work on two tasks at once, even when one runs late.
 4. An aircraft is never cleared while one of its tasks is unfinished or one of its holds is open.
    Removing a task that was begun, or that another depends on, is no way round that. Nor is canceling
-   a turnaround whose work is half done.
+   a turnaround whose work is half done. A start that was taken back counts as never made.
 5. Only the person who placed a hold can release it. Nobody can overrule them, or sign in as them.
    A token or an invitation is shown once, to whoever asked for it, and its hash never.
 6. Only administrators change people, certifications and equipment. Only coordinators plan and clear.
@@ -31,6 +31,8 @@
     clearance is accepted.
 11. Correcting a turnaround's aircraft never loses or changes a task, a claim or reported work.
 12. A request that's refused changes nothing, not even the other fields that it sent.
+13. Only the person who started a task can take that back. Finished work, and anyone else's start, is
+    never undone.
 
 ## Other rules
 People
@@ -52,14 +54,23 @@ People
 Turnarounds and tasks
 - A registration is the same in either case, and with or without hyphens and spaces.
 - An aircraft may have several turnarounds planned. The next can't start until the one that's under
-  way has departed or been canceled. Those two endings are final.
+  way has departed, been canceled or had all its starts taken back. The first two endings are final.
 - Every task names a certification. Its prerequisites are in the same turnaround, with no cycles.
 - A task's `minutes` are part of its plan, and only the forecast uses them. A task that has none is
   shown without that field.
-- A task can't be edited while it's started or done. It can't be removed once it has ever been
-  started, or while another depends on it.
-- A turnaround can't be canceled until every task that was ever started is finished, even one whose
-  claim was released. Canceling it releases its claims, and drops the tasks that never began.
+- A task can't be edited while it's started or done. It can't be removed once it has begun,
+  or while another depends on it.
+- A turnaround can't be canceled until every task that has begun is finished, even one whose claim
+  was released. The refusal is `task_started` while someone is at a task's first start, and otherwise
+  `task_begun`. Canceling it releases its claims, and drops the tasks that never began.
+
+Taking back a start
+- There's no time limit, and it takes no certification. A start that was taken back isn't counted, so
+  the next is the task's only one.
+- It's one `start_taken_back` entry, whose `detail` gives the turnaround's status. If the starter had
+  the claim, a `claim_released` comes before that.
+- A turnaround that's `planned` again is like any other. A delay moves its arrival, and a correction
+  may take it off a held aircraft.
 
 Correcting the aircraft
 - A coordinator can correct it until the turnaround has departed or been canceled. Another spelling

@@ -77,6 +77,7 @@ any of its fields. `T` stands for `/turnarounds/:id`.
 | Crew | `POST T/tasks/:name/claim` | `from?` (now), `until`, `equipment?` (ids) |
 | Its claimant | `PATCH T/tasks/:name/claim` | `from`, `until`, `equipment` |
 | | `POST T/tasks/:name/start`, `POST T/tasks/:name/finish` | |
+| Whoever started it | `DELETE T/tasks/:name/start` (below) | |
 | Its claimant or a coordinator | `DELETE T/tasks/:name/claim` | |
 | Anyone on the staff | `POST /aircraft/:registration/holds` | `reason` |
 | Its issuer | `POST /holds/:id/release` | |
@@ -97,6 +98,21 @@ A list is `{"items": […], "next": …}`. Pass `next` as `?cursor=` for the fol
 size by `?limit=`, up to 200. Tasks and certifications come whole. A refusal looks like
 `{"error": "equipment_booked", "message": "…", "field": "equipment[0]"}`. To retry a write safely,
 send an `Idempotency-Key` header.
+
+## Taking back a start
+
+Whoever made a task's only start can take it back by `DELETE T/tasks/:name/start`, even after a
+release. Their own claim on it is released, and another's stays. The task counts as never started, and
+if no other was, its turnaround is `planned` again. The history keeps the start, and adds
+`start_taken_back`. The refusals come in this order:
+
+| If | Then |
+|-|-|
+| The caller isn't crew | 403 `wrong_role` |
+| The task is done | 409 `task_done` |
+| It hasn't been started | 409 `not_started` |
+| It was started more than once, or by a build that didn't have this route | 409 `task_begun` |
+| Someone else started it | 403 `not_starter` |
 
 ## Correcting the aircraft
 
@@ -162,8 +178,11 @@ Work
   certification for it that hasn't expired.
 - Until it's finished or its claim is released, a started task keeps its claimant, its starting time
   and its plan. It's finished only by whoever last started it, and then never changes.
-- A task that was ever started isn't removed, and nor is one that another depends on. Every
-  prerequisite of a started or done task is done.
+- A task that has begun isn't removed, and nor is one that another depends on. Every prerequisite of
+  a started or done task is done.
+- A task goes back to never started only at the request of whoever made its only start, and never
+  once it's done. That a fair request is accepted, and releases their own claim, is only tested.
+- A turnaround that's under way or cleared has a task that has begun, and a planned one has none.
 
 Clearance
 - A turnaround that's cleared or departed has no unfinished task. A cleared one's aircraft has no
@@ -217,7 +236,7 @@ History
 These aren't proved, but a change that breaks one isn't saved:
 
 - Only administrators change people and equipment, and only coordinators plan, clear and close.
-- Only crew claim, start and finish. Only its claimant or a coordinator changes or releases a claim,
+- Only crew claim, start, take back and finish. Only its claimant or a coordinator changes or releases a claim,
   and a coordinator can't make it begin earlier or change its equipment.
 - A turnaround with no tasks isn't cleared.
 - Nobody places more than 2,000 holds in 24 hours.
@@ -228,7 +247,7 @@ src/rules.stet also checks each change against most of the proved rules.
 ## What's only tested
 
 - That fair requests are accepted, what the replies and the history say, cycles in a plan, and how a
-  delay moves claims. Long random runs of planning, claiming, working, holding, delaying, clearing,
+  delay moves claims. Long random runs of planning, claiming, working, taking back, holding, delaying, clearing,
   departing, canceling and correcting the aircraft are compared with a plain model.
 - A forecast's times, warnings and critical path, including which task goes first and that none waits
   needlessly. The same runs compare both routes with a plain forecast.

@@ -127,6 +127,7 @@ fn release_claims(edit state: State, edit tx: Tx, id: Str) {
 
     task = state.tasks.get(key) else panic("it has just been listed")
     match task.progress {
+      :started(_, _) if task.starts is :several => fail plans.must_be_finished()
       :started(_, _) => fail error.conflict("a task is being worked on", code: "task_started")
       :open | :claimed(_) if task.has_begun => fail plans.must_be_finished()
       :claimed(_) => bookings.release(edit state, edit tx, key, task, "the turnaround was canceled")

@@ -5,8 +5,8 @@ import server/access_test { Customer }
 import server/request_search
 import server/scenarios { Reply, TestClient }
 import ./desk {
-  actions, add_equipment, add_task, admin, at, certify, claim_for, complete, hire, invite, outcome,
-  place_hold, schedule, step, with_ramp, with_server,
+  actions, add_equipment, add_task, admin, at, begin, certify, claim_for, complete, hire, invite,
+  outcome, place_hold, schedule, step, take_back, with_ramp, with_server,
 }
 
 with scenarios
@@ -39,6 +39,8 @@ fn set_up_staff(name: Str) -> Customer {
   expect coordinator.patch(c, `{"prerequisites":["a","b"]}`).status() == 200
   expect outcome(claim_for(mate, c, 50, 60, [tug, belt])) == "201"
     and mate.delete("{c}/claim").status() == 204
+  begin(crew, a)
+  expect take_back(crew, a) == "204"
   expect outcome(claim_for(crew, a, 0, 20, [tug])) == "201" and step(crew, a, "start") == "200"
   expect outcome(claim_for(mate, b, 20, 30, [tug])) == "201"
   expect outcome(mate.patch("{b}/claim", `{"until":"2027-03-01T09:40:00Z"}`)) == "200"
@@ -54,6 +56,7 @@ fn set_up_staff(name: Str) -> Customer {
       (boss, "POST PUT PATCH DELETE /turnarounds/*"),
       (crew, "POST PUT PATCH DELETE /turnarounds/* except {crew_routes}"),
       (coordinator, "POST PATCH {crew_routes}"),
+      (coordinator, "DELETE /turnarounds/:id/tasks/:name/start"),
     ],
   }
 }

@@ -215,6 +215,7 @@ pub type Action =
   | claim_changed
   | claim_released
   | task_started
+  | start_taken_back
   | task_finished
   | hold_placed
   | hold_released

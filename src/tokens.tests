@@ -61,6 +61,9 @@ const writes: List<(Text, Text, Text)> = [
   ("POST", "/turnarounds/:id/tasks/:name/claim", `{"until":"2030-01-01T00:00:00Z"}`),
   ("PATCH", "/turnarounds/:id/tasks/:name/claim", `{"equipment":["tug"]}`),
   ("POST", "/turnarounds/:id/tasks/:name/start", ""),
+  ("DELETE", "/turnarounds/:id/tasks/:name/start", ""),
+  ("POST", "/turnarounds/:id/tasks/:name/claim", `{"until":"2030-01-01T00:00:00Z"}`),
+  ("POST", "/turnarounds/:id/tasks/:name/start", ""),
   ("POST", "/turnarounds/:id/tasks/:name/finish", ""),
   ("POST", "/aircraft/:registration/holds", `{"reason":"Fuel"}`),
   ("POST", "/holds/:id/release", ""),

@@ -1,4 +1,4 @@
-// The routes by which crew report that they've started and finished a task.
+// The routes by which crew report that they've started and finished a task, or take a start back.
 import error
 import server/http { Request, Response }
 import server/saved_state { Tx }
@@ -7,11 +7,12 @@ import ./access { Crew }
 import ./bookings
 import ./calendar
 import ./plans { find_task }
-import ./state { Booking, database, Name, Starts, State, Task, TaskKey, Turnaround, Work }
+import ./state { Booking, database, Name, Starts, State, Status, Task, TaskKey, Turnaround, Work }
 import ./turnarounds
 
 pub fn add_routes(edit router: http.Router<Text>) {
   router.write("POST /turnarounds/:id/tasks/:name/start", start)
+  router.write("DELETE /turnarounds/:id/tasks/:name/start", take_back_start)
   router.write("POST /turnarounds/:id/tasks/:name/finish", finish)
 }
 
@@ -59,6 +60,45 @@ fn start(crew: Crew, request: Request, id: Str, name: Name) -> Response {
     state.tasks.put(key, started)
     plans.record(edit state, edit tx, key, task, :task_started)
     http.json_of(200, plans.view(state, key, started))
+  })
+}
+
+fn check_only_starter(task: Task, user: Str) {
+  if task.progress is :done(_) { fail plans.wrong_status(task) }
+  if not task.has_begun {
+    fail error.conflict("the task hasn't been started", code: "not_started")
+  }
+
+  :one(starter) = task.starts else fail plans.must_be_finished()
+  if starter != user {
+    fail error.forbidden("someone else started this task", code: "not_starter")
+  }
+}
+
+fn has_work(state: State, id: Str) -> Bool {
+  claim result == any name: Text { state.tasks.row((id, name))?.has_begun == true }
+
+  state.tasks.all().under(id).to_list().any(((_, task)) => task.has_begun)
+}
+
+// For a start that was a mistake. The task then counts as never started.
+fn take_back_start(crew: Crew, request: Request, id: Str, name: Name) -> Response {
+  key: TaskKey = (id, name)
+  database.write(request, crew.caller, (state, tx) => {
+    task = find_task(state, key)
+    check_only_starter(task, tx.user_id)
+    var progress = copy task.progress
+    if task.booking()?.person == tx.user_id {
+      bookings.release(edit state, edit tx, key, task, "its start was taken back")
+      progress = :open
+    }
+
+    state.tasks.put(key, Task { ..task, progress, has_begun: false, starts: :unrecorded })
+    turnaround = turnarounds.find_open(state, id)
+    status = if has_work(state, id) { turnaround.status } else { Status.planned }
+    state.turnarounds.put(id, Turnaround { ..turnaround, status })
+    plans.record(edit state, edit tx, key, task, :start_taken_back, "the turnaround is {status}")
+    http.empty(204)
   })
 }
 

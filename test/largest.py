@@ -116,11 +116,14 @@ def fill_the_calendars(cora, ann):
     assert len(delayed["moved"]) == MAX_TASKS
     ok(cora, "POST", f"{turnarounds[1]}/cancellation", {"reason": LONGEST_NOTE})
 
-    # The rules for a removal and for a first start read every task of the turnaround.
+    # The rules for a removal, a first start and taking that back read every task of the turnaround.
     first = f"{turnarounds[2]}/tasks/{longest_name(0)}"
     refused("is_prerequisite", cora, "DELETE", first)
     ok(cora, "DELETE", f"{turnarounds[2]}/tasks/{longest_name(MAX_TASKS - 1)}")
     ok(ann, "PATCH", f"{first}/claim", {"from": None, "until": at(90)})
+    for method in ["POST", "DELETE"]:
+        ok(ann, method, f"{first}/start")
+    ok(ann, "POST", f"{first}/claim", {"until": at(90), "equipment": equipment})
     for step in ["start", "finish"]:
         ok(ann, "POST", f"{first}/{step}")
     return full
