@@ -3,8 +3,8 @@ import tasks
 import time
 import server/scenarios { move_clock, Reply, TestClient }
 import ./desk {
-  add_equipment, admin, at, book, certify, claim_for, each_of, on_the_day, outcome, place_hold,
-  Ramp, schedule, step, with_ramp,
+  add_equipment, admin, at, begin, book, certify, claim_for, each_of, on_the_day, outcome,
+  place_hold, Ramp, schedule, step, take_back, with_ramp,
 }
 
 with scenarios
@@ -194,6 +194,74 @@ test "a claim can't start without an active crew member, or with equipment out o
       expect admin().patch(path, mended).status() == 200
       expect ramp.runs(a) == ["fuel 09:00-09:15"]
     }
+  })
+}
+
+test "a claim can't start while another turnaround has its aircraft" {
+  with_airport(ramp => {
+    (a, b) = (schedule(ramp.cora, "NA", 0, 60), schedule(ramp.cora, "NA", 1440, 1500))
+    (today, tomorrow) = (ramp.plan(a, "fuel", 10), ramp.plan(b, "fuel", 10))
+    begin(ramp.ann, tomorrow)
+    expect outcome(ramp.ann.delete("{tomorrow}/claim")) == "204"
+    expect outcome(claim_for(ramp.ann, today, 0, 30)) == "201"
+    expect ramp.runs(a) == ["fuel 09:00-09:10 cannot_start"]
+    expect ramp.verdict(a) == "at_risk 09:10 +0"
+
+    expect take_back(ramp.ann, tomorrow) == "204" and ramp.verdict(a) == "on_time 09:10 +0"
+    expect step(ramp.ann, today, "start") == "200"
+    expect outcome(claim_for(ramp.bo, tomorrow, 1440, 1470)) == "201"
+    expect ramp.runs(b) == ["fuel 09:00-09:10"] and ramp.verdict(b) == "on_time 09:10 +0"
+  })
+}
+
+test "the other turnaround is expected to leave, but only after its departure and after now" {
+  with_airport(ramp => {
+    (a, b) = (schedule(ramp.cora, "NA", 0, 60), schedule(ramp.cora, "NA", 60, 180))
+    desk.complete(ramp.ann, ramp.plan(a, "fuel", 10))
+    if each(false, true) { expect step(ramp.cora, a, "clearance") == "200" }
+    next = ramp.plan(b, "fuel", 10)
+    expect ramp.runs(b) == ["fuel 10:00-10:10 unclaimed"]
+    expect outcome(claim_for(ramp.bo, next, 60, 120)) == "201"
+    expect ramp.runs(b) == ["fuel 10:00-10:10 cannot_start"]
+
+    later = json.object().put("from", at(60) + 1ms).finish()
+    expect outcome(ramp.bo.patch("{next}/claim", later)) == "200"
+    expect ramp.runs(b) == ["fuel 10:00-10:10"]
+
+    move_clock(65m)
+    expect ramp.runs(b) == ["fuel 10:05-10:15 cannot_start"]
+    expect ramp.cora.post("{a}/cancellation", `{"reason":"Fog"}`).status() == 200
+    expect ramp.runs(b) == ["fuel 10:05-10:15"]
+  })
+}
+
+test "started work is interrupted if it loses its claimant or its equipment" {
+  with_airport(ramp => {
+    a = schedule(ramp.cora, "NA", 0, 60)
+    fuel = ramp.plan(a, "fuel", 10)
+    begin(ramp.ann, fuel, ["tug", "truck"])
+    was = ramp.forecast(a)
+    for (path, broken, mended) in [
+      ("/equipment/truck", `{"is_in_service":false}`, `{"is_in_service":true}`),
+      ("/people/ann", `{"is_active":false}`, `{"is_active":true}`),
+      ("/people/ann", `{"role":"coordinator"}`, `{"role":"crew"}`),
+    ] {
+      expect admin().patch(path, broken).status() == 200
+      shown = admin().get("{a}/forecast")
+      expect shown.json_at("tasks") == was.json_at("tasks").replace("[]", `["interrupted"]`)
+      expect shown.text_at("outlook") == "at_risk"
+      expect admin().patch(path, mended).status() == 200
+      expect ramp.verdict(a) == "on_time 09:10 +0"
+    }
+
+    // It can be finished without a certification.
+    expect admin().delete("/people/ann/certifications/ramp").status() == 204
+    expect ramp.runs(a) == ["fuel 09:00-09:10"]
+
+    move_clock(35m)
+    expect admin().patch("/equipment/truck", `{"is_in_service":false}`).status() == 200
+    expect ramp.runs(a) == ["fuel 09:00-09:35 overdue outside_booking interrupted"]
+    expect step(ramp.ann, fuel, "finish") == "200" and ramp.runs(a) == ["fuel 09:00-09:35"]
   })
 }
 
