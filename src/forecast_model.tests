@@ -67,7 +67,7 @@ fn runs_of(stops: [Stop], tasks: [Task], now: Moment) -> List<Run> {
   runs
 }
 
-data Step is Json { turnaround: Text, task: Text }
+pub data Step is Json { turnaround: Text, task: Text }
 
 fn path_of(id: Str, runs: [Run]) -> List<Step> {
   unfinished = runs
@@ -86,10 +86,11 @@ fn path_of(id: Str, runs: [Run]) -> List<Step> {
   path
 }
 
-// `expiries` is by person and certification. Everyone in the model stays an active crew member.
-pub data Fitness { expiries: Map<(Text, Text), Moment>, out_of_service: List<Text> }
+// `expiries` is by person and certification. Everyone but `off_crew` is an active crew member.
+pub data Fitness { expiries: Map<(Text, Text), Moment>, out_of_service: List<Text>, off_crew: Text? }
 
-fn warnings_of(run: Run, fitness: Fitness, now: Moment) -> List<Text> {
+// `others` are the other turnarounds of the task's aircraft.
+fn warnings_of(run: Run, others: [Stop], fitness: Fitness, now: Moment) -> List<Text> {
   task = run.task
   var warnings = List<Text>()
   if task.status == "done" { return warnings }
@@ -98,16 +99,25 @@ fn warnings_of(run: Run, fitness: Fitness, now: Moment) -> List<Text> {
   if task.status == "started" and run.start + task.length() < now { warnings.push("overdue") }
   booking = task.booking else return warnings
   if booking.until < run.finish { warnings.push("outside_booking") }
-  is_fit = fitness.expiries.get((booking.person, task.certification)) is some(expiry)
-    and run.start < expiry
-    and not booking.equipment.any(item => fitness.out_of_service.has(item))
-  if task.status == "claimed" and not is_fit { warnings.push("cannot_start") }
+  is_short = fitness.off_crew == booking.person
+    or booking.equipment.any(item => fitness.out_of_service.has(item))
+  is_certified =
+    fitness.expiries.get((booking.person, task.certification)) is some(expiry) and run.start < expiry
+  has_aircraft = others.all(other => {
+    other.status == "planned" or (run.start > other.departure and run.start > now)
+  })
+
+  if task.status == "claimed" and (is_short or not is_certified or not has_aircraft) {
+    warnings.push("cannot_start")
+  }
+
+  if task.status == "started" and is_short { warnings.push("interrupted") }
   warnings
 }
 
-data Line is Json { name: Text, status: Text, start: Moment, finish: Moment, warnings: List<Text> }
+pub data Line is Json { name: Text, status: Text, start: Moment, finish: Moment, warnings: List<Text> }
 
-data Forecast is Json {
+pub data Forecast is Json {
   turnaround: Text,
   as_of: Moment,
   ready_at: Moment?,
@@ -121,6 +131,7 @@ data Airport { stops: List<Stop>, tasks: List<Task>, holds: List<Hold>, fitness:
 
 fn Airport.forecast(self, stop: Stop, now: Moment) -> Forecast {
   runs = runs_of(@stops, @tasks, now)
+  others = @stops.filter(other => other.aircraft == stop.aircraft and other.id != stop.id)
   tasks = runs
     .filter(run => run.task.turnaround == stop.id)
     .map(run => Line {
@@ -128,7 +139,7 @@ fn Airport.forecast(self, stop: Stop, now: Moment) -> Forecast {
       status: run.task.status,
       start: run.start,
       finish: run.finish,
-      warnings: warnings_of(run, @fitness, now),
+      warnings: warnings_of(run, others, @fitness, now),
     })
     .sorted_by(line => (line.start, line.name[..]))
 
@@ -161,8 +172,8 @@ fn items_at<T: Json + Owned>(client: TestClient, path: Str) -> List<T> {
   json.decode<Items<T>>(client.get("{path}?limit=200").body).items
 }
 
-// Checks both routes, given the paths of the open turnarounds. Returns each outlook and warning.
-pub fn check_forecasts(client: TestClient, paths: [Text], fitness: Fitness) -> List<Text> {
+// Checks both routes, given the paths of the open turnarounds. Returns the forecast of each.
+pub fn check_forecasts(client: TestClient, paths: [Text], fitness: Fitness) -> List<Forecast> {
   stops = paths
     .map(path => json.decode<Stop>(client.get(path).body))
     .sorted_by(stop => (stop.departure, stop.id[..]))
@@ -171,13 +182,13 @@ pub fn check_forecasts(client: TestClient, paths: [Text], fitness: Fitness) -> L
   listed = items_at<Forecast>(client, "/forecasts")
   expect listed.size == stops.size
 
-  var seen = List<Text>()
+  var seen = List<Forecast>()
   for i, stop in stops {
     expect listed[i]
       == Forecast { ..airport.forecast(stop, listed[i].as_of), tasks: [], critical_path: [] }
     shown = json.decode<Forecast>(client.get("/turnarounds/{stop.id}/forecast").body)
     expect shown == airport.forecast(stop, shown.as_of)
-    seen += [shown.outlook] + shown.tasks.flat_map(line => line.warnings)
+    seen.push(shown)
   }
 
   seen

@@ -8,7 +8,7 @@ import ./desk {
   add_equipment, admin, at, certify, claim_for, correct, each_of, hire, place_hold, Ramp, schedule,
   with_ramp,
 }
-import ./forecast_model { check_forecasts, Fitness }
+import ./forecast_model { check_forecasts, Fitness, Forecast }
 
 const all_equipment: List<Text> = ["tug", "belt", "van"]
 
@@ -518,13 +518,40 @@ fn Model.check_flight(self, flight: Int) {
     == if @is_open(flight) { @blocker_count(flight) } else { 0 }
 }
 
-// `unplanned` is a turnaround that the scene began with, and that no step touches.
+// A task that's forecast to start now, with no warning, really can. But an overdue one is forecast
+// to finish now, so a task may still be waiting for that.
+fn Model.check_nothing_is_stuck(self, forecasts: [Forecast]) {
+  if forecasts.any(shown => shown.tasks.any(line => line.warnings.has("overdue"))) { return }
+  for shown in forecasts {
+    for line in shown.tasks {
+      if line.start == shown.as_of and line.warnings.is_empty() {
+        expect @jobs.any(job => job.name == line.name and @can_start(job))
+      }
+    }
+  }
+}
+
+// Every other minute, someone is off the crew while the forecasts are read.
 fn Model.check_forecasts(edit self, unplanned: Str) {
+  if @now % 2 == 0 { return @compare_forecasts(unplanned, none) }
+  id = copy @crew[@now % @crew.size].name
+  loss = if @now % 4 == 1 { `{"is_active":false}` } else { `{"role":"coordinator"}` }
+  expect admin().patch("/people/{id}", loss).status() == 200
+  @compare_forecasts(unplanned, id)
+  expect admin().patch("/people/{id}", `{"is_active":true,"role":"crew"}`).status() == 200
+}
+
+// `unplanned` is a turnaround that the scene began with, and that no step touches.
+fn Model.compare_forecasts(edit self, unplanned: Str, off_crew: Text?) {
   paths =
     @flights.filter(flight => flight.phase is not :departed | :canceled).map(flight => flight.path)
   expiries = @expiries.map((key, expiry) => ((copy @crew[key.0].name, copy key.1), at(expiry)))
-  fitness = Fitness { expiries: Map.of_pairs(expiries), out_of_service: @out_of_service }
-  @forecast_words.extend(check_forecasts(@cora, paths + [unplanned], fitness))
+  fitness = Fitness { expiries: Map.of_pairs(expiries), out_of_service: @out_of_service, off_crew }
+  forecasts = check_forecasts(@cora, paths + [unplanned], fitness)
+  @check_nothing_is_stuck(forecasts)
+  for shown in forecasts {
+    @forecast_words.extend([shown.outlook] + shown.tasks.flat_map(line => line.warnings))
+  }
 }
 
 fn Model.check_server(self) {
@@ -576,8 +603,8 @@ test "a long run has each kind of step both allowed and refused" with scenarios 
   with_ramp(ramp => {
     Model { seen, forecast_words, .. } = run_model(ramp, each(32, 33, 34), 2000)
     expect forecast_words.keys().sorted() == [
-      "at_risk", "cannot_start", "held", "late", "no_estimate", "on_time", "outside_booking",
-      "overdue", "unclaimed",
+      "at_risk", "cannot_start", "held", "interrupted", "late", "no_estimate", "on_time",
+      "outside_booking", "overdue", "unclaimed",
     ]
     for kind in [
       "claim", "change claim", "extend", "start", "finish", "release claim", "release hold", "plan",
