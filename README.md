@@ -149,7 +149,11 @@ An unfinished task's warnings come in this order:
 - `overdue`: it's started, and has run longer than its minutes.
 - `outside_booking`: it finishes after its booking's `until`.
 - `cannot_start`: it's claimed, but its claimant is deactivated, is no longer crew or won't be
-  certified at its forecast start, or its equipment is out of service.
+  certified at its forecast start, or its equipment is out of service. Or another turnaround of its
+  aircraft is under way or cleared, and the task's forecast start isn't later than both that one's
+  departure and `as_of`.
+- `interrupted`: it's started, but its claimant is deactivated or is no longer crew, or its equipment
+  is out of service.
 
 `GET /forecasts` lists them without `tasks` and `critical_path`, by departure and then id.
 `?outlook=` keeps one outlook.
@@ -250,7 +254,8 @@ src/rules.stet also checks each change against most of the proved rules.
   delay moves claims. Long random runs of planning, claiming, working, taking back, holding, delaying, clearing,
   departing, canceling and correcting the aircraft are compared with a plain model.
 - A forecast's times, warnings and critical path, including which task goes first and that none waits
-  needlessly. The same runs compare both routes with a plain forecast.
+  needlessly. The same runs compare both routes with a plain forecast, and check that a task that's
+  forecast to start now with no warning really could, unless some task is overdue.
 - That acknowledged changes outlast crashes and disk faults, and how requests that race end.
 - That a token or an invitation is only in the reply that hands it out, and never in the log or on
   disk, and that its hash is in no reply. Every route is tried, by each kind of caller. Timing isn't.

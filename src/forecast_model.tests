@@ -87,7 +87,11 @@ fn path_of(id: Str, runs: [Run]) -> List<Step> {
 }
 
 // `expiries` is by person and certification. Everyone but `off_crew` is an active crew member.
-pub data Fitness { expiries: Map<(Text, Text), Moment>, out_of_service: List<Text>, off_crew: Text? }
+pub data Fitness {
+  expiries: Map<(Text, Text), Moment>,
+  out_of_service: List<Text>,
+  off_crew: Text?,
+}
 
 // `others` are the other turnarounds of the task's aircraft.
 fn warnings_of(run: Run, others: [Stop], fitness: Fitness, now: Moment) -> List<Text> {
@@ -101,8 +105,8 @@ fn warnings_of(run: Run, others: [Stop], fitness: Fitness, now: Moment) -> List<
   if booking.until < run.finish { warnings.push("outside_booking") }
   is_short = fitness.off_crew == booking.person
     or booking.equipment.any(item => fitness.out_of_service.has(item))
-  is_certified =
-    fitness.expiries.get((booking.person, task.certification)) is some(expiry) and run.start < expiry
+  is_certified = fitness.expiries.get((booking.person, task.certification)) is some(expiry)
+    and run.start < expiry
   has_aircraft = others.all(other => {
     other.status == "planned" or (run.start > other.departure and run.start > now)
   })
@@ -115,7 +119,13 @@ fn warnings_of(run: Run, others: [Stop], fitness: Fitness, now: Moment) -> List<
   warnings
 }
 
-pub data Line is Json { name: Text, status: Text, start: Moment, finish: Moment, warnings: List<Text> }
+pub data Line is Json {
+  name: Text,
+  status: Text,
+  start: Moment,
+  finish: Moment,
+  warnings: List<Text>,
+}
 
 pub data Forecast is Json {
   turnaround: Text,

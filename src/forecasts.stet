@@ -83,28 +83,53 @@ fn Forecast.new(state: State, now: Moment) -> Forecast {
 // ## Warnings
 
 // They're shown in this order.
-type Warning = unclaimed | no_estimate | overdue | outside_booking | cannot_start
+type Warning = unclaimed | no_estimate | overdue | outside_booking | cannot_start | interrupted
 Warning is Json
 
-fn can_start(state: State, task: Task, booking: Booking, start: Moment) -> Bool {
-  is_fit = state.people.read(booking.person, person => {
-    person.is_active and person.role is :crew and is_certified(person, task.certification, start)
-  }) else panic("a claimant is a stored person")
+fn has_crew_and_equipment(state: State, booking: Booking) -> Bool {
+  is_on_crew = state.people.read(
+    booking.person,
+    person => person.is_active and person.role is :crew,
+  ) else panic("a claimant is a stored person")
 
-  is_fit and booking.equipment.all(id => {
+  is_on_crew and booking.equipment.all(id => {
     state.equipment.read(id, item => item.is_in_service) else panic("equipment is never removed")
   })
 }
 
-fn warnings_of(state: State, task: Task, span: Span, now: Moment) -> List<Warning> {
+fn can_start(state: State, task: Task, booking: Booking, start: Moment) -> Bool {
+  has_certification = state.people.read(
+    booking.person,
+    person => is_certified(person, task.certification, start),
+  ) else panic("a claimant is a stored person")
+
+  has_certification and has_crew_and_equipment(state, booking)
+}
+
+// If another turnaround has this one's aircraft, it keeps it until its departure, or now at least.
+fn aircraft_taken_until(state: State, id: Str, aircraft: Str, now: Moment) -> Moment? {
+  (holder_id, holder) = try state.turnarounds.find(it => it.on_ground, aircraft)
+  if holder_id == id { none } else { max(holder.departure, now) }
+}
+
+fn warnings_of(
+  state: State,
+  task: Task,
+  span: Span,
+  taken_until: Moment?,
+  now: Moment,
+) -> List<Warning> {
   if task.progress is :done(_) { return [] }
+  is_taken = taken_until is some(time) and span.start <= time
   Warning.all.filter(warning => match warning {
     :unclaimed => task.progress is :open
     :no_estimate => task.minutes is none
     :overdue => task.progress is :started(_, started_at) and now - started_at > length_of(task)
     :outside_booking => task.booking() is some(booking) and span.finish > booking.until
-    :cannot_start =>
-      task.progress is :claimed(booking) and not can_start(state, task, booking, span.start)
+    :cannot_start => task.progress is :claimed(booking)
+      and (is_taken or not can_start(state, task, booking, span.start))
+    :interrupted =>
+      task.progress is :started(booking, _) and not has_crew_and_equipment(state, booking)
   })
 }
 
@@ -112,10 +137,11 @@ fn warnings_of(state: State, task: Task, span: Span, now: Moment) -> List<Warnin
 data TaskForecast { name: Text, status: TaskStatus, span: Span, warnings: List<Warning> }
 
 // By name.
-fn Forecast.tasks_of(self, state: State, id: Str) -> List<TaskForecast> {
+fn Forecast.tasks_of(self, state: State, id: Str, aircraft: Str) -> List<TaskForecast> {
+  taken_until = aircraft_taken_until(state, id, aircraft, @now)
   state.tasks.all().under(id).to_list().map(((key, task)) => {
     span = @timetable.span(@positions[key])
-    warnings = warnings_of(state, task, span, @now)
+    warnings = warnings_of(state, task, span, taken_until, @now)
     TaskForecast { name: key.1, status: plans.status_of(task), span, warnings }
   })
 }
@@ -234,7 +260,7 @@ fn show(_: Employee, request: Request, id: Str) -> Details {
   read_in_turn(request, (state, now) => {
     turnaround = turnarounds.find_open(state, id)
     forecast = Forecast(state, now)
-    tasks = forecast.tasks_of(state, id)
+    tasks = forecast.tasks_of(state, id, turnaround.aircraft)
     path = critical_path.of_turnaround(forecast.timetable, id)
     Details {
       summary: format.Flat(summary_of(state, id, turnaround, tasks, now)),
@@ -252,7 +278,8 @@ fn list(_: Employee, request: Request, filter: Filter, wanted: Wanted) -> Listin
     forecast = Forecast(state, now)
     rows = state.turnarounds.all_by(it => it.open_departure)
     listing(rows.page<Summary>(wanted.cursor, wanted.limit, (id, turnaround) => {
-      summary = summary_of(state, id, turnaround, forecast.tasks_of(state, id), now)
+      tasks = forecast.tasks_of(state, id, turnaround.aircraft)
+      summary = summary_of(state, id, turnaround, tasks, now)
       if filter.outlook is none or filter.outlook == summary.outlook { summary } else { none }
     }))
   })

@@ -531,10 +531,12 @@ fn Model.check_nothing_is_stuck(self, forecasts: [Forecast]) {
   }
 }
 
-// Every other minute, someone is off the crew while the forecasts are read.
+// Every other minute, someone is off the crew while the forecasts are read. Few tasks are started
+// at any time, so it's someone who is at work if there is anyone.
 fn Model.check_forecasts(edit self, unplanned: Str) {
   if @now % 2 == 0 { return @compare_forecasts(unplanned, none) }
-  id = copy @crew[@now % @crew.size].name
+  person = @jobs.first_where(job => job.stage is :started)?.person else (@now % @crew.size)
+  id = copy @crew[person].name
   loss = if @now % 4 == 1 { `{"is_active":false}` } else { `{"role":"coordinator"}` }
   expect admin().patch("/people/{id}", loss).status() == 200
   @compare_forecasts(unplanned, id)
