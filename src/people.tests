@@ -1,5 +1,5 @@
 import tasks
-import server/scenarios { anonymous }
+import server/scenarios { anonymous, start }
 import ./desk { accept, admin, bearing, hire, invite, outcome, with_server }
 
 with scenarios
@@ -90,6 +90,24 @@ test "an administrator who has lost the role can't get back in by an invitation 
     expect cy.get("/people").status() == 200
     invitation = admin().post("/people/bo/invitation", "").text_at("invitation")
     expect accept(bearing("bo", invitation)).get("/people").status() == 200
+  })
+}
+
+test "replacing ADMIN_TOKEN ends its invitations, and nothing else" {
+  with_server(() => {
+    (eve, fay_invited) = (invite("eve", "administrator"), invite("fay", "administrator"))
+    adam = hire("adam", "administrator")
+    added = adam.post("/people", `{"id":"gus","name":"Gus","role":"crew"}`)
+    gus = bearing("gus", added.text_at("invitation"))
+    start([])
+    fay = accept(fay_invited)
+
+    start(["ADMIN_TOKEN=the-secret-that-replaces-it"])
+    expect eve.post("/token", "").status() == 401 and eve.get("/people").status() == 401
+    for person in [accept(gus), adam, fay] { expect person.get("/people").status() == 200 }
+
+    again = bearing("admin", "the-secret-that-replaces-it").post("/people/eve/invitation", "")
+    expect accept(bearing("eve", again.text_at("invitation"))).get("/people").status() == 200
   })
 }
 

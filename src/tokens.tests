@@ -27,6 +27,15 @@ test "a token signs in its own person, and nothing like it signs in anyone" with
   })
 }
 
+test "an old invitation with no record of its maker, or of their secret, signs in nobody" {
+  var people: People = store.Table()
+  credential = fake_invitation(each("", "ADMIN_TOKEN"))
+  people.put("eve", Person { name: "Eve", role: :administrator, credential })
+  people.put("bo", Person { name: "Bo", role: :crew, credential: fake_credential("old") })
+  expect holder(people, "invited") is none
+  expect holder(people, "old") is some(("bo", _))
+}
+
 test "nobody can be hired under the name that ADMIN_TOKEN's holds have" with scenarios {
   with_server(() => {
     hold = place_hold(admin(), "G-ABCD")
