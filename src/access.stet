@@ -28,7 +28,9 @@ pub fn sign_in(admin_key: keys.Key, request: http.SignInRequest) -> auth.SignIn<
   if proof is not none { return auth.by_proof(proof, Role.administrator.code) }
 
   auth.by_hash(request.bearer(), hash => {
-    (id, role) = tokens.holder(database.state().people, codec.hex(hash)) else return :unknown
+    secret = tokens.current_fingerprint()
+    (id, role) = tokens.holder(database.state().people, codec.hex(hash), it => it == secret)
+      else return :unknown
     :found(id, role)
   })
 }

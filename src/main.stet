@@ -21,6 +21,7 @@ import ./holds
 import ./people
 import ./plans
 import ./state { database }
+import ./tokens
 import ./turnarounds
 import ./work
 
@@ -46,12 +47,14 @@ fn main() {
   host = settings.host("HOST") else "127.0.0.1"
   port = settings.port("PORT") else 8080
   admin_key = access.admin_key()
+  fingerprint = tokens.fingerprint_of(admin_key)
   http_config = http.Config { max_body: 65_536, logged_params: ["id"] }
 
   // Check the settings first, since opening the data may upgrade it, and that can't be undone.
   http_config.validate(host)
   core_count = config.core_count(port)
   with saved_state.Store = saved_state_disk.open(database),
+      settings.Given = settings.give(fingerprint),
       forecasts.Turns = semaphore.Semaphore.new(core_count) {
     cores.each(core_count, _ => {
       http.serve(

@@ -199,11 +199,13 @@ pub State is saved_state.Stored {
     }
   }
 
-  // A person's role or token may have been taken away since their request began.
+  // A person's role or token may have been taken away since their request began. The secret that
+  // made an invitation was checked then, and can't have changed without a restart.
   fn check_caller(self, user: saved_state.AppUser, _now: Moment) {
     hash = user.key_hash else return  // ADMIN_TOKEN has none.
-    is_current =
-      tokens.holder(@people, hash) is some((id, role)) and id == user.id and role == user.role
+    is_current = tokens.holder(@people, hash, _ => true) is some((id, role))
+      and id == user.id
+      and role == user.role
     if not is_current { fail error.new(401, code: "access_changed") }
   }
 }

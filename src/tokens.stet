@@ -2,11 +2,32 @@
 // secret, so the fields that have them are private, and no other module can put one in a reply, the
 // history or the log. Keep this module small, and have nothing in it return a hash.
 import codec
+import keys
+import settings
 import client/new_token { NewToken }
 import server/auth
 import server/http { Response }
 import server/store
 import ./state { invited_code, Person }
+
+// The first administrator's secret, and the name that they act under. No stored person has it.
+const admin_name: Literal = "ADMIN_TOKEN"
+
+// Tells one ADMIN_TOKEN from another. It's a one-way hash, and can't be used to sign in.
+pub type Fingerprint { text: Text }
+
+pub Fingerprint is store.Row
+
+pub fn fingerprint_of(admin_key: keys.Key) -> Fingerprint {
+  :ok(key) = Keys.derive(admin_key, "invitations") else fail unusable_key()
+  :ok(signature) = Keys.sign(key, "fingerprint") else fail unusable_key()
+  Fingerprint { text: codec.hex(signature) }
+}
+
+fn unusable_key() -> settings.Invalid { settings.invalid(admin_name, "couldn't be fingerprinted") }
+
+// That of the ADMIN_TOKEN that the server was started with.
+pub fn current_fingerprint() -> Fingerprint { settings.Given<Fingerprint>.get() }
 
 // A new person gets an invitation, which can only be exchanged for a token. So the administrator
 // who hands it over never sees the token, and can't act as them. Only hashes are stored.
@@ -14,6 +35,8 @@ pub type Credential {
   hash: Text,
   pub readonly is_invitation: Bool,
   pub readonly made_by: Text = "",  // empty if it was saved before this was recorded
+  // if ADMIN_TOKEN made it, unless that was before this was recorded
+  made_under: Fingerprint? = none,
 }
 
 pub Credential is store.Row
@@ -30,14 +53,27 @@ pub PersonIndexes is store.Indexes<Text, Person> {
 pub type People = store.Table<Text, Person, store.InMemory, PersonIndexes>
 
 // Whoever made an invitation has seen it, so it mustn't outlast their right to make one.
-spec fn is_left_behind(people: People, credential: Credential) -> Bool {
-  credential.is_invitation
-    and people.row(credential.made_by) is some(inviter)
-    and not (inviter.is_active and inviter.role is :administrator)
+spec fn is_backed(
+  people: People,
+  invitation: Credential,
+  is_in_force: pure fn(Fingerprint) -> Bool,
+) -> Bool {
+  if invitation.made_by == "ADMIN_TOKEN" {
+    invitation.made_under is some(secret) and is_in_force(secret)
+  } else {
+    people.row(invitation.made_by) is some(inviter)
+      and inviter.is_active
+      and inviter.role is :administrator
+  }
 }
 
 // Returns the id of whoever has the token or invitation with this hash, and their role's code.
-pub fn holder(people: People, hash: Str) -> (Text, Int)? {
+// `is_in_force` says whether a fingerprint is the present ADMIN_TOKEN's.
+pub fn holder(
+  people: People,
+  hash: Str,
+  is_in_force: pure fn(Fingerprint) -> Bool,
+) -> (Text, Int)? {
   // Nobody is signed in by another's token, when deactivated, or with a role by an invitation.
   claim if result is some((id, code)) {
     people.row(id) is some(person)
@@ -46,15 +82,19 @@ pub fn holder(people: People, hash: Str) -> (Text, Int)? {
       and code == if person.credential.is_invitation { 0 } else { person.role.code }
   }
 
-  // A former administrator has no way back in.
-  claim if result is some((id, _)) {
-    people.row(id) is some(person) and not is_left_behind(people, person.credential)
+  // An invitation works only while the administrator or the secret that made it is in authority.
+  claim if result is some((id, _))
+      and people.row(id) is some(person)
+      and person.credential.is_invitation {
+    is_backed(people, person.credential, is_in_force)
   }
 
   // And nobody else is locked out.
   claim every id: Text {
     if people.row(id) is some(person) and person.is_active and person.credential.hash == hash {
-      result?.0 == id or is_left_behind(people, person.credential)
+      result?.0 == id
+        or (person.credential.is_invitation
+          and not is_backed(people, person.credential, is_in_force))
     }
   }
 
@@ -73,7 +113,8 @@ pub fn new_invitation() -> Secret { Secret { token: auth.new_token(), is_invitat
 pub fn new_token() -> Secret { Secret { token: auth.new_token(), is_invitation: false } }
 
 pub fn Secret.credential(self, made_by: Str) -> Credential {
-  Credential { hash: codec.hex(@token.hash), is_invitation: @is_invitation, made_by }
+  made_under: Fingerprint? = if made_by == admin_name { current_fingerprint() } else { none }
+  Credential { hash: codec.hex(@token.hash), is_invitation: @is_invitation, made_by, made_under }
 }
 
 // Call this in the change that saves its credential. A repeat of that request then gets 409.

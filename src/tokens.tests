@@ -32,8 +32,8 @@ test "an old invitation with no record of its maker, or of their secret, signs i
   credential = fake_invitation(each("", "ADMIN_TOKEN"))
   people.put("eve", Person { name: "Eve", role: :administrator, credential })
   people.put("bo", Person { name: "Bo", role: :crew, credential: fake_credential("old") })
-  expect holder(people, "invited") is none
-  expect holder(people, "old") is some(("bo", _))
+  expect holder(people, "invited", _ => true) is none
+  expect holder(people, "old", _ => true) is some(("bo", _))
 }
 
 test "nobody can be hired under the name that ADMIN_TOKEN's holds have" with scenarios {
