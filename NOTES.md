@@ -33,6 +33,8 @@
 12. A request that's refused changes nothing, not even the other fields that it sent.
 13. Only the person who started a task can take that back. Finished work, and anyone else's start, is
     never undone.
+14. An invitation works only while the administrator or the secret that made it is still in
+    authority. The secret itself is never saved.
 
 ## Other rules
 People
@@ -40,8 +42,11 @@ People
 - A person is deactivated, and never removed. They can't sign in then, even to release a hold. Their
   holds stay open, and their claims stay until a coordinator releases them, as after a change of role.
 - An invitation works once, and doesn't expire. If the reply with a token is lost, invite them again.
-- An invitation works only while whoever made it is an active administrator. That never ends one
-  made by `ADMIN_TOKEN`, even if that's changed, or by a build that didn't record who made it.
+- An invitation works while whoever made it is an active administrator, or while `ADMIN_TOKEN` is the
+  secret that made it. So it works again if either is put back. One that was saved with no record of
+  its maker, or of which secret made it, gets 401, and that person can be invited again.
+- Replacing an administrator's token doesn't end their invitations. If it leaked, invite those people
+  again too.
 - Administrators are trusted with invitations. One who exchanges an invitation can act as that
   person, even after being dismissed. So accept only an invitation, and never a token, from anyone.
 - People don't replace their own tokens. One that leaks while its person has an open hold can be

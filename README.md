@@ -14,6 +14,10 @@ open questions and the finer rules.
 `HOST` (127.0.0.1) and `PORT` (8080), and keeps its data in the folder `DATA` (data). If it's called
 by a domain name, put that in `HOSTS`.
 
+Make `ADMIN_TOKEN` random, since the data has a fingerprint of it that a guess could be tested against.
+If it leaks, restart with another, which ends the invitations that it made. Those that were already
+exchanged for tokens go on working, so look in `/history` for whom it invited.
+
 The server may use as much memory as `STET_MEMORY` says, or else its container's or its machine's.
 **Allow 100 KB for each open turnaround of 20 tasks,** such as `STET_MEMORY=2G` for 22,000 and `4G`
 for 40,000, and 30 KB for each closed one. A turnaround takes up to 15 KB to store, each forecast
@@ -161,8 +165,8 @@ An unfinished task's warnings come in this order:
 ## What's proved
 
 These hold for every route, on a server that started empty. They take the store library's word for
-how its tables work. Data from an earlier build can have two exceptions: a turnaround that was
-canceled with work half done blocks nothing, and an invitation may outlast its maker's dismissal.
+how its tables work. Data from an earlier build can have one exception: a turnaround that was
+canceled with work half done blocks nothing.
 
 An aircraft here means a registration. Nothing proves that it's the one that's really at the stand.
 
@@ -212,8 +216,9 @@ Holds and tokens
 - Only a person can make their own token, and nobody else can replace it while they have an open
   hold. But whoever has a person's invitation counts as them, even the administrator who made it.
 - A token or an invitation signs in only its own person, and only while they're active. An invitation
-  gives no role, and doesn't work while its maker is deactivated or no longer an administrator. What's
-  proved is looking the person up by the token's hash. The rest of signing in is only tested.
+  gives no role, and works just while its maker is an active administrator, or the `ADMIN_TOKEN` that
+  made it is in force. What's proved is looking the person up by the token's hash. The rest of signing
+  in is only tested, and so is telling one secret from another by its fingerprint.
 - A person's record, in a reply or the history, gives away nothing of their token. The compiler lets
   only src/tokens.stet read a stored hash. That nothing leaks from there, or from sign-in, which sees
   the caller's own token and its hash, is only tested.

@@ -10,7 +10,7 @@ import server/http { Response }
 import server/store
 import ./state { invited_code, Person }
 
-// The first administrator's secret, and the name that they act under. No stored person has it.
+// The first administrator's setting, and the name that they act under. No stored person has it.
 const admin_name: Literal = "ADMIN_TOKEN"
 
 // Tells one ADMIN_TOKEN from another. It's a one-way hash, and can't be used to sign in.
@@ -35,8 +35,7 @@ pub type Credential {
   hash: Text,
   pub readonly is_invitation: Bool,
   pub readonly made_by: Text = "",  // empty if it was saved before this was recorded
-  // if ADMIN_TOKEN made it, unless that was before this was recorded
-  made_under: Fingerprint? = none,
+  made_under: Fingerprint? = none,  // which ADMIN_TOKEN made it, if one did and that was recorded
 }
 
 pub Credential is store.Row
@@ -101,9 +100,14 @@ pub fn holder(
   (id, person) = try people.find(it => it.credential, hash)
   if not person.credential.is_invitation { return (id, person.role.code) }
 
-  // ADMIN_TOKEN isn't a stored person, and never loses its role.
-  inviter = people.get(person.credential.made_by) else return (id, invited_code)
-  if inviter.is_active and inviter.role is :administrator { (id, invited_code) } else { none }
+  has_authority = if person.credential.made_by == admin_name {
+    person.credential.made_under is some(secret) and is_in_force(secret)
+  } else {
+    inviter = try people.get(person.credential.made_by)
+    inviter.is_active and inviter.role is :administrator
+  }
+
+  if has_authority { (id, invited_code) } else { none }
 }
 
 // A token or an invitation that has just been made.
