@@ -2,7 +2,8 @@ import json
 import tasks
 import server/scenarios { move_clock }
 import ./desk {
-  actions, add_task, admin, at, certify, claim_for, hire, outcome, schedule, step, with_ramp,
+  actions, add_equipment, add_task, admin, at, certify, claim_for, each_of, hire, outcome, Ramp,
+  schedule, step, with_ramp,
 }
 
 with scenarios
@@ -133,6 +134,68 @@ test "a started task gets more time or other equipment only if that's free" {
     expect step(ramp.bo, b, "finish") == "200"
     expect outcome(ramp.ann.patch("{a}/claim", `{"equipment":["belt"]}`)) == "200"
     expect ramp.ann.get(a).is_time_near("work.started_at", -15m)
+  })
+}
+
+// Ann's task has run a minute past its booking, with the tug and the belt. Returns its path.
+fn Ramp.run_late(self) -> Text {
+  late = add_task(@cora, @turnaround, "fuel")
+  expect outcome(claim_for(@ann, late, 0, 1, ["tug", "belt"])) == "201"
+  expect step(@ann, late, "start") == "200"
+  move_clock(2m)
+  late
+}
+
+test "a task that runs late hands back equipment, and keeps its times and the rest" {
+  with_ramp(ramp => {
+    late = ramp.run_late()
+    (anns, bos) = (
+      add_task(ramp.cora, schedule(ramp.cora, "N1"), "fuel"),
+      add_task(ramp.cora, schedule(ramp.cora, "N2"), "fuel"),
+    )
+    expect outcome(claim_for(ramp.ann, anns, 0, 30)) == "201"
+    expect outcome(claim_for(ramp.bo, bos, 0, 30, ["tug"])) == "201"
+    expect step(ramp.bo, bos, "start") == "409 equipment_in_use"
+
+    was = ramp.ann.get(late)
+    for _ in ["first", "retry"] {
+      reply = ramp.ann.patch("{late}/claim", `{"equipment":["belt"]}`)
+      expect reply.status() == 200 and reply.body == was.body.replace(`"tug",`, "")
+    }
+
+    details = each_of(ramp.bo.get("/equipment/tug/history"), "items", "detail")
+    expect details[0].ends_with(", no longer with tug")
+    expect step(ramp.bo, bos, "start") == "200"
+
+    add_equipment("van")
+    refusal = ramp.ann.patch("{late}/claim", `{"equipment":["belt","van"]}`)
+    expect refusal.status() == 400 and refusal.text_at("field") == "until"
+    expect step(ramp.ann, anns, "start") == "409 person_at_work"
+    expect outcome(ramp.bo.patch("{bos}/claim", `{"equipment":["belt"]}`)) == "409 equipment_in_use"
+  })
+}
+
+test "a late task needs a future `until` for any other change" {
+  with_ramp(ramp => {
+    late = ramp.run_late()
+    add_equipment("van")
+    was = ramp.ann.get(late).body
+    for body in [
+      `{"equipment":["van"]}`,
+      `{"equipment":[],"from":null}`,
+      `{"equipment":[],"until":"2027-03-01T09:01:30Z"}`,
+    ] {
+      expect ramp.ann.patch("{late}/claim", body).text_at("field") == "until"
+    }
+
+    expect outcome(ramp.bo.patch("{late}/claim", `{"equipment":[]}`)) == "403 not_claimant"
+    expect ramp.ann.get(late).body == was
+
+    // What it keeps needn't be in service.
+    expect admin().patch("/equipment/tug", `{"is_in_service":false}`).status() == 200
+    for body in [`{"equipment":["tug"]}`, `{"equipment":[]}`] {
+      expect outcome(ramp.ann.patch("{late}/claim", body)) == "200"
+    }
   })
 }
 
