@@ -137,12 +137,18 @@ fn Model.claim_job(edit self, i: Int, person: Int, edit rng: Rng) {
   if @agree("claim", reply, job.stage is :open and @can_book(new)) { @jobs[i] = new }
 }
 
+fn Model.is_late(self, job: Job) -> Bool { job.stage is :started and job.until <= @now }
+
 // What the body leaves out stays as it was.
 fn Model.change_claim(edit self, i: Int, person: Int, edit rng: Rng) {
   job = copy @jobs[i]
   var new = copy job, body = json.object()
+  var keeps_from = true
   if rng.below(2) == 0 {
     new.from = @now + rng.below(3) - 1
+
+    // The model doesn't have the seconds of a booking that began when it was made.
+    keeps_from = @is_late(job) and @cora.get(job.path).text_at("booking.from") == "{at(new.from)}"
     body = body.put("from", at(new.from))
   }
 
@@ -156,16 +162,29 @@ fn Model.change_claim(edit self, i: Int, person: Int, edit rng: Rng) {
     body = body.put("equipment", new.equipment)
   }
 
-  new.from = max(new.from, @now)
+  only_gives_up =
+    keeps_from and new.until == job.until and new.equipment.all(item => job.equipment.has(item))
+  is_late_return = @is_late(job) and only_gives_up
+  if not is_late_return { new.from = max(new.from, @now) }
   reply = @crew[person].patch("{job.path}/claim", body.finish())
   is_own = job.is_booked() and job.person == person
   is_changed = if job.stage is :started {
-    @agree("extend", reply, is_own and @can_extend(job, new))
+    @agree("extend", reply, is_own and (is_late_return or @can_extend(job, new)))
   } else {
     @agree("change claim", reply, is_own and @can_book(new))
   }
 
   if is_changed { @jobs[i] = new }
+}
+
+// Whoever is at work can always hand back equipment, whatever the time and the other bookings.
+fn Model.hand_back(edit self, i: Int, edit rng: Rng) {
+  job = copy @jobs[i]
+  kept = job.equipment.filter(_ => rng.below(2) == 0)
+  body = json.object().put("equipment", kept).finish()
+  kind = if @is_late(job) { "hand back late" } else { "hand back" }
+  _ = @agree(kind, @crew[job.person].patch("{job.path}/claim", body), true)
+  @jobs[i] = Job { ..job, equipment: kept, from: if @is_late(job) { job.from } else { @now } }
 }
 
 fn Model.start_job(edit self, i: Int, person: Int) {
@@ -462,6 +481,7 @@ fn Model.take_step(edit self, edit rng: Rng) {
     38..=42 => {
       move_clock(1m)
       @now += 1
+      if @jobs.find_where(job => job.stage is :started) is some(i) { @hand_back(i, edit rng) }
     }
     43..=45 => @correct_aircraft(flight, edit rng)
     else => @work(edit rng)
@@ -608,6 +628,7 @@ test "a long run has each kind of step both allowed and refused" with scenarios 
       "at_risk", "cannot_start", "held", "interrupted", "late", "no_estimate", "on_time",
       "outside_booking", "overdue", "unclaimed",
     ]
+    expect seen.has(("hand back", true)) and seen.has(("hand back late", true))
     for kind in [
       "claim", "change claim", "extend", "start", "finish", "release claim", "release hold", "plan",
       "replan", "remove", "delay", "clear", "withdraw", "depart", "cancel", "correct", "take back",
