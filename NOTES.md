@@ -35,6 +35,8 @@
     never undone.
 14. An invitation works only while the administrator or the secret that made it is still in
     authority. The secret itself is never saved.
+15. A task that runs late keeps its person, and any equipment that it hasn't given up, until it's
+    finished or released.
 
 ## Other rules
 People
@@ -99,7 +101,10 @@ Claims
   are checked again at the start.
 - A task starts only within its booking. To start early or late, change the claim first.
 - A claim that's never started stays until it's changed or released, even when its time has passed.
-- A task that runs late keeps its person and equipment. Others can book them, but can't start.
+- Others can book a late task's person and equipment, but can't start with them.
+- Once a started task has reached its `until`, a PATCH that adds no equipment and changes neither time
+  is accepted, and leaves the booking's times as they were. So is a repeat, which gives up nothing.
+  Any other change needs a future `until`.
 - Finishing frees the rest of the booking. Releasing a started task makes it open again.
 - A started task's claim can get another `until` or other equipment, but can't move to later.
 - A task's `work` shows the equipment that it had last. What it gave up is in the history.

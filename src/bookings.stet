@@ -132,6 +132,10 @@ fn Claim.booking(self, person: Str, now: Moment) -> Booking {
   Booking { person, equipment: @equipment, from, until: @until }
 }
 
+fn Claim.only_gives_up_equipment(self, held: Booking) -> Bool {
+  @from == held.from and @until == held.until and @equipment.all(item => held.equipment.has(item))
+}
+
 pub fn summary(booking: Booking) -> Text { "from {booking.from} until {booking.until}" }
 
 fn claim_task(crew: Crew, request: Request, id: Str, name: Name, wanted: Claim) -> Response {
@@ -180,7 +184,8 @@ fn record_change(
   history.record(edit state, edit tx, :claim_changed, about, detail)
 }
 
-// If the new booking is refused, the old one is kept.
+// If the new booking is refused, the old one is kept. A late task may be unable to book more time,
+// so it needs none to give up equipment.
 fn change_claim(
   crew: Crew,
   request: Request,
@@ -194,7 +199,13 @@ fn change_claim(
     was = task.booking() else fail plans.wrong_status(task)
     check_claimant(was, tx)
     wanted = patch.applied_to(Claim { from: was.from, until: was.until, equipment: was.equipment })
-    booking = wanted.booking(tx.user_id, tx.now)
+    is_late = task.progress is :started(_, _) and was.until <= tx.now
+    booking = if is_late and wanted.only_gives_up_equipment(was) {
+      Booking { ..was, equipment: wanted.equipment }
+    } else {
+      wanted.booking(tx.user_id, tx.now)
+    }
+
     changed = if task.progress is :started(_, started_at) {
       if booking.from > tx.now { fail plans.wrong_status(task) }
       extend(edit state, key, task, booking, started_at)

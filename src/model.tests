@@ -462,6 +462,18 @@ fn Model.see_off(edit self, edit rng: Rng) {
   }
 }
 
+fn Model.wait(edit self, minutes: Int) {
+  move_clock(1m * minutes)
+  @now += minutes
+}
+
+// Few tasks would stay started until their booking ends, so the wait is sometimes for that.
+fn Model.pass_time(edit self, edit rng: Rng) {
+  i = @jobs.find_where(job => job.stage is :started) else return @wait(1)
+  @wait(if rng.below(2) == 0 { max(@jobs[i].until - @now, 1) } else { 1 })
+  @hand_back(i, edit rng)
+}
+
 fn Model.take_step(edit self, edit rng: Rng) {
   (flight, person) = (@some_flight(edit rng), rng.below(@crew.size))
   match if @jobs.is_empty() { 0 } else { rng.below(100) } {
@@ -478,11 +490,7 @@ fn Model.take_step(edit self, edit rng: Rng) {
     26..=33 => @release_hold(person)
     34..=35 => @recertify(person, edit rng)
     36..=37 => @set_in_service(all_equipment[rng.below(all_equipment.size)], rng.below(4) > 0)
-    38..=42 => {
-      move_clock(1m)
-      @now += 1
-      if @jobs.find_where(job => job.stage is :started) is some(i) { @hand_back(i, edit rng) }
-    }
+    38..=42 => @pass_time(edit rng)
     43..=45 => @correct_aircraft(flight, edit rng)
     else => @work(edit rng)
   }

@@ -129,6 +129,17 @@ def fill_the_calendars(cora, ann):
     return full
 
 
+def hand_back_late(cora, ann):
+    """The task has the most equipment, and gives it all up after its booking has ended."""
+    task = add_task(cora, schedule(cora, "LATE"), "fuel")
+    ok(ann, "POST", f"{task}/claim", {"until": at(90), "equipment": list(map(longest_name, range(MAX_EQUIPMENT)))})
+    ok(ann, "POST", f"{task}/start")
+    until = datetime.now(timezone.utc) + timedelta(seconds=5)
+    was = ok(ann, "PATCH", f"{task}/claim", {"until": until.isoformat()})["booking"]
+    time.sleep(5.1)
+    assert ok(ann, "PATCH", f"{task}/claim", {"equipment": []})["booking"] == {**was, "equipment": []}
+
+
 def fill_the_rest(cora, ann, full):
     hold = {"reason": LONGEST_NOTE}
     for issuer in [cora, ann, ADMIN]:
@@ -186,6 +197,7 @@ def main():
         cora, ann = hire("cora", "coordinator"), hire("ann", "crew")
         race_for_a_tug(cora)
         full = fill_the_calendars(cora, ann)
+        hand_back_late(cora, ann)
         fill_the_rest(cora, ann, full)
         correct_the_aircraft(cora, full)
 
