@@ -230,12 +230,32 @@ pub proof fn sound_stages_keep_work_off_cleared_aircraft(airport: State) {
   claim airport.clears_no_aircraft_with_half_done_work()
 }
 
+pub spec fn State.has_work(self, id: Str) -> Bool {
+  any name: Text { @tasks.row((id, name))?.has_begun == true }
+}
+
 // A turnaround on the ground keeps its aircraft's others from starting, so it has to have work.
-spec fn State.blocks_only_for_work(self) -> Bool {
+pub spec fn State.blocks_only_for_work(self) -> Bool {
   every id: Text {
-    if @turnarounds.row(id)?.status is some(:under_way | :cleared) {
-      any name: Text { @tasks.row((id, name))?.has_begun == true }
-    }
+    if @turnarounds.row(id)?.status is some(:under_way | :cleared) { @has_work(id) }
+  }
+}
+
+// A change to one task and its turnaround only has to answer for that turnaround.
+pub proof fn other_turnarounds_keep_work(before: State, after: State, key: TaskKey) {
+  require every id: Text {
+    id == key.0 or after.turnarounds.row(id) == before.turnarounds.row(id)
+  }
+
+  require every other: TaskKey {
+    other == key or after.tasks.row(other) == before.tasks.row(other)
+  }
+
+  require after.has_work(key.0) or after.turnarounds.row(key.0)?.status is some(:planned)
+  claim if before.blocks_only_for_work() { after.blocks_only_for_work() }
+
+  prove every id: Text {
+    if id != key.0 and before.has_work(id) { after.has_work(id) }
   }
 }
 

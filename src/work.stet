@@ -7,7 +7,10 @@ import ./access { Crew }
 import ./bookings
 import ./calendar
 import ./plans { find_task }
-import ./state { Booking, database, Name, Starts, State, Status, Task, TaskKey, Turnaround, Work }
+import ./state {
+  Booking, database, Name, other_turnarounds_keep_work, Starts, State, Status, Task, TaskKey,
+  Turnaround, Work,
+}
 import ./turnarounds
 
 pub fn add_routes(edit router: http.Router<Text>) {
@@ -32,14 +35,21 @@ fn check_within(booking: Booking, now: Moment) {
   }
 }
 
-// A turnaround gets under way with its first task.
-fn get_under_way(edit state: State, edit tx: Tx, id: Str) {
-  turnaround = turnarounds.find_open(state, id)
-  if turnaround.status is not :planned { return }
-  turnarounds.check_not_busy(state, turnaround.aircraft)
+// Saves a task as started. A turnaround gets under way with its first.
+fn save_start(edit state: State, edit tx: Tx, key: TaskKey, started: Task) {
+  require started.has_begun
+  claim if succeeds and (old state).blocks_only_for_work() { state.blocks_only_for_work() }
 
-  under_way = Turnaround { ..turnaround, status: :under_way }
-  turnarounds.save(edit state, edit tx, id, under_way, :turnaround_under_way)
+  turnaround = turnarounds.find_open(state, key.0)
+  if turnaround.status is :planned {
+    turnarounds.check_not_busy(state, turnaround.aircraft)
+    under_way = Turnaround { ..turnaround, status: :under_way }
+    turnarounds.save(edit state, edit tx, key.0, under_way, :turnaround_under_way)
+  }
+
+  state.tasks.put(key, started)
+  prove state.tasks.row((key.0, key.1))?.has_begun == true
+  proof other_turnarounds_keep_work(old state, state, key)
 }
 
 fn start(crew: Crew, request: Request, id: Str, name: Name) -> Response {
@@ -53,11 +63,10 @@ fn start(crew: Crew, request: Request, id: Str, name: Name) -> Response {
     check_within(booking, tx.now)
     bookings.check_in_service(state, booking.equipment)
     bookings.check_idle(state, key, booking)
-    get_under_way(edit state, edit tx, id)
 
     starts: Starts = if task.has_begun { :several } else { :one(tx.user_id) }
     started = Task { ..task, progress: :started(booking, tx.now), has_begun: true, starts }
-    state.tasks.put(key, started)
+    save_start(edit state, edit tx, key, started)
     plans.record(edit state, edit tx, key, task, :task_started)
     http.json_of(200, plans.view(state, key, started))
   })
@@ -76,9 +85,24 @@ fn check_only_starter(task: Task, user: Str) {
 }
 
 fn has_work(state: State, id: Str) -> Bool {
-  claim result == any name: Text { state.tasks.row((id, name))?.has_begun == true }
+  claim result == state.has_work(id)
 
-  state.tasks.all().under(id).to_list().any(((_, task)) => task.has_begun)
+  (key, _) = state.tasks.all().under(id).to_list().first_where(((_, task)) => task.has_begun)
+    else return false
+  prove state.tasks.row((id, key.1))?.has_begun == true
+  true
+}
+
+// A turnaround is planned again if that leaves it no work. Returns its status.
+fn save_as_never_started(edit state: State, key: TaskKey, task: Task) -> Status {
+  claim if succeeds and (old state).blocks_only_for_work() { state.blocks_only_for_work() }
+
+  state.tasks.put(key, task)
+  turnaround = turnarounds.find_open(state, key.0)
+  status = if has_work(state, key.0) { turnaround.status } else { Status.planned }
+  state.turnarounds.put(key.0, Turnaround { ..turnaround, status })
+  proof other_turnarounds_keep_work(old state, state, key)
+  status
 }
 
 // For a start that was a mistake. The task then counts as never started.
@@ -93,10 +117,13 @@ fn take_back_start(crew: Crew, request: Request, id: Str, name: Name) -> Respons
       progress = :open
     }
 
-    state.tasks.put(key, Task { ..task, progress, has_begun: false, starts: :unrecorded })
-    turnaround = turnarounds.find_open(state, id)
-    status = if has_work(state, id) { turnaround.status } else { Status.planned }
-    state.turnarounds.put(id, Turnaround { ..turnaround, status })
+    status = save_as_never_started(edit state, key, Task {
+      ..task,
+      progress,
+      has_begun: false,
+      starts: :unrecorded,
+    })
+
     plans.record(edit state, edit tx, key, task, :start_taken_back, "the turnaround is {status}")
     http.empty(204)
   })
