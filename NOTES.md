@@ -1,15 +1,7 @@
 # Notes
 
 ## Open questions
-- **What should a correction do when the old aircraft has an open hold?** The ticket doesn't say. A
-  hold on a wrong registration may be about the aircraft that's really at the stand, and leaving it
-  behind would let a coordinator overrule its issuer (rules 4 and 5). So once work has begun, the
-  correction is refused until the hold is released. A `planned` turnaround may leave a held aircraft,
-  as it always could by being canceled and planned again. If that hold was meant for the new aircraft,
-  someone has to place it there.
-- **Should a cleared turnaround that's corrected to a held aircraft lose its clearance, or be
-  refused?** The ticket says that it keeps its status, but rule 4 forbids that. The correction is
-  accepted and the clearance is withdrawn, since a refusal would leave it free to depart.
+None.
 
 ## Rules that must always hold
 1. A task starts only when its prerequisites are finished, and only by its claimant, who holds a
@@ -65,6 +57,7 @@ Turnarounds and tasks
 - Every task names a certification. Its prerequisites are in the same turnaround, with no cycles.
 - A task's `minutes` are part of its plan, and only the forecast uses them. A task that has none is
   shown without that field.
+- The history keeps no task descriptions, old or new.
 - A task can't be edited while it's started or done. It can't be removed once it has begun,
   or while another depends on it.
 - A turnaround can't be canceled until every task that has begun is finished, even one whose claim
@@ -83,9 +76,14 @@ Correcting the aircraft
 - A coordinator can correct it until the turnaround has departed or been canceled. Another spelling
   of the present registration is no change of aircraft.
 - The turnaround keeps its id and its status, and is then listed and forecast as the new aircraft's
-  alone. But if it's cleared and the new aircraft has an open hold, its clearance is withdrawn.
+  alone.
+- If it's cleared and the new aircraft has an open hold, it's corrected and its clearance is withdrawn.
+  A refusal would leave it free to depart.
 - One that's under way or cleared is refused with 409 `aircraft_held` while its present aircraft has
-  an open hold, or else `aircraft_busy` while the new one has a turnaround that's under way or cleared.
+  an open hold, which may be about the aircraft that's really at the stand. Otherwise it's refused
+  with `aircraft_busy` while the new one has a turnaround that's under way or cleared.
+- A `planned` one may leave a held aircraft. If that hold was meant for the new aircraft, someone has
+  to place it there.
 - Holds never move. Each stays on the registration that it named. Half-done work does move, so it
   then blocks the new aircraft and not the old one.
 - A correction is one `aircraft_changed` entry, in the histories of the turnaround and both aircraft,
@@ -113,6 +111,9 @@ Delays
 - A delay moves the departure, the claims of tasks that haven't started, and the arrival if no work
   has started. A claim that can't move is released, and the reply says why. Another turnaround's
   bookings are never displaced.
+- The order of two delays can matter. If Ann's claims on A and then B are back to back, delaying A
+  first releases her claim on it, and delaying B first keeps both.
+- A clearance outlasts a delay, however long.
 - Changing a turnaround's times by PATCH moves no claims.
 
 Holds and clearance
@@ -148,6 +149,12 @@ Forecasts
 - With 1,000 turnarounds of 20 claimed tasks, either route answers within a second.
 - Only the server's memory limits how much a forecast covers, and it has no time limit. One is worked
   out at a time for each core, up to four. Other callers wait their turn, and `as_of` is when it came.
+
+Requests
+- The machine's clock is trusted. Setting it back can revive a certification, or have work finish
+  before it started.
+- An `Idempotency-Key` lasts a day. A repeat after that is carried out again.
+- An unknown cursor gives the first page.
 
 Limits
 - An id, or a task's or a certification's name, has up to 40 lower-case letters, digits, `-` and `_`.

@@ -1,5 +1,7 @@
 # Reviews
 
+The bug below is fixed, and the owner has settled every question. NOTES.md has the rules as they stand.
+
 ## 2027-01-06, at ea3d6cc
 
 **No bug found.** The gaps below were all seen on the built server, and are for the owner to decide.
