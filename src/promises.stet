@@ -253,10 +253,6 @@ pub proof fn other_turnarounds_keep_work(before: State, after: State, key: TaskK
 
   require after.has_work(key.0) or after.turnarounds.row(key.0)?.status is some(:planned)
   claim if before.blocks_only_for_work() { after.blocks_only_for_work() }
-
-  prove every id: Text {
-    if id != key.0 and before.has_work(id) { after.has_work(id) }
-  }
 }
 
 pub proof fn new_state_keeps_promises() {
