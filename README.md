@@ -206,7 +206,7 @@ Correcting the aircraft
 - It keeps the turnaround's status, except that a clearance is withdrawn just when the new aircraft
   has an open hold.
 - A turnaround that's under way or cleared never leaves an aircraft that has an open hold. A planned
-  one may, and that hold then no longer blocks it.
+  one may, even if it's planned because a start was taken back, and that hold then no longer blocks it.
 - That a fair correction is accepted and saves the registration that was sent, and that a refused
   one saves nothing, is only tested.
 
@@ -245,8 +245,9 @@ History
 These aren't proved, but a change that breaks one isn't saved:
 
 - Only administrators change people and equipment, and only coordinators plan, clear and close.
-- Only crew claim, start, take back and finish. Only its claimant or a coordinator changes or releases a claim,
-  and a coordinator can't make it begin earlier or change its equipment.
+- Only crew claim, start, take back and finish. Only its claimant or a coordinator changes or releases
+  a claim, and a coordinator can't make it begin earlier or change its equipment.
+- Taking back a start leaves another's claim as it was.
 - A turnaround with no tasks isn't cleared.
 - Nobody places more than 2,000 holds in 24 hours.
 - The caller's token and role are still good when their change is made.
@@ -256,8 +257,9 @@ src/rules.stet also checks each change against most of the proved rules.
 ## What's only tested
 
 - That fair requests are accepted, what the replies and the history say, cycles in a plan, and how a
-  delay moves claims. Long random runs of planning, claiming, working, taking back, holding, delaying, clearing,
-  departing, canceling and correcting the aircraft are compared with a plain model.
+  delay moves claims. Long random runs of planning, claiming, working, taking back, handing back late
+  equipment, holding, delaying, clearing, departing, canceling and correcting the aircraft are compared
+  with a plain model.
 - A forecast's times, warnings and critical path, including which task goes first and that none waits
   needlessly. The same runs compare both routes with a plain forecast, and check that a task that's
   forecast to start now with no warning really could, unless some task is overdue.
