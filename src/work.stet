@@ -97,7 +97,7 @@ fn has_work(state: State, id: Str) -> Bool {
 fn save_as_never_started(edit state: State, key: TaskKey, task: Task) -> Status {
   claim if succeeds and (old state).blocks_only_for_work() { state.blocks_only_for_work() }
 
-  state.tasks.put(key, task)
+  state.tasks.put(key, Task { ..task, has_begun: false, starts: :unrecorded })
   turnaround = turnarounds.find_open(state, key.0)
   status = if has_work(state, key.0) { turnaround.status } else { Status.planned }
   state.turnarounds.put(key.0, Turnaround { ..turnaround, status })
@@ -111,19 +111,13 @@ fn take_back_start(crew: Crew, request: Request, id: Str, name: Name) -> Respons
   database.write(request, crew.caller, (state, tx) => {
     task = find_task(state, key)
     check_only_starter(task, tx.user_id)
-    var progress = copy task.progress
+    var left = copy task
     if task.booking()?.person == tx.user_id {
       bookings.release(edit state, edit tx, key, task, "its start was taken back")
-      progress = :open
+      left.progress = :open
     }
 
-    status = save_as_never_started(edit state, key, Task {
-      ..task,
-      progress,
-      has_begun: false,
-      starts: :unrecorded,
-    })
-
+    status = save_as_never_started(edit state, key, left)
     plans.record(edit state, edit tx, key, task, :start_taken_back, "the turnaround is {status}")
     http.empty(204)
   })
