@@ -14,15 +14,11 @@ open questions and the finer rules.
 `HOST` (127.0.0.1) and `PORT` (8080), and keeps its data in the folder `DATA` (data). If it's called
 by a domain name, put that in `HOSTS`.
 
-Make `ADMIN_TOKEN` random, since the data has a fingerprint of it that a guess could be tested against.
-If it leaks, restart with another, which ends the invitations that it made. Those that were already
-exchanged for tokens go on working, so look in `/history` for whom it invited.
-
 The server may use as much memory as `STET_MEMORY` says, or else its container's or its machine's.
 **Allow 100 KB for each open turnaround of 20 tasks,** such as `STET_MEMORY=2G` for 22,000 and `4G`
 for 40,000, and 30 KB for each closed one. A turnaround takes up to 15 KB to store, each forecast
-takes about 15 KB more for every open one, and up to four forecasts are worked out at once. Allow
-five times as much if most claims have ten pieces of equipment with long ids. A forecast that doesn't
+takes about 15 KB more for every open one, and one is worked out at a time for each core, up to four.
+Allow five times as much if most claims have ten pieces of equipment with long ids. A forecast that doesn't
 fit gets 507 `over_memory`, or 503. One of 22,000 turnarounds takes about a second.
 
 This takes one turnaround from start to finish:
@@ -103,12 +99,37 @@ size by `?limit=`, up to 200. Tasks and certifications come whole. A refusal loo
 `{"error": "equipment_booked", "message": "…", "field": "equipment[0]"}`. To retry a write safely,
 send an `Idempotency-Key` header.
 
+## Tokens and invitations
+
+An administrator who adds a person gets an invitation to hand over, and the person exchanges it for a
+token of their own. An invitation works once, and doesn't expire. If the reply with the token is lost,
+invite them again.
+
+Administrators are trusted with invitations. One who exchanges an invitation can act as that person,
+even after being dismissed. So accept only an invitation, and never a token, from anyone.
+
+An invitation works while whoever made it is an active administrator, or while `ADMIN_TOKEN` is the
+secret that made it. So it works again if either is put back. One that an earlier build saved with no
+record of its maker, or of which secret made it, gets 401, and that person can be invited again.
+
+`ADMIN_TOKEN` acts under that name, so whoever has it can release the holds that it placed. Make it
+random, since the data has a fingerprint of it that a guess could be tested against.
+
+| If this leaks | Then |
+|-|-|
+| A person's token | An administrator invites them again, since people don't replace their own. While they have an open hold that's refused, and only deactivating them stops the token |
+| An administrator's token | Replacing it doesn't end the invitations that they made, so invite those people again too |
+| `ADMIN_TOKEN` | Restart with another, which ends the invitations that it made. Tokens that they were already exchanged for go on working, so look in `/history` for whom it invited |
+
 ## Taking back a start
 
 Whoever made a task's only start can take it back by `DELETE T/tasks/:name/start`, even after a
-release. Their own claim on it is released, and another's stays. The task counts as never started, and
-if no other was, its turnaround is `planned` again. The history keeps the start, and adds
-`start_taken_back`. The refusals come in this order:
+release. There's no time limit, and it takes no certification. Their own claim on the task is released,
+and another's stays. The task counts as never started, so its next start is its only one. If no other
+task has begun, its turnaround is `planned` again.
+
+The history keeps the start. It adds `claim_released` if the starter had the claim, and then
+`start_taken_back`, whose `detail` gives the turnaround's status. The refusals come in this order:
 
 | If | Then |
 |-|-|
@@ -120,15 +141,25 @@ if no other was, its turnaround is `planned` again. The history keeps the start,
 
 ## Correcting the aircraft
 
-`PATCH T` with another `aircraft` makes it that aircraft's turnaround, with the same id, status, tasks,
-claims and work. The histories of the turnaround and of both aircraft show `aircraft_changed`. Holds
-stay on the registration that they named. Once work has begun, three cases need more care:
+Until a turnaround has departed or been canceled, `PATCH T` with another `aircraft` makes it that
+aircraft's alone, with the same id, status, tasks, claims and work. Another spelling of the present
+registration is no change of aircraft.
+
+Holds stay on the registration that they named. A `planned` turnaround may leave a held aircraft, so if
+that hold was meant for the new one, someone has to place it there. Half-done work goes with the
+turnaround, so it then blocks the new aircraft and not the old one. For a turnaround that's under way
+or cleared, the first of these that fits applies:
 
 | If | Then |
 |-|-|
-| The present aircraft has an open hold | 409 `aircraft_held`. Its issuer has to release it, after holding the right aircraft if the danger is there |
+| The present aircraft has an open hold | 409 `aircraft_held`, since the hold may be about the aircraft that's really at the stand. Its issuer has to release it, after holding the right aircraft if the danger is there |
 | The new one has a turnaround that's under way or cleared | 409 `aircraft_busy`. To swap two aircraft, first move one turnaround to a registration that's not in use |
-| The turnaround is cleared, and the new one has an open hold | It's corrected, and its clearance is withdrawn |
+| The turnaround is cleared, and the new one has an open hold | It's corrected, and its clearance is withdrawn. A refusal would leave it free to depart |
+
+A correction is one `aircraft_changed` entry in the histories of the turnaround and of both aircraft.
+Its `detail` has both registrations, and its `about` has the new `aircraft` and the `former_aircraft`.
+If the same request changes another field, `turnaround_changed` follows it. Earlier entries stay under
+the aircraft that they named, and later ones go under the new one.
 
 ## Forecasts
 
