@@ -2,8 +2,8 @@ import json
 import tasks
 import server/scenarios { move_clock }
 import ./desk {
-  actions, add_equipment, add_task, admin, at, certify, claim_for, each_of, hire, outcome, Ramp,
-  schedule, step, with_ramp,
+  actions, add_equipment, add_task, admin, at, begin, certify, claim_for, each_of, hire, outcome,
+  Ramp, schedule, step, with_ramp,
 }
 
 with scenarios
@@ -120,9 +120,8 @@ test "a claimant changes their booking, and keeps the old one if that's refused"
 test "a started task gets more time or other equipment only if that's free" {
   with_ramp(ramp => {
     (a, b) = (add_task(ramp.cora, ramp.turnaround, "a"), add_task(ramp.cora, ramp.turnaround, "b"))
-    expect outcome(claim_for(ramp.ann, a, 0, 10, ["tug"])) == "201"
-    expect outcome(claim_for(ramp.bo, b, 0, 10, ["belt"])) == "201"
-    expect step(ramp.ann, a, "start") == "200" and step(ramp.bo, b, "start") == "200"
+    begin(ramp.ann, a, ["tug"], until: 10)
+    begin(ramp.bo, b, ["belt"], until: 10)
     expect outcome(ramp.ann.patch("{a}/claim", `{"equipment":["belt"]}`)) == "409 equipment_booked"
 
     move_clock(15m)
@@ -140,8 +139,7 @@ test "a started task gets more time or other equipment only if that's free" {
 // Ann's task has run a minute past its booking, with the tug and the belt. Returns its path.
 fn Ramp.run_late(self) -> Text {
   late = add_task(@cora, @turnaround, "fuel")
-  expect outcome(claim_for(@ann, late, 0, 1, ["tug", "belt"])) == "201"
-  expect step(@ann, late, "start") == "200"
+  begin(@ann, late, ["tug", "belt"], until: 1)
   move_clock(2m)
   late
 }
@@ -223,8 +221,7 @@ test "a claim is released by its claimant or a coordinator, even once it's start
 
     expect outcome(ramp.ann.delete("{task}/claim")) == "204"
 
-    expect outcome(claim_for(ramp.bo, task, 0, 10, ["tug"])) == "201"
-    expect step(ramp.bo, task, "start") == "200"
+    begin(ramp.bo, task, ["tug"], until: 10)
     expect outcome(ramp.cora.delete("{task}/claim")) == "204"
     expect step(ramp.bo, task, "finish") == "409 task_open"
     expect actions("/people/bo").last() == "claim_released"

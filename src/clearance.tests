@@ -1,13 +1,11 @@
 import tasks
 import server/scenarios
 import ./desk {
-  actions, add_task, claim_for, complete, each_of, outcome, place_hold, Ramp, schedule, step,
+  actions, add_task, begin, complete, each_of, outcome, place_hold, Ramp, schedule, status_at, step,
   with_ramp,
 }
 
 with scenarios
-
-fn status(ramp: Ramp) -> Text { ramp.cora.get(ramp.turnaround).text_at("status") }
 
 fn blockers(ramp: Ramp) -> List<Text> {
   refusal = ramp.cora.post("{ramp.turnaround}/clearance", "")
@@ -30,8 +28,7 @@ test "clearance takes every task done and every hold released" {
       and shown.json_at("blockers.3.waiting_for") == `["a"]`
 
     complete(ramp.ann, first)
-    expect outcome(claim_for(ramp.bo, second, 0, 10)) == "201"
-      and step(ramp.bo, second, "start") == "200"
+    begin(ramp.bo, second, until: 10)
     expect step(ramp.ann, anns, "release") == "200"
     expect blockers(ramp) == ["hold", "task"]
     expect step(ramp.bo, second, "finish") == "200"
@@ -40,7 +37,8 @@ test "clearance takes every task done and every hold released" {
 
     expect step(ramp.bo, bos, "release") == "200"
     expect step(ramp.bo, ramp.turnaround, "clearance") == "403 wrong_role"
-    expect step(ramp.cora, ramp.turnaround, "clearance") == "200" and status(ramp) == "cleared"
+    expect step(ramp.cora, ramp.turnaround, "clearance") == "200"
+      and status_at(ramp.turnaround) == "cleared"
     expect step(ramp.cora, ramp.turnaround, "clearance") == "409 cleared"
   })
 }
@@ -56,7 +54,8 @@ test "a new hold, a new task or a coordinator withdraws a clearance" {
     }
 
     // It has to be granted again, even though nothing blocks it now.
-    expect status(ramp) == "under_way" and actions(ramp.turnaround).has("clearance_withdrawn")
+    expect status_at(ramp.turnaround) == "under_way"
+      and actions(ramp.turnaround).has("clearance_withdrawn")
     expect step(ramp.cora, ramp.turnaround, "departure") == "409 not_cleared"
     expect step(ramp.cora, ramp.turnaround, "clearance") == "200"
   })
@@ -72,7 +71,7 @@ test "a hold that arrives with the clearance wins, whichever is first" {
         () => place_hold(ramp.bo, "G-ABCD"),
       ),
     )
-    expect status(ramp) == "under_way"
+    expect status_at(ramp.turnaround) == "under_way"
   })
 }
 
@@ -84,7 +83,7 @@ test "a departure is final, and a later hold blocks the aircraft's next turnarou
     }
 
     _ = place_hold(ramp.bo, "G-ABCD")
-    expect status(ramp) == "departed"
+    expect status_at(ramp.turnaround) == "departed"
     expect outcome(ramp.cora.patch(ramp.turnaround, `{"stand":"B7"}`)) == "409 closed"
     expect outcome(ramp.cora.post("{ramp.turnaround}/tasks", `{"name":"b","certification":"ramp"}`))
       == "409 closed"

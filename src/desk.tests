@@ -34,10 +34,9 @@ pub fn at(minutes: Int) -> Moment {
   nine + 1m * minutes
 }
 
-// A time on 2030-05-01, given as "09:45". That day is still to come in a scene.
-pub fn on_the_day(clock: Str) -> Moment {
-  time.parse("2030-05-01T{clock}:00Z") else panic("that's a valid time")
-}
+// The minutes until 09:00 on the next day. A claim from then begins on the minute, where one from
+// today's 09:00 begins when it's made.
+pub const tomorrow = 1440
 
 pub fn certify(id: Str, name: Str, expires_at: Moment) {
   body = json.object().put("expires_at", expires_at).finish()
@@ -63,6 +62,15 @@ pub fn schedule(coordinator: TestClient, aircraft: Str, from: Int = 0, until: In
 
 pub fn correct(client: TestClient, turnaround: Str, aircraft: Str) -> Reply {
   client.patch(turnaround, json.object().put("aircraft", aircraft).finish())
+}
+
+pub fn delay_by(coordinator: TestClient, turnaround: Str, minutes: Int) -> Reply {
+  body = json.object().put("minutes", minutes).put("reason", "Fog").finish()
+  coordinator.post("{turnaround}/delay", body)
+}
+
+pub fn cancel_turnaround(coordinator: TestClient, turnaround: Str) -> Reply {
+  coordinator.post("{turnaround}/cancellation", `{"reason":"Fog"}`)
 }
 
 // Adds a task that needs the certification "ramp", and returns its path.
@@ -103,25 +111,16 @@ pub fn claim_for(
   crew.post("{task}/claim", body.finish())
 }
 
-// Claims a task between two times on 2030-05-01.
-pub fn book(crew: TestClient, task: Str, from: Str, until: Str, equipment: List<Text> = []) {
-  body = json.object()
-    .put("from", on_the_day(from))
-    .put("until", on_the_day(until))
-    .put("equipment", equipment)
-  expect outcome(crew.post("{task}/claim", body.finish())) == "201"
+// Claims a task until 09:30 or some other time, and starts it.
+pub fn begin(crew: TestClient, task: Str, equipment: List<Text> = [], until: Int = 30) {
+  expect outcome(claim_for(crew, task, 0, until, equipment)) == "201"
+  expect step(crew, task, "start") == "200"
 }
 
 // Claims, starts and finishes a task.
 pub fn complete(crew: TestClient, task: Str) {
-  expect outcome(claim_for(crew, task, 0, 10)) == "201"
-  for name in ["start", "finish"] { expect step(crew, task, name) == "200" }
-}
-
-// Claims a task until 09:30, and starts it.
-pub fn begin(crew: TestClient, task: Str, equipment: List<Text> = []) {
-  expect outcome(claim_for(crew, task, 0, 30, equipment)) == "201"
-  expect step(crew, task, "start") == "200"
+  begin(crew, task, until: 10)
+  expect step(crew, task, "finish") == "200"
 }
 
 pub fn take_back(client: TestClient, task: Str) -> Text { outcome(client.delete("{task}/start")) }
@@ -144,6 +143,9 @@ pub fn outcome(reply: Reply) -> Text {
     "{reply.status()} {reply.text_at("error")}"
   }
 }
+
+// The status of a turnaround or a task.
+pub fn status_at(path: Str) -> Text { admin().get(path).text_at("status") }
 
 // One field of each item in a reply's list.
 pub fn each_of(reply: Reply, list: Str, field: Str) -> List<Text> {

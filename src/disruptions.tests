@@ -1,15 +1,10 @@
 import server/scenarios { move_clock, Reply }
 import ./desk {
-  actions, add_task, at, certify, claim_for, complete, each_of, outcome, place_hold, Ramp, schedule,
-  step, with_ramp,
+  actions, add_task, at, begin, cancel_turnaround, certify, claim_for, complete, delay_by, each_of,
+  outcome, place_hold, schedule, status_at, step, with_ramp,
 }
 
 with scenarios
-
-fn delay_by(ramp: Ramp, minutes: Int) -> Reply {
-  body = json.object().put("minutes", minutes).put("reason", "Late inbound").finish()
-  ramp.cora.post("{ramp.turnaround}/delay", body)
-}
 
 test "a delay moves the schedule, and claims that are back to back" {
   with_ramp(ramp => {
@@ -17,7 +12,7 @@ test "a delay moves the schedule, and claims that are back to back" {
     expect outcome(claim_for(ramp.ann, a, 10, 20, ["tug"])) == "201"
     expect outcome(claim_for(ramp.ann, b, 20, 30, ["tug"])) == "201"
 
-    reply = delay_by(ramp, 5)
+    reply = delay_by(ramp.cora, ramp.turnaround, 5)
     expect reply.json_at("moved") == `["a","b"]` and reply.json_at("released") == "[]"
     expect reply.text_at("turnaround.arrival") == "{at(5)}"
     expect reply.text_at("turnaround.departure") == "{at(125)}"
@@ -38,8 +33,8 @@ test "a delay releases a claim that can't move, and says why" {
     (minutes, why) = each((45, "equipment_booked"), (20, "not_certified"), (5, "bad_time"))
     if why == "not_certified" { certify("ann", "ramp", at(30)) }
     if why == "bad_time" { move_clock(25m) }
-    expect each_of(delay_by(ramp, minutes), "released", "why") == [why]
-    expect ramp.ann.get(task).text_at("status") == "open"
+    expect each_of(delay_by(ramp.cora, ramp.turnaround, minutes), "released", "why") == [why]
+    expect status_at(task) == "open"
     expect ramp.ann.get(other).text_at("booking.from") == "{at(60)}"
     expect actions("/people/ann").last() == "claim_released"
   })
@@ -48,22 +43,21 @@ test "a delay releases a claim that can't move, and says why" {
 test "a delay leaves the arrival and started tasks alone once work is under way" {
   with_ramp(ramp => {
     task = add_task(ramp.cora, ramp.turnaround, "a")
-    expect outcome(claim_for(ramp.ann, task, 0, 20)) == "201"
-      and step(ramp.ann, task, "start") == "200"
-    expect delay_by(ramp, 30).text_at("turnaround.arrival") == "{at(0)}"
+    begin(ramp.ann, task, until: 20)
+    expect delay_by(ramp.cora, ramp.turnaround, 30).text_at("turnaround.arrival") == "{at(0)}"
     expect ramp.ann.get(task).text_at("booking.until") == "{at(20)}"
   })
 }
 
 test "a delay is forward, and never past the last time that can be written" {
   with_ramp(ramp => {
-    expect delay_by(ramp, 0).status() == 400
+    expect delay_by(ramp.cora, ramp.turnaround, 0).status() == 400
     task = add_task(ramp.cora, ramp.turnaround, "a")
     expect outcome(ramp.ann.post("{task}/claim", `{"until":"9999-12-31T23:59:00Z"}`)) == "201"
-    expect each_of(delay_by(ramp, 1), "released", "why") == ["bad_time"]
+    expect each_of(delay_by(ramp.cora, ramp.turnaround, 1), "released", "why") == ["bad_time"]
     expect outcome(ramp.cora.patch(ramp.turnaround, `{"departure":"9999-12-31T23:59:00Z"}`))
       == "200"
-    expect delay_by(ramp, 1).text_at("field") == "minutes"
+    expect delay_by(ramp.cora, ramp.turnaround, 1).text_at("field") == "minutes"
   })
 }
 
@@ -71,14 +65,13 @@ test "a cancellation waits for work in hand, frees the claims and leaves the hol
   with_ramp(ramp => {
     (a, b) = (add_task(ramp.cora, ramp.turnaround, "a"), add_task(ramp.cora, ramp.turnaround, "b"))
     expect outcome(claim_for(ramp.ann, a, 0, 20, ["tug"])) == "201"
-    expect outcome(claim_for(ramp.bo, b, 0, 20)) == "201" and step(ramp.bo, b, "start") == "200"
+    begin(ramp.bo, b, until: 20)
     _ = place_hold(ramp.bo, "G-ABCD")
 
-    path = "{ramp.turnaround}/cancellation"
-    expect outcome(ramp.cora.post(path, `{"reason":"Fog"}`)) == "409 task_started"
-    expect ramp.ann.get(a).text_at("status") == "claimed"
+    expect outcome(cancel_turnaround(ramp.cora, ramp.turnaround)) == "409 task_started"
+    expect status_at(a) == "claimed"
     expect step(ramp.bo, b, "finish") == "200"
-    expect ramp.cora.post(path, `{"reason":"Fog"}`).text_at("status") == "canceled"
+    expect cancel_turnaround(ramp.cora, ramp.turnaround).text_at("status") == "canceled"
     expect ramp.ann.get("/equipment/tug/bookings").int_at("items.size") == 0
     expect outcome(claim_for(ramp.ann, a, 0, 20)) == "409 closed"
 
@@ -91,16 +84,14 @@ test "a cancellation waits for work in hand, frees the claims and leaves the hol
 test "a cancellation is no way round work that was left half done" {
   with_ramp(ramp => {
     fueling = add_task(ramp.cora, ramp.turnaround, "fueling")
-    expect outcome(claim_for(ramp.ann, fueling, 0, 20)) == "201"
-    expect step(ramp.ann, fueling, "start") == "200"
+    begin(ramp.ann, fueling, until: 20)
     expect outcome(ramp.cora.delete("{fueling}/claim")) == "204"
 
-    path = "{ramp.turnaround}/cancellation"
-    expect outcome(ramp.cora.post(path, `{"reason":"Fog"}`)) == "409 task_begun"
+    expect outcome(cancel_turnaround(ramp.cora, ramp.turnaround)) == "409 task_begun"
     expect outcome(claim_for(ramp.bo, fueling, 0, 20)) == "201"
-    expect outcome(ramp.cora.post(path, `{"reason":"Fog"}`)) == "409 task_begun"
+    expect outcome(cancel_turnaround(ramp.cora, ramp.turnaround)) == "409 task_begun"
 
     for name in ["start", "finish"] { expect step(ramp.bo, fueling, name) == "200" }
-    expect outcome(ramp.cora.post(path, `{"reason":"Fog"}`)) == "200"
+    expect outcome(cancel_turnaround(ramp.cora, ramp.turnaround)) == "200"
   })
 }

@@ -1,10 +1,10 @@
-// The ticket's cases are on 2030-05-01, which is still to come in a scene.
 import tasks
 import time
 import server/scenarios { move_clock, Reply, TestClient }
 import ./desk {
-  add_equipment, admin, at, begin, book, certify, claim_for, each_of, on_the_day, outcome,
-  place_hold, Ramp, schedule, step, take_back, with_ramp,
+  actions, add_equipment, add_task, admin, at, begin, cancel_turnaround, certify, claim_for,
+  complete, delay_by, each_of, outcome, place_hold, Ramp, schedule, step, take_back, tomorrow,
+  with_ramp,
 }
 
 with scenarios
@@ -14,7 +14,7 @@ fn clock_of(time: Str) -> Text { time[11..16] }
 // Ann and Bo are certified until the end of 9999, and there's a truck.
 fn with_airport(scene: fn(Ramp)) {
   with_ramp(ramp => {
-    expect ramp.cora.post("{ramp.turnaround}/cancellation", `{"reason":"Unused"}`).status() == 200
+    expect cancel_turnaround(ramp.cora, ramp.turnaround).status() == 200
     for id in ["ann", "bo"] { certify(id, "ramp", last_second()) }
     add_equipment("truck")
     scene(ramp)
@@ -32,13 +32,13 @@ fn Ramp.stop_between(self, aircraft: Str, arrival: Moment, departure: Moment) ->
   path
 }
 
-// Schedules a turnaround from 09:00 on the day, and returns its path.
-fn Ramp.stop(self, aircraft: Str, until: Str) -> Text {
-  @stop_between(aircraft, on_the_day("09:00"), on_the_day(until))
+// Schedules a turnaround that arrives at 09:00 tomorrow and stays that long, and returns its path.
+fn Ramp.schedule_tomorrow(self, aircraft: Str, minutes: Int) -> Text {
+  schedule(@cora, aircraft, tomorrow, tomorrow + minutes)
 }
 
 fn Ramp.plan(self, stop: Str, name: Str, minutes: Int, after: List<Text> = []) -> Text {
-  task = desk.add_task(@cora, stop, name, after)
+  task = add_task(@cora, stop, name, after)
   @set_minutes(task, minutes)
   task
 }
@@ -85,7 +85,7 @@ fn stops_in(page: Reply) -> List<Text> {
 
 test "too much work for a stop makes it late" {
   with_airport(ramp => {
-    a = ramp.stop("NA", "09:45")
+    a = ramp.schedule_tomorrow("NA", 45)
     _ = ramp.plan(a, "deboard", 10)
     for name in ["fuel", "clean"] { _ = ramp.plan(a, name, 15, ["deboard"]) }
     board = ramp.plan(a, "board", 22, ["fuel", "clean"])
@@ -105,17 +105,17 @@ test "too much work for a stop makes it late" {
 
 test "a turnaround with no tasks is at risk, and a task with no minutes counts as 15" {
   with_airport(ramp => {
-    a = ramp.stop("NA", "09:45")
+    a = ramp.schedule_tomorrow("NA", 45)
     reply = ramp.forecast(a)
     expect "/turnarounds/{reply.text_at("turnaround")}" == a
     expect ["aircraft", "flight", "stand"].map(field => reply.text_at(field)) == ["NA", "XY1", "A1"]
-    expect reply.text_at("departure") == "{on_the_day("09:45")}"
+    expect reply.text_at("departure") == "{at(tomorrow + 45)}"
     expect reply.text_at("as_of").starts_with("2027-03-01T09:00:")
     expect reply.json_at("ready_at") == "null" and reply.int_at("late_minutes") == 0
     expect reply.text_at("outlook") == "at_risk" and reply.json_at("tasks") == "[]"
     expect reply.json_at("critical_path") == "[]"
 
-    _ = desk.add_task(ramp.cora, a, "fuel")
+    _ = add_task(ramp.cora, a, "fuel")
     expect ramp.runs(a) == ["fuel 09:00-09:15 unclaimed no_estimate"]
     expect ramp.forecast("/turnarounds/none").status() == 404
   })
@@ -123,14 +123,15 @@ test "a turnaround with no tasks is at risk, and a task with no minutes counts a
 
 test "a truck that runs late at one stand delays another, unless that one can have it first" {
   with_airport(ramp => {
-    (a, b) = (ramp.stop("NA", "10:00"), ramp.stop("NB", "09:40"))
+    (a, b) = (ramp.schedule_tomorrow("NA", 60), ramp.schedule_tomorrow("NB", 40))
     deboard = ramp.plan(a, "deboard", 14)
-    book(ramp.ann, ramp.plan(a, "fuel", 15, ["deboard"]), "09:00", "09:15", ["truck"])
-    book(ramp.bo, ramp.plan(b, "fuel", 15), "09:15", "09:30", ["truck"])
+    (hers, his) = (ramp.plan(a, "fuel", 15, ["deboard"]), ramp.plan(b, "fuel", 15))
+    expect outcome(claim_for(ramp.ann, hers, tomorrow, tomorrow + 15, ["truck"])) == "201"
+    expect outcome(claim_for(ramp.bo, his, tomorrow + 15, tomorrow + 30, ["truck"])) == "201"
     expect ramp.runs(a)[1] == "fuel 09:14-09:29 outside_booking"
     expect ramp.runs(b) == ["fuel 09:29-09:44 outside_booking"]
     expect ramp.verdict(a) == "at_risk 09:29 +0" and ramp.verdict(b) == "late 09:44 +4"
-    expect ramp.critical(b) == [deboard, "{a}/tasks/fuel", "{b}/tasks/fuel"]
+    expect ramp.critical(b) == [deboard, hers, his]
     expect stops_in(ramp.bo.get("/forecasts")) == [b, a]
     expect stops_in(ramp.bo.get("/forecasts?outlook=late")) == [b]
 
@@ -141,16 +142,17 @@ test "a truck that runs late at one stand delays another, unless that one can ha
     ramp.set_minutes(deboard, 16)
     expect ramp.runs(b) == ["fuel 09:15-09:30"] and ramp.verdict(b) == "on_time 09:30 +0"
     expect ramp.runs(a)[1] == "fuel 09:30-09:45 outside_booking"
-    expect ramp.critical(a) == ["{b}/tasks/fuel", "{a}/tasks/fuel"]
+    expect ramp.critical(a) == [his, hers]
   })
 }
 
 test "claims in the wrong order are accepted, and forecast in the order that works" {
   with_airport(ramp => {
-    a = ramp.stop("NA", "09:45")
+    a = ramp.schedule_tomorrow("NA", 45)
     fuel = ramp.plan(a, "fuel", 15)
-    book(ramp.ann, ramp.plan(a, "board", 10, ["fuel"]), "09:00", "09:10")
-    book(ramp.ann, fuel, "09:10", "09:25")
+    board = ramp.plan(a, "board", 10, ["fuel"])
+    expect outcome(claim_for(ramp.ann, board, tomorrow, tomorrow + 10)) == "201"
+    expect outcome(claim_for(ramp.ann, fuel, tomorrow + 10, tomorrow + 25)) == "201"
     expect ramp.runs(a) == ["fuel 09:10-09:25", "board 09:25-09:35 outside_booking"]
     expect ramp.verdict(a) == "at_risk 09:35 +0"
   })
@@ -158,11 +160,12 @@ test "claims in the wrong order are accepted, and forecast in the order that wor
 
 test "the outlook follows a certification, a hold, a delay and a cancellation" {
   with_airport(ramp => {
-    a = ramp.stop("NA", "09:45")
-    book(ramp.ann, ramp.plan(a, "fuel", 15), "09:00", "09:15")
+    a = ramp.schedule_tomorrow("NA", 45)
+    fuel = ramp.plan(a, "fuel", 15)
+    expect outcome(claim_for(ramp.ann, fuel, tomorrow, tomorrow + 15)) == "201"
     expect ramp.verdict(a) == "on_time 09:15 +0"
 
-    certify("ann", "ramp", on_the_day("09:00"))
+    certify("ann", "ramp", at(tomorrow))
     expect ramp.runs(a) == ["fuel 09:00-09:15 cannot_start"]
     expect ramp.verdict(a) == "at_risk 09:15 +0"
 
@@ -171,10 +174,10 @@ test "the outlook follows a certification, a hold, a delay and a cancellation" {
     expect ramp.verdict(a) == "held 09:15 +0"
 
     expect step(ramp.bo, hold, "release") == "200"
-    expect ramp.cora.post("{a}/delay", `{"minutes":30,"reason":"Fog"}`).status() == 200
+    expect delay_by(ramp.cora, a, 30).status() == 200
     expect ramp.runs(a) == ["fuel 09:30-09:45"] and ramp.verdict(a) == "on_time 09:45 +0"
 
-    expect ramp.cora.post("{a}/cancellation", `{"reason":"Fog"}`).status() == 200
+    expect cancel_turnaround(ramp.cora, a).status() == 200
     expect outcome(ramp.forecast(a)) == "409 closed"
     expect stops_in(ramp.bo.get("/forecasts")) == []
   })
@@ -182,8 +185,9 @@ test "the outlook follows a certification, a hold, a delay and a cancellation" {
 
 test "a claim can't start without an active crew member, or with equipment out of service" {
   with_airport(ramp => {
-    a = ramp.stop("NA", "09:45")
-    book(ramp.ann, ramp.plan(a, "fuel", 15), "09:00", "09:15", ["tug", "truck"])
+    a = ramp.schedule_tomorrow("NA", 45)
+    fuel = ramp.plan(a, "fuel", 15)
+    expect outcome(claim_for(ramp.ann, fuel, tomorrow, tomorrow + 15, ["tug", "truck"])) == "201"
     for (path, broken, mended) in [
       ("/people/ann", `{"is_active":false}`, `{"is_active":true}`),
       ("/people/ann", `{"role":"coordinator"}`, `{"role":"crew"}`),
@@ -199,17 +203,17 @@ test "a claim can't start without an active crew member, or with equipment out o
 
 test "a claim can't start while another turnaround has its aircraft" {
   with_airport(ramp => {
-    (a, b) = (schedule(ramp.cora, "NA", 0, 60), schedule(ramp.cora, "NA", 1440, 1500))
-    (today, tomorrow) = (ramp.plan(a, "fuel", 10), ramp.plan(b, "fuel", 10))
-    begin(ramp.ann, tomorrow)
-    expect outcome(ramp.ann.delete("{tomorrow}/claim")) == "204"
-    expect outcome(claim_for(ramp.ann, today, 0, 30)) == "201"
+    (a, b) = (schedule(ramp.cora, "NA", 0, 60), ramp.schedule_tomorrow("NA", 60))
+    (first, next) = (ramp.plan(a, "fuel", 10), ramp.plan(b, "fuel", 10))
+    begin(ramp.ann, next)
+    expect outcome(ramp.ann.delete("{next}/claim")) == "204"
+    expect outcome(claim_for(ramp.ann, first, 0, 30)) == "201"
     expect ramp.runs(a) == ["fuel 09:00-09:10 cannot_start"]
     expect ramp.verdict(a) == "at_risk 09:10 +0"
 
-    expect take_back(ramp.ann, tomorrow) == "204" and ramp.verdict(a) == "on_time 09:10 +0"
-    expect step(ramp.ann, today, "start") == "200"
-    expect outcome(claim_for(ramp.bo, tomorrow, 1440, 1470)) == "201"
+    expect take_back(ramp.ann, next) == "204" and ramp.verdict(a) == "on_time 09:10 +0"
+    expect step(ramp.ann, first, "start") == "200"
+    expect outcome(claim_for(ramp.bo, next, tomorrow, tomorrow + 30)) == "201"
     expect ramp.runs(b) == ["fuel 09:00-09:10"] and ramp.verdict(b) == "on_time 09:10 +0"
   })
 }
@@ -217,7 +221,7 @@ test "a claim can't start while another turnaround has its aircraft" {
 test "the other turnaround is expected to leave, but only after its departure and after now" {
   with_airport(ramp => {
     (a, b) = (schedule(ramp.cora, "NA", 0, 60), schedule(ramp.cora, "NA", 60, 180))
-    desk.complete(ramp.ann, ramp.plan(a, "fuel", 10))
+    complete(ramp.ann, ramp.plan(a, "fuel", 10))
     if each(false, true) { expect step(ramp.cora, a, "clearance") == "200" }
     next = ramp.plan(b, "fuel", 10)
     expect ramp.runs(b) == ["fuel 10:00-10:10 unclaimed"]
@@ -230,7 +234,7 @@ test "the other turnaround is expected to leave, but only after its departure an
 
     move_clock(65m)
     expect ramp.runs(b) == ["fuel 10:05-10:15 cannot_start"]
-    expect ramp.cora.post("{a}/cancellation", `{"reason":"Fog"}`).status() == 200
+    expect cancel_turnaround(ramp.cora, a).status() == 200
     expect ramp.runs(b) == ["fuel 10:05-10:15"]
   })
 }
@@ -317,7 +321,7 @@ test "the arrival holds tasks back only until one has started" {
 test "being late by any part of a minute counts as a whole one" {
   with_airport(ramp => {
     for (short, expected) in [(0s, 0), (1us, 1), (1m, 1), (61s, 2)] {
-      a = ramp.stop_between("NA", on_the_day("09:00"), on_the_day("09:15") - short)
+      a = ramp.stop_between("NA", at(tomorrow), at(tomorrow + 15) - short)
       _ = ramp.plan(a, "fuel", 15)
       expect ramp.forecast(a).int_at("late_minutes") == expected
     }
@@ -353,25 +357,26 @@ test "past 9999, warnings and the critical path go by the true times" {
 
 test "a tie in the critical path goes to the least turnaround id, and then the least name" {
   with_airport(ramp => {
-    stops = [ramp.stop("NA", "10:00"), ramp.stop("NB", "10:00")].sorted()
+    stops = [ramp.schedule_tomorrow("NA", 60), ramp.schedule_tomorrow("NB", 60)].sorted()
     _ = ramp.plan(stops[0], "a-bystander", 15)
     towing = ramp.plan(stops[0], "tow", 15)
-    book(ramp.ann, towing, "09:00", "09:15", ["tug"])
+    expect outcome(claim_for(ramp.ann, towing, tomorrow, tomorrow + 15, ["tug"])) == "201"
     _ = ramp.plan(stops[1], "clean", 15)
     for name in ["load", "water"] { _ = ramp.plan(stops[1], name, 5, ["clean"]) }
-    book(ramp.bo, "{stops[1]}/tasks/load", "09:15", "09:20", ["tug"])
-    expect ramp.critical(stops[1]) == [towing, "{stops[1]}/tasks/load"]
+    loading = "{stops[1]}/tasks/load"
+    expect outcome(claim_for(ramp.bo, loading, tomorrow + 15, tomorrow + 20, ["tug"])) == "201"
+    expect ramp.critical(stops[1]) == [towing, loading]
 
     // Now it finishes before the loading starts, and not just as it does.
     ramp.set_minutes(towing, 14)
-    expect ramp.critical(stops[1]) == ["{stops[1]}/tasks/clean", "{stops[1]}/tasks/load"]
+    expect ramp.critical(stops[1]) == ["{stops[1]}/tasks/clean", loading]
   })
 }
 
 test "the list is paged by departure and then id, with or without a filter" {
   with_airport(ramp => {
-    tied = ["N1", "N2", "N1", "N3", "N1"].map(aircraft => ramp.stop(aircraft, "10:00"))
-    first = ramp.stop("N4", "09:30")
+    tied = ["N1", "N2", "N1", "N3", "N1"].map(aircraft => ramp.schedule_tomorrow(aircraft, 60))
+    first = ramp.schedule_tomorrow("N4", 30)
     _ = place_hold(ramp.bo, "n-1")
     for (filter, expected) in [
       ("", [first] + tied.sorted()),
@@ -419,8 +424,7 @@ test "a forecast that races a finish keeps the tasks in order" {
     a = schedule(ramp.cora, "NA")
     fuel = ramp.plan(a, "fuel", 5)
     _ = ramp.plan(a, "board", 5, ["fuel"])
-    expect outcome(claim_for(ramp.ann, fuel, 0, 5)) == "201"
-    expect step(ramp.ann, fuel, "start") == "200"
+    begin(ramp.ann, fuel, until: 5)
     replies = tasks.map_index(6, i => {
       if i == 2 { ramp.ann.post("{fuel}/finish", "") } else { ramp.bo.get("{a}/forecast") }
     })
@@ -438,12 +442,12 @@ test "a forecast is only advice" {
   with_airport(ramp => {
     a = ramp.stop_between("NA", at(0), at(1))
     fuel = ramp.plan(a, "fuel", 1440)
-    history = desk.actions("")
+    history = actions("")
     expect ramp.forecast(a).text_at("outlook") == "late"
-    expect stops_in(ramp.bo.get("/forecasts")) == [a] and desk.actions("") == history
+    expect stops_in(ramp.bo.get("/forecasts")) == [a] and actions("") == history
 
     move_clock(5m)
-    desk.complete(ramp.ann, fuel)
+    complete(ramp.ann, fuel)
     expect ramp.verdict(a) == "late 09:05 +5"
     for last in ["clearance", "departure"] { expect step(ramp.cora, a, last) == "200" }
   })

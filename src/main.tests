@@ -6,7 +6,7 @@ import server/request_search
 import server/scenarios { Reply, TestClient }
 import ./desk {
   actions, add_equipment, add_task, admin, at, begin, certify, claim_for, complete, hire, invite,
-  outcome, place_hold, schedule, step, take_back, with_ramp, with_server,
+  outcome, place_hold, schedule, status_at, step, take_back, with_ramp, with_server,
 }
 
 with scenarios
@@ -41,7 +41,7 @@ fn set_up_staff(name: Str) -> Customer {
     and mate.delete("{c}/claim").status() == 204
   begin(crew, a)
   expect take_back(crew, a) == "204"
-  expect outcome(claim_for(crew, a, 0, 20, [tug])) == "201" and step(crew, a, "start") == "200"
+  begin(crew, a, [tug], until: 20)
   expect outcome(claim_for(mate, b, 20, 30, [tug])) == "201"
   expect outcome(mate.patch("{b}/claim", `{"until":"2027-03-01T09:40:00Z"}`)) == "200"
   _ = place_hold(mate, "{aircraft}2")
@@ -159,7 +159,7 @@ test "whatever fails, a hold and the withdrawal of the clearance are saved toget
 
     is_held = ramp.cora.get("/holds").int_at("items.size") == 1
     if reply.end is :status(201) { expect is_held }
-    expect (ramp.cora.get(ramp.turnaround).text_at("status") == "cleared") == not is_held
+    expect (status_at(ramp.turnaround) == "cleared") == not is_held
 
     // A client that got no reply can't tell if its hold was saved, so it tries again.
     expect report_spill(ramp.bo).status() == 201
@@ -175,9 +175,7 @@ test "whatever fails, an acknowledged claim is kept and a tug is booked once" {
     crew = [ramp.ann, ramp.bo]
     replies = simulate(() => tasks.map_index(2, i => claim_for(crew[i], paths[i], 10, 20, ["tug"])))
     for i, reply in replies {
-      if reply.end is :status(201) {
-        expect ramp.cora.get(paths[i]).text_at("status") == "claimed"
-      }
+      if reply.end is :status(201) { expect status_at(paths[i]) == "claimed" }
     }
 
     _ = tasks.map_index(2, i => claim_for(crew[i], paths[i], 10, 20, ["tug"]))

@@ -5,8 +5,8 @@ import json
 import random { Rng }
 import server/scenarios { move_clock, power_loss, Reply, start, TestClient }
 import ./desk {
-  add_equipment, admin, at, certify, claim_for, correct, each_of, hire, place_hold, Ramp, schedule,
-  with_ramp,
+  add_equipment, admin, at, cancel_turnaround, certify, claim_for, correct, delay_by, each_of, hire,
+  place_hold, Ramp, schedule, with_ramp,
 }
 import ./forecast_model { check_forecasts, Fitness, Forecast }
 
@@ -355,8 +355,7 @@ fn Model.remove_job(edit self, i: Int) {
 }
 
 fn Model.delay(edit self, flight: Int, minutes: Int) {
-  body = json.object().put("minutes", minutes).put("reason", "Fog").finish()
-  reply = @cora.post("{@flights[flight].path}/delay", body)
+  reply = delay_by(@cora, @flights[flight].path, minutes)
   if not @agree("delay", reply, @is_open(flight)) { return }
   before = copy @jobs
   for edit job in @jobs {
@@ -399,7 +398,7 @@ fn Model.depart(edit self, flight: Int) {
 }
 
 fn Model.cancel(edit self, flight: Int) {
-  reply = @cora.post("{@flights[flight].path}/cancellation", `{"reason":"Fog"}`)
+  reply = cancel_turnaround(@cora, @flights[flight].path)
   is_busy = @jobs_of(flight).any(job => job.has_begun() and job.stage is not :done)
   if not @agree("cancel", reply, @is_open(flight) and not is_busy) { return }
   for edit job in @jobs {

@@ -2,8 +2,9 @@ import json
 import tasks
 import server/scenarios { power_loss, start }
 import ./desk {
-  actions, add_equipment, add_task, admin, at, book, certify, claim_for, complete, correct, each_of,
-  hire, on_the_day, outcome, place_hold, Ramp, schedule, step, with_ramp, with_server,
+  actions, add_equipment, add_task, admin, at, begin, cancel_turnaround, certify, claim_for,
+  complete, correct, each_of, hire, outcome, place_hold, Ramp, schedule, status_at, step, tomorrow,
+  with_ramp, with_server,
 }
 
 with scenarios
@@ -13,7 +14,7 @@ test "a coordinator schedules turnarounds, which are listed by departure" {
     cora = hire("cora", "coordinator")
     (first, second) = (schedule(cora, "g-abcd"), schedule(cora, "N123"))
     expect cora.get(first).text_at("aircraft") == "GABCD"
-    expect cora.get(first).text_at("status") == "planned"
+    expect status_at(first) == "planned"
 
     expect cora.patch(second, `{"stand":"B7","departure":"2027-03-01T09:30:00Z"}`).status() == 200
     expect cora.get(second).text_at("departure") == "{at(30)}"
@@ -76,11 +77,12 @@ fn snapshot(paths: [Str]) -> List<Text> { paths.map(path => admin().get(path).js
 test "a corrected turnaround keeps its claims and is the new aircraft's, after a restart too" {
   with_ramp(ramp => {
     Ramp { cora, ann, turnaround, .. } = ramp
-    stop = json.object().put("arrival", on_the_day("09:00")).put("departure", on_the_day("10:00"))
+    stop = json.object().put("arrival", at(tomorrow)).put("departure", at(tomorrow + 60))
     expect cora.patch(turnaround, stop.finish()).status() == 200
-    certify("ann", "ramp", on_the_day("23:00"))
+    certify("ann", "ramp", at(tomorrow + 840))
     add_equipment("truck")
-    book(ann, add_task(cora, turnaround, "fuel"), "09:10", "09:25", ["truck"])
+    fuel = add_task(cora, turnaround, "fuel")
+    expect outcome(claim_for(ann, fuel, tomorrow + 10, tomorrow + 25, ["truck"])) == "201"
     plan = "{turnaround}/tasks"
     kept = [plan[..], "/people/ann/bookings", "/equipment/truck/bookings"]
     before = snapshot(kept)
@@ -106,8 +108,7 @@ test "a corrected turnaround keeps its claims and is the new aircraft's, after a
 test "work goes on through a correction, and each aircraft's history has its own part" {
   with_ramp(ramp => {
     fuel = add_task(ramp.cora, ramp.turnaround, "fuel")
-    expect outcome(claim_for(ramp.ann, fuel, 0, 10)) == "201"
-    expect step(ramp.ann, fuel, "start") == "200"
+    begin(ramp.ann, fuel, until: 10)
     started = ramp.ann.get(fuel)
     expect ramp.correct_to("G-WXYZ") == "GWXYZ under_way"
     expect ramp.ann.get(fuel).body == started.body
@@ -175,7 +176,7 @@ test "a correction can be undone, and is too late after a cancellation" {
         == ["from GWXYZ to GABCD", "from GABCD to GWXYZ"]
     }
 
-    expect ramp.cora.post("{ramp.turnaround}/cancellation", `{"reason":"Fog"}`).status() == 200
+    expect cancel_turnaround(ramp.cora, ramp.turnaround).status() == 200
     expect outcome(correct(ramp.cora, ramp.turnaround, "G-WXYZ")) == "409 closed"
   })
 }

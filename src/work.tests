@@ -1,8 +1,8 @@
 import tasks
 import server/scenarios { move_clock, power_loss }
 import ./desk {
-  actions, add_task, admin, at, begin, certify, claim_for, complete, each_of, outcome, Ramp,
-  schedule, step, take_back, with_ramp,
+  actions, add_task, admin, at, begin, cancel_turnaround, certify, claim_for, complete, each_of,
+  outcome, Ramp, schedule, status_at, step, take_back, tomorrow, with_ramp,
 }
 
 with scenarios
@@ -40,8 +40,7 @@ test "a task waits until all its prerequisites are finished" {
     last = add_task(ramp.cora, ramp.turnaround, "c", ["a", "b"])
     expect outcome(claim_for(ramp.bo, last, 0, 20)) == "201"
     for first in firsts {
-      expect outcome(claim_for(ramp.ann, first, 0, 20)) == "201"
-      expect step(ramp.ann, first, "start") == "200"
+      begin(ramp.ann, first, until: 20)
       expect step(ramp.bo, last, "start") == "409 prerequisites_unfinished"
       expect step(ramp.ann, first, "finish") == "200"
     }
@@ -82,10 +81,9 @@ test "a task that runs late keeps its person and equipment, and can be finished"
   with_ramp(ramp => {
     [late, anns, bos] =
       ["a", "b", "c"].map(name => add_task(ramp.cora, ramp.turnaround, name)) else panic("three")
-    expect outcome(claim_for(ramp.ann, late, 0, 10, ["tug"])) == "201"
+    begin(ramp.ann, late, ["tug"], until: 10)
     expect outcome(claim_for(ramp.ann, anns, 10, 20)) == "201"
     expect outcome(claim_for(ramp.bo, bos, 10, 20, ["tug"])) == "201"
-    expect step(ramp.ann, late, "start") == "200"
 
     move_clock(12m)
     expect step(ramp.ann, anns, "start") == "409 person_at_work"
@@ -99,9 +97,8 @@ test "an aircraft has one turnaround under way" {
   with_ramp(ramp => {
     first = add_task(ramp.cora, ramp.turnaround, "a")
     second = add_task(ramp.cora, schedule(ramp.cora, "gabcd"), "a")
-    expect outcome(claim_for(ramp.ann, first, 0, 10)) == "201"
     expect outcome(claim_for(ramp.bo, second, 0, 10)) == "201"
-    expect step(ramp.ann, first, "start") == "200"
+    begin(ramp.ann, first)
     expect step(ramp.bo, second, "start") == "409 aircraft_busy"
   })
 }
@@ -110,19 +107,13 @@ test "an aircraft has one turnaround under way" {
 
 // Schedules G-ABCD's turnaround for the same time tomorrow, and returns its path and its task's.
 fn Ramp.plan_tomorrow(self) -> (Text, Text) {
-  tomorrow = schedule(@cora, "G-ABCD", 1440, 1500)
-  (tomorrow, add_task(@cora, tomorrow, "fuel"))
-}
-
-fn status_at(path: Str) -> Text { admin().get(path).text_at("status") }
-
-fn Ramp.cancel(self, turnaround: Str) -> Text {
-  outcome(@cora.post("{turnaround}/cancellation", `{"reason":"Fog"}`))
+  next = schedule(@cora, "G-ABCD", tomorrow, tomorrow + 60)
+  (next, add_task(@cora, next, "fuel"))
 }
 
 test "a start in the wrong turnaround is taken back, which frees the aircraft" {
   with_ramp(ramp => {
-    (tomorrow, fuel) = ramp.plan_tomorrow()
+    (next, fuel) = ramp.plan_tomorrow()
     begin(ramp.ann, fuel, ["tug"])
     expect take_back(ramp.bo, fuel) == "403 not_starter"
     for other in [ramp.cora, admin()] { expect take_back(other, fuel) == "403 wrong_role" }
@@ -134,37 +125,38 @@ test "a start in the wrong turnaround is taken back, which frees the aircraft" {
     }
 
     expect status_at(fuel) == "open" and not ramp.bo.get(fuel).contains(`"work"`)
-    expect status_at(tomorrow) == "planned"
+    expect status_at(next) == "planned"
     for path in ["/people/ann", "/equipment/tug"] {
       expect ramp.bo.get("{path}/bookings").json_at("items") == "[]"
     }
 
-    for path in [copy tomorrow, "/aircraft/G-ABCD", "/people/ann", "/equipment/tug"] {
+    for path in [copy next, "/aircraft/G-ABCD", "/people/ann", "/equipment/tug"] {
       expect actions(path).last_items(3) == ["task_started", "claim_released", "start_taken_back"]
       expect ramp.bo.get("{path}/history").text_at("items.0.by") == "ann"
     }
 
     expect take_back(ramp.ann, fuel) == "409 not_started"
     begin(ramp.ann, add_task(ramp.cora, ramp.turnaround, "fuel"))
-    expect outcome(ramp.cora.delete(fuel)) == "204" and ramp.cancel(tomorrow) == "200"
+    expect outcome(ramp.cora.delete(fuel)) == "204"
+      and outcome(cancel_turnaround(ramp.cora, next)) == "200"
   })
 }
 
 test "a start is taken back even after a release, but not once the task has had two" {
   with_ramp(ramp => {
-    (tomorrow, fuel) = ramp.plan_tomorrow()
+    (next, fuel) = ramp.plan_tomorrow()
     begin(ramp.ann, fuel)
     expect outcome(ramp.ann.delete("{fuel}/claim")) == "204"
     booking = claim_for(ramp.bo, fuel, 0, 30).json_at("booking")
     expect take_back(ramp.bo, fuel) == "403 not_starter" and take_back(ramp.ann, fuel) == "204"
-    expect status_at(tomorrow) == "planned" and status_at(fuel) == "claimed"
+    expect status_at(next) == "planned" and status_at(fuel) == "claimed"
     expect ramp.bo.get(fuel).json_at("booking") == booking
 
     expect step(ramp.bo, fuel, "start") == "200"
       and outcome(ramp.bo.delete("{fuel}/claim")) == "204"
     begin(each(ramp.ann, ramp.bo), fuel)
     for crew in [ramp.ann, ramp.bo] { expect take_back(crew, fuel) == "409 task_begun" }
-    expect ramp.cancel(tomorrow) == "409 task_begun"
+    expect outcome(cancel_turnaround(ramp.cora, next)) == "409 task_begun"
   })
 }
 
