@@ -86,15 +86,25 @@ pub fn add_task(
   "{turnaround}/tasks/{name}"
 }
 
-// Cora is a coordinator, and has scheduled a turnaround of G-ABCD. Ann and Bo are crew, and are
-// certified for "ramp" all day. There's a tug and a belt.
-pub data Ramp { cora: TestClient, ann: TestClient, bo: TestClient, turnaround: Text }
+// Cora is a coordinator. Ann and Bo are crew, and are certified for "ramp" all day. There's a tug
+// and a belt.
+pub data Staff { cora: TestClient, ann: TestClient, bo: TestClient }
 
-pub fn with_ramp(scene: fn(Ramp)) {
+pub fn with_staff(scene: fn(Staff)) {
   with_server(() => {
     (cora, ann, bo) = (hire("cora", "coordinator"), hire("ann", "crew"), hire("bo", "crew"))
     for id in ["ann", "bo"] { certify(id, "ramp", at(900)) }
     for id in ["tug", "belt"] { add_equipment(id) }
+    scene(Staff { cora, ann, bo })
+  })
+}
+
+// The same staff, once Cora has scheduled a turnaround of G-ABCD.
+pub data Ramp { cora: TestClient, ann: TestClient, bo: TestClient, turnaround: Text }
+
+pub fn with_ramp(scene: fn(Ramp)) {
+  with_staff(staff => {
+    Staff { cora, ann, bo } = staff
     scene(Ramp { cora, ann, bo, turnaround: schedule(cora, "G-ABCD") })
   })
 }

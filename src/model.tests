@@ -6,7 +6,7 @@ import random { Rng }
 import server/scenarios { move_clock, power_loss, Reply, start, TestClient }
 import ./desk {
   add_equipment, admin, at, cancel_turnaround, certify, claim_for, correct, delay_by, each_of, hire,
-  place_hold, Ramp, schedule, with_ramp,
+  place_hold, schedule, Staff, with_staff,
 }
 import ./forecast_model { check_forecasts, Fitness, Forecast }
 
@@ -47,6 +47,7 @@ data Model {
   now: Int = 0,
   seen: Set<(Text, Bool)> = Set(),  // each kind of step that was taken, and whether it was allowed
   forecast_words: Set<Text> = Set(),  // each outlook and warning that was shown
+  has_forecast_no_tasks: Bool = false,
 }
 
 // ## What's allowed
@@ -560,26 +561,26 @@ fn Model.check_nothing_is_stuck(self, forecasts: [Forecast]) {
 
 // Every other minute, someone is off the crew while the forecasts are read. Few tasks are started
 // at any time, so it's someone who is at work if there is anyone.
-fn Model.check_forecasts(edit self, unplanned: Str) {
-  if @now % 2 == 0 { return @compare_forecasts(unplanned, none) }
+fn Model.check_forecasts(edit self) {
+  if @now % 2 == 0 { return @compare_forecasts(none) }
   person = @jobs.first_where(job => job.stage is :started)?.person else (@now % @crew.size)
   id = copy @crew[person].name
   loss = if @now % 4 == 1 { `{"is_active":false}` } else { `{"role":"coordinator"}` }
   expect admin().patch("/people/{id}", loss).status() == 200
-  @compare_forecasts(unplanned, id)
+  @compare_forecasts(id)
   expect admin().patch("/people/{id}", `{"is_active":true,"role":"crew"}`).status() == 200
 }
 
-// `unplanned` is a turnaround that the scene began with, and that no step touches.
-fn Model.compare_forecasts(edit self, unplanned: Str, off_crew: Text?) {
+fn Model.compare_forecasts(edit self, off_crew: Text?) {
   paths =
     @flights.filter(flight => flight.phase is not :departed | :canceled).map(flight => flight.path)
   expiries = @expiries.map((key, expiry) => ((copy @crew[key.0].name, copy key.1), at(expiry)))
   fitness = Fitness { expiries: Map.of_pairs(expiries), out_of_service: @out_of_service, off_crew }
-  forecasts = check_forecasts(@cora, paths + [unplanned], fitness)
+  forecasts = check_forecasts(@cora, paths, fitness)
   @check_nothing_is_stuck(forecasts)
   for shown in forecasts {
     @forecast_words.extend([shown.outlook] + shown.tasks.flat_map(line => line.warnings))
+    if shown.tasks.is_empty() { @has_forecast_no_tasks = true }
   }
 }
 
@@ -594,10 +595,10 @@ fn Model.check_server(self) {
   }
 }
 
-fn run_model(ramp: Ramp, seed: u8, steps: Int) -> Model {
+fn run_model(staff: Staff, seed: u8, steps: Int) -> Model {
   add_equipment("van")
   var rng = random.new(seed)
-  var model = Model { cora: ramp.cora, crew: [ramp.ann, ramp.bo, hire("cy", "crew")] }
+  var model = Model { cora: staff.cora, crew: [staff.ann, staff.bo, hire("cy", "crew")] }
   for person in 0..3 { model.certify_until(person, "ramp", 900) }
   for person in 0..2 { model.certify_until(person, "fuel", 900) }
   for aircraft in ["N0", "N0", "N1"] { model.add_flight(aircraft) }
@@ -610,7 +611,7 @@ fn run_model(ramp: Ramp, seed: u8, steps: Int) -> Model {
       start([])
     }
 
-    if model.now > minute { model.check_forecasts(ramp.turnaround) }
+    if model.now > minute { model.check_forecasts() }
     if count % 20 == 0 { model.check_server() }
   }
 
@@ -621,20 +622,22 @@ type Seed = u8 where it < 32
 
 test "the server agrees with a plain model" (seed: Seed) with scenarios {
   set_time_limit(5m)
-  with_ramp(ramp => {
-    expect run_model(ramp, seed, 300).seen.has(("finish", true))  // The run got somewhere.
+  with_staff(staff => {
+    expect run_model(staff, seed, 300).seen.has(("finish", true))  // The run got somewhere.
   })
 }
 
 // If this fails after a change to the steps, their odds need another look.
 test "a long run has each kind of step both allowed and refused" with scenarios {
   set_time_limit(5m)
-  with_ramp(ramp => {
-    Model { seen, forecast_words, .. } = run_model(ramp, each(32, 33, 34), 2000)
+  with_staff(staff => {
+    Model { seen, forecast_words, has_forecast_no_tasks, .. } =
+      run_model(staff, each(32, 33, 34), 2000)
     expect forecast_words.keys().sorted() == [
       "at_risk", "cannot_start", "held", "interrupted", "late", "no_estimate", "on_time",
       "outside_booking", "overdue", "unclaimed",
     ]
+    expect has_forecast_no_tasks
     expect seen.has(("hand back", true)) and seen.has(("hand back late", true))
     for kind in [
       "claim", "change claim", "extend", "start", "finish", "release claim", "release hold", "plan",
