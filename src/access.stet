@@ -28,8 +28,8 @@ pub fn sign_in(admin_key: keys.Key, request: http.SignInRequest) -> auth.SignIn<
   if proof is not none { return auth.by_proof(proof, Role.administrator.code) }
 
   auth.by_hash(request.bearer(), hash => {
-    secret = tokens.current_fingerprint()
-    (id, role) = tokens.holder(database.state().people, codec.hex(hash), it => it == secret)
+    fingerprint = tokens.current_fingerprint()
+    (id, role) = tokens.holder(database.state().people, codec.hex(hash), it => it == fingerprint)
       else return :unknown
     :found(id, role)
   })

@@ -1,13 +1,20 @@
-// A plain forecast, for model.tests to compare the server's with. It follows the ticket's words,
-// and calls none of the server's code. Ties turn on exact times, so it reads those from the other
-// routes.
+// A plain forecast, for model.tests to compare the server's with. It follows the rules in README.md
+// and NOTES.md, and calls none of the server's code. Ties turn on exact times, so it reads those
+// from the other routes.
 import json { Json }
 import server/scenarios { TestClient }
 
 data Items<T> { items: List<T> }
 Items<T: Json> is Json
 
-data Stop is Json { id: Text, aircraft: Text, arrival: Moment, departure: Moment, status: Text }
+data Turnaround is Json {
+  id: Text,
+  aircraft: Text,
+  arrival: Moment,
+  departure: Moment,
+  status: Text,
+}
+
 data Booking is Json { person: Text, equipment: List<Text>, from: Moment, until: Moment }
 data Work is Json { started_at: Moment, finished_at: Moment? }
 data Hold is Json { aircraft: Text }
@@ -38,10 +45,10 @@ fn Task.shares_with(self, other: Task) -> Bool {
 }
 
 // How soon a task could run after `runs`, or none if they don't include its prerequisites.
-fn soonest(task: Task, stop: Stop, runs: [Run], now: Moment) -> Run? {
+fn soonest(task: Task, turnaround: Turnaround, runs: [Run], now: Moment) -> Run? {
   if runs.count(run => task.needs(run.task)) < task.prerequisites.size { return none }
   var start = max(now, task.booking?.from else now)
-  if stop.status == "planned" { start = max(start, stop.arrival) }
+  if turnaround.status == "planned" { start = max(start, turnaround.arrival) }
   for run in runs {
     if task.needs(run.task) or task.shares_with(run.task) { start = max(start, run.finish) }
   }
@@ -49,7 +56,7 @@ fn soonest(task: Task, stop: Stop, runs: [Run], now: Moment) -> Run? {
   Run { task, start, finish: start + task.length() }
 }
 
-fn runs_of(stops: [Stop], tasks: [Task], now: Moment) -> List<Run> {
+fn runs_of(turnarounds: [Turnaround], tasks: [Task], now: Moment) -> List<Run> {
   var runs = tasks.filter_map(task => {
     Work { started_at, finished_at } = try task.work
     Run { task, start: started_at, finish: finished_at else max(started_at + task.length(), now) }
@@ -57,7 +64,12 @@ fn runs_of(stops: [Stop], tasks: [Task], now: Moment) -> List<Run> {
 
   while runs.size < tasks.size {
     choices = tasks.filter(task => not runs.any(run => run.task == task)).filter_map(task => {
-      soonest(task, try stops.first_where(stop => stop.id == task.turnaround), runs, now)
+      soonest(
+        task,
+        try turnarounds.first_where(turnaround => turnaround.id == task.turnaround),
+        runs,
+        now,
+      )
     })
 
     next = choices.min_by(run => (run.start, run.task.booking?.from else now))
@@ -94,7 +106,7 @@ pub data Fitness {
 }
 
 // `others` are the other turnarounds of the task's aircraft.
-fn warnings_of(run: Run, others: [Stop], fitness: Fitness, now: Moment) -> List<Text> {
+fn warnings_of(run: Run, others: [Turnaround], fitness: Fitness, now: Moment) -> List<Text> {
   task = run.task
   var warnings = List<Text>()
   if task.status == "done" { return warnings }
@@ -137,13 +149,20 @@ pub data Forecast is Json {
   critical_path: List<Step> = [],
 }
 
-data Airport { stops: List<Stop>, tasks: List<Task>, holds: List<Hold>, fitness: Fitness }
+data Airport {
+  turnarounds: List<Turnaround>,
+  tasks: List<Task>,
+  holds: List<Hold>,
+  fitness: Fitness,
+}
 
-fn Airport.forecast(self, stop: Stop, now: Moment) -> Forecast {
-  runs = runs_of(@stops, @tasks, now)
-  others = @stops.filter(other => other.aircraft == stop.aircraft and other.id != stop.id)
+fn Airport.forecast(self, turnaround: Turnaround, now: Moment) -> Forecast {
+  runs = runs_of(@turnarounds, @tasks, now)
+  others = @turnarounds.filter(
+    other => other.aircraft == turnaround.aircraft and other.id != turnaround.id
+  )
   tasks = runs
-    .filter(run => run.task.turnaround == stop.id)
+    .filter(run => run.task.turnaround == turnaround.id)
     .map(run => Line {
       name: run.task.name,
       status: run.task.status,
@@ -154,8 +173,11 @@ fn Airport.forecast(self, stop: Stop, now: Moment) -> Forecast {
     .sorted_by(line => (line.start, line.name[..]))
 
   var late_minutes = 0
-  while tasks.any(line => line.finish > stop.departure + 1m * late_minutes) { late_minutes += 1 }
-  outlook = if @holds.any(hold => hold.aircraft == stop.aircraft) {
+  while tasks.any(line => line.finish > turnaround.departure + 1m * late_minutes) {
+    late_minutes += 1
+  }
+
+  outlook = if @holds.any(hold => hold.aircraft == turnaround.aircraft) {
     "held"
   } else if late_minutes > 0 {
     "late"
@@ -166,9 +188,9 @@ fn Airport.forecast(self, stop: Stop, now: Moment) -> Forecast {
   }
 
   ready_at = tasks.map(line => line.finish).max()
-  critical_path = path_of(stop.id, runs)
+  critical_path = path_of(turnaround.id, runs)
   Forecast {
-    turnaround: stop.id,
+    turnaround: turnaround.id,
     as_of: now,
     ready_at,
     late_minutes,
@@ -184,20 +206,20 @@ fn items_at<T: Json + Owned>(client: TestClient, path: Str) -> List<T> {
 
 // Checks both routes, given the paths of the open turnarounds. Returns the forecast of each.
 pub fn check_forecasts(client: TestClient, paths: [Text], fitness: Fitness) -> List<Forecast> {
-  stops = paths
-    .map(path => json.decode<Stop>(client.get(path).body))
-    .sorted_by(stop => (stop.departure, stop.id[..]))
+  turnarounds = paths
+    .map(path => json.decode<Turnaround>(client.get(path).body))
+    .sorted_by(turnaround => (turnaround.departure, turnaround.id[..]))
   tasks = paths.flat_map(path => items_at<Task>(client, "{path}/tasks"))
-  airport = Airport { stops, tasks, holds: items_at<Hold>(client, "/holds"), fitness }
+  airport = Airport { turnarounds, tasks, holds: items_at<Hold>(client, "/holds"), fitness }
   listed = items_at<Forecast>(client, "/forecasts")
-  expect listed.size == stops.size
+  expect listed.size == turnarounds.size
 
   var seen = List<Forecast>()
-  for i, stop in stops {
+  for i, turnaround in turnarounds {
     expect listed[i]
-      == Forecast { ..airport.forecast(stop, listed[i].as_of), tasks: [], critical_path: [] }
-    shown = json.decode<Forecast>(client.get("/turnarounds/{stop.id}/forecast").body)
-    expect shown == airport.forecast(stop, shown.as_of)
+      == Forecast { ..airport.forecast(turnaround, listed[i].as_of), tasks: [], critical_path: [] }
+    shown = json.decode<Forecast>(client.get("/turnarounds/{turnaround.id}/forecast").body)
+    expect shown == airport.forecast(turnaround, shown.as_of)
     seen.push(shown)
   }
 

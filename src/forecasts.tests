@@ -24,7 +24,7 @@ fn last_second() -> Moment {
   time.parse("9999-12-31T23:59:59Z") else panic("that's a valid time")
 }
 
-fn Staff.stop_between(self, aircraft: Str, arrival: Moment, departure: Moment) -> Text {
+fn Staff.schedule_between(self, aircraft: Str, arrival: Moment, departure: Moment) -> Text {
   path = schedule(@cora, aircraft)
   body = json.object().put("arrival", arrival).put("departure", departure).finish()
   expect @cora.patch(path, body).status() == 200
@@ -36,8 +36,8 @@ fn Staff.schedule_tomorrow(self, aircraft: Str, minutes: Int) -> Text {
   schedule(@cora, aircraft, tomorrow, tomorrow + minutes)
 }
 
-fn Staff.plan(self, stop: Str, name: Str, minutes: Int, after: List<Text> = []) -> Text {
-  task = add_task(@cora, stop, name, after)
+fn Staff.plan(self, turnaround: Str, name: Str, minutes: Int, after: List<Text> = []) -> Text {
+  task = add_task(@cora, turnaround, name, after)
   @set_minutes(task, minutes)
   task
 }
@@ -46,11 +46,11 @@ fn Staff.set_minutes(self, task: Str, minutes: Int) {
   expect @cora.patch(task, json.object().put("minutes", minutes).finish()).status() == 200
 }
 
-fn Staff.forecast(self, stop: Str) -> Reply { @ann.get("{stop}/forecast") }
+fn Staff.forecast(self, turnaround: Str) -> Reply { @ann.get("{turnaround}/forecast") }
 
 // Each task, as in "fuel 09:00-09:15 unclaimed no_estimate".
-fn Staff.runs(self, stop: Str) -> List<Text> {
-  reply = @forecast(stop)
+fn Staff.runs(self, turnaround: Str) -> List<Text> {
+  reply = @forecast(turnaround)
   List.filled_by(reply.int_at("tasks.size"), i => {
     (start, finish) = (reply.text_at("tasks.{i}.start"), reply.text_at("tasks.{i}.finish"))
     var line = "{reply.text_at("tasks.{i}.name")} {clock_of(start)}-{clock_of(finish)}"
@@ -63,14 +63,14 @@ fn Staff.runs(self, stop: Str) -> List<Text> {
 }
 
 // The outlook, when it's ready and how late that is, as in "late 09:47 +2".
-fn Staff.verdict(self, stop: Str) -> Text {
-  reply = @forecast(stop)
+fn Staff.verdict(self, turnaround: Str) -> Text {
+  reply = @forecast(turnaround)
   "{reply.text_at("outlook")} {clock_of(reply.text_at("ready_at"))} +{reply.int_at("late_minutes")}"
 }
 
 // The critical path, as the paths of its tasks.
-fn Staff.critical(self, stop: Str) -> List<Text> {
-  reply = @forecast(stop)
+fn Staff.critical(self, turnaround: Str) -> List<Text> {
+  reply = @forecast(turnaround)
   List.filled_by(reply.int_at("critical_path.size"), i => {
     id = reply.text_at("critical_path.{i}.turnaround")
     "/turnarounds/{id}/tasks/{reply.text_at("critical_path.{i}.task")}"
@@ -78,11 +78,11 @@ fn Staff.critical(self, stop: Str) -> List<Text> {
 }
 
 // The paths of the turnarounds on one page of the list.
-fn stops_in(page: Reply) -> List<Text> {
+fn turnarounds_in(page: Reply) -> List<Text> {
   each_of(page, "items", "turnaround").map(id => "/turnarounds/{id}")
 }
 
-test "too much work for a stop makes it late" {
+test "too much work for a turnaround makes it late" {
   with_airport(staff => {
     a = staff.schedule_tomorrow("NA", 45)
     _ = staff.plan(a, "deboard", 10)
@@ -131,8 +131,8 @@ test "a truck that runs late at one stand delays another, unless that one can ha
     expect staff.runs(b) == ["fuel 09:29-09:44 outside_booking"]
     expect staff.verdict(a) == "at_risk 09:29 +0" and staff.verdict(b) == "late 09:44 +4"
     expect staff.critical(b) == [deboard, hers, his]
-    expect stops_in(staff.bo.get("/forecasts")) == [b, a]
-    expect stops_in(staff.bo.get("/forecasts?outlook=late")) == [b]
+    expect turnarounds_in(staff.bo.get("/forecasts")) == [b, a]
+    expect turnarounds_in(staff.bo.get("/forecasts?outlook=late")) == [b]
 
     staff.set_minutes(deboard, 15)
     expect staff.runs(a)[1] == "fuel 09:15-09:30 outside_booking"
@@ -178,7 +178,7 @@ test "the outlook follows a certification, a hold, a delay and a cancellation" {
 
     expect cancel_turnaround(staff.cora, a).status() == 200
     expect outcome(staff.forecast(a)) == "409 closed"
-    expect stops_in(staff.bo.get("/forecasts")) == []
+    expect turnarounds_in(staff.bo.get("/forecasts")) == []
   })
 }
 
@@ -307,7 +307,7 @@ test "a started task keeps the truck until it's finished, however long that take
 
 test "the arrival holds tasks back only until one has started" {
   with_airport(staff => {
-    a = staff.stop_between("NA", at(30), at(60))
+    a = staff.schedule_between("NA", at(30), at(60))
     early = staff.plan(a, "chocks", 5)
     _ = staff.plan(a, "fuel", 10)
     expect outcome(claim_for(staff.ann, early, 0, 40)) == "201"
@@ -320,7 +320,7 @@ test "the arrival holds tasks back only until one has started" {
 test "being late by any part of a minute counts as a whole one" {
   with_airport(staff => {
     for (short, expected) in [(0s, 0), (1us, 1), (1m, 1), (61s, 2)] {
-      a = staff.stop_between("NA", at(tomorrow), at(tomorrow + 15) - short)
+      a = staff.schedule_between("NA", at(tomorrow), at(tomorrow + 15) - short)
       _ = staff.plan(a, "fuel", 15)
       expect staff.forecast(a).int_at("late_minutes") == expected
     }
@@ -329,7 +329,7 @@ test "being late by any part of a minute counts as a whole one" {
 
 test "a time past 9999 shows as its last second, and is still late" {
   with_airport(staff => {
-    a = staff.stop_between("NA", last_second() - 10m, last_second())
+    a = staff.schedule_between("NA", last_second() - 10m, last_second())
     _ = staff.plan(a, "fuel", 15)
     _ = staff.plan(a, "board", 20, ["fuel"])
     reply = staff.forecast(a)
@@ -345,7 +345,7 @@ test "a time past 9999 shows as its last second, and is still late" {
 
 test "past 9999, warnings and the critical path go by the true times" {
   with_airport(staff => {
-    a = staff.stop_between("NA", last_second() - 10m, last_second())
+    a = staff.schedule_between("NA", last_second() - 10m, last_second())
     (fuel, water) = (staff.plan(a, "fuel", 15), staff.plan(a, "water", 20))
     body = json.object().put("until", last_second()).finish()
     expect outcome(staff.ann.post("{fuel}/claim", body)) == "201"
@@ -356,19 +356,19 @@ test "past 9999, warnings and the critical path go by the true times" {
 
 test "a tie in the critical path goes to the least turnaround id, and then the least name" {
   with_airport(staff => {
-    stops = [staff.schedule_tomorrow("NA", 60), staff.schedule_tomorrow("NB", 60)].sorted()
-    _ = staff.plan(stops[0], "a-bystander", 15)
-    towing = staff.plan(stops[0], "tow", 15)
+    turnarounds = [staff.schedule_tomorrow("NA", 60), staff.schedule_tomorrow("NB", 60)].sorted()
+    _ = staff.plan(turnarounds[0], "a-bystander", 15)
+    towing = staff.plan(turnarounds[0], "tow", 15)
     expect outcome(claim_for(staff.ann, towing, tomorrow, tomorrow + 15, ["tug"])) == "201"
-    _ = staff.plan(stops[1], "clean", 15)
-    for name in ["load", "water"] { _ = staff.plan(stops[1], name, 5, ["clean"]) }
-    loading = "{stops[1]}/tasks/load"
+    _ = staff.plan(turnarounds[1], "clean", 15)
+    for name in ["load", "water"] { _ = staff.plan(turnarounds[1], name, 5, ["clean"]) }
+    loading = "{turnarounds[1]}/tasks/load"
     expect outcome(claim_for(staff.bo, loading, tomorrow + 15, tomorrow + 20, ["tug"])) == "201"
-    expect staff.critical(stops[1]) == [towing, loading]
+    expect staff.critical(turnarounds[1]) == [towing, loading]
 
     // Now it finishes before the loading starts, and not just as it does.
     staff.set_minutes(towing, 14)
-    expect staff.critical(stops[1]) == ["{stops[1]}/tasks/clean", loading]
+    expect staff.critical(turnarounds[1]) == ["{turnarounds[1]}/tasks/clean", loading]
   })
 }
 
@@ -385,7 +385,7 @@ test "the list is paged by departure and then id, with or without a filter" {
       var found = List<Text>(), cursor = ""
       loop {
         page = staff.bo.get("/forecasts?outlook={filter}&limit=2&cursor={cursor}")
-        found += stops_in(page)
+        found += turnarounds_in(page)
         if page.json_at("next") == "null" { break }
         expect page.int_at("items.size") == 2
         cursor = page.text_at("next")
@@ -439,11 +439,11 @@ test "a forecast that races a finish keeps the tasks in order" {
 
 test "a forecast is only advice" {
   with_airport(staff => {
-    a = staff.stop_between("NA", at(0), at(1))
+    a = staff.schedule_between("NA", at(0), at(1))
     fuel = staff.plan(a, "fuel", 1440)
     history = actions("")
     expect staff.forecast(a).text_at("outlook") == "late"
-    expect stops_in(staff.bo.get("/forecasts")) == [a] and actions("") == history
+    expect turnarounds_in(staff.bo.get("/forecasts")) == [a] and actions("") == history
 
     move_clock(5m)
     complete(staff.ann, fuel)

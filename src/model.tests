@@ -15,13 +15,13 @@ const all_equipment: List<Text> = ["tug", "belt", "van"]
 type Stage = open | claimed | started | done
 type Phase = planned | under_way | cleared | departed | canceled
 
-data Flight { path: Text, aircraft: Text, phase: Phase = :planned }
+data Turnaround { path: Text, aircraft: Text, phase: Phase = :planned }
 
-// `flight` and `person` are positions in the model's lists. No two jobs have the same name.
+// `turnaround` and `person` are positions in the model's lists. No two jobs have the same name.
 data Job {
   name: Text,
   path: Text,
-  flight: Int,
+  turnaround: Int,
   after: List<Text>,
   certification: Text = "ramp",
   stage: Stage = :open,
@@ -37,7 +37,7 @@ data OpenHold { path: Text, aircraft: Text, issuer: Int }
 data Model {
   cora: TestClient,
   crew: List<TestClient>,
-  flights: List<Flight> = [],
+  turnarounds: List<Turnaround> = [],
   jobs: List<Job> = [],
   names_used: Int = 0,
   holds: List<OpenHold> = [],
@@ -73,12 +73,14 @@ fn Model.is_idle(self, job: Job) -> Bool {
   not @jobs.any(other => other.stage is :started and job.shares_with(other))
 }
 
-fn Model.is_open(self, flight: Int) -> Bool { @flights[flight].phase is not :departed | :canceled }
+fn Model.is_open(self, turnaround: Int) -> Bool {
+  @turnarounds[turnaround].phase is not :departed | :canceled
+}
 
 fn Model.is_held(self, aircraft: Str) -> Bool { @holds.any(hold => hold.aircraft == aircraft) }
 
 fn Model.is_fit(self, job: Job, time: Int) -> Bool {
-  @is_open(job.flight)
+  @is_open(job.turnaround)
     and @expiries.get((job.person, job.certification)) is some(expiry)
     and time < expiry
     and not job.equipment.any(item => @out_of_service.has(item))
@@ -99,19 +101,21 @@ fn Model.can_start(self, job: Job) -> Bool {
     and @is_fit(job, @now)
     and @jobs.all(other => other.stage is :done or not job.after.has(other.name))
     and @is_idle(job)
-    and not @flights.any(other => {
-      other.path != @flights[job.flight].path
-        and other.aircraft == @flights[job.flight].aircraft
+    and not @turnarounds.any(other => {
+      other.path != @turnarounds[job.turnaround].path
+        and other.aircraft == @turnarounds[job.turnaround].aircraft
         and other.phase is :under_way | :cleared
     })
 }
 
-fn Model.jobs_of(self, flight: Int) -> List<Job> { @jobs.filter(job => job.flight == flight) }
+fn Model.jobs_of(self, turnaround: Int) -> List<Job> {
+  @jobs.filter(job => job.turnaround == turnaround)
+}
 
-fn Model.blocker_count(self, flight: Int) -> Int {
-  jobs = @jobs_of(flight)
+fn Model.blocker_count(self, turnaround: Int) -> Int {
+  jobs = @jobs_of(turnaround)
   of_jobs = if jobs.is_empty() { 1 } else { jobs.count(job => job.stage is not :done) }
-  of_jobs + @holds.count(hold => hold.aircraft == @flights[flight].aircraft)
+  of_jobs + @holds.count(hold => hold.aircraft == @turnarounds[turnaround].aircraft)
 }
 
 // Whether one of these jobs is `name`, or waits for it however indirectly.
@@ -193,7 +197,7 @@ fn Model.start_job(edit self, i: Int, person: Int) {
   reply = @crew[person].post("{job.path}/start", "")
   if @agree("start", reply, job.person == person and @can_start(job)) {
     @jobs[i] = Job { ..job, stage: :started, starters: job.starters + [person] }
-    @flights[job.flight].phase = :under_way
+    @turnarounds[job.turnaround].phase = :under_way
   }
 }
 
@@ -208,11 +212,11 @@ fn Model.take_back(edit self, i: Int, person: Int) {
 
   @jobs[i].starters = []
   if job.person == person { @jobs[i].stage = :open }
-  if not @jobs_of(job.flight).any(other => other.has_begun()) {
-    @flights[job.flight].phase = :planned
+  if not @jobs_of(job.turnaround).any(other => other.has_begun()) {
+    @turnarounds[job.turnaround].phase = :planned
   }
 
-  @check_flight(job.flight)
+  @check_turnaround(job.turnaround)
 }
 
 fn Model.finish_job(edit self, i: Int, person: Int) {
@@ -231,11 +235,11 @@ fn Model.release_claim(edit self, i: Int, client: TestClient) {
   }
 }
 
-// It's usually one of the first few that are unfinished, so that flights get to be cleared.
+// It's usually one of the first few that are unfinished, so that turnarounds get to be cleared.
 fn Model.some_job(self, edit rng: Rng) -> Int {
   waiting = List
     .filled_by(@jobs.size, i => i)
-    .filter(i => @jobs[i].stage is not :done and @is_open(@jobs[i].flight))
+    .filter(i => @jobs[i].stage is not :done and @is_open(@jobs[i].turnaround))
   if waiting.is_empty() or rng.below(10) == 0 { return rng.below(@jobs.size) }
   waiting[rng.below(min(waiting.size, 4))]
 }
@@ -252,7 +256,7 @@ fn Model.work(edit self, edit rng: Rng) {
     2 => @finish_job(i, person)
     3 => @release_claim(i, copy @crew[person])
     4 => @release_claim(i, copy @cora)
-    5 if job.has_begun() => @cancel(job.flight)
+    5 if job.has_begun() => @cancel(job.turnaround)
     6 => @take_back(i, job.starters.first() else person)
     7 => @take_back(i, rng.below(@crew.size))
     else => @change_claim(i, person, edit rng)
@@ -261,8 +265,10 @@ fn Model.work(edit self, edit rng: Rng) {
 
 fn Model.hold(edit self, aircraft: Str, issuer: Int) {
   @holds.push(OpenHold { path: place_hold(@crew[issuer], aircraft), aircraft, issuer })
-  for edit flight in @flights {
-    if flight.aircraft == aircraft and flight.phase is :cleared { flight.phase = :under_way }
+  for edit turnaround in @turnarounds {
+    if turnaround.aircraft == aircraft and turnaround.phase is :cleared {
+      turnaround.phase = :under_way
+    }
   }
 }
 
@@ -275,15 +281,15 @@ fn Model.release_hold(edit self, person: Int) {
 
 // ## The coordinator's steps
 
-// Picks from a flight's jobs, and now and then from another's.
-fn Model.some_names(self, flight: Int, edit rng: Rng) -> List<Text> {
+// Picks from a turnaround's jobs, and now and then from another's.
+fn Model.some_names(self, turnaround: Int, edit rng: Rng) -> List<Text> {
   @jobs
-    .filter(job => rng.below(if job.flight == flight { 3 } else { 10 * @jobs.size }) == 0)
+    .filter(job => rng.below(if job.turnaround == turnaround { 3 } else { 10 * @jobs.size }) == 0)
     .map(job => job.name)
 }
 
-fn Model.are_in(self, flight: Int, names: [Text]) -> Bool {
-  names.all(name => @jobs_of(flight).any(job => job.name == name))
+fn Model.are_in(self, turnaround: Int, names: [Text]) -> Bool {
+  names.all(name => @jobs_of(turnaround).any(job => job.name == name))
 }
 
 // The model doesn't keep a task's minutes, since they never decide what's allowed.
@@ -296,117 +302,118 @@ fn minutes_for(count: Int) -> Int? {
   }
 }
 
-fn Model.plan(edit self, flight: Int, after: List<Text>) {
+fn Model.plan(edit self, turnaround: Int, after: List<Text>) {
   @names_used += 1
-  (name, tasks) = (@names_used.zero_pad(3), "{@flights[flight].path}/tasks")
+  (name, tasks) = (@names_used.zero_pad(3), "{@turnarounds[turnaround].path}/tasks")
   body = json.object()
     .put("name", name)
     .put("certification", "ramp")
     .put("prerequisites", after)
     .put("minutes", minutes_for(@names_used))
-  if @agree("plan", @cora.post(tasks, body.finish()), @is_open(flight) and @are_in(flight, after)) {
-    @jobs.push(Job { name, path: "{tasks}/{name}", flight, after })
-    if @flights[flight].phase is :cleared { @flights[flight].phase = :under_way }
+  is_allowed = @is_open(turnaround) and @are_in(turnaround, after)
+  if @agree("plan", @cora.post(tasks, body.finish()), is_allowed) {
+    @jobs.push(Job { name, path: "{tasks}/{name}", turnaround, after })
+    if @turnarounds[turnaround].phase is :cleared { @turnarounds[turnaround].phase = :under_way }
   }
 }
 
-fn Model.add_flight(edit self, aircraft: Str) {
-  @flights.push(Flight { path: schedule(@cora, aircraft), aircraft })
-  @plan(@flights.size - 1, [])
+fn Model.add_turnaround(edit self, aircraft: Str) {
+  @turnarounds.push(Turnaround { path: schedule(@cora, aircraft), aircraft })
+  @plan(@turnarounds.size - 1, [])
 }
 
 fn Model.replan(edit self, i: Int, edit rng: Rng) {
   job = copy @jobs[i]
-  (after, certification) = (@some_names(job.flight, edit rng), some_certification(edit rng))
+  (after, certification) = (@some_names(job.turnaround, edit rng), some_certification(edit rng))
   body = json.object()
     .put("certification", certification)
     .put("prerequisites", after)
     .put("minutes", minutes_for(@now + i))
     .finish()
-  is_allowed = @is_open(job.flight)
+  is_allowed = @is_open(job.turnaround)
     and job.stage is :open | :claimed
-    and @are_in(job.flight, after)
+    and @are_in(job.turnaround, after)
     and not @leads_to(after, job.name)
   if @agree("replan", @cora.patch(job.path, body), is_allowed) {
     @jobs[i] = Job { ..job, after, certification }
   }
 }
 
-// Work that has begun can't leave a held aircraft, or join one whose other flight has begun too.
-fn Model.correct_aircraft(edit self, flight: Int, edit rng: Rng) {
-  (was, aircraft) = (copy @flights[flight], "N{rng.below(3)}")
+// Work that has begun can't leave a held aircraft, or join one that has work of its own.
+fn Model.correct_aircraft(edit self, turnaround: Int, edit rng: Rng) {
+  (was, aircraft) = (copy @turnarounds[turnaround], "N{rng.below(3)}")
   is_busy =
-    @flights.any(other => other.aircraft == aircraft and other.phase is :under_way | :cleared)
+    @turnarounds.any(other => other.aircraft == aircraft and other.phase is :under_way | :cleared)
   is_safe =
     aircraft == was.aircraft or was.phase is :planned or not (@is_held(was.aircraft) or is_busy)
   reply = correct(@cora, was.path, aircraft)
-  if not @agree("correct", reply, @is_open(flight) and is_safe) { return }
-  @flights[flight].aircraft = aircraft
-  if was.phase is :cleared and @is_held(aircraft) { @flights[flight].phase = :under_way }
+  if not @agree("correct", reply, @is_open(turnaround) and is_safe) { return }
+  @turnarounds[turnaround].aircraft = aircraft
+  if was.phase is :cleared and @is_held(aircraft) { @turnarounds[turnaround].phase = :under_way }
   expect reply.text_at("aircraft") == aircraft
-  expect reply.text_at("status") == "{@flights[flight].phase}"
+  expect reply.text_at("status") == "{@turnarounds[turnaround].phase}"
 }
 
 fn Model.remove_job(edit self, i: Int) {
   job = copy @jobs[i]
   is_needed = job.has_begun() or @jobs.any(other => other.after.has(job.name))
-  if @agree("remove", @cora.delete(job.path), @is_open(job.flight) and not is_needed) {
+  if @agree("remove", @cora.delete(job.path), @is_open(job.turnaround) and not is_needed) {
     _ = @jobs.remove(i)
   }
 }
 
-fn Model.delay(edit self, flight: Int, minutes: Int) {
-  reply = delay_by(@cora, @flights[flight].path, minutes)
-  if not @agree("delay", reply, @is_open(flight)) { return }
+fn Model.delay(edit self, turnaround: Int, minutes: Int) {
+  reply = delay_by(@cora, @turnarounds[turnaround].path, minutes)
+  if not @agree("delay", reply, @is_open(turnaround)) { return }
   before = copy @jobs
   for edit job in @jobs {
-    if job.flight == flight and job.stage is :claimed { job.stage = :open }
+    if job.turnaround == turnaround and job.stage is :claimed { job.stage = :open }
   }
 
   for i, was in before {
-    if was.flight != flight or was.stage is not :claimed { continue }
+    if was.turnaround != turnaround or was.stage is not :claimed { continue }
     later = Job { ..was, from: max(was.from + minutes, @now), until: was.until + minutes }
     if @can_book(later) { @jobs[i] = later }
   }
 }
 
-fn Model.clear(edit self, flight: Int) {
-  Flight { path, phase, .. } = copy @flights[flight]
-  is_allowed = phase is :planned | :under_way and @blocker_count(flight) == 0
+fn Model.clear(edit self, turnaround: Int) {
+  Turnaround { path, phase, .. } = copy @turnarounds[turnaround]
+  is_allowed = phase is :planned | :under_way and @blocker_count(turnaround) == 0
   if @agree("clear", @cora.post("{path}/clearance", ""), is_allowed) {
-    @flights[flight].phase = :cleared
+    @turnarounds[turnaround].phase = :cleared
   }
 }
 
-fn Model.withdraw(edit self, flight: Int) {
-  Flight { path, phase, .. } = copy @flights[flight]
+fn Model.withdraw(edit self, turnaround: Int) {
+  Turnaround { path, phase, .. } = copy @turnarounds[turnaround]
   if @agree("withdraw", @cora.delete("{path}/clearance"), phase is :cleared) {
-    @flights[flight].phase = :under_way
+    @turnarounds[turnaround].phase = :under_way
   }
 }
 
-// When a flight is over, its aircraft gets another.
-fn Model.close(edit self, flight: Int, phase: Phase) {
-  @flights[flight].phase = phase
-  @add_flight(copy @flights[flight].aircraft)
+// When a turnaround is over, its aircraft gets another.
+fn Model.close(edit self, turnaround: Int, phase: Phase) {
+  @turnarounds[turnaround].phase = phase
+  @add_turnaround(copy @turnarounds[turnaround].aircraft)
 }
 
-fn Model.depart(edit self, flight: Int) {
-  Flight { path, phase, .. } = copy @flights[flight]
+fn Model.depart(edit self, turnaround: Int) {
+  Turnaround { path, phase, .. } = copy @turnarounds[turnaround]
   if @agree("depart", @cora.post("{path}/departure", ""), phase is :cleared) {
-    @close(flight, :departed)
+    @close(turnaround, :departed)
   }
 }
 
-fn Model.cancel(edit self, flight: Int) {
-  reply = cancel_turnaround(@cora, @flights[flight].path)
-  is_busy = @jobs_of(flight).any(job => job.has_begun() and job.stage is not :done)
-  if not @agree("cancel", reply, @is_open(flight) and not is_busy) { return }
+fn Model.cancel(edit self, turnaround: Int) {
+  reply = cancel_turnaround(@cora, @turnarounds[turnaround].path)
+  is_busy = @jobs_of(turnaround).any(job => job.has_begun() and job.stage is not :done)
+  if not @agree("cancel", reply, @is_open(turnaround) and not is_busy) { return }
   for edit job in @jobs {
-    if job.flight == flight and job.stage is :claimed { job.stage = :open }
+    if job.turnaround == turnaround and job.stage is :claimed { job.stage = :open }
   }
 
-  @close(flight, :canceled)
+  @close(turnaround, :canceled)
 }
 
 // ## The administrator's steps
@@ -440,25 +447,25 @@ fn Model.set_in_service(edit self, id: Str, is_in_service: Bool) {
 // ## A run
 
 // It's usually one that's open.
-fn Model.some_flight(self, edit rng: Rng) -> Int {
+fn Model.some_turnaround(self, edit rng: Rng) -> Int {
   is_any = rng.below(8) == 0
-  choices = List.filled_by(@flights.size, i => i).filter(i => is_any or @is_open(i))
+  choices = List.filled_by(@turnarounds.size, i => i).filter(i => is_any or @is_open(i))
   choices[rng.below(choices.size)]
 }
 
-// Few flights are ready at any time, so chance alone would seldom act on one that's cleared.
+// Few turnarounds are ready at any time, so chance alone would seldom act on one that's cleared.
 fn Model.see_off(edit self, edit rng: Rng) {
-  flight = List
-      .filled_by(@flights.size, i => i)
+  turnaround = List
+      .filled_by(@turnarounds.size, i => i)
       .first_where(i => @is_open(i) and @blocker_count(i) == 0)
     else return
-  match if @flights[flight].phase is :cleared { rng.below(6) } else { -1 } {
-    -1 => @clear(flight)
-    0 => @withdraw(flight)
-    1 => @hold(copy @flights[flight].aircraft, rng.below(@crew.size))
-    2 => @plan(flight, [])
-    3 => @correct_aircraft(flight, edit rng)
-    else => @depart(flight)
+  match if @turnarounds[turnaround].phase is :cleared { rng.below(6) } else { -1 } {
+    -1 => @clear(turnaround)
+    0 => @withdraw(turnaround)
+    1 => @hold(copy @turnarounds[turnaround].aircraft, rng.below(@crew.size))
+    2 => @plan(turnaround, [])
+    3 => @correct_aircraft(turnaround, edit rng)
+    else => @depart(turnaround)
   }
 }
 
@@ -475,23 +482,23 @@ fn Model.pass_time(edit self, edit rng: Rng) {
 }
 
 fn Model.take_step(edit self, edit rng: Rng) {
-  (flight, person) = (@some_flight(edit rng), rng.below(@crew.size))
+  (turnaround, person) = (@some_turnaround(edit rng), rng.below(@crew.size))
   match if @jobs.is_empty() { 0 } else { rng.below(100) } {
-    0..=1 => @plan(flight, @some_names(flight, edit rng))
+    0..=1 => @plan(turnaround, @some_names(turnaround, edit rng))
     2..=5 => @replan(@some_job(edit rng), edit rng)
     6 => @remove_job(@some_job(edit rng))
-    7..=8 => @delay(flight, 1 + rng.below(3))
-    9..=11 => @clear(flight)
-    12 => @withdraw(flight)
-    13 => @depart(flight)
+    7..=8 => @delay(turnaround, 1 + rng.below(3))
+    9..=11 => @clear(turnaround)
+    12 => @withdraw(turnaround)
+    13 => @depart(turnaround)
     14..=23 => @see_off(edit rng)
-    24 => @cancel(flight)
-    25 => @hold(copy @flights[flight].aircraft, person)
+    24 => @cancel(turnaround)
+    25 => @hold(copy @turnarounds[turnaround].aircraft, person)
     26..=33 => @release_hold(person)
     34..=35 => @recertify(person, edit rng)
     36..=37 => @set_in_service(all_equipment[rng.below(all_equipment.size)], rng.below(4) > 0)
     38..=42 => @pass_time(edit rng)
-    43..=45 => @correct_aircraft(flight, edit rng)
+    43..=45 => @correct_aircraft(turnaround, edit rng)
     else => @work(edit rng)
   }
 }
@@ -532,8 +539,8 @@ fn Model.check_histories(edit self, before: [Job]) {
   }
 }
 
-fn Model.check_flight(self, flight: Int) {
-  (path, jobs) = (@flights[flight].path, @jobs_of(flight))
+fn Model.check_turnaround(self, turnaround: Int) {
+  (path, jobs) = (@turnarounds[turnaround].path, @jobs_of(turnaround))
   shown = @cora.get("{path}/tasks")
   expect each_of(shown, "items", "status") == jobs.map(job => "{job.stage}")
   for i, job in jobs {
@@ -541,9 +548,9 @@ fn Model.check_flight(self, flight: Int) {
   }
 
   clearance = @cora.get("{path}/clearance")
-  expect clearance.text_at("status") == "{@flights[flight].phase}"
+  expect clearance.text_at("status") == "{@turnarounds[turnaround].phase}"
   expect clearance.int_at("blockers.size")
-    == if @is_open(flight) { @blocker_count(flight) } else { 0 }
+    == if @is_open(turnaround) { @blocker_count(turnaround) } else { 0 }
 }
 
 // A task that's forecast to start now, with no warning, really can. But an overdue one is forecast
@@ -572,8 +579,9 @@ fn Model.check_forecasts(edit self) {
 }
 
 fn Model.compare_forecasts(edit self, off_crew: Text?) {
-  paths =
-    @flights.filter(flight => flight.phase is not :departed | :canceled).map(flight => flight.path)
+  paths = @turnarounds
+    .filter(turnaround => turnaround.phase is not :departed | :canceled)
+    .map(turnaround => turnaround.path)
   expiries = @expiries.map((key, expiry) => ((copy @crew[key.0].name, copy key.1), at(expiry)))
   fitness = Fitness { expiries: Map.of_pairs(expiries), out_of_service: @out_of_service, off_crew }
   forecasts = check_forecasts(@cora, paths, fitness)
@@ -585,7 +593,7 @@ fn Model.compare_forecasts(edit self, off_crew: Text?) {
 }
 
 fn Model.check_server(self) {
-  for flight in 0..@flights.size { @check_flight(flight) }
+  for turnaround in 0..@turnarounds.size { @check_turnaround(turnaround) }
   for person, client in @crew {
     @check_bookings("/people/{client.name}", job => job.person == person)
   }
@@ -601,7 +609,7 @@ fn run_model(staff: Staff, seed: u8, steps: Int) -> Model {
   var model = Model { cora: staff.cora, crew: [staff.ann, staff.bo, hire("cy", "crew")] }
   for person in 0..3 { model.certify_until(person, "ramp", 900) }
   for person in 0..2 { model.certify_until(person, "fuel", 900) }
-  for aircraft in ["N0", "N0", "N1"] { model.add_flight(aircraft) }
+  for aircraft in ["N0", "N0", "N1"] { model.add_turnaround(aircraft) }
   for count in 1..=steps {
     (before, minute) = (copy model.jobs, model.now)
     model.take_step(edit rng)

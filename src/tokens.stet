@@ -58,7 +58,7 @@ spec fn is_backed(
   is_in_force: pure fn(Fingerprint) -> Bool,
 ) -> Bool {
   if invitation.made_by == "ADMIN_TOKEN" {
-    invitation.made_under is some(secret) and is_in_force(secret)
+    invitation.made_under is some(fingerprint) and is_in_force(fingerprint)
   } else {
     people.row(invitation.made_by) is some(inviter)
       and inviter.is_active
@@ -101,7 +101,7 @@ pub fn holder(
   if not person.credential.is_invitation { return (id, person.role.code) }
 
   has_authority = if person.credential.made_by == admin_name {
-    person.credential.made_under is some(secret) and is_in_force(secret)
+    person.credential.made_under is some(fingerprint) and is_in_force(fingerprint)
   } else {
     inviter = try people.get(person.credential.made_by)
     inviter.is_active and inviter.role is :administrator

@@ -77,8 +77,8 @@ fn snapshot(paths: [Str]) -> List<Text> { paths.map(path => admin().get(path).js
 test "a corrected turnaround keeps its claims and is the new aircraft's, after a restart too" {
   with_ramp(ramp => {
     Ramp { cora, ann, turnaround, .. } = ramp
-    stop = json.object().put("arrival", at(tomorrow)).put("departure", at(tomorrow + 60))
-    expect cora.patch(turnaround, stop.finish()).status() == 200
+    new_times = json.object().put("arrival", at(tomorrow)).put("departure", at(tomorrow + 60))
+    expect cora.patch(turnaround, new_times.finish()).status() == 200
     certify("ann", "ramp", at(tomorrow + 840))
     add_equipment("truck")
     fuel = add_task(cora, turnaround, "fuel")
