@@ -1,8 +1,8 @@
 import tasks
 import server/scenarios
 import ./desk {
-  actions, add_task, begin, complete, each_of, outcome, place_hold, Ramp, schedule, status_at, step,
-  with_ramp,
+  actions, add_task, begin, complete, delay_by, each_of, outcome, place_hold, Ramp, schedule,
+  status_at, step, with_ramp,
 }
 
 with scenarios
@@ -58,6 +58,23 @@ test "a new hold, a new task or a coordinator withdraws a clearance" {
       and actions(ramp.turnaround).has("clearance_withdrawn")
     expect step(ramp.cora, ramp.turnaround, "departure") == "409 not_cleared"
     expect step(ramp.cora, ramp.turnaround, "clearance") == "200"
+  })
+}
+
+test "a clearance outlasts a delay, and repeating it doesn't undo a hold" {
+  with_ramp(ramp => {
+    complete(ramp.ann, add_task(ramp.cora, ramp.turnaround, "fuel"))
+    keyed = ramp.cora.with_header("idempotency-key", "clear-it")
+    first = keyed.post("{ramp.turnaround}/clearance", "")
+    expect first.status() == 200 and first.text_at("status") == "cleared"
+    expect outcome(delay_by(ramp.cora, ramp.turnaround, 4320)) == "200"
+    expect status_at(ramp.turnaround) == "cleared"
+
+    _ = place_hold(ramp.bo, "G-ABCD")
+    repeat = keyed.post("{ramp.turnaround}/clearance", "")
+    expect repeat.status() == 200 and repeat.body == first.body
+    expect status_at(ramp.turnaround) == "under_way"
+    expect step(ramp.cora, ramp.turnaround, "departure") == "409 not_cleared"
   })
 }
 

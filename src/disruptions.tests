@@ -40,6 +40,27 @@ test "a delay releases a claim that can't move, and says why" {
   })
 }
 
+test "claims that are back to back both outlast two delays only if the later moves first" {
+  with_ramp(ramp => {
+    (a, b) = (ramp.turnaround, schedule(ramp.cora, "G-WXYZ"))
+    expect outcome(claim_for(ramp.ann, add_task(ramp.cora, a, "fuel"), 60, 75)) == "201"
+    expect outcome(claim_for(ramp.ann, add_task(ramp.cora, b, "fuel"), 75, 90)) == "201"
+
+    is_a_first = each(true, false)
+    if is_a_first {
+      reply = delay_by(ramp.cora, a, 10)
+      expect reply.json_at("moved") == "[]"
+      expect reply.json_at("released") == `[{"task":"fuel","person":"ann","why":"person_booked"}]`
+    }
+
+    moving: List<Text> = if is_a_first { [b] } else { [b, a] }
+    for turnaround in moving {
+      reply = delay_by(ramp.cora, turnaround, 10)
+      expect reply.json_at("moved") == `["fuel"]` and reply.json_at("released") == "[]"
+    }
+  })
+}
+
 test "a delay leaves the arrival and started tasks alone once work is under way" {
   with_ramp(ramp => {
     task = add_task(ramp.cora, ramp.turnaround, "a")

@@ -1,6 +1,6 @@
 import tasks
 import server/scenarios { anonymous, start }
-import ./desk { accept, admin, bearing, hire, invite, outcome, with_server }
+import ./desk { accept, admin, admin_token, bearing, hire, invite, outcome, with_server }
 
 with scenarios
 
@@ -108,6 +108,25 @@ test "replacing ADMIN_TOKEN ends its invitations, and nothing else" {
 
     again = bearing("admin", "the-secret-that-replaces-it").post("/people/eve/invitation", "")
     expect accept(bearing("eve", again.text_at("invitation"))).get("/people").status() == 200
+  })
+}
+
+test "an invitation works again once its maker is back in authority" {
+  with_server(() => {
+    eve = invite("eve", "crew")
+    added = hire("adam", "administrator").post("/people", `{"id":"gus","name":"Gus","role":"crew"}`)
+    gus = bearing("gus", added.text_at("invitation"))
+    expect admin().patch("/people/adam", `{"is_active":false}`).status() == 200
+    start(["ADMIN_TOKEN=the-secret-that-replaces-it"])
+    for invitee in [eve, gus] { expect invitee.post("/token", "").status() == 401 }
+
+    start(["ADMIN_TOKEN={admin_token}"])
+    accepted = eve.post("/token", "")
+    expect accepted.status() == 201 and gus.post("/token", "").status() == 401
+    expect bearing("eve", accepted.text_at("token")).get("/people").status() == 200
+
+    expect admin().patch("/people/adam", `{"is_active":true}`).status() == 200
+    expect gus.post("/token", "").status() == 201
   })
 }
 

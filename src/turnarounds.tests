@@ -240,6 +240,25 @@ test "a correction can't give an aircraft two turnarounds that are under way or 
   })
 }
 
+test "two aircraft that are being worked on are swapped by way of a spare registration" {
+  with_ramp(ramp => {
+    (a, b) = (ramp.turnaround, schedule(ramp.cora, "G-WXYZ"))
+    (anns, bos) = (add_task(ramp.cora, a, "fuel"), add_task(ramp.cora, b, "fuel"))
+    begin(ramp.ann, anns)
+    begin(ramp.bo, bos)
+    expect outcome(correct(ramp.cora, a, "G-WXYZ")) == "409 aircraft_busy"
+
+    for (turnaround, aircraft) in [(a, "SPARE"), (b, "G-ABCD"), (a, "G-WXYZ")] {
+      reply = correct(ramp.cora, turnaround, aircraft)
+      expect reply.status() == 200 and reply.text_at("status") == "under_way"
+    }
+
+    expect status_at(anns) == "started" and status_at(bos) == "started"
+    expect each_of(ramp.bo.get("/aircraft/SPARE/history"), "items", "detail")
+      == ["from SPARE to GWXYZ", "from GABCD to SPARE"]
+  })
+}
+
 test "a hold on the new aircraft that arrives with a correction wins, whichever is first" {
   with_ramp(ramp => {
     ramp.advance(ramp.turnaround, :cleared)

@@ -1,8 +1,9 @@
 import tasks
 import server/scenarios { move_clock, power_loss }
 import ./desk {
-  actions, add_task, admin, at, begin, cancel_turnaround, certify, claim_for, complete, each_of,
-  outcome, Ramp, schedule, status_at, step, take_back, tomorrow, with_ramp,
+  actions, add_task, admin, at, begin, cancel_turnaround, certify, claim_for, complete, correct,
+  delay_by, each_of, outcome, place_hold, Ramp, schedule, status_at, step, take_back, tomorrow,
+  with_ramp,
 }
 
 with scenarios
@@ -139,6 +140,28 @@ test "a start in the wrong turnaround is taken back, which frees the aircraft" {
     begin(ramp.ann, add_task(ramp.cora, ramp.turnaround, "fuel"))
     expect outcome(ramp.cora.delete(fuel)) == "204"
       and outcome(cancel_turnaround(ramp.cora, next)) == "200"
+  })
+}
+
+test "a turnaround that's planned again is delayed and corrected like any other" {
+  with_ramp(ramp => {
+    Ramp { cora, ann, bo, turnaround } = ramp
+    fuel = add_task(cora, turnaround, "fuel")
+    _ = add_task(cora, schedule(cora, "G-WXYZ"), "fuel")
+    begin(ann, fuel)
+    _ = place_hold(bo, "G-ABCD")
+    expect admin().delete("/people/ann/certifications/ramp").status() == 204
+    expect outcome(correct(cora, turnaround, "G-WXYZ")) == "409 aircraft_held"
+
+    expect take_back(ann, fuel) == "204"
+    latest = bo.get("{turnaround}/history?limit=2")
+    expect each_of(latest, "items", "action") == ["start_taken_back", "claim_released"]
+    expect each_of(latest, "items", "detail")
+      == ["the turnaround is planned", "its start was taken back"]
+
+    expect delay_by(cora, turnaround, 10).text_at("turnaround.arrival") == "{at(10)}"
+    expect outcome(correct(cora, turnaround, "G-WXYZ")) == "200"
+    expect each_of(bo.get("/holds"), "items", "aircraft") == ["GABCD"]
   })
 }
 
