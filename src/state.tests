@@ -1,6 +1,10 @@
 // These tests break each rule on purpose. The routes never do, so nothing else would notice if a
 // rule were weakened or removed.
 
+// ## Rows
+
+fn minute(n: Int) -> Moment { Moment.epoch() + 1m * n }
+
 fn person(role: Role, hash: Str) -> Person {
   Person {
     name: "Someone",
@@ -8,6 +12,10 @@ fn person(role: Role, hash: Str) -> Person {
     credential: tokens.fake_credential(hash),
     certifications: Map.of_pairs([("ramp", minute(60)), ("fuel", minute(0))]),
   }
+}
+
+fn invited_by(id: Str) -> Person {
+  Person { ..person(:crew, ""), credential: tokens.fake_invitation(id) }
 }
 
 fn turnaround(aircraft: Str, status: Status) -> Turnaround {
@@ -21,20 +29,60 @@ fn turnaround(aircraft: Str, status: Status) -> Turnaround {
   }
 }
 
-fn minute(n: Int) -> Moment { Moment.epoch() + 1m * n }
-
-fn task(progress: Progress, prerequisites: List<Name> = []) -> Task {
-  Task { certification: "ramp", prerequisites, description: "", progress, has_begun: true }
-}
-
 fn booking(id: Str, from: Int, until: Int, equipment: List<Name> = []) -> Booking {
   Booking { person: id, equipment, from: minute(from), until: minute(until) }
+}
+
+fn claimed_by(id: Str, from: Int = 0, until: Int = 10, equipment: List<Name> = []) -> Progress {
+  :claimed(booking(id, from, until, equipment))
 }
 
 fn started_by(id: Str) -> Progress { :started(booking(id, 0, 10), minute(0)) }
 
 fn done_by(id: Str) -> Progress {
   :done(Work { person: id, equipment: [], started_at: minute(0), finished_at: minute(0) })
+}
+
+fn never_begun(progress: Progress = :open) -> Task {
+  Task { certification: "ramp", prerequisites: [], description: "", progress }
+}
+
+// It has had a start that nobody can take back.
+fn begun(progress: Progress) -> Task { Task { ..never_begun(), progress, has_begun: true } }
+
+// It has had just one start.
+fn begun_by(id: Str, progress: Progress) -> Task { Task { ..begun(progress), starts: :one(id) } }
+
+// The task with each part of its plan changed.
+fn replanned(was: Task) -> List<Task> {
+  [
+    Task { ..was, certification: "tow" },
+    Task { ..was, prerequisites: ["first"] },
+    Task { ..was, description: "Something else" },
+    Task { ..was, minutes: 20 },
+  ]
+}
+
+fn hold_by(issuer: Str) -> Hold {
+  Hold { aircraft: "N1", issuer, reason: "Fuel", placed_at: minute(0) }
+}
+
+fn event_by(id: Str) -> Event {
+  Event { at: Moment.epoch(), by: id, action: :person_added, about: About {}, detail: "" }
+}
+
+// ## Changes
+
+// Ann and Bo are crew, the van is out of service, and the turnaround "t" is under way.
+fn sample() -> State {
+  var airport = State {}
+  for id in ["ann", "bo"] { airport.people.put(id, person(:crew, id)) }
+  for id in ["tug", "belt", "van"] {
+    airport.equipment.put(id, Equipment { name: id, is_in_service: id != "van" })
+  }
+
+  airport.turnarounds.put("t", turnaround("N1", :under_way))
+  airport
 }
 
 // Saves a task of "t" and the slots for its booking, with none of the routes' checks.
@@ -50,16 +98,13 @@ fn force(edit airport: State, name: Str, new: Task) {
   }
 }
 
-// Ann and Bo are crew, the van is out of service, and the turnaround "t" is under way.
-fn sample() -> State {
-  var airport = State {}
-  for id in ["ann", "bo"] { airport.people.put(id, person(:crew, id)) }
-  for id in ["tug", "belt", "van"] {
-    airport.equipment.put(id, Equipment { name: id, is_in_service: id != "van" })
-  }
+fn set_status(edit airport: State, status: Status) {
+  airport.turnarounds.put("t", turnaround("N1", status))
+}
 
-  airport.turnarounds.put("t", turnaround("N1", :under_way))
-  airport
+// Makes "t" a turnaround of N2.
+fn correct(edit airport: State, status: Status) {
+  airport.turnarounds.put("t", turnaround("N2", status))
 }
 
 // Returns the name of the rule that an edit breaks, or "" if it breaks none.
@@ -78,6 +123,13 @@ fn broken(before: State, user_id: Str, role: Role, make_edit: fn(edit State)) ->
   })
 }
 
+// Like `broken`, for a change that takes a task that has begun from `was` to `now`.
+fn broken_by_step(user_id: Str, role: Role, was: Progress, now: Progress) -> Text {
+  var before = sample()
+  force(edit before, "a", begun(was))
+  broken(before, user_id, role, it => force(edit it, "a", begun(now)))
+}
+
 test "a person can change only their own token" {
   rule = "only an administrator changes more than their own token"
   expect broken(sample(), "ann", :crew, it => it.people.put("ann", person(:crew, "new"))) == ""
@@ -91,10 +143,6 @@ test "an administrator can't make someone's token, or remove them" {
   expect broken(sample(), "al", :administrator, it => it.people.put("bo", person(:crew, "new")))
     == rule
   expect broken(sample(), "al", :administrator, it => it.people.remove("bo")) == rule
-}
-
-fn invited_by(id: Str) -> Person {
-  Person { ..person(:crew, ""), credential: tokens.fake_invitation(id) }
 }
 
 test "an invitation can't be made in another's name, or in nobody's" {
@@ -132,19 +180,9 @@ test "a turnaround can't be removed, or be changed once it's closed" {
   }
 }
 
-// The task with each part of its plan changed.
-fn replanned(was: Task) -> List<Task> {
-  [
-    Task { ..was, certification: "tow" },
-    Task { ..was, prerequisites: ["first"] },
-    Task { ..was, description: "Something else" },
-    Task { ..was, minutes: 20 },
-  ]
-}
-
 test "only a coordinator plans a task" {
   rule = "only a coordinator plans a task"
-  new = task(:open)
+  new = never_begun()
   expect broken(sample(), "cora", :coordinator, it => force(edit it, "new", new)) == ""
   expect broken(sample(), "ann", :crew, it => force(edit it, "new", new)) == rule
 
@@ -160,24 +198,24 @@ test "only a coordinator plans a task" {
 test "bookings can't overlap" {
   rule = "no person or equipment is booked for overlapping times"
   var before = sample()
-  force(edit before, "a", task(:claimed(booking("ann", 10, 20, ["tug"]))))
-  force(edit before, "b", task(:open))
+  force(edit before, "a", begun(:claimed(booking("ann", 10, 20, ["tug"]))))
+  force(edit before, "b", begun(:open))
   for (expected, new) in [
     (rule, booking("ann", 19, 30)),
     (rule, booking("bo", 0, 11, ["belt", "tug"])),
     ("", booking("ann", 20, 30, ["tug"])),
     ("", booking("bo", 10, 20, ["belt"])),
   ] {
-    expect broken(before, new.person, :crew, it => force(edit it, "b", task(:claimed(new))))
+    expect broken(before, new.person, :crew, it => force(edit it, "b", begun(:claimed(new))))
       == expected
   }
 }
 
 test "a booking can't be without its slots" {
   rule = "every booking is in the calendar"
-  claimed = task(:claimed(booking("ann", 10, 20, ["tug"])))
+  claimed = begun(:claimed(booking("ann", 10, 20, ["tug"])))
   var before = sample()
-  force(edit before, "a", task(:open))
+  force(edit before, "a", begun(:open))
   expect broken(before, "ann", :crew, it => it.tasks.put(("t", "a"), claimed)) == rule
 
   force(edit before, "a", claimed)
@@ -187,7 +225,7 @@ test "a booking can't be without its slots" {
 
 test "a task can't be started early, uncertified or by someone else" {
   rule = "a task is started by its certified claimant, after its prerequisites"
-  claimed = task(:claimed(booking("ann", 0, 10)), ["first"])
+  claimed = Task { ..begun(claimed_by("ann")), prerequisites: ["first"] }
   for (expected, user_id, first, second) in [
     ("", "ann", done_by("bo"), claimed),
     (rule, "bo", done_by("bo"), claimed),
@@ -198,7 +236,7 @@ test "a task can't be started early, uncertified or by someone else" {
     (rule, "ann", done_by("bo"), Task { ..claimed, progress: :open }),
   ] {
     var before = sample()
-    force(edit before, "first", task(first))
+    force(edit before, "first", begun(first))
     force(edit before, "second", second)
     started = Task { ..second, progress: started_by("ann") }
     expect broken(before, user_id, :crew, it => force(edit it, "second", started)) == expected
@@ -206,23 +244,23 @@ test "a task can't be started early, uncertified or by someone else" {
 }
 
 test "a task can't lose a prerequisite or change its certification as it starts" {
-  claimed = task(:claimed(booking("ann", 0, 10)))
+  claimed = begun(:claimed(booking("ann", 0, 10)))
   var before = sample()
-  force(edit before, "first", task(:open))
+  force(edit before, "first", begun(:open))
   for was in replanned(claimed) {
     force(edit before, "a", was)
-    expect broken(before, "ann", :coordinator, it => force(edit it, "a", task(started_by("ann"))))
+    expect broken(before, "ann", :coordinator, it => force(edit it, "a", begun(started_by("ann"))))
       == "a task is started by its certified claimant, after its prerequisites"
   }
 }
 
 test "a started task can't be handed over, replanned or backdated" {
   rule = "a started task keeps its plan, its claimant and its starting time"
-  started = task(started_by("ann"))
+  started = begun(started_by("ann"))
   var before = sample()
-  force(edit before, "first", task(done_by("bo")))
+  force(edit before, "first", begun(done_by("bo")))
   force(edit before, "a", started)
-  for edited in replanned(started) + replanned(task(done_by("ann"))) {
+  for edited in replanned(started) + replanned(begun(done_by("ann"))) {
     expect broken(before, "ann", :coordinator, it => force(edit it, "a", edited)) == rule
   }
 
@@ -235,7 +273,7 @@ test "a started task can't be handed over, replanned or backdated" {
     (rule, Progress.started(booking("ann", 0, 10), minute(-5))),
     (rule, Progress.done(backdated)),
   ] {
-    expect broken(before, "ann", :crew, it => force(edit it, "a", task(progress))) == expected
+    expect broken(before, "ann", :crew, it => force(edit it, "a", begun(progress))) == expected
   }
 }
 
@@ -248,25 +286,21 @@ test "a task can't be finished unstarted or by someone else, or be undone" {
     (rule, done_by("ann"), Progress.open),
   ] {
     var before = sample()
-    force(edit before, "a", task(was))
-    expect broken(before, "ann", :crew, it => force(edit it, "a", task(now))) == expected
+    force(edit before, "a", begun(was))
+    expect broken(before, "ann", :crew, it => force(edit it, "a", begun(now))) == expected
   }
 }
 
-test "a task that was ever started can't be removed, or be passed off as new" {
+test "a task that has begun can't be removed, or be passed off as new by a coordinator" {
   rule = "a task that has begun is never removed, and only its one starter undoes that"
-  fresh = Task { ..task(:open), has_begun: false }
   var before = sample()
-  force(edit before, "a", fresh)
+  force(edit before, "a", never_begun())
   expect broken(before, "cora", :coordinator, it => it.tasks.remove(("t", "a"))) == ""
 
-  force(edit before, "a", task(each(started_by("ann"), Progress.open)))
+  force(edit before, "a", begun(each(started_by("ann"), Progress.open)))
   expect broken(before, "cora", :coordinator, it => it.tasks.remove(("t", "a"))) == rule
-  expect broken(before, "cora", :coordinator, it => force(edit it, "a", fresh)) == rule
+  expect broken(before, "cora", :coordinator, it => force(edit it, "a", never_begun())) == rule
 }
-
-fn never_begun(progress: Progress) -> Task { Task { ..task(progress), has_begun: false } }
-fn begun_by(id: Str, progress: Progress) -> Task { Task { ..task(progress), starts: :one(id) } }
 
 test "nobody is named as a task's only starter unless they are" {
   rule = "a task's only start is in the name of whoever made it"
@@ -275,7 +309,7 @@ test "nobody is named as a task's only starter unless they are" {
     ("", never_begun(claimed), begun_by("ann", started)),
     ("", begun_by("ann", started), begun_by("ann", :open)),
     (rule, never_begun(claimed), begun_by("bo", started)),
-    (rule, task(claimed), begun_by("ann", started)),
+    (rule, begun(claimed), begun_by("ann", started)),
     (rule, begun_by("ann", claimed), begun_by("ann", started)),
     (rule, begun_by("bo", claimed), begun_by("bo", started)),
     (rule, begun_by("bo", :open), begun_by("ann", :open)),
@@ -292,8 +326,8 @@ test "a start is taken back only by the crew member who made the only one, and n
     ("", Role.crew, begun_by("ann", started_by("ann")), Progress.open),
     ("", Role.crew, begun_by("ann", claimed_by("bo")), claimed_by("bo")),
     (rule, Role.crew, begun_by("bo", :open), Progress.open),
-    (rule, Role.crew, task(started_by("ann")), Progress.open),
-    (rule, Role.crew, Task { ..task(started_by("ann")), starts: :several }, Progress.open),
+    (rule, Role.crew, begun(started_by("ann")), Progress.open),
+    (rule, Role.crew, Task { ..begun(started_by("ann")), starts: :several }, Progress.open),
     (
       "only crew claim, start and finish tasks",
       Role.coordinator,
@@ -314,7 +348,7 @@ test "a start is taken back only by the crew member who made the only one, and n
     ),
   ] {
     var before = sample()
-    force(edit before, "other", task(:open))
+    force(edit before, "other", begun(:open))
     force(edit before, "a", was)
     expect broken(before, "ann", role, it => force(edit it, "a", never_begun(now))) == expected
   }
@@ -323,17 +357,17 @@ test "a start is taken back only by the crew member who made the only one, and n
 test "a turnaround can't be planned with work begun, or stay under way with none" {
   rule = "a turnaround is planned again just when its last start is taken back"
   for (expected, other, status) in [
-    ("", never_begun(:open), Status.planned),
-    ("", task(:open), Status.under_way),
-    (rule, never_begun(:open), Status.under_way),
-    (rule, task(:open), Status.planned),
+    ("", never_begun(), Status.planned),
+    ("", begun(:open), Status.under_way),
+    (rule, never_begun(), Status.under_way),
+    (rule, begun(:open), Status.planned),
   ] {
     var before = sample()
     force(edit before, "other", other)
     force(edit before, "a", begun_by("ann", :open))
     expect broken(before, "ann", :crew, it => set_status(edit it, :planned)) == rule
     found = broken(before, "ann", :crew, it => {
-      force(edit it, "a", never_begun(:open))
+      force(edit it, "a", never_begun())
       set_status(edit it, status)
     })
 
@@ -343,7 +377,7 @@ test "a turnaround can't be planned with work begun, or stay under way with none
 
 test "a prerequisite can't be removed, made up or taken from another turnaround" {
   rule = "every prerequisite is a task of the same turnaround"
-  fresh = Task { ..task(:open), has_begun: false }
+  fresh = never_begun()
   var before = sample()
   before.tasks.put(("u", "elsewhere"), fresh)
   force(edit before, "first", fresh)
@@ -357,17 +391,6 @@ test "a prerequisite can't be removed, made up or taken from another turnaround"
     planned = Task { ..fresh, prerequisites: [other] }
     expect broken(before, "cora", :coordinator, it => force(edit it, name, planned)) == expected
   }
-}
-
-// Like `broken`, for a change that takes one task from `was` to `now`.
-fn broken_by_step(user_id: Str, role: Role, was: Progress, now: Progress) -> Text {
-  var before = sample()
-  force(edit before, "a", task(was))
-  broken(before, user_id, role, it => force(edit it, "a", task(now)))
-}
-
-fn claimed_by(id: Str, from: Int = 0, until: Int = 10, equipment: List<Name> = []) -> Progress {
-  :claimed(booking(id, from, until, equipment))
 }
 
 test "a claim can't be made for someone else, or be given to them" {
@@ -447,19 +470,15 @@ test "a task can't be started outside its booking, or at another time than it sa
 
 test "the store refuses to have a person or equipment on two started tasks" {
   var airport = sample()
-  force(edit airport, "late", task(:started(booking("ann", -20, -10, ["tug"]), minute(-20))))
+  force(edit airport, "late", begun(:started(booking("ann", -20, -10, ["tug"]), minute(-20))))
   for (is_refused, next) in [
     (true, booking("ann", 0, 10)),
     (true, booking("bo", 0, 10, ["belt", "tug"])),
     (false, booking("bo", 0, 10, ["belt"])),
   ] {
-    expect airport.tasks.has_conflict(("u", "a"), task(:started(next, minute(0)))) == is_refused
-    expect not airport.tasks.has_conflict(("u", "a"), task(:claimed(next)))
+    expect airport.tasks.has_conflict(("u", "a"), begun(:started(next, minute(0)))) == is_refused
+    expect not airport.tasks.has_conflict(("u", "a"), begun(:claimed(next)))
   }
-}
-
-fn hold_by(issuer: Str) -> Hold {
-  Hold { aircraft: "N1", issuer, reason: "Fuel", placed_at: minute(0) }
 }
 
 test "a hold can't be released by anyone else, taken over, moved or removed" {
@@ -508,10 +527,6 @@ test "the issuer of an open hold can't be invited again" {
     == "nobody replaces the token of someone who has an open hold"
 }
 
-fn event_by(id: Str) -> Event {
-  Event { at: Moment.epoch(), by: id, action: :person_added, about: About {}, detail: "" }
-}
-
 test "history can't be forged, edited or removed" {
   rule = "history is only added to, in the name of whoever acts"
   var before = sample()
@@ -533,24 +548,20 @@ test "nothing is changed without a trace" {
     == rule
   expect broken_as_is(before, "al", :administrator, it => it.equipment.remove("van")) == rule
   expect broken_as_is(before, "cora", :coordinator, it => set_status(edit it, :canceled)) == rule
-  expect broken_as_is(before, "cora", :coordinator, it => force(edit it, "a", task(:open))) == rule
+  expect broken_as_is(before, "cora", :coordinator, it => force(edit it, "a", begun(:open))) == rule
   expect broken_as_is(before, "ann", :crew, it => it.holds.put("h", hold_by("ann"))) == rule
-}
-
-fn set_status(edit airport: State, status: Status) {
-  airport.turnarounds.put("t", turnaround("N1", status))
 }
 
 test "a clearance can't be given past an unfinished task or an open hold" {
   rule = "nothing is cleared or departs with an open hold or an unfinished task"
   var before = sample()
-  force(edit before, "a", task(done_by("ann")))
+  force(edit before, "a", begun(done_by("ann")))
   expect broken(before, "cora", :coordinator, it => set_status(edit it, :cleared)) == ""
   expect broken(before, "cora", :coordinator, it => set_status(edit it, :departed))
     == "only a cleared aircraft departs"
 
   if each(true, false) {
-    force(edit before, "b", task(started_by("bo")))
+    force(edit before, "b", begun(started_by("bo")))
   } else {
     before.holds.put("h", hold_by("bo"))
   }
@@ -561,7 +572,7 @@ test "a clearance can't be given past an unfinished task or an open hold" {
 test "a clearance can't outlast a new task or a new hold" {
   var before = sample()
   set_status(edit before, :cleared)
-  expect broken(before, "cora", :coordinator, it => force(edit it, "a", task(:open)))
+  expect broken(before, "cora", :coordinator, it => force(edit it, "a", begun(:open)))
     == "a cleared turnaround's tasks don't change"
   expect broken(before, "ann", :crew, it => it.holds.put("h", hold_by("ann")))
     == "an aircraft doesn't stay cleared once it's held"
@@ -582,7 +593,7 @@ test "a claim or work in hand can't be left in a turnaround that's over, or not 
     (rule, done_by("ann"), Status.planned),
   ] {
     var before = sample()
-    force(edit before, "a", task(progress))
+    force(edit before, "a", begun(progress))
     expect broken(before, "cora", :coordinator, it => set_status(edit it, status)) == expected
   }
 
@@ -593,28 +604,23 @@ test "a claim or work in hand can't be left in a turnaround that's over, or not 
   ] {
     var before = sample()
     set_status(edit before, status)
-    force(edit before, "a", task(was))
-    expect broken(before, "ann", :crew, it => force(edit it, "a", task(now))) == expected
+    force(edit before, "a", begun(was))
+    expect broken(before, "ann", :crew, it => force(edit it, "a", begun(now))) == expected
   }
-}
-
-// Makes "t" a turnaround of N2.
-fn correct(edit airport: State, status: Status) {
-  airport.turnarounds.put("t", turnaround("N2", status))
 }
 
 test "a correction can't add, release or remove a task, or book anything" {
   var before = sample()
-  force(edit before, "a", task(claimed_by("ann")))
-  force(edit before, "b", Task { ..task(:open), has_begun: false })
+  force(edit before, "a", begun(claimed_by("ann")))
+  force(edit before, "b", never_begun())
   expect broken(before, "cora", :coordinator, it => correct(edit it, :under_way)) == ""
 
   slip = each("add", "release", "remove", "book")
   rule = broken(before, "cora", :coordinator, it => {
     correct(edit it, :under_way)
     match slip {
-      "add" => force(edit it, "c", task(:open))
-      "release" => force(edit it, "a", task(:open))
+      "add" => force(edit it, "c", never_begun())
+      "release" => force(edit it, "a", begun(:open))
       "remove" => it.tasks.remove(("t", "b"))
       else => {
         slot = Slot { from: minute(0), task: ("t", "a") }
@@ -637,7 +643,7 @@ test "a correction can't change the status, except to withdraw a held aircraft's
     (rule, true, Status.under_way, Status.canceled),
   ] {
     var before = sample()
-    force(edit before, "a", task(done_by("ann")))
+    force(edit before, "a", begun(done_by("ann")))
     set_status(edit before, was)
     if is_held {
       before.holds.put("h", Hold { ..hold_by("bo"), aircraft: "N2" })
