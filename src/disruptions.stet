@@ -105,7 +105,17 @@ fn delay(coordinator: Coordinator, request: Request, id: Str, new: Delay) -> Res
 }
 
 spec fn is_settled(task: Task) -> Bool {
-  task.progress is :done(_) or (task.progress is :open and not task.has_begun)
+  task.progress is :done(_) or (task.progress is :open and task.starts is :not_yet)
+}
+
+// Whoever is at work on a task's only start can still take it back, so that refusal doesn't say
+// that the work has to be finished. A start that's uncounted is taken to be the only one.
+fn half_done(task: Task) -> error.Error {
+  if task.progress is :started(_, _) and task.starts is :once(_) | :uncounted {
+    error.conflict("a task is being worked on", code: "task_started")
+  } else {
+    plans.must_be_finished()
+  }
 }
 
 // Fails if a task is half done, since the aircraft's next turnaround could be cleared without it.
@@ -126,12 +136,9 @@ fn release_claims(edit state: State, edit tx: Tx, id: Str) {
     }
 
     task = state.tasks.get(key) else panic("it has just been listed")
-    match task.progress {
-      :started(_, _) if task.starts is :several => fail plans.must_be_finished()
-      :started(_, _) => fail error.conflict("a task is being worked on", code: "task_started")
-      :open | :claimed(_) if task.has_begun => fail plans.must_be_finished()
-      :claimed(_) => bookings.release(edit state, edit tx, key, task, "the turnaround was canceled")
-      :open | :done(_) => {}
+    if task.has_begun() and task.progress is not :done(_) { fail half_done(task) }
+    if task.progress is :claimed(_) {
+      bookings.release(edit state, edit tx, key, task, "the turnaround was canceled")
     }
   }
 }

@@ -3,6 +3,7 @@ import ./desk {
   actions, add_task, at, begin, cancel_turnaround, certify, claim_for, complete, delay_by, each_of,
   outcome, place_hold, schedule, status_at, step, with_ramp,
 }
+import ./state { Starts }
 
 with scenarios
 
@@ -115,4 +116,18 @@ test "a cancellation is no way round work that was left half done" {
     for name in ["start", "finish"] { expect step(ramp.bo, fueling, name) == "200" }
     expect outcome(cancel_turnaround(ramp.cora, ramp.turnaround)) == "200"
   })
+}
+
+test "a cancellation is refused as `task_started` only while someone is at a first start" {
+  booking = Booking { person: "ann", equipment: [], from: at(0), until: at(30) }
+  for (starts, while_at_work) in [
+    (Starts.once("ann"), "task_started"),
+    (Starts.uncounted, "task_started"),
+    (Starts.several, "task_begun"),
+  ] {
+    released = Task { certification: "ramp", prerequisites: [], description: "", starts }
+    started = Task { ..released, progress: :started(booking, at(0)) }
+    expect half_done(started).code.utf8_lossy() == while_at_work
+    expect half_done(released).code.utf8_lossy() == "task_begun"
+  }
 }

@@ -262,7 +262,7 @@ fn remove(coordinator: Coordinator, request: Request, id: Str, name: Name) -> Re
   key: TaskKey = (id, name)
   database.write(request, coordinator.caller, (state, tx) => {
     task = find_task(state, key)
-    if task.has_begun { fail must_be_finished() }
+    if task.has_begun() { fail must_be_finished() }
     if is_prerequisite(state, id, name) {
       fail error.conflict("another task depends on this one", code: "is_prerequisite")
     }

@@ -191,7 +191,7 @@ spec fn State.clears_no_aircraft_with_half_done_work(self) -> Bool {
     if @turnarounds.row(cleared_id) is some(cleared)
         and cleared.status is :cleared
         and @tasks.row(key) is some(task)
-        and task.has_begun
+        and task.starts is not :not_yet
         and task.progress is not :done(_) {
       @turnarounds.row(key.0) is some(busy) and busy.aircraft != cleared.aircraft
     }
@@ -215,7 +215,7 @@ spec fn State.has_sound_stages(self) -> Bool {
   @has_one_turnaround_on_ground() and every key: TaskKey {
     if @tasks.row(key) is some(task) {
       @turnarounds.row(key.0) is some(turnaround) and match task.progress {
-        :open | :claimed(_) if task.has_begun => turnaround.status is :under_way
+        :open | :claimed(_) if task.starts is not :not_yet => turnaround.status is :under_way
         :open => true
         :claimed(_) => turnaround.status is :planned | :under_way
         :started(_, _) => turnaround.status is :under_way
@@ -231,7 +231,9 @@ pub proof fn sound_stages_keep_work_off_cleared_aircraft(airport: State) {
 }
 
 pub spec fn State.has_work(self, id: Str) -> Bool {
-  any name: Text { @tasks.row((id, name))?.has_begun == true }
+  any name: Text {
+    @tasks.row((id, name)) is some(task) and task.starts is not :not_yet
+  }
 }
 
 // A turnaround on the ground keeps its aircraft's others from starting, so it has to have work.

@@ -325,9 +325,9 @@ fn finishes_are_allowed(before: State, after: State, user: Str) -> Bool {
 // Whoever is named can take the start back, so any later start has to end that.
 fn names_starters(before: State, after: State, user: Str) -> Bool {
   after.tasks.all_changes(before.tasks, (_, was, new) => {
-    some(:one(starter)) = new?.starts else return true
+    some(:once(starter)) = new?.starts else return true
     if new?.progress is some(:started(_, _)) and was?.progress is not some(:started(_, _)) {
-      starter == user and was?.has_begun == false
+      starter == user and was?.starts is some(:not_yet)
     } else {
       was?.starts == new?.starts
     }
@@ -337,14 +337,14 @@ fn names_starters(before: State, after: State, user: Str) -> Bool {
 // Nor can anyone else mark it as never begun, and have it removed by a later change.
 fn keeps_begun_tasks(before: State, after: State, user: Str) -> Bool {
   after.tasks.all_changes(before.tasks, (_, was, new) => {
-    if was?.has_begun != true { return true }
+    if was?.starts is none | some(:not_yet) { return true }
     task = new else return false
-    task.has_begun or (was?.starts is some(:one(starter)) and starter == user)
+    task.starts is not :not_yet or (was?.starts is some(:once(starter)) and starter == user)
   })
 }
 
 fn is_taken_back(was: Task?, new: Task?) -> Bool {
-  was?.has_begun == true and new?.has_begun == false
+  was?.starts is not none | some(:not_yet) and new?.starts is some(:not_yet)
 }
 
 fn prerequisites_exist(before: State, after: State) -> Bool {
@@ -539,7 +539,7 @@ fn replans_with_last_start(before: State, after: State) -> Bool {
 }
 
 fn has_no_work(airport: State, id: Str) -> Bool {
-  airport.tasks.all().under(id).values().all(task => not task.has_begun)
+  airport.tasks.all().under(id).values().all(task => task.starts is :not_yet)
 }
 
 // ## Correcting the aircraft

@@ -1,5 +1,5 @@
 // The stored data. rules.stet has the rules that every change to it has to pass.
-part rules, promises
+part rules, promises, upgrades
 
 import error
 import json { Json }
@@ -109,9 +109,12 @@ pub data Work { person: Text, equipment: List<Name>, started_at: Moment, finishe
 
 pub type Progress = open | claimed(Booking) | started(Booking, Moment) | done(Work)
 
-// How often a task has been started, and by whom if that's once. There's no record if it has never
-// been started, or only by a build that didn't keep one.
-pub type Starts = unrecorded | one(Text) | several
+// How often a task has been started, not counting a start that was taken back.
+pub type Starts =
+  | not_yet
+  | once(Text)  // by this person, who alone can take it back
+  | several
+  | uncounted  // at least once, by an earlier build that didn't record how often or by whom
 
 pub type TaskMinutes = Int where 1 <= it <= 1440
 
@@ -122,9 +125,11 @@ pub data Task {
   description: Note,
   minutes: TaskMinutes? = none,  // how long it's expected to take
   progress: Progress = :open,
-  has_begun: Bool = false,  // whether it has a start that wasn't taken back
-  starts: Starts = :unrecorded,
-} where has_begun or (progress is :open | :claimed(_) and starts is :unrecorded)
+  starts: Starts = :not_yet,
+} where starts is not :not_yet or progress is :open | :claimed(_)
+
+// A task that has begun stays so when its claim is released.
+pub fn Task.has_begun(self) -> Bool { @starts is not :not_yet }
 
 pub fn Task.booking(self) -> Booking? {
   match @progress {

@@ -48,10 +48,10 @@ fn never_begun(progress: Progress = :open) -> Task {
 }
 
 // It has had a start that nobody can take back.
-fn begun(progress: Progress) -> Task { Task { ..never_begun(), progress, has_begun: true } }
+fn begun(progress: Progress) -> Task { Task { ..never_begun(), progress, starts: :uncounted } }
 
 // It has had just one start.
-fn begun_by(id: Str, progress: Progress) -> Task { Task { ..begun(progress), starts: :one(id) } }
+fn begun_by(id: Str, progress: Progress) -> Task { Task { ..begun(progress), starts: :once(id) } }
 
 // The task with each part of its plan changed.
 fn replanned(was: Task) -> List<Task> {
@@ -661,4 +661,35 @@ test "a correction can leave an open hold behind only before work has begun" {
 
   set_status(edit before, :planned)
   expect broken(before, "cora", :coordinator, it => correct(edit it, :planned)) == ""
+}
+
+// ## Rows that earlier builds saved
+
+test "a task keeps its plan, its progress and all that was known of its starts" {
+  for (has_begun, was, starts) in [
+    (false, StartsV1.unrecorded, Starts.not_yet),
+    (true, StartsV1.unrecorded, Starts.uncounted),
+    (true, StartsV1.one("bo"), Starts.once("bo")),
+    (true, StartsV1.several, Starts.several),
+  ] {
+    progress = claimed_by("ann")
+    saved = TaskV1 {
+      certification: "tow",
+      prerequisites: ["first"],
+      description: "Push back",
+      minutes: 20,
+      progress,
+      has_begun,
+      starts: was,
+    }
+
+    expect Task.upgrade(saved) == Task {
+      certification: "tow",
+      prerequisites: ["first"],
+      description: "Push back",
+      minutes: 20,
+      progress,
+      starts,
+    }
+  }
 }

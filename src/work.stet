@@ -37,7 +37,7 @@ fn check_within(booking: Booking, now: Moment) {
 
 // Saves a task as started. A turnaround gets under way with its first.
 fn save_start(edit state: State, edit tx: Tx, key: TaskKey, started: Task) {
-  require started.has_begun
+  require started.has_begun()
   claim if succeeds and (old state).blocks_only_for_work() { state.blocks_only_for_work() }
 
   turnaround = turnarounds.find_open(state, key.0)
@@ -48,7 +48,7 @@ fn save_start(edit state: State, edit tx: Tx, key: TaskKey, started: Task) {
   }
 
   state.tasks.put(key, started)
-  prove state.tasks.row((key.0, key.1))?.has_begun == true
+  prove state.tasks.row((key.0, key.1))?.has_begun() == true
   proof other_turnarounds_keep_work(old state, state, key)
 }
 
@@ -64,8 +64,8 @@ fn start(crew: Crew, request: Request, id: Str, name: Name) -> Response {
     bookings.check_in_service(state, booking.equipment)
     bookings.check_idle(state, key, booking)
 
-    starts: Starts = if task.has_begun { :several } else { :one(tx.user_id) }
-    started = Task { ..task, progress: :started(booking, tx.now), has_begun: true, starts }
+    starts: Starts = if task.has_begun() { :several } else { :once(tx.user_id) }
+    started = Task { ..task, progress: :started(booking, tx.now), starts }
     save_start(edit state, edit tx, key, started)
     plans.record(edit state, edit tx, key, task, :task_started)
     http.json_of(200, plans.view(state, key, started))
@@ -74,22 +74,21 @@ fn start(crew: Crew, request: Request, id: Str, name: Name) -> Response {
 
 fn check_only_starter(task: Task, user: Str) {
   if task.progress is :done(_) { fail plans.wrong_status(task) }
-  if not task.has_begun {
-    fail error.conflict("the task hasn't been started", code: "not_started")
-  }
-
-  :one(starter) = task.starts else fail plans.must_be_finished()
-  if starter != user {
-    fail error.forbidden("someone else started this task", code: "not_starter")
+  match task.starts {
+    :not_yet => fail error.conflict("the task hasn't been started", code: "not_started")
+    :several | :uncounted => fail plans.must_be_finished()
+    :once(starter) => if starter != user {
+      fail error.forbidden("someone else started this task", code: "not_starter")
+    }
   }
 }
 
 fn has_work(state: State, id: Str) -> Bool {
   claim result == state.has_work(id)
 
-  (key, _) = state.tasks.all().under(id).to_list().first_where(((_, task)) => task.has_begun)
+  (key, _) = state.tasks.all().under(id).to_list().first_where(((_, task)) => task.has_begun())
     else return false
-  prove state.tasks.row((id, key.1))?.has_begun == true
+  prove state.tasks.row((id, key.1))?.has_begun() == true
   true
 }
 
@@ -97,7 +96,7 @@ fn has_work(state: State, id: Str) -> Bool {
 fn save_as_never_started(edit state: State, key: TaskKey, task: Task) -> Status {
   claim if succeeds and (old state).blocks_only_for_work() { state.blocks_only_for_work() }
 
-  state.tasks.put(key, Task { ..task, has_begun: false, starts: :unrecorded })
+  state.tasks.put(key, Task { ..task, starts: :not_yet })
   turnaround = turnarounds.find_open(state, key.0)
   status = if has_work(state, key.0) { turnaround.status } else { Status.planned }
   state.turnarounds.put(key.0, Turnaround { ..turnaround, status })

@@ -183,6 +183,11 @@ test "a start is taken back even after a release, but not once the task has had 
   })
 }
 
+test "a start that an earlier build didn't count can't be taken back" {
+  task = Task { certification: "ramp", prerequisites: [], description: "", starts: :uncounted }
+  expect check_only_starter(task, "ann") fails error.Error { status: 409, code: "task_begun", .. }
+}
+
 test "finished work isn't taken back, and keeps its turnaround under way" {
   with_ramp(ramp => {
     [fuel, clean] =
