@@ -150,15 +150,18 @@ fn claim_task(crew: Crew, request: Request, id: Str, name: Name, wanted: Claim) 
   })
 }
 
+// Books a task that hasn't started for other times or equipment, as if it were claimed afresh.
+fn move_claim(edit state: State, tx: Tx, key: TaskKey, task: Task, wanted: Claim) -> Task {
+  booking = wanted.booking(tx.user_id, tx.now)
+  unbooked = unbook(edit state, key, task)
+  book(edit state, key, unbooked, booking)
+}
+
 // Gives a started task more time, or other equipment, from now on.
-fn extend(
-  edit state: State,
-  key: TaskKey,
-  task: Task,
-  booking: Booking,
-  started_at: Moment,
-) -> Task {
-  held = task.booking() else panic("a started task has a booking")
+fn extend(edit state: State, tx: Tx, key: TaskKey, task: Task, wanted: Claim) -> Task {
+  :started(held, started_at) = task.progress else panic("only a started task is extended")
+  booking = wanted.booking(tx.user_id, tx.now)
+  if booking.from > tx.now { fail plans.wrong_status(task) }
   check_in_service(state, booking.equipment, except: held.equipment)
   calendar.vacate(edit state.calendar, held)
   reserve(edit state, key, booking)
@@ -168,24 +171,29 @@ fn extend(
   extended
 }
 
+// Leaves a late task with just `kept` of its equipment. It may be unable to book more time, so this
+// takes none, and its booking's times stay as they were.
+fn hand_back(edit state: State, key: TaskKey, task: Task, kept: List<Name>) -> Task {
+  :started(held, started_at) = task.progress else panic("only a started task is late")
+  booking = Booking { ..held, equipment: kept }
+  calendar.vacate(edit state.calendar, held)
+  reserve(edit state, key, booking)
+  changed = Task { ..task, progress: :started(booking, started_at) }
+  state.tasks.put(key, changed)
+  changed
+}
+
 // The event is also in the history of any equipment that was given up.
-fn record_change(
-  edit state: State,
-  edit tx: Tx,
-  key: TaskKey,
-  task: Task,
-  was: Booking,
-  new: Booking,
-) {
+fn record_change(edit state: State, edit tx: Tx, key: TaskKey, changed: Task, was: Booking) {
+  new = changed.booking() else panic("a change leaves the task booked")
   given_up = was.equipment.filter(item => not new.equipment.has(item))
-  var about = plans.about_task(state, key, task), detail = summary(new)
+  var about = plans.about_task(state, key, changed), detail = summary(new)
   about.equipment += given_up
   if not given_up.is_empty() { detail += ", no longer with {given_up.join(", ")}" }
   history.record(edit state, edit tx, :claim_changed, about, detail)
 }
 
-// If the new booking is refused, the old one is kept. A late task may be unable to book more time,
-// so it needs none to give up equipment.
+// If the new booking is refused, the old one is kept.
 fn change_claim(
   crew: Crew,
   request: Request,
@@ -199,22 +207,15 @@ fn change_claim(
     was = task.booking() else fail plans.wrong_status(task)
     check_claimant(was, tx)
     wanted = patch.applied_to(Claim { from: was.from, until: was.until, equipment: was.equipment })
-    is_late = task.progress is :started(_, _) and was.until <= tx.now
-    booking = if is_late and wanted.only_gives_up_equipment(was) {
-      Booking { ..was, equipment: wanted.equipment }
+    changed = if task.progress is :claimed(_) {
+      move_claim(edit state, tx, key, task, wanted)
+    } else if was.until <= tx.now and wanted.only_gives_up_equipment(was) {
+      hand_back(edit state, key, task, wanted.equipment)
     } else {
-      wanted.booking(tx.user_id, tx.now)
+      extend(edit state, tx, key, task, wanted)
     }
 
-    changed = if task.progress is :started(_, started_at) {
-      if booking.from > tx.now { fail plans.wrong_status(task) }
-      extend(edit state, key, task, booking, started_at)
-    } else {
-      unbooked = unbook(edit state, key, task)
-      book(edit state, key, unbooked, booking)
-    }
-
-    record_change(edit state, edit tx, key, changed, was, booking)
+    record_change(edit state, edit tx, key, changed, was)
     http.json_of(200, plans.view(state, key, changed))
   })
 }
