@@ -6,8 +6,8 @@ import server/verbs { Verbs }
 import ./access { Employee }
 import ./calendar { Resource }
 import ./paging { Listing, listing, Wanted }
-import ./plans { BookingView, TaskStatus }
 import ./state { database, Name, State }
+import ./task_views { booking_view, BookingView, status_of, TaskStatus }
 
 pub fn add_routes(edit router: http.Router<Text>) {
   router.read("GET /people/:id/bookings", of_person)
@@ -23,8 +23,8 @@ fn entries(state: State, resource: Resource, wanted: Wanted) -> Listing<Entry> {
     Entry {
       turnaround: slot.task.0,
       task: slot.task.1,
-      status: plans.status_of(task),
-      booking: plans.booking_view(booking),
+      status: status_of(task),
+      booking: booking_view(booking),
     }
   }))
 }

@@ -8,8 +8,9 @@ import ./access { Crew, Employee }
 import ./calendar { Overlap }
 import ./certifications { is_certified }
 import ./history
-import ./plans { find_task, Names }
-import ./state { Booking, database, Name, Role, shares_anything, State, Task, TaskKey }
+import ./state { Booking, database, Name, Names, Role, shares_anything, State, Task, TaskKey }
+import ./task_steps { find_task, wrong_status }
+import ./task_views { status_of }
 import ./times
 
 const max_equipment = 10
@@ -142,11 +143,11 @@ fn claim_task(crew: Crew, request: Request, id: Str, name: Name, wanted: Claim) 
   key: TaskKey = (id, name)
   database.write(request, crew.caller, (state, tx) => {
     task = find_task(state, key)
-    if task.progress is not :open { fail plans.wrong_status(task) }
+    if task.progress is not :open { fail wrong_status(task) }
     booking = wanted.booking(tx.user_id, tx.now)
     claimed = book(edit state, key, task, booking)
-    plans.record(edit state, edit tx, key, claimed, :task_claimed, summary(booking))
-    Created(plans.view(state, key, claimed)).respond()
+    task_steps.record(edit state, edit tx, key, claimed, :task_claimed, summary(booking))
+    Created(task_views.view(state, key, claimed)).respond()
   })
 }
 
@@ -161,7 +162,7 @@ fn move_claim(edit state: State, tx: Tx, key: TaskKey, task: Task, wanted: Claim
 fn extend(edit state: State, tx: Tx, key: TaskKey, task: Task, wanted: Claim) -> Task {
   :started(held, started_at) = task.progress else panic("only a started task is extended")
   booking = wanted.booking(tx.user_id, tx.now)
-  if booking.from > tx.now { fail plans.wrong_status(task) }
+  if booking.from > tx.now { fail wrong_status(task) }
   check_in_service(state, booking.equipment, except: held.equipment)
   calendar.vacate(edit state.calendar, held)
   reserve(edit state, key, booking)
@@ -187,7 +188,7 @@ fn hand_back(edit state: State, key: TaskKey, task: Task, kept: List<Name>) -> T
 fn record_change(edit state: State, edit tx: Tx, key: TaskKey, changed: Task, was: Booking) {
   new = changed.booking() else panic("a change leaves the task booked")
   given_up = was.equipment.filter(item => not new.equipment.has(item))
-  var about = plans.about_task(state, key, changed), detail = summary(new)
+  var about = task_steps.about_task(state, key, changed), detail = summary(new)
   about.equipment += given_up
   if not given_up.is_empty() { detail += ", no longer with {given_up.join(", ")}" }
   history.record(edit state, edit tx, :claim_changed, about, detail)
@@ -204,7 +205,7 @@ fn change_claim(
   key: TaskKey = (id, name)
   database.write(request, crew.caller, (state, tx) => {
     task = find_task(state, key)
-    was = task.booking() else fail plans.wrong_status(task)
+    was = task.booking() else fail wrong_status(task)
     check_claimant(was, tx)
     wanted = patch.applied_to(Claim { from: was.from, until: was.until, equipment: was.equipment })
     changed = if task.progress is :claimed(_) {
@@ -216,13 +217,13 @@ fn change_claim(
     }
 
     record_change(edit state, edit tx, key, changed, was)
-    http.json_of(200, plans.view(state, key, changed))
+    http.json_of(200, task_views.view(state, key, changed))
   })
 }
 
 // Puts a claimed or started task back for someone to claim.
 pub fn release(edit state: State, edit tx: Tx, key: TaskKey, task: Task, reason: Str) {
-  plans.record(edit state, edit tx, key, task, :claim_released, reason)
+  task_steps.record(edit state, edit tx, key, task, :claim_released, reason)
   _ = unbook(edit state, key, task)
 }
 
@@ -231,9 +232,9 @@ fn release_claim(employee: Employee, request: Request, id: Str, name: Name) -> R
   key: TaskKey = (id, name)
   database.write(request, employee.caller, (state, tx) => {
     task = find_task(state, key)
-    booking = task.booking() else fail plans.wrong_status(task)
+    booking = task.booking() else fail wrong_status(task)
     if tx.role != Role.coordinator.code { check_claimant(booking, tx) }
-    release(edit state, edit tx, key, task, "it was {plans.status_of(task)}")
+    release(edit state, edit tx, key, task, "it was {status_of(task)}")
     http.empty(204)
   })
 }

@@ -4,8 +4,8 @@ import json { Json }
 import server/http { Request, Response }
 import server/verbs { Verbs }
 import ./access { Coordinator, Employee }
-import ./plans { TaskStatus }
 import ./state { database, Name, State, Status, Turnaround }
+import ./task_views { status_of, TaskStatus, waiting_for }
 import ./turnarounds
 
 // If more are open, GET /aircraft/:registration/holds has the rest.
@@ -58,9 +58,9 @@ fn blockers_of(state: State, id: Str, turnaround: Turnaround) -> List<Blocker> {
     if task.progress is :done(_) { continue }
     blockers.push(:task(UnfinishedTask {
       name: key.1,
-      status: plans.status_of(task),
+      status: status_of(task),
       claimant: task.booking()?.person,
-      waiting_for: plans.waiting_for(state, key, task),
+      waiting_for: waiting_for(state, key, task),
     }))
   }
 

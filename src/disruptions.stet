@@ -6,8 +6,8 @@ import server/saved_state { Tx }
 import server/verbs { Verbs }
 import ./access { Coordinator }
 import ./bookings
-import ./plans
 import ./state { Booking, database, Reason, State, Task, TaskKey, Turnaround }
+import ./task_steps { must_be_finished }
 import ./times
 import ./turnarounds { TurnaroundView }
 
@@ -69,10 +69,10 @@ fn move_claims(
     :claimed(booking) = task.progress else panic("it was claimed, and is listed once")
     unbooked = bookings.unbook(edit state, key, task)
     if book_later(edit state, key, unbooked, booking, by, tx.now) is some(why) {
-      plans.record(edit state, edit tx, key, task, :claim_released, "by a delay: {why}")
+      task_steps.record(edit state, edit tx, key, task, :claim_released, "by a delay: {why}")
       released.push(LostClaim { task: key.1, person: booking.person, why })
     } else {
-      plans.record(edit state, edit tx, key, task, :claim_changed, "delayed by {by}")
+      task_steps.record(edit state, edit tx, key, task, :claim_changed, "delayed by {by}")
       moved.push(key.1)
     }
   }
@@ -114,7 +114,7 @@ fn half_done(task: Task) -> error.Error {
   if task.progress is :started(_, _) and task.starts is :once(_) | :uncounted {
     error.conflict("a task is being worked on", code: "task_started")
   } else {
-    plans.must_be_finished()
+    must_be_finished()
   }
 }
 

@@ -13,8 +13,8 @@ import ./certifications { is_certified }
 import ./critical_path
 import ./dispatch
 import ./paging { Listing, listing, Wanted }
-import ./plans { TaskStatus }
 import ./state { Booking, database, State, Task, TaskKey, Turnaround, Work }
+import ./task_views { status_of, TaskStatus }
 import ./times
 import ./timetable { Job, Pending, Span, Timetable, Timing }
 import ./turnarounds
@@ -142,7 +142,7 @@ fn Forecast.tasks_of(self, state: State, id: Str, aircraft: Str) -> List<TaskFor
   state.tasks.all().under(id).to_list().map(((key, task)) => {
     span = @timetable.span(@positions[key])
     warnings = warnings_of(state, task, span, taken_until, @now)
-    TaskForecast { name: key.1, status: plans.status_of(task), span, warnings }
+    TaskForecast { name: key.1, status: status_of(task), span, warnings }
   })
 }
 

@@ -16,6 +16,8 @@ fn is_name(text: Str) -> Bool {
   1 <= text.size <= 40 and text.bytes.all(byte => byte is 'a'..='z' | '0'..='9' | '-' | '_')
 }
 
+pub type Names = List<Name> where Set.of(it).size == it.size, "can't have the same name twice"
+
 // Words for people to read.
 pub type Label = Text
   where not it.is_blank() and it.char_count() <= 100, "must be 1 to 100 characters"

@@ -6,11 +6,12 @@ import server/verbs { Verbs }
 import ./access { Crew }
 import ./bookings
 import ./calendar
-import ./plans { find_task }
 import ./state {
   Booking, database, Name, other_turnarounds_keep_work, Starts, State, Status, Task, TaskKey,
   Turnaround, Work,
 }
+import ./task_steps { find_task, must_be_finished, wrong_status }
+import ./task_views { waiting_for }
 import ./turnarounds
 
 pub fn add_routes(edit router: http.Router<Text>) {
@@ -20,7 +21,7 @@ pub fn add_routes(edit router: http.Router<Text>) {
 }
 
 fn check_prerequisites_done(state: State, key: TaskKey, task: Task) {
-  if not plans.waiting_for(state, key, task).is_empty() {
+  if not waiting_for(state, key, task).is_empty() {
     fail error.conflict("a prerequisite isn't finished", code: "prerequisites_unfinished")
   }
 }
@@ -56,7 +57,7 @@ fn start(crew: Crew, request: Request, id: Str, name: Name) -> Response {
   key: TaskKey = (id, name)
   database.write(request, crew.caller, (state, tx) => {
     task = find_task(state, key)
-    :claimed(booking) = task.progress else fail plans.wrong_status(task)
+    :claimed(booking) = task.progress else fail wrong_status(task)
     bookings.check_claimant(booking, tx)
     check_prerequisites_done(state, key, task)
     bookings.check_certified(state, booking.person, task, tx.now)
@@ -67,16 +68,16 @@ fn start(crew: Crew, request: Request, id: Str, name: Name) -> Response {
     starts: Starts = if task.has_begun() { :several } else { :once(tx.user_id) }
     started = Task { ..task, progress: :started(booking, tx.now), starts }
     save_start(edit state, edit tx, key, started)
-    plans.record(edit state, edit tx, key, task, :task_started)
-    http.json_of(200, plans.view(state, key, started))
+    task_steps.record(edit state, edit tx, key, task, :task_started)
+    http.json_of(200, task_views.view(state, key, started))
   })
 }
 
 fn check_only_starter(task: Task, user: Str) {
-  if task.progress is :done(_) { fail plans.wrong_status(task) }
+  if task.progress is :done(_) { fail wrong_status(task) }
   match task.starts {
     :not_yet => fail error.conflict("the task hasn't been started", code: "not_started")
-    :several | :uncounted => fail plans.must_be_finished()
+    :several | :uncounted => fail must_be_finished()
     :once(starter) => if starter != user {
       fail error.forbidden("someone else started this task", code: "not_starter")
     }
@@ -117,7 +118,8 @@ fn take_back_start(crew: Crew, request: Request, id: Str, name: Name) -> Respons
     }
 
     status = save_as_never_started(edit state, key, left)
-    plans.record(edit state, edit tx, key, task, :start_taken_back, "the turnaround is {status}")
+    detail = "the turnaround is {status}"
+    task_steps.record(edit state, edit tx, key, task, :start_taken_back, detail)
     http.empty(204)
   })
 }
@@ -127,9 +129,9 @@ fn finish(crew: Crew, request: Request, id: Str, name: Name) -> Response {
   key: TaskKey = (id, name)
   database.write(request, crew.caller, (state, tx) => {
     task = find_task(state, key)
-    :started(booking, started_at) = task.progress else fail plans.wrong_status(task)
+    :started(booking, started_at) = task.progress else fail wrong_status(task)
     bookings.check_claimant(booking, tx)
-    plans.record(edit state, edit tx, key, task, :task_finished)
+    task_steps.record(edit state, edit tx, key, task, :task_finished)
     calendar.vacate(edit state.calendar, booking)
 
     work = Work {
@@ -141,6 +143,6 @@ fn finish(crew: Crew, request: Request, id: Str, name: Name) -> Response {
 
     done = Task { ..task, progress: :done(work) }
     state.tasks.put(key, done)
-    http.json_of(200, plans.view(state, key, done))
+    http.json_of(200, task_views.view(state, key, done))
   })
 }
