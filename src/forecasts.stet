@@ -108,7 +108,7 @@ fn can_start(state: State, task: Task, booking: Booking, start: Moment) -> Bool 
 
 // If another turnaround has this one's aircraft, it keeps it until its departure, or now at least.
 fn aircraft_taken_until(state: State, id: Str, aircraft: Str, now: Moment) -> Moment? {
-  (holder_id, holder) = try state.turnarounds.find(it => it.on_ground, aircraft)
+  (holder_id, holder) = try turnarounds.on_ground(state, aircraft)
   if holder_id == id { none } else { max(holder.departure, now) }
 }
 

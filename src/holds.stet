@@ -71,7 +71,7 @@ fn show(_: Employee, request: Request, id: Str) -> HoldView {
 
 // The event is also in the history of the aircraft's turnaround, if one is under way.
 fn record(edit state: State, edit tx: Tx, id: Str, hold: Hold, action: Action) {
-  turnaround = state.turnarounds.find(it => it.on_ground, hold.aircraft)?.0
+  turnaround = turnarounds.on_ground(state, hold.aircraft)?.0
   about = About { aircraft: hold.aircraft, turnaround, hold: id }
   history.record(edit state, edit tx, action, about, hold.reason)
 }
@@ -110,7 +110,7 @@ fn place(
     hold = Hold { aircraft, issuer: tx.user_id, reason: new.reason, placed_at: tx.now }
     state.holds.insert(id, hold)
     record(edit state, edit tx, id, hold, :hold_placed)
-    if state.turnarounds.find(it => it.on_ground, aircraft) is some((turnaround_id, _)) {
+    if turnarounds.on_ground(state, aircraft) is some((turnaround_id, _)) {
       turnarounds.withdraw_clearance(edit state, edit tx, turnaround_id, "a hold was placed")
     }
 

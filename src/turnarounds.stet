@@ -29,24 +29,36 @@ pub fn find_open(state: State, id: Str) -> Turnaround {
   turnaround
 }
 
-fn is_on_ground(state: State, aircraft: Str) -> Bool {
-  claim if not result {
-    every id: Text {
-      if state.turnarounds.row(id) is some(other) and other.status is :under_way | :cleared {
-        other.aircraft != aircraft
-      }
+// Returns an aircraft's turnaround that's under way or cleared, with its id.
+pub fn on_ground(state: State, aircraft: Str) -> (Text, Turnaround)? {
+  claim if result is some((id, found)) {
+    state.turnarounds.row(id) == found
+      and found.aircraft == aircraft
+      and found.status is :under_way | :cleared
+  }
+
+  claim every id: Text {
+    if state.turnarounds.row(id) is some(other)
+        and other.status is :under_way | :cleared
+        and other.aircraft == aircraft {
+      result?.0 == id
     }
   }
 
-  state.turnarounds.find(it => it.on_ground, aircraft) is not none
+  state.turnarounds.find(it => it.on_ground, aircraft)
 }
 
 // An aircraft has only one turnaround that's under way, so that it can't be cleared by one while
 // there's work on it in another.
 pub fn check_not_busy(state: State, aircraft: Str) {
-  if is_on_ground(state, aircraft) {
+  if on_ground(state, aircraft) is not none {
     fail error.conflict("another turnaround of this aircraft is under way", code: "aircraft_busy")
   }
+}
+
+// Adds an event to the history of a turnaround, and of its aircraft.
+fn record(edit state: State, edit tx: Tx, id: Str, aircraft: Str, action: Action, detail: Str) {
+  history.record(edit state, edit tx, action, About { aircraft, turnaround: id }, detail)
 }
 
 // Saves a turnaround, and records why.
@@ -59,8 +71,7 @@ pub fn save(
   detail: Str = "",
 ) {
   state.turnarounds.put(id, turnaround)
-  about = About { aircraft: turnaround.aircraft, turnaround: id }
-  history.record(edit state, edit tx, action, about, detail)
+  record(edit state, edit tx, id, turnaround.aircraft, action, detail)
 }
 
 // Does nothing unless the turnaround is cleared.
@@ -160,8 +171,7 @@ fn add(coordinator: Coordinator, request: Request, new: Schedule) -> Response {
   database.write(request, coordinator.caller, (state, tx) => {
     id = tx.new_id()
     state.turnarounds.insert(id, turnaround)
-    about = About { aircraft: turnaround.aircraft, turnaround: id }
-    history.record(edit state, edit tx, :turnaround_planned, about, summary(turnaround))
+    record(edit state, edit tx, id, turnaround.aircraft, :turnaround_planned, summary(turnaround))
     Created(view(id, turnaround)).respond()
   })
 }
@@ -187,16 +197,11 @@ fn check_correction(state: State, was: Turnaround, aircraft: Str) {
 // Saves a turnaround that has another aircraft than it had, and maybe other changes too.
 fn save_correction(edit state: State, edit tx: Tx, id: Str, was: Turnaround, new: Turnaround) {
   state.turnarounds.put(id, new)
-  about = About { aircraft: new.aircraft, turnaround: id }
-  history.record(
-    edit state,
-    edit tx,
-    :aircraft_changed,
-    About { ..about, former_aircraft: was.aircraft },
-    "from {was.aircraft} to {new.aircraft}",
-  )
+  about = About { aircraft: new.aircraft, former_aircraft: was.aircraft, turnaround: id }
+  detail = "from {was.aircraft} to {new.aircraft}"
+  history.record(edit state, edit tx, :aircraft_changed, about, detail)
   if new != (Turnaround { ..was, aircraft: new.aircraft }) {
-    history.record(edit state, edit tx, :turnaround_changed, about, summary(new))
+    record(edit state, edit tx, id, new.aircraft, :turnaround_changed, summary(new))
   }
 
   if is_held(state, new.aircraft) {
