@@ -13,5 +13,9 @@ limits src/main.stet
   only src/access may use auth.by_hash, auth.by_proof
   // A forecast is only advice, so no route that decides anything can ask for one.
   only src/main may use src/forecasts.stet
-  only src/forecasts, src/dispatch, src/critical_path may use src/dispatch.stet, src/timetable.stet
+  only src/forecasts may use src/forecast_replies.stet
+  only src/forecast_replies may use src/forecast_warnings.stet
+  only src/forecasts, src/forecast_replies, src/forecast_warnings may use src/forecast_jobs.stet
+  only src/forecast_jobs, src/dispatch, src/critical_path may use src/dispatch.stet, src/timetable.stet
+  only src/main, src/forecasts may use src/forecast_turns.stet
   nobody may use saved_state.Tx.skip_proof

@@ -1,3 +1,4 @@
+import json
 import tasks
 import time
 import server/scenarios { move_clock, Reply, TestClient }

@@ -15,6 +15,7 @@ import ./certifications
 import ./clearance
 import ./disruptions
 import ./equipment
+import ./forecast_turns
 import ./forecasts
 import ./history
 import ./holds
@@ -24,6 +25,10 @@ import ./state { database }
 import ./tokens
 import ./turnarounds
 import ./work
+
+// The store's writes get slower with more cores than this. There's a forecast's turn for each core,
+// so README.md's advice on memory depends on it too.
+const max_cores = 4
 
 fn add_routes(edit router: http.Router<Text>) {
   people.add_routes(edit router)
@@ -52,10 +57,10 @@ fn main() {
 
   // Check the settings first, since opening the data may upgrade it, and that can't be undone.
   http_config.validate(host)
-  core_count = config.core_count(port)
+  core_count = config.core_count(port, at_most: max_cores)
   with saved_state.Store = saved_state_disk.open(database),
       settings.Given = settings.give(fingerprint),
-      forecasts.Turns = semaphore.Semaphore.new(core_count) {
+      forecast_turns.Turns = semaphore.Semaphore.new(core_count) {
     cores.each(core_count, _ => {
       http.serve(
         host,
