@@ -329,7 +329,7 @@ test "a start is taken back only by the crew member who made the only one, and n
     (rule, Role.crew, begun(started_by("ann")), Progress.open),
     (rule, Role.crew, Task { ..begun(started_by("ann")), starts: :several }, Progress.open),
     (
-      "only crew claim, start and finish tasks",
+      "only crew claim, start, take back and finish tasks",
       Role.coordinator,
       begun_by("ann", :open),
       Progress.open,
@@ -427,7 +427,8 @@ test "someone who has left the crew can only release or delay their claim" {
   ] {
     expect broken_by_step("ann", :crew, was, now) == ""
     for role in [Role.coordinator, :administrator] {
-      expect broken_by_step("ann", role, was, now) == "only crew claim, start and finish tasks"
+      expect broken_by_step("ann", role, was, now)
+        == "only crew claim, start, take back and finish tasks"
     }
   }
 }
