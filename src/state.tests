@@ -130,98 +130,7 @@ fn broken_by_step(user_id: Str, role: Role, was: Progress, now: Progress) -> Tex
   broken(before, user_id, role, it => force(edit it, "a", begun(now)))
 }
 
-test "a person can change only their own token" {
-  rule = "only an administrator changes more than their own token"
-  expect broken(sample(), "ann", :crew, it => it.people.put("ann", person(:crew, "new"))) == ""
-  expect broken(sample(), "ann", :crew, it => it.people.put("bo", person(:crew, "new"))) == rule
-  expect broken(sample(), "ann", :crew, it => it.people.put("ann", person(:coordinator, "ann")))
-    == rule
-}
-
-test "an administrator can't make someone's token, or remove them" {
-  rule = "a person is never removed, and only they make their token"
-  expect broken(sample(), "al", :administrator, it => it.people.put("bo", person(:crew, "new")))
-    == rule
-  expect broken(sample(), "al", :administrator, it => it.people.remove("bo")) == rule
-}
-
-test "an invitation can't be made in another's name, or in nobody's" {
-  expect broken(sample(), "al", :administrator, it => it.people.put("bo", invited_by("al"))) == ""
-  forged = invited_by(each("ADMIN_TOKEN", ""))
-  expect broken(sample(), "al", :administrator, it => it.people.put("bo", forged))
-    == "an invitation says who made it"
-}
-
-test "only an administrator changes equipment" {
-  tug = Equipment { name: "Tug", is_in_service: true }
-  expect broken(sample(), "al", :administrator, it => it.equipment.put("tug", tug)) == ""
-  expect broken(sample(), "ann", :crew, it => it.equipment.put("tug", tug))
-    == "only an administrator changes equipment"
-}
-
-test "only a coordinator schedules" {
-  new = turnaround("N2", :planned)
-  expect broken(sample(), "cora", :coordinator, it => it.turnarounds.put("u", new)) == ""
-  expect broken(sample(), "ann", :crew, it => it.turnarounds.put("u", new))
-    == "only a coordinator schedules, clears or closes a turnaround"
-}
-
-test "a turnaround can't be removed, or be changed once it's closed" {
-  rule = "a turnaround is never removed, and is final once it's closed"
-  var before = sample()
-  swapped = turnaround("N2", :under_way)
-  expect broken(before, "cora", :coordinator, it => it.turnarounds.put("t", swapped)) == ""
-  expect broken(before, "cora", :coordinator, it => it.turnarounds.remove("t")) == rule
-
-  closed = each(Status.canceled, Status.departed)
-  before.turnarounds.put("t", turnaround("N2", closed))
-  for edited in [swapped, turnaround("N1", closed)] {
-    expect broken(before, "cora", :coordinator, it => it.turnarounds.put("t", edited)) == rule
-  }
-}
-
-test "only a coordinator plans a task" {
-  rule = "only a coordinator plans a task"
-  new = never_begun()
-  expect broken(sample(), "cora", :coordinator, it => force(edit it, "new", new)) == ""
-  expect broken(sample(), "ann", :crew, it => force(edit it, "new", new)) == rule
-
-  var before = sample()
-  force(edit before, "first", new)
-  force(edit before, "a", new)
-  for edited in replanned(new) {
-    expect broken(before, "cora", :coordinator, it => force(edit it, "a", edited)) == ""
-    expect broken(before, "ann", :crew, it => force(edit it, "a", edited)) == rule
-  }
-}
-
-test "bookings can't overlap" {
-  rule = "no person or equipment is booked for overlapping times"
-  var before = sample()
-  force(edit before, "a", begun(:claimed(booking("ann", 10, 20, ["tug"]))))
-  force(edit before, "b", begun(:open))
-  for (expected, new) in [
-    (rule, booking("ann", 19, 30)),
-    (rule, booking("bo", 0, 11, ["belt", "tug"])),
-    ("", booking("ann", 20, 30, ["tug"])),
-    ("", booking("bo", 10, 20, ["belt"])),
-  ] {
-    expect broken(before, new.person, :crew, it => force(edit it, "b", begun(:claimed(new))))
-      == expected
-  }
-}
-
-test "a booking can't be without its slots" {
-  rule = "every booking is in the calendar"
-  claimed = begun(:claimed(booking("ann", 10, 20, ["tug"])))
-  var before = sample()
-  force(edit before, "a", begun(:open))
-  expect broken(before, "ann", :crew, it => it.tasks.put(("t", "a"), claimed)) == rule
-
-  force(edit before, "a", claimed)
-  tug = calendar.equipment("tug")
-  expect broken(before, "bo", :crew, it => it.calendar.remove((tug, minute(20)))) == rule
-}
+// ## 1. Work
 
 test "a task can't be started early, uncertified or by someone else" {
   rule = "a task is started by its certified claimant, after its prerequisites"
@@ -251,6 +160,20 @@ test "a task can't lose a prerequisite or change its certification as it starts"
     force(edit before, "a", was)
     expect broken(before, "ann", :coordinator, it => force(edit it, "a", begun(started_by("ann"))))
       == "a task is started by its certified claimant, after its prerequisites"
+  }
+}
+
+test "a task can't be started outside its booking, or at another time than it says" {
+  rule = "a task starts within its booking"
+  for (expected, from, until, said) in [
+    ("", 0, 1, 0),
+    (rule, 1, 9, 0),
+    (rule, -9, 0, 0),
+    (rule, 0, 9, 1),
+  ] {
+    booked = booking("ann", from, until)
+    expect broken_by_step("ann", :crew, :claimed(booked), :started(booked, minute(said)))
+      == expected
   }
 }
 
@@ -291,90 +214,6 @@ test "a task can't be finished unstarted or by someone else, or be undone" {
   }
 }
 
-test "a task that has begun can't be removed, or be passed off as new by a coordinator" {
-  rule = "a task that has begun is never removed, and only its one starter undoes that"
-  var before = sample()
-  force(edit before, "a", never_begun())
-  expect broken(before, "cora", :coordinator, it => it.tasks.remove(("t", "a"))) == ""
-
-  force(edit before, "a", begun(each(started_by("ann"), Progress.open)))
-  expect broken(before, "cora", :coordinator, it => it.tasks.remove(("t", "a"))) == rule
-  expect broken(before, "cora", :coordinator, it => force(edit it, "a", never_begun())) == rule
-}
-
-test "nobody is named as a task's only starter unless they are" {
-  rule = "a task's only start is in the name of whoever made it"
-  (claimed, started) = (claimed_by("ann"), started_by("ann"))
-  for (expected, was, now) in [
-    ("", never_begun(claimed), begun_by("ann", started)),
-    ("", begun_by("ann", started), begun_by("ann", :open)),
-    (rule, never_begun(claimed), begun_by("bo", started)),
-    (rule, begun(claimed), begun_by("ann", started)),
-    (rule, begun_by("ann", claimed), begun_by("ann", started)),
-    (rule, begun_by("bo", claimed), begun_by("bo", started)),
-    (rule, begun_by("bo", :open), begun_by("ann", :open)),
-  ] {
-    var before = sample()
-    force(edit before, "a", was)
-    expect broken(before, "ann", :crew, it => force(edit it, "a", now)) == expected
-  }
-}
-
-test "a start is taken back only by the crew member who made the only one, and not once done" {
-  rule = "a task that has begun is never removed, and only its one starter undoes that"
-  for (expected, role, was, now) in [
-    ("", Role.crew, begun_by("ann", started_by("ann")), Progress.open),
-    ("", Role.crew, begun_by("ann", claimed_by("bo")), claimed_by("bo")),
-    (rule, Role.crew, begun_by("bo", :open), Progress.open),
-    (rule, Role.crew, begun(started_by("ann")), Progress.open),
-    (rule, Role.crew, Task { ..begun(started_by("ann")), starts: :several }, Progress.open),
-    (
-      "only crew claim, start, take back and finish tasks",
-      Role.coordinator,
-      begun_by("ann", :open),
-      Progress.open,
-    ),
-    (
-      "only its claimant or a coordinator changes or releases a claim",
-      Role.crew,
-      begun_by("ann", claimed_by("bo")),
-      Progress.open,
-    ),
-    (
-      "a task is finished by whoever started it, and stays finished",
-      Role.crew,
-      begun_by("ann", done_by("ann")),
-      Progress.open,
-    ),
-  ] {
-    var before = sample()
-    force(edit before, "other", begun(:open))
-    force(edit before, "a", was)
-    expect broken(before, "ann", role, it => force(edit it, "a", never_begun(now))) == expected
-  }
-}
-
-test "a turnaround can't be planned with work begun, or stay under way with none" {
-  rule = "a turnaround is planned again just when its last start is taken back"
-  for (expected, other, status) in [
-    ("", never_begun(), Status.planned),
-    ("", begun(:open), Status.under_way),
-    (rule, never_begun(), Status.under_way),
-    (rule, begun(:open), Status.planned),
-  ] {
-    var before = sample()
-    force(edit before, "other", other)
-    force(edit before, "a", begun_by("ann", :open))
-    expect broken(before, "ann", :crew, it => set_status(edit it, :planned)) == rule
-    found = broken(before, "ann", :crew, it => {
-      force(edit it, "a", never_begun())
-      set_status(edit it, status)
-    })
-
-    expect found == expected
-  }
-}
-
 test "a prerequisite can't be removed, made up or taken from another turnaround" {
   rule = "every prerequisite is a task of the same turnaround"
   fresh = never_begun()
@@ -393,44 +232,34 @@ test "a prerequisite can't be removed, made up or taken from another turnaround"
   }
 }
 
-test "a claim can't be made for someone else, or be given to them" {
-  rule = "nobody claims a task in another's name"
-  expect broken_by_step("ann", :crew, :open, claimed_by("ann")) == ""
-  role = each(Role.all)
-  expect broken_by_step("ann", role, :open, claimed_by("bo")) == rule
-  expect broken_by_step("ann", role, claimed_by("ann"), claimed_by("bo")) == rule
+// ## 2. Bookings
+
+test "bookings can't overlap" {
+  rule = "no person or equipment is booked for overlapping times"
+  var before = sample()
+  force(edit before, "a", begun(:claimed(booking("ann", 10, 20, ["tug"]))))
+  force(edit before, "b", begun(:open))
+  for (expected, new) in [
+    (rule, booking("ann", 19, 30)),
+    (rule, booking("bo", 0, 11, ["belt", "tug"])),
+    ("", booking("ann", 20, 30, ["tug"])),
+    ("", booking("bo", 10, 20, ["belt"])),
+  ] {
+    expect broken(before, new.person, :crew, it => force(edit it, "b", begun(:claimed(new))))
+      == expected
+  }
 }
 
-test "someone else's claim can't be taken, moved or released, except by a coordinator" {
-  rule = "only its claimant or a coordinator changes or releases a claim"
-  for (was, now) in [
-    (claimed_by("ann"), claimed_by("ann", 5, 15)),
-    (claimed_by("ann"), Progress.open),
-    (started_by("ann"), Progress.open),
-  ] {
-    expect broken_by_step("ann", :crew, was, now) == ""
-    expect broken_by_step("cora", :coordinator, was, now) == ""
-    expect broken_by_step("bo", :crew, was, now) == rule
-    expect broken_by_step("al", :administrator, was, now) == rule
-  }
+test "a booking can't be without its slots" {
+  rule = "every booking is in the calendar"
+  claimed = begun(:claimed(booking("ann", 10, 20, ["tug"])))
+  var before = sample()
+  force(edit before, "a", begun(:open))
+  expect broken(before, "ann", :crew, it => it.tasks.put(("t", "a"), claimed)) == rule
 
-  expect broken_by_step("bo", :crew, claimed_by("ann"), claimed_by("bo")) == rule
-}
-
-test "someone who has left the crew can only release or delay their claim" {
-  for (was, now) in [
-    (Progress.open, claimed_by("ann")),
-    (claimed_by("ann"), claimed_by("ann", equipment: ["tug"])),
-    (claimed_by("ann", 5), claimed_by("ann")),
-    (claimed_by("ann"), started_by("ann")),
-    (started_by("ann"), done_by("ann")),
-  ] {
-    expect broken_by_step("ann", :crew, was, now) == ""
-    for role in [Role.coordinator, :administrator] {
-      expect broken_by_step("ann", role, was, now)
-        == "only crew claim, start, take back and finish tasks"
-    }
-  }
+  force(edit before, "a", claimed)
+  tug = calendar.equipment("tug")
+  expect broken(before, "bo", :crew, it => it.calendar.remove((tug, minute(20)))) == rule
 }
 
 test "a claim can't begin in the past, or once its certification has expired" {
@@ -455,19 +284,7 @@ test "equipment that's unknown or out of service can't be booked or put to work"
   }
 }
 
-test "a task can't be started outside its booking, or at another time than it says" {
-  rule = "a task starts within its booking"
-  for (expected, from, until, said) in [
-    ("", 0, 1, 0),
-    (rule, 1, 9, 0),
-    (rule, -9, 0, 0),
-    (rule, 0, 9, 1),
-  ] {
-    booked = booking("ann", from, until)
-    expect broken_by_step("ann", :crew, :claimed(booked), :started(booked, minute(said)))
-      == expected
-  }
-}
+// ## 3. Late work
 
 test "the store refuses to have a person or equipment on two started tasks" {
   var airport = sample()
@@ -482,75 +299,20 @@ test "the store refuses to have a person or equipment on two started tasks" {
   }
 }
 
-test "a hold can't be released by anyone else, taken over, moved or removed" {
-  rule = "a hold is never changed, except to be released by its issuer"
+// ## 4. Clearance
+
+test "a turnaround can't be removed, or be changed once it's closed" {
+  rule = "a turnaround is never removed, and is final once it's closed"
   var before = sample()
-  before.holds.put("h", hold_by("ann"))
-  released = Hold { ..hold_by("ann"), released_at: minute(1) }
-  role = each(Role.all)
-  expect broken(before, "ann", role, it => it.holds.put("h", released)) == ""
-  expect broken(before, "bo", role, it => it.holds.put("h", released)) == rule
-  expect broken(before, "bo", role, it => it.holds.put("h", hold_by("bo"))) == rule
-  expect broken(before, "ann", role, it => it.holds.put("h", Hold { ..released, aircraft: "N2" }))
-    == rule
-  expect broken(before, "ann", role, it => it.holds.remove("h")) == rule
-}
+  swapped = turnaround("N2", :under_way)
+  expect broken(before, "cora", :coordinator, it => it.turnarounds.put("t", swapped)) == ""
+  expect broken(before, "cora", :coordinator, it => it.turnarounds.remove("t")) == rule
 
-test "a hold can't be saved as released already, which would block nothing" {
-  released = Hold { ..hold_by("ann"), released_at: minute(0) }
-  expect broken(sample(), "ann", :crew, it => it.holds.put("h", released))
-    == "a hold is open when it's placed"
-}
-
-test "one person's holds in a day are limited, wherever they are and even once released" {
-  for (expected, issuer, count, placed_at) in [
-    ("nobody places more than 2,000 holds in a day", "ann", 2000, minute(-1439)),
-    ("", "ann", 1999, minute(-1439)),
-    ("", "ann", 2000, minute(-1440)),
-    ("", "bo", 2000, minute(0)),
-  ] {
-    var before = sample()
-    for i in 0..count {
-      earlier = Hold { ..hold_by(issuer), aircraft: "X{i}", placed_at, released_at: placed_at }
-      before.holds.put("{i}", earlier)
-    }
-
-    expect broken(before, "ann", :crew, it => it.holds.put("h", hold_by("ann"))) == expected
+  closed = each(Status.canceled, Status.departed)
+  before.turnarounds.put("t", turnaround("N2", closed))
+  for edited in [swapped, turnaround("N1", closed)] {
+    expect broken(before, "cora", :coordinator, it => it.turnarounds.put("t", edited)) == rule
   }
-}
-
-test "the issuer of an open hold can't be invited again" {
-  var before = sample()
-  invited = invited_by("al")
-  expect broken(before, "al", :administrator, it => it.people.put("ann", invited)) == ""
-  before.holds.put("h", hold_by("ann"))
-  expect broken(before, "al", :administrator, it => it.people.put("ann", invited))
-    == "nobody replaces the token of someone who has an open hold"
-}
-
-test "history can't be forged, edited or removed" {
-  rule = "history is only added to, in the name of whoever acts"
-  var before = sample()
-  before.history.put("1", event_by("ann"))
-  expect broken(before, "bo", :crew, it => it.history.put("2", event_by("bo"))) == ""
-  expect broken(before, "bo", :crew, it => it.history.put("2", event_by("ann"))) == rule
-  expect broken(before, "bo", :crew, it => it.history.put("1", event_by("bo"))) == rule
-  expect broken(before, "ann", :crew, it => it.history.remove("1")) == rule
-
-  backdated = Event { ..event_by("bo"), at: minute(-1) }
-  expect broken(before, "bo", :crew, it => it.history.put("2", backdated)) == rule
-}
-
-test "nothing is changed without a trace" {
-  rule = "every change adds to the history"
-  before = sample()
-  expect broken_as_is(before, "ann", :crew, _ => {}) == ""
-  expect broken_as_is(before, "ann", :crew, it => it.people.put("ann", person(:crew, "new")))
-    == rule
-  expect broken_as_is(before, "al", :administrator, it => it.equipment.remove("van")) == rule
-  expect broken_as_is(before, "cora", :coordinator, it => set_status(edit it, :canceled)) == rule
-  expect broken_as_is(before, "cora", :coordinator, it => force(edit it, "a", begun(:open))) == rule
-  expect broken_as_is(before, "ann", :crew, it => it.holds.put("h", hold_by("ann"))) == rule
 }
 
 test "a clearance can't be given past an unfinished task or an open hold" {
@@ -610,6 +372,237 @@ test "a claim or work in hand can't be left in a turnaround that's over, or not 
   }
 }
 
+// ## 5. Taking back a start
+
+test "nobody is named as a task's only starter unless they are" {
+  rule = "a task's only start is in the name of whoever made it"
+  (claimed, started) = (claimed_by("ann"), started_by("ann"))
+  for (expected, was, now) in [
+    ("", never_begun(claimed), begun_by("ann", started)),
+    ("", begun_by("ann", started), begun_by("ann", :open)),
+    (rule, never_begun(claimed), begun_by("bo", started)),
+    (rule, begun(claimed), begun_by("ann", started)),
+    (rule, begun_by("ann", claimed), begun_by("ann", started)),
+    (rule, begun_by("bo", claimed), begun_by("bo", started)),
+    (rule, begun_by("bo", :open), begun_by("ann", :open)),
+  ] {
+    var before = sample()
+    force(edit before, "a", was)
+    expect broken(before, "ann", :crew, it => force(edit it, "a", now)) == expected
+  }
+}
+
+test "a task that has begun can't be removed, or be passed off as new by a coordinator" {
+  rule = "a task that has begun is never removed, and only its one starter undoes that"
+  var before = sample()
+  force(edit before, "a", never_begun())
+  expect broken(before, "cora", :coordinator, it => it.tasks.remove(("t", "a"))) == ""
+
+  force(edit before, "a", begun(each(started_by("ann"), Progress.open)))
+  expect broken(before, "cora", :coordinator, it => it.tasks.remove(("t", "a"))) == rule
+  expect broken(before, "cora", :coordinator, it => force(edit it, "a", never_begun())) == rule
+}
+
+test "a start is taken back only by the crew member who made the only one, and not once done" {
+  rule = "a task that has begun is never removed, and only its one starter undoes that"
+  for (expected, role, was, now) in [
+    ("", Role.crew, begun_by("ann", started_by("ann")), Progress.open),
+    ("", Role.crew, begun_by("ann", claimed_by("bo")), claimed_by("bo")),
+    (rule, Role.crew, begun_by("bo", :open), Progress.open),
+    (rule, Role.crew, begun(started_by("ann")), Progress.open),
+    (rule, Role.crew, Task { ..begun(started_by("ann")), starts: :several }, Progress.open),
+    (
+      "only crew claim, start, take back and finish tasks",
+      Role.coordinator,
+      begun_by("ann", :open),
+      Progress.open,
+    ),
+    (
+      "only its claimant or a coordinator changes or releases a claim",
+      Role.crew,
+      begun_by("ann", claimed_by("bo")),
+      Progress.open,
+    ),
+    (
+      "a task is finished by whoever started it, and stays finished",
+      Role.crew,
+      begun_by("ann", done_by("ann")),
+      Progress.open,
+    ),
+  ] {
+    var before = sample()
+    force(edit before, "other", begun(:open))
+    force(edit before, "a", was)
+    expect broken(before, "ann", role, it => force(edit it, "a", never_begun(now))) == expected
+  }
+}
+
+test "a turnaround can't be planned with work begun, or stay under way with none" {
+  rule = "a turnaround is planned again just when its last start is taken back"
+  for (expected, other, status) in [
+    ("", never_begun(), Status.planned),
+    ("", begun(:open), Status.under_way),
+    (rule, never_begun(), Status.under_way),
+    (rule, begun(:open), Status.planned),
+  ] {
+    var before = sample()
+    force(edit before, "other", other)
+    force(edit before, "a", begun_by("ann", :open))
+    expect broken(before, "ann", :crew, it => set_status(edit it, :planned)) == rule
+    found = broken(before, "ann", :crew, it => {
+      force(edit it, "a", never_begun())
+      set_status(edit it, status)
+    })
+
+    expect found == expected
+  }
+}
+
+// ## 6. Holds
+
+test "a hold can't be released by anyone else, taken over, moved or removed" {
+  rule = "a hold is never changed, except to be released by its issuer"
+  var before = sample()
+  before.holds.put("h", hold_by("ann"))
+  released = Hold { ..hold_by("ann"), released_at: minute(1) }
+  role = each(Role.all)
+  expect broken(before, "ann", role, it => it.holds.put("h", released)) == ""
+  expect broken(before, "bo", role, it => it.holds.put("h", released)) == rule
+  expect broken(before, "bo", role, it => it.holds.put("h", hold_by("bo"))) == rule
+  expect broken(before, "ann", role, it => it.holds.put("h", Hold { ..released, aircraft: "N2" }))
+    == rule
+  expect broken(before, "ann", role, it => it.holds.remove("h")) == rule
+}
+
+test "a hold can't be saved as released already, which would block nothing" {
+  released = Hold { ..hold_by("ann"), released_at: minute(0) }
+  expect broken(sample(), "ann", :crew, it => it.holds.put("h", released))
+    == "a hold is open when it's placed"
+}
+
+test "the issuer of an open hold can't be invited again" {
+  var before = sample()
+  invited = invited_by("al")
+  expect broken(before, "al", :administrator, it => it.people.put("ann", invited)) == ""
+  before.holds.put("h", hold_by("ann"))
+  expect broken(before, "al", :administrator, it => it.people.put("ann", invited))
+    == "nobody replaces the token of someone who has an open hold"
+}
+
+test "one person's holds in a day are limited, wherever they are and even once released" {
+  for (expected, issuer, count, placed_at) in [
+    ("nobody places more than 2,000 holds in a day", "ann", 2000, minute(-1439)),
+    ("", "ann", 1999, minute(-1439)),
+    ("", "ann", 2000, minute(-1440)),
+    ("", "bo", 2000, minute(0)),
+  ] {
+    var before = sample()
+    for i in 0..count {
+      earlier = Hold { ..hold_by(issuer), aircraft: "X{i}", placed_at, released_at: placed_at }
+      before.holds.put("{i}", earlier)
+    }
+
+    expect broken(before, "ann", :crew, it => it.holds.put("h", hold_by("ann"))) == expected
+  }
+}
+
+// ## 7. Roles
+
+test "a claim can't be made for someone else, or be given to them" {
+  rule = "nobody claims a task in another's name"
+  expect broken_by_step("ann", :crew, :open, claimed_by("ann")) == ""
+  role = each(Role.all)
+  expect broken_by_step("ann", role, :open, claimed_by("bo")) == rule
+  expect broken_by_step("ann", role, claimed_by("ann"), claimed_by("bo")) == rule
+}
+
+test "a person can change only their own token" {
+  rule = "only an administrator changes more than their own token"
+  expect broken(sample(), "ann", :crew, it => it.people.put("ann", person(:crew, "new"))) == ""
+  expect broken(sample(), "ann", :crew, it => it.people.put("bo", person(:crew, "new"))) == rule
+  expect broken(sample(), "ann", :crew, it => it.people.put("ann", person(:coordinator, "ann")))
+    == rule
+}
+
+test "only an administrator changes equipment" {
+  tug = Equipment { name: "Tug", is_in_service: true }
+  expect broken(sample(), "al", :administrator, it => it.equipment.put("tug", tug)) == ""
+  expect broken(sample(), "ann", :crew, it => it.equipment.put("tug", tug))
+    == "only an administrator changes equipment"
+}
+
+test "only a coordinator schedules" {
+  new = turnaround("N2", :planned)
+  expect broken(sample(), "cora", :coordinator, it => it.turnarounds.put("u", new)) == ""
+  expect broken(sample(), "ann", :crew, it => it.turnarounds.put("u", new))
+    == "only a coordinator schedules, clears or closes a turnaround"
+}
+
+test "only a coordinator plans a task" {
+  rule = "only a coordinator plans a task"
+  new = never_begun()
+  expect broken(sample(), "cora", :coordinator, it => force(edit it, "new", new)) == ""
+  expect broken(sample(), "ann", :crew, it => force(edit it, "new", new)) == rule
+
+  var before = sample()
+  force(edit before, "first", new)
+  force(edit before, "a", new)
+  for edited in replanned(new) {
+    expect broken(before, "cora", :coordinator, it => force(edit it, "a", edited)) == ""
+    expect broken(before, "ann", :crew, it => force(edit it, "a", edited)) == rule
+  }
+}
+
+test "someone else's claim can't be taken, moved or released, except by a coordinator" {
+  rule = "only its claimant or a coordinator changes or releases a claim"
+  for (was, now) in [
+    (claimed_by("ann"), claimed_by("ann", 5, 15)),
+    (claimed_by("ann"), Progress.open),
+    (started_by("ann"), Progress.open),
+  ] {
+    expect broken_by_step("ann", :crew, was, now) == ""
+    expect broken_by_step("cora", :coordinator, was, now) == ""
+    expect broken_by_step("bo", :crew, was, now) == rule
+    expect broken_by_step("al", :administrator, was, now) == rule
+  }
+
+  expect broken_by_step("bo", :crew, claimed_by("ann"), claimed_by("bo")) == rule
+}
+
+test "someone who has left the crew can only release or delay their claim" {
+  for (was, now) in [
+    (Progress.open, claimed_by("ann")),
+    (claimed_by("ann"), claimed_by("ann", equipment: ["tug"])),
+    (claimed_by("ann", 5), claimed_by("ann")),
+    (claimed_by("ann"), started_by("ann")),
+    (started_by("ann"), done_by("ann")),
+  ] {
+    expect broken_by_step("ann", :crew, was, now) == ""
+    for role in [Role.coordinator, :administrator] {
+      expect broken_by_step("ann", role, was, now)
+        == "only crew claim, start, take back and finish tasks"
+    }
+  }
+}
+
+// ## 8. Tokens
+
+test "an administrator can't make someone's token, or remove them" {
+  rule = "a person is never removed, and only they make their token"
+  expect broken(sample(), "al", :administrator, it => it.people.put("bo", person(:crew, "new")))
+    == rule
+  expect broken(sample(), "al", :administrator, it => it.people.remove("bo")) == rule
+}
+
+test "an invitation can't be made in another's name, or in nobody's" {
+  expect broken(sample(), "al", :administrator, it => it.people.put("bo", invited_by("al"))) == ""
+  forged = invited_by(each("ADMIN_TOKEN", ""))
+  expect broken(sample(), "al", :administrator, it => it.people.put("bo", forged))
+    == "an invitation says who made it"
+}
+
+// ## 9. Corrections
+
 test "a correction can't add, release or remove a task, or book anything" {
   var before = sample()
   force(edit before, "a", begun(claimed_by("ann")))
@@ -662,6 +655,33 @@ test "a correction can leave an open hold behind only before work has begun" {
 
   set_status(edit before, :planned)
   expect broken(before, "cora", :coordinator, it => correct(edit it, :planned)) == ""
+}
+
+// ## 10. History
+
+test "history can't be forged, edited or removed" {
+  rule = "history is only added to, in the name of whoever acts"
+  var before = sample()
+  before.history.put("1", event_by("ann"))
+  expect broken(before, "bo", :crew, it => it.history.put("2", event_by("bo"))) == ""
+  expect broken(before, "bo", :crew, it => it.history.put("2", event_by("ann"))) == rule
+  expect broken(before, "bo", :crew, it => it.history.put("1", event_by("bo"))) == rule
+  expect broken(before, "ann", :crew, it => it.history.remove("1")) == rule
+
+  backdated = Event { ..event_by("bo"), at: minute(-1) }
+  expect broken(before, "bo", :crew, it => it.history.put("2", backdated)) == rule
+}
+
+test "nothing is changed without a trace" {
+  rule = "every change adds to the history"
+  before = sample()
+  expect broken_as_is(before, "ann", :crew, _ => {}) == ""
+  expect broken_as_is(before, "ann", :crew, it => it.people.put("ann", person(:crew, "new")))
+    == rule
+  expect broken_as_is(before, "al", :administrator, it => it.equipment.remove("van")) == rule
+  expect broken_as_is(before, "cora", :coordinator, it => set_status(edit it, :canceled)) == rule
+  expect broken_as_is(before, "cora", :coordinator, it => force(edit it, "a", begun(:open))) == rule
+  expect broken_as_is(before, "ann", :crew, it => it.holds.put("h", hold_by("ann"))) == rule
 }
 
 // ## Rows that earlier builds saved
