@@ -4,67 +4,25 @@
 Planning them takes minutes, so the gate doesn't run this. To run it:
 
     stet build && slow/weeks_ahead.py tmp/main"""
-import contextlib
-import http.client
-import json
 import os
 import socket
-import subprocess
 import sys
 import tempfile
-import threading
 import time
 from concurrent.futures import ThreadPoolExecutor
 from datetime import datetime, timedelta, timezone
 
-ADMIN = "a-token-for-this-test-only"
+sys.path.insert(0, os.path.join(os.path.dirname(os.path.abspath(__file__)), "..", "test"))
+import desk
+from desk import hire, ok, reconnect, send, serving
+
 AIRCRAFT, TASKS, CALLERS = 500, 20, 100
 ARRIVAL = datetime.now(timezone.utc).replace(microsecond=0) + timedelta(hours=2)
-local = threading.local()
-
-with socket.create_server(("127.0.0.1", 0)) as unused:
-    PORT = unused.getsockname()[1]
-
-
-@contextlib.contextmanager
-def serving(program, data, **settings):
-    server = subprocess.Popen(
-        [program],
-        env={"ADMIN_TOKEN": ADMIN, "PORT": str(PORT), "DATA": data, **settings},
-        stdout=subprocess.PIPE,
-        stderr=subprocess.DEVNULL,
-    )
-    try:
-        assert server.stdout.readline(), "the server didn't start"
-        local.__dict__.clear()
-        yield
-    finally:
-        server.kill()
-        server.wait()
-
-
-def send(token, method, path, body=None):
-    if not hasattr(local, "connection"):
-        local.connection = http.client.HTTPConnection("127.0.0.1", PORT, timeout=600)
-    headers = {"authorization": f"Bearer {token}", "content-type": "application/json"}
-    local.connection.request(method, path, None if body is None else json.dumps(body).encode(), headers)
-    response = local.connection.getresponse()
-    return response.status, json.loads(response.read())
-
-
-def ok(*request):
-    status, reply = send(*request)
-    assert 200 <= status < 300, (request[1:3], status, reply)
-    return reply
+desk.timeout = 600  # A hundred forecasts wait for each other.
 
 
 def at(seconds):
     return (ARRIVAL + timedelta(seconds=seconds)).isoformat()
-
-
-def hire(name, role):
-    added = ok(ADMIN, "POST", "/people", {"id": name, "name": name, "role": role})
-    return ok(added["invitation"], "POST", "/token")["token"]
 
 
 def add_turnaround(cora, number):
@@ -82,7 +40,7 @@ def add_turnaround(cora, number):
 def plan(cora, numbers):
     with ThreadPoolExecutor(16) as pool:
         ids = list(pool.map(lambda number: add_turnaround(cora, number), numbers))
-    local.__dict__.clear()  # The server may have closed this thread's idle connection.
+    reconnect()
     return ids
 
 
@@ -108,26 +66,31 @@ def check_crowd(cora, bo):
         assert all(page.result() == {"items": [], "next": None} for page in pages)
 
 
-def main(program):
-    with tempfile.TemporaryDirectory() as data:
-        with serving(program, data):
-            cora, bo = hire("cora", "coordinator"), hire("bo", "crew")
-            ids = plan(cora, range(22_000))
-            ok(bo, "POST", "/aircraft/N0/holds", {"reason": "Spilled fuel"})
-            check_forecasts(cora, ids)
+def main():
+    with serving():
+        cora, bo = hire("cora", "coordinator"), hire("bo", "crew")
+        ids = plan(cora, range(22_000))
+        ok(bo, "POST", "/aircraft/N0/holds", {"reason": "Spilled fuel"})
+        check_forecasts(cora, ids)
 
-        # A server that really is too small refuses, and goes on with its other work.
-        with serving(program, data, STET_MEMORY="300M"):
-            status, reply = send(cora, "GET", "/forecasts")
-            assert (status, reply["error"]) == (507, "over_memory")
-            ok(bo, "POST", "/aircraft/OTHER/holds", {"reason": "Spilled fuel"})
+    # A server that really is too small refuses, and goes on with its other work.
+    with serving(STET_MEMORY="300M"):
+        status, reply = send(cora, "GET", "/forecasts")
+        assert (status, reply["error"]) == (507, "over_memory")
+        ok(bo, "POST", "/aircraft/OTHER/holds", {"reason": "Spilled fuel"})
 
-        with serving(program, data, STET_MEMORY="2G"):
-            check_crowd(cora, bo)
+    with serving(STET_MEMORY="2G"):
+        check_crowd(cora, bo)
 
-        with serving(program, data, STET_MEMORY="8G"):
-            ids += plan(cora, range(22_000, 40_000))
-            check_forecasts(cora, ids)
+    with serving(STET_MEMORY="8G"):
+        ids += plan(cora, range(22_000, 40_000))
+        check_forecasts(cora, ids)
 
 
-main(os.path.abspath(sys.argv[1]))
+# This sets up what `stet test --scripts` gives a script: the program, a free port and an empty folder.
+os.environ["PROGRAM"] = os.path.abspath(sys.argv[1])
+with socket.create_server(("127.0.0.1", 0)) as unused:
+    os.environ["PORT"] = str(unused.getsockname()[1])
+with tempfile.TemporaryDirectory() as folder:
+    os.chdir(folder)
+    main()

@@ -3,21 +3,16 @@
 
 Each task is booked for one second and takes far longer, so nearly all of them wait at once. Name a
 shape from SHAPES as an argument to try another way of sharing people and equipment."""
-import http.client
-import json
-import os
 import random
-import subprocess
 import sys
-import threading
 import time
 from concurrent.futures import ThreadPoolExecutor
 from datetime import datetime, timedelta, timezone
 
-ADMIN = "a-token-for-this-test-only"
+from desk import ADMIN, hire, longest_name, ok, reconnect, serving
+
 TURNAROUNDS, TASKS, PEOPLE, EQUIPMENT = 1000, 20, 50, 100
 ARRIVAL = datetime.now(timezone.utc).replace(microsecond=0) + timedelta(days=1)
-local = threading.local()
 
 # Each returns the person, the equipment and the prerequisites of a turnaround's task number n.
 SHAPES = {
@@ -29,29 +24,8 @@ SHAPES = {
 }
 
 
-def ok(token, method, path, body=None):
-    if not hasattr(local, "connection"):
-        local.connection = http.client.HTTPConnection("127.0.0.1", int(os.environ["PORT"]), timeout=60)
-    headers = {"authorization": f"Bearer {token}", "content-type": "application/json"}
-    local.connection.request(method, path, None if body is None else json.dumps(body).encode(), headers)
-    response = local.connection.getresponse()
-    reply = json.loads(response.read())
-    assert 200 <= response.status < 300, (method, path, response.status, reply)
-    return reply
-
-
 def at(seconds):
     return (ARRIVAL + timedelta(seconds=seconds)).isoformat()
-
-
-def longest_name(number):
-    return f"{number:040}"
-
-
-def hire(name, role):
-    added = ok(ADMIN, "POST", "/people", {"id": name, "name": name, "role": role})
-    ok(ADMIN, "PUT", f"/people/{name}/certifications/ramp", {"expires_at": "9999-01-01T00:00:00Z"})
-    return ok(added["invitation"], "POST", "/token")["token"]
 
 
 def add_turnaround(shape, cora, crew, number):
@@ -81,14 +55,7 @@ def within_a_second(token, path):
 
 
 def main(shape="one_crew"):
-    server = subprocess.Popen(
-        [os.environ["PROGRAM"]],
-        env={**os.environ, "ADMIN_TOKEN": ADMIN},
-        stdout=subprocess.PIPE,
-        stderr=open("server.log", "a"),
-    )
-    try:
-        assert server.stdout.readline(), "the server didn't start"
+    with serving():
         cora = hire("cora", "coordinator")
         crew = [hire(longest_name(i), "crew") for i in range(PEOPLE)]
         for i in range(EQUIPMENT):
@@ -96,7 +63,7 @@ def main(shape="one_crew"):
         with ThreadPoolExecutor(16) as pool:
             paths = list(pool.map(lambda i: add_turnaround(SHAPES[shape], cora, crew, i), range(TURNAROUNDS)))
 
-        local.__dict__.clear()  # The server may have closed this thread's idle connection.
+        reconnect()
         last = within_a_second(cora, f"{paths[-1]}/forecast")
         assert len(last["tasks"]) == TASKS and last["outlook"] == "late"
         assert shape != "one_crew" or len(last["critical_path"]) == TURNAROUNDS * TASKS
@@ -109,9 +76,6 @@ def main(shape="one_crew"):
             ok(crew[0], "POST", "/aircraft/N7/holds", {"reason": "Spilled fuel"})
             assert all(len(page.result()["items"]) == 50 for page in pages)
         assert [item["aircraft"] for item in ok(cora, "GET", "/forecasts?outlook=held")["items"]] == ["N7"]
-    finally:
-        server.kill()
-        server.wait()
 
 
 main(*sys.argv[1:])

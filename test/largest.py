@@ -1,51 +1,17 @@
 #!/usr/bin/env python3
 """Runs the built server on real sockets and files: claims that race across its cores, every limit
 at its largest, a kill and a flood. It prints the slowest time of each kind of request."""
-import http.client
-import json
-import os
-import subprocess
 import time
 from concurrent.futures import ThreadPoolExecutor
 from datetime import datetime, timedelta, timezone
 
-ADMIN = "a-token-for-this-test-only"
+from desk import ADMIN, hire, longest_name, ok, send, serving, slowest
+
 MAX_TASKS, MAX_EQUIPMENT, MAX_HOLDS, MAX_CERTIFICATIONS = 200, 10, 100, 200
 MAX_HOLDS_A_DAY, MAX_MINUTES = 2000, 1440
 BOOKINGS = 1000  # These have no limit.
 LONGEST_NOTE = "\U0001f6eb" * 1000
 NOW = datetime.now(timezone.utc)
-slowest = {}
-
-
-def start(**settings):
-    server = subprocess.Popen(
-        [os.environ["PROGRAM"]],
-        env={**os.environ, "ADMIN_TOKEN": ADMIN, **settings},
-        stdout=subprocess.PIPE,
-        stderr=open("server.log", "a"),
-    )
-    assert server.stdout.readline(), "the server didn't start"
-    return server
-
-
-def send(token, method, path, body=None):
-    connection = http.client.HTTPConnection("127.0.0.1", int(os.environ["PORT"]), timeout=60)
-    headers = {"authorization": f"Bearer {token}", "content-type": "application/json"}
-    began = time.monotonic()
-    connection.request(method, path, None if body is None else json.dumps(body), headers)
-    response = connection.getresponse()
-    reply = json.loads(response.read() or "null")
-    connection.close()
-    kind = method + " " + "/".join(path.split("?")[0].split("/")[1::2])  # without the ids
-    slowest[kind] = max(slowest.get(kind, 0), time.monotonic() - began)
-    return response.status, reply
-
-
-def ok(*request):
-    status, reply = send(*request)
-    assert 200 <= status < 300, (request[1:3], status, reply)
-    return reply
 
 
 def refused(code, *request):
@@ -56,16 +22,6 @@ def refused(code, *request):
 
 def at(minutes):
     return (NOW + timedelta(minutes=minutes)).isoformat()
-
-
-def longest_name(number):
-    return f"{number:040}"
-
-
-def hire(name, role):
-    added = ok(ADMIN, "POST", "/people", {"id": name, "name": name, "role": role})
-    ok(ADMIN, "PUT", f"/people/{name}/certifications/ramp", {"expires_at": at(100_000)})
-    return ok(added["invitation"], "POST", "/token")["token"]
 
 
 def schedule(cora, aircraft):
@@ -165,8 +121,7 @@ def correct_the_aircraft(cora, full):
 
 def flood_with_holds(releases):
     """One person places holds until even the shortest is refused. Others still have room."""
-    server = start(DATA=f"flooded-{releases}", STET_MEMORY="64M")
-    try:
+    with serving(DATA=f"flooded-{releases}", STET_MEMORY="64M"):
         cora, ann, bo = hire("cora", "coordinator"), hire("ann", "crew"), hire("bo", "crew")
         placed = 0
         for reason in [LONGEST_NOTE, "x"]:
@@ -183,17 +138,13 @@ def flood_with_holds(releases):
         add_task(cora, schedule(cora, "N2"), "mop")
         assert placed == MAX_HOLDS_A_DAY
         refused("too_many", bo, "POST", "/aircraft/N2/holds", {"reason": "x"})
-    finally:
-        server.kill()
-        server.wait()
 
 
 def main():
     for releases in [False, True]:
         flood_with_holds(releases)
 
-    server = start()
-    try:
+    with serving():
         cora, ann = hire("cora", "coordinator"), hire("ann", "crew")
         race_for_a_tug(cora)
         full = fill_the_calendars(cora, ann)
@@ -203,17 +154,16 @@ def main():
 
         paths = ["/people/ann/bookings?limit=200", f"{full}/clearance", "/holds?limit=200", f"{full}/history?limit=200"]
         before = [ok(ann, "GET", path) for path in paths]
-        server.kill()
-        server.wait()
-        server = start()
-        assert [ok(ann, "GET", path) for path in paths] == before
 
+    # That server was killed, and this one starts on its data.
+    with serving() as server:
+        assert [ok(ann, "GET", path) for path in paths] == before
         server.terminate()
         assert server.wait(30) == 0
-    finally:
-        server.kill()
-        for kind, seconds in sorted(slowest.items()):
-            print(f"{seconds * 1000:6.0f} ms  {kind}")
 
 
-main()
+try:
+    main()
+finally:
+    for kind, seconds in sorted(slowest.items()):
+        print(f"{seconds * 1000:6.0f} ms  {kind}")
