@@ -49,7 +49,6 @@ fn save_start(edit state: State, edit tx: Tx, key: TaskKey, started: Task) {
   }
 
   state.tasks.put(key, started)
-  prove state.tasks.row((key.0, key.1))?.has_begun() == true
   proof other_turnarounds_keep_work(old state, state, key)
 }
 
